@@ -1,0 +1,112 @@
+// One voter's ranking, and how a volunteer types it.
+
+pub const max_projects = 40  // The spec's poll has forty.
+
+// A project's position in the poll's list. People number the projects from 1, and this from 0.
+pub type Project = Int where 0 <= it < max_projects
+pub type ProjectCount = Int where 0 <= it <= max_projects
+
+// A ballot is padded to a whole number of vectors. A row of 40 would be compared a byte at a time.
+pub const lanes = 64
+
+// The largest i8, so that an unranked project compares below every ranked one.
+const unranked: i8 = 127
+
+// A lower rank is better. Ranks are signed because AVX2 compares signed bytes in one instruction.
+pub data Ballot { ranks: [i8; lanes] = [unranked; lanes] }
+
+// Returns none if the voter left the project unranked.
+pub fn Ballot.rank(self, project: Project) -> Int? {
+  if @ranks[project] == unranked { none } else { Int(@ranks[project]) }
+}
+
+// What a hand counter asks of a ballot. The vector tally doesn't call this, and is checked against
+// it.
+pub fn Ballot.prefers(self, a: Project, b: Project) -> Bool {
+  // Unranked projects share last place: below every ranked project, and above none.
+  claim if @rank(a) is none { not result }
+  claim if @rank(a) is not none and @rank(b) is none { result }
+  claim if @rank(a) is some(rank_a) and @rank(b) is some(rank_b) { result == (rank_a < rank_b) }
+
+  rank_a = @rank(a) else return false
+  rank_b = @rank(b) else return true
+  rank_a < rank_b
+}
+
+pub type RankingError = empty | unreadable | unknown_project(Text) | repeated_project(Project)
+
+pub fn RankingError.message(self) -> Text {
+  match self {
+    :empty => "nothing is ranked (type \"blank\" for a blank ballot)"
+    :unreadable => "expected project numbers, as in \"12 7 3=9\", or \"blank\""
+    :unknown_project(number) => "there is no project {number}"
+    :repeated_project(project) => "project {project + 1} is ranked twice"
+  }
+}
+
+const spaces = ascii_set(" \t")
+const digits = ascii_set("0123456789")
+
+// Reads project numbers, best first, such as "12 7 3=9", where 3 and 9 share a rank. A blank ballot
+// has to be typed as "blank", so that an unfinished line isn't taken for one.
+pub fn parse(typed: [u8], project_count: ProjectCount) -> Ballot {
+  text = typed.trim()
+  if text.is_empty() { fail RankingError.empty }
+
+  var ballot = Ballot {}
+  if text.equals_no_case_ascii("blank") { return ballot }
+
+  var at: Size = 0, rank: i8 = 1
+  loop {
+    project = read_project(text, edit at, project_count)
+    if ballot.ranks[project] != unranked { fail RankingError.repeated_project(project) }
+    ballot.ranks[project] = rank
+
+    skip_spaces(text, edit at)
+    if at == text.size { return ballot }
+
+    if text[at] == '=' {
+      at += 1
+      skip_spaces(text, edit at)
+    } else {
+      rank += 1
+    }
+  }
+}
+
+inline fn skip_spaces(text: [u8], edit at: Size) {
+  while at < text.size and spaces.has(text[at]) { at += 1 }
+}
+
+inline fn read_project(text: [u8], edit at: Size, project_count: ProjectCount) -> Project {
+  start = at
+
+  // Stopping at the first digit that makes the number too large keeps it from overflowing.
+  var number = 0
+  while at < text.size and text[at].is_digit() and number <= project_count {
+    number = number * 10 + Int(text[at] - '0')
+    at += 1
+  }
+
+  if at == start { fail RankingError.unreadable }
+  if not (1 <= number <= project_count) {
+    fail RankingError.unknown_project(text[start..text.skip(start, digits)].utf8_lossy())
+  }
+
+  number - 1
+}
+
+// Returns the ranking as a volunteer would type it.
+pub fn Ballot.typed(self) -> Text {
+  var groups = List<Text>()
+  for rank in 1..=max_projects {
+    var numbers = List<Text>()
+    for project in 0..max_projects {
+      if @rank(project) == rank { numbers.push("{project + 1}") }
+    }
+
+    if not numbers.is_empty() { groups.push(numbers.join("=")) }
+  }
+
+  if groups.is_empty() { "blank" } else { groups.join(" ") }
+}

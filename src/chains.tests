@@ -1,0 +1,56 @@
+import ./samples
+
+// Tries every chain that doesn't visit a project twice.
+fn strongest_by_search(totals: Totals, visited: [Int], end: Int) -> Int {
+  at = visited[visited.size - 1]
+  var best = 0
+  for next in 0..6 {
+    votes = totals.preferring[at][next]
+    if visited.has(next) or votes <= totals.preferring[next][at] { continue }
+
+    rest = if next == end { votes } else { strongest_by_search(totals, visited + [next], end) }
+    best = max(best, min(votes, rest))
+  }
+
+  best
+}
+
+test "the textbook example" {
+  chains = strongest(samples.textbook(), 5)
+  expected = [
+    [0, 28, 28, 30, 24],
+    [25, 0, 28, 33, 24],
+    [25, 29, 0, 29, 24],
+    [25, 28, 28, 0, 24],
+    [25, 28, 28, 31, 0],
+  ]
+
+  for a in 0..5 {
+    for b in 0..5 {
+      if a != b { expect chains.strength[a][b] == expected[a][b] }
+    }
+  }
+}
+
+test "the strengths are those that a search of every chain finds" (small: samples.SmallTotals) {
+  totals = samples.widened(small)
+  chains = strongest(totals, 6)
+  for a in 0..6 {
+    for b in 0..6 {
+      if a != b {
+        expect chains.strength[a][b] == strongest_by_search(totals, [a], b)
+      }
+    }
+  }
+}
+
+test "a chain through all forty projects is as strong as its weakest win" {
+  var totals = Totals {}
+  for a in 1..40 {
+    totals.preferring[a][a - 1] = if a == 17 { 3 } else { 100 }
+  }
+
+  chains = strongest(totals, 40)
+  expect chains.strength[39][0] == 3 and chains.strength[39][17] == 100
+  expect chains.strength[0][39] == 0
+}

@@ -1,0 +1,40 @@
+// Polls that the tests of several modules share.
+import ./ballots { Ballot }
+import ./tally { Totals }
+
+// Each ranking comes with the number of voters who cast it.
+pub fn totals_of(votes: [(Int, Str)]) -> Totals {
+  var totals = Totals {}
+  for (voters, typed) in votes { totals.add(List.filled(voters, ballots.parse(typed, 40))) }
+  totals
+}
+
+// The 45 voters of the method's usual textbook example, with A to E as 1 to 5. Nobody beats all
+// the others, and the order is 5, 1, 3, 2, 4.
+pub fn textbook() -> Totals {
+  totals_of([
+    (5, "1 3 2 5 4"),
+    (5, "1 4 5 3 2"),
+    (8, "2 5 4 1 3"),
+    (3, "3 1 2 5 4"),
+    (7, "3 1 5 2 4"),
+    (2, "3 2 1 4 5"),
+    (7, "4 3 5 2 1"),
+    (8, "5 2 1 4 3"),
+  ])
+}
+
+// Totals for six projects. The numbers are small, so that draws and equal wins are common.
+pub type SmallTotals = [[Few; 6]; 6]
+pub type Few = Int where 0 <= it <= 4
+
+pub fn widened(small: SmallTotals) -> Totals {
+  var totals = Totals {}
+  for a in 0..6 {
+    for b in 0..6 {
+      if a != b { totals.preferring[a][b] = small[a][b] }
+    }
+  }
+
+  totals
+}

@@ -1,0 +1,58 @@
+fn rows_of(text: Str) -> List<Text> {
+  parse(text, "07", 5).rows.map(row => "{row.number}: {row.ballot.typed()}")
+}
+
+fn mistakes_in(text: [u8]) -> List<Text> {
+  parse(text, "07", 5).mistakes.map(mistake => "{mistake.line_number}: {mistake.reason.message()}")
+}
+
+test "comments, blank lines and a Windows editor's marks are passed over" {
+  text = "\u{feff}# Ann\r\nbatch 07  # East\r\n\r\n1: 3 1=2 # smudged\r\n 02 :blank"
+  expect rows_of(text) == ["1: 3 1=2", "2: blank"]
+  expect mistakes_in(text).is_empty()
+}
+
+test "the heading has to name the batch" {
+  heading = each("batch 7\n", "batch 070\n", "batch 07 copy\n", "")
+  expect mistakes_in("{heading}1: 2") == [`1: expected the heading "batch 07"`]
+  expect rows_of("{heading}1: 2") == ["1: 2"]
+}
+
+test "a batch's name may have a # in it" {
+  expect parse("batch box #2 # Ann\n1: 2", "box #2", 5).mistakes.is_empty()
+}
+
+test "ballots are numbered from 1, with none skipped or repeated" {
+  expect mistakes_in("batch 07\n2: 1\n3: 1\n5: 1\n5: 1") == [
+    "2: the first ballot is number 2, and not 1",
+    "4: ballot 5 follows ballot 3",
+    "5: ballot 5 follows ballot 5",
+  ]
+}
+
+test "a line without a ballot's number is a mistake" {
+  line = each("1 2 3", ": 1", "0: 1", "-1: 1", "x: 1", "99999999999999999999: 1", "1", "batch 07")
+  expect mistakes_in("batch 07\n{line}")
+    == [`2: expected a ballot's number and a colon, as in "1: 12 7"`]
+}
+
+test "every unreadable ranking is reported, and the other rows are kept" {
+  text = "batch 07\n1: 6\n2:\n3: 4\n4: 2 2\n5: 1,2\n"
+  expect rows_of(text) == ["3: 4"]
+  expect mistakes_in(text) == [
+    "2: there is no project 6",
+    `3: nothing is ranked (type "blank" for a blank ballot)`,
+    "5: project 2 is ranked twice",
+    `6: expected project numbers, as in "12 7 3=9", or "blank"`,
+  ]
+}
+
+test "no line of a damaged entry is dropped without a mistake" (position: u8, new_byte: u8) {
+  var text = copy "batch 07\n1: 3 1=2\n2: blank\n3: 5 4\n".bytes
+  text[Int(position) % text.size] = new_byte
+
+  entry = parse(text, "07", 5)
+  if entry.mistakes.is_empty() and new_byte != '#' {
+    expect entry.rows.map(row => row.number) == [1, 2, 3]
+  }
+}

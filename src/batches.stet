@@ -1,0 +1,76 @@
+// Compares the two entries of a batch, and keeps a batch out of the totals until they agree.
+import ./ballots { Ballot, Project }
+import ./entries { Entry }
+import ./tally { Totals }
+
+pub data Batch { name: Text, verdict: Verdict }
+
+// An entry is none if its file is missing.
+pub type Verdict = agreed(List<Ballot>) | held(first: Entry?, second: Entry?)
+
+pub fn compare(take first: Entry?, take second: Entry?) -> Verdict {
+  // A batch is agreed exactly when it was entered twice, without a mistake, and identically.
+  claim (result is :agreed(_))
+    == (old first is some(one)
+      and old second is some(other)
+      and one.mistakes.is_empty()
+      and other.mistakes.is_empty()
+      and one.rows.size > 0
+      and one.rows == other.rows)
+
+  // Its ballots are then the ones that were entered, each once.
+  claim if result is :agreed(agreed) and old first is some(one) {
+    agreed.size == one.rows.size
+      and every at in 0..agreed.size { agreed[at] == one.rows[at].ballot }
+  }
+
+  if first is some(one) and second is some(other) and is_clean(one) and one == other {
+    return :agreed(one.rows.map(row => row.ballot))
+  }
+
+  :held(first, second)
+}
+
+fn is_clean(entry: Entry) -> Bool { entry.mistakes.is_empty() and not entry.rows.is_empty() }
+
+// A ballot is none if that entry lacks it, or has it on a line that can't be read.
+pub data Difference { number: Int, first: Ballot?, second: Ballot? }
+
+// Matches the ballots by their numbers, so that a skipped one doesn't make all the rest differ.
+pub fn differences(first: Entry, second: Entry) -> List<Difference> {
+  in_first = Map.of(first.rows, row => (row.number, row.ballot))
+  in_second = Map.of(second.rows, row => (row.number, row.ballot))
+
+  var numbers = (in_first.keys() + in_second.keys()).sorted()
+  numbers.dedup()
+  numbers.filter(number => in_first.get(number) != in_second.get(number)).map(number => Difference {
+    number,
+    first: in_first.get(number),
+    second: in_second.get(number),
+  })
+}
+
+pub spec fn share_of_total(batch: Batch, a: Project, b: Project) -> Int {
+  match batch.verdict {
+    :agreed(agreed) => agreed.count(ballot => ballot.prefers(a, b))
+    :held(_, _) => 0
+  }
+}
+
+pub fn totals(batches: [Batch]) -> Totals {
+  // Each total is a plain count of the agreed batches, and a held batch adds nothing.
+  claim every a: Project, b: Project {
+    result.preferring[a][b] == batches.sum(batch => share_of_total(batch, a, b))
+  }
+
+  var counted = Totals {}
+  for at, batch in batches {
+    invariant every a: Project, b: Project {
+      counted.preferring[a][b] == batches[..at].sum(each => share_of_total(each, a, b))
+    }
+
+    if batch.verdict is :agreed(agreed) { counted.add(agreed) }
+  }
+
+  counted
+}

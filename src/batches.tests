@@ -1,0 +1,40 @@
+fn entry(lines: Str) -> Entry { entries.parse("batch 07\n{lines}", "07", 5) }
+
+fn listed(first: Str, second: Str) -> List<Text> {
+  differences(entry(first), entry(second)).map(found => {
+    "{found.number}: {found.first?.typed() else "-"} / {found.second?.typed() else "-"}"
+  })
+}
+
+test "entries agree if they have the same rankings, however those are typed" {
+  expect compare(entry("1: 3=1 2\n2: blank"), entry("# Bo\n1:1 = 3  02\n2: BLANK\n"))
+    == :agreed([ballots.parse("1=3 2", 5), Ballot {}])
+}
+
+test "any difference holds the batch" {
+  other = each("1: 1 2\n2: 4", "1: 1=2\n2: 3", "1: 1 2", "1: 1 2\n2: 3\n3: 3", "1: 3\n2: 1 2")
+  expect compare(entry("1: 1 2\n2: 3"), entry(other)) is :held(_, _)
+  expect compare(entry(other), entry("1: 1 2\n2: 3")) is :held(_, _)
+}
+
+test "a batch is held if both entries have the same mistake, or no ballots" {
+  lines = each("1: 1\n2: 9", "1: 1\n3: 1", "1: 1\n1: 1", "")
+  expect compare(entry(lines), entry(lines)) is :held(_, _)
+}
+
+test "a batch that was entered only once is held" {
+  expect compare(entry("1: 1"), none) is :held(_, _)
+  expect compare(none, entry("1: 1")) is :held(_, _)
+}
+
+test "only the ballots that differ are listed, in order" {
+  expect listed("1: 1\n3: 3\n4: 4 5\n5: 5", "1: 1\n2: 2\n3: 3\n4: 5 4\n5: 9")
+    == ["2: - / 2", "4: 4 5 / 5 4", "5: 5 / -"]
+}
+
+test "a held batch adds nothing to the totals, not even the ballots that match" {
+  agreed = Batch { name: "a", verdict: compare(entry("1: 2"), entry("1: 2")) }
+  held = Batch { name: "b", verdict: compare(entry("1: 1\n2: 1"), entry("1: 1\n2: 3")) }
+  expect totals([agreed, held]) == totals([agreed])
+  expect totals([agreed, held]).preferring[1][0] == 1
+}

@@ -1,0 +1,39 @@
+import system { FakeDisk }
+
+fn disk_with(paths: [Str]) -> FakeDisk {
+  var disk = FakeDisk.new()
+  disk.files["poll/projects.txt"] = copy "1 Roof\n2 Dam\n".bytes
+  for path in paths { disk.files["poll/{path}"] = copy "batch 9\n1: 2\n".bytes }
+  disk
+}
+
+with Fs, Disk, FileInfo, FileControl = disk_with([
+  "first/9.txt", "second/9.txt",
+  "first/9 copy.txt", "second/9 copy.txt",
+  "first/9.txt~", "second/9.TXT",
+  "second/10.txt", "second/.DS_Store",
+])
+
+test "a batch is counted once, whatever copies of it lie about" {
+  poll = load("poll")
+  expect poll.batches.map(batch => batch.name) == ["9", "10", "9 copy"]
+  expect poll.batches.map(batch => batch.verdict is :agreed(_)) == [true, false, false]
+  expect poll.strays == ["first/9.txt~", "second/9.TXT"]
+  expect not poll.is_settled()
+}
+
+test "the list of projects" {
+  expect parse_titles("\u{feff}# 2027\r\n1 Well #2\r\n\r\n02\t Café roof ")
+    == ["Well #2", "Café roof"]
+  expect parse_titles(
+    each("1 Roof\n3 Dam", "1 Roof\n1 Dam", "1 Roof\n2 ", "1 Roof\nDam")
+  ) fails :expected_project(2, 2)
+}
+
+fn listing(count: Size) -> Text { List.filled_by(count, at => "{at + 1} Road").join("\n") }
+
+test "a poll has from two to forty projects" {
+  expect parse_titles(listing(40)).size == 40
+  count = each(0, 1, 41)
+  expect parse_titles(listing(count)) fails ProjectsError.wrong_count(count)
+}

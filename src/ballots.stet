@@ -110,3 +110,15 @@ pub fn Ballot.typed(self) -> Text {
 
   if groups.is_empty() { "blank" } else { groups.join(" ") }
 }
+
+// Returns the best rank at which the two ballots differ, or none if they're the same.
+pub fn Ballot.first_difference(self, other: Ballot) -> Int? {
+  var differing = List<Int>()
+  for project in 0..max_projects {
+    if @ranks[project] != other.ranks[project] {
+      differing.push(min(@ranks[project], other.ranks[project]))
+    }
+  }
+
+  differing.min()
+}

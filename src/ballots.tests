@@ -52,3 +52,14 @@ test "a ballot prefers what was typed earlier" (marks: List<(Project, Bool)>) {
     }
   }
 }
+
+fn first_difference(one: Str, other: Str) -> Int? {
+  parse(one, 9).first_difference(parse(other, 9))
+}
+
+test first_difference {
+  "4 1 7 2", "4 1 2 7" => 3
+  "4 1", "4 1 7"       => 3
+  "4 1", "4=1"         => 1
+  "4 1", "4 1"         => none
+}

@@ -1,0 +1,75 @@
+// The list of disagreements that volunteers take back to the paper ballots.
+import ./ballots { Ballot }
+import ./batches
+import ./entries { Entry }
+import ./polls { Poll }
+
+pub fn report(poll: Poll) -> List<Text> {
+  var lines = List<Text>()
+  for batch in poll.batches {
+    :held(first, second) = batch.verdict else continue
+
+    lines.push("Batch {batch.name} is held out:")
+    lines.append(mistakes("first/{batch.name}.txt", first))
+    lines.append(mistakes("second/{batch.name}.txt", second))
+    if first is some(one) and second is some(other) {
+      lines.append(batches.differences(one, other).flat_map(found => difference(found)))
+    }
+
+    lines.push("")
+  }
+
+  lines + coverage(poll)
+}
+
+// Says what's in the count and what isn't. Every report that has a number from the count has this.
+pub fn coverage(poll: Poll) -> List<Text> {
+  var ballot_count = 0, agreed_count = 0, held = List<Text>()
+  for batch in poll.batches {
+    match batch.verdict {
+      :agreed(agreed) => {
+        ballot_count += agreed.size
+        agreed_count += 1
+      }
+      :held(_, _) => held.push(batch.name)
+    }
+  }
+
+  counted = ballot_count.with_noun("ballot", "ballots")
+  var lines: List<Text> = ["Counted: {counted} in {agreed_count.with_noun("batch", "batches")}."]
+  if not held.is_empty() {
+    lines.push(
+      "Held out for rechecking: {if held.size == 1 { "batch" } else { "batches" }} {held.join(", ")}."
+    )
+  }
+
+  for stray in poll.strays {
+    lines.push("Not read, as its name doesn't end in .txt: {stray}")
+  }
+
+  if not poll.is_settled() {
+    lines.push("The count is PROVISIONAL until that is resolved.")
+  }
+
+  lines
+}
+
+fn mistakes(file: Str, entered: Entry?) -> List<Text> {
+  entry = entered else return ["  {file} is missing"]
+  if entry.rows.is_empty() and entry.mistakes.is_empty() { return ["  {file} has no ballots"] }
+
+  entry.mistakes.map(mistake => "  {file} line {mistake.line_number}: {mistake.reason.message()}")
+}
+
+fn difference(found: batches.Difference) -> List<Text> {
+  var heading = "  ballot {found.number} differs"
+  if found.first is some(one)
+      and found.second is some(other)
+      and one.first_difference(other) is some(rank) {
+    heading.add(" at choice {rank}")
+  }
+
+  [heading, "    first:  {shown(found.first)}", "    second: {shown(found.second)}"]
+}
+
+fn shown(ballot: Ballot?) -> Text { ballot?.typed() else "(missing or unreadable)" }

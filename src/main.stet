@@ -5,11 +5,13 @@ import printf
 import system
 import ./polls { Poll }
 import ./recheck
+import ./results
 
 // Counts a town's ranked ballots head to head. POLL is a folder that has projects.txt, and each
 // batch of ballots entered twice, as first/NAME.txt and second/NAME.txt.
 type Command =
   | check(poll: cli.File)  // list the disagreements to recheck
+  | count(poll: cli.File)  // print the order of the projects, and any ties
 
 Command is cli.Cli
 
@@ -19,13 +21,14 @@ const exit_output_lost: u8 = 3
 
 fn Command.folder(self) -> Path {
   match self {
-    :check(poll) => poll.path()
+    :check(poll) | :count(poll) => poll.path()
   }
 }
 
 fn report(command: Command, poll: Poll) -> List<Text> {
   match command {
     :check(_) => recheck.report(poll)
+    :count(_) => results.order_report(poll)
   }
 }
 

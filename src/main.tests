@@ -63,6 +63,91 @@ test "check lists every disagreement" with scenarios {
   })
 }
 
+test "count breaks a circle of wins at its weakest" with scenarios {
+  with_poll(() => {
+    expect run_command("count poll") == printed(0, """
+      Counted: 9 ballots in 2 batches.
+
+      Place  No.  Project
+         1     1  Roof
+         2     2  Dam
+         3     3  Library
+
+      No project beats every other head to head.
+      There are no ties.
+      """)
+  })
+}
+
+test "a disputed batch stays out of the order until it's resolved" with scenarios {
+  with_poll(() => {
+    north = "batch north\n1: 3\n2: 3\n3: 3\n"
+    before = run_command("count poll").stdout.cut('\n').1 else panic("it has several lines")
+    write_file("poll/first/north.txt", north)
+    write_file("poll/second/north.txt", north.replace("2: 3", "2: 2"))
+
+    disputed = run_command("count poll")
+    expect disputed.exit_code == 1
+    expect disputed.stdout == """
+      Counted: 9 ballots in 2 batches.
+      Held out for rechecking: batch north.
+      The count is PROVISIONAL until that is resolved.
+      {before}
+      """
+
+    write_file("poll/second/north.txt", north)
+    expect run_command("count poll") == printed(0, """
+      Counted: 12 ballots in 3 batches.
+
+      Place  No.  Project
+         1     3  Library
+         2     1  Roof
+         3     2  Dam
+
+      Project 3 beats every other head to head.
+      There are no ties.
+      """)
+  })
+}
+
+test "count reports ties, including one between different places" with scenarios {
+  with_poll(() => {
+    for file in ["first/east", "second/east"] {
+      write_file("poll/{file}.txt", "batch east\n1: 1 2")
+    }
+
+    for file in ["first/west", "second/west"] {
+      write_file("poll/{file}.txt", "batch west\n1: 2 3")
+    }
+
+    expect run_command("count poll") == printed(0, """
+      Counted: 2 ballots in 2 batches.
+
+      Place  No.  Project
+         1=    1  Roof
+         1=    2  Dam
+         3     3  Library
+
+      No project beats every other head to head.
+      Tie: projects 1, 2 share place 1.
+      Tie: project 1 ties with 3, placed lower only by losses to others.
+      """)
+  })
+}
+
+test "there's no order before a batch is agreed" with scenarios {
+  with_poll(() => {
+    for name in ["east", "west"] { write_file("poll/first/{name}.txt", "") }
+    expect run_command("count poll") == printed(1, """
+      Counted: 0 ballots in 0 batches.
+      Held out for rechecking: batches east, west.
+      The count is PROVISIONAL until that is resolved.
+
+      There is no order yet, as no ballots are counted.
+      """)
+  })
+}
+
 test "a poll that can't be read is refused" with scenarios {
   with_poll(() => {
     expect run_command("check x") == refused(`"x/projects.txt": no such file or folder`)

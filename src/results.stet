@@ -1,0 +1,77 @@
+// The reports on the whole poll.
+import unicode
+import ./ballots { Project }
+import ./batches
+import ./order { Order }
+import ./polls { Poll }
+import ./recheck
+import ./tally { Totals }
+
+pub fn order_report(poll: Poll) -> List<Text> {
+  heading = recheck.coverage(poll) + [""]
+  if not poll.batches.any(batch => batch.verdict is :agreed(_)) {
+    return heading + ["There is no order yet, as no ballots are counted."]
+  }
+
+  totals = batches.totals(poll.batches)
+  placed = order.of_totals(totals, poll.project_count())
+  best_first = List
+    .filled_by(poll.project_count(), at => Project(at))
+    .sorted_by(project => placed.place(project))
+
+  heading
+    + standings(poll, placed, best_first)
+    + ["", winner_line(poll, totals, best_first[0])]
+    + tie_lines(placed, best_first)
+}
+
+fn standings(poll: Poll, placed: Order, best_first: [Project]) -> List<Text> {
+  var rows: List<List<Text>> = [["Place", "No.", "Project"]]
+  for project in best_first {
+    mark = if sharing_place(placed, project).is_empty() { " " } else { "=" }
+    rows.push(["{placed.place(project)}{mark}", "{project + 1}", poll.titles[project]])
+  }
+
+  table_lines(rows, [:right, :right, :left])
+}
+
+fn winner_line(poll: Poll, totals: Totals, leader: Project) -> Text {
+  for other in 0..poll.project_count() {
+    if other != leader and not totals.beats(leader, other) {
+      return "No project beats every other head to head."
+    }
+  }
+
+  "Project {leader + 1} beats every other head to head."
+}
+
+fn sharing_place(placed: Order, project: Project) -> List<Project> {
+  placed.tied_with(project).filter(other => placed.place(other) == placed.place(project))
+}
+
+// Each tie is reported once, under the first of its projects.
+fn tie_lines(placed: Order, best_first: [Project]) -> List<Text> {
+  var lines = List<Text>()
+  for project in best_first {
+    place = placed.place(project)
+    sharing = sharing_place(placed, project)
+    if sharing.first() is some(next) and project < next {
+      lines.push("Tie: projects {numbers([project] + sharing)} share place {place}.")
+    }
+
+    lower = placed.tied_with(project).filter(other => placed.place(other) > place)
+    if not lower.is_empty() {
+      lines.push(
+        "Tie: project {project + 1} ties with {numbers(lower)}, placed lower only by losses to others."
+      )
+    }
+  }
+
+  if lines.is_empty() { ["There are no ties."] } else { lines }
+}
+
+fn numbers(projects: [Project]) -> Text { projects.map(project => "{project + 1}").join(", ") }
+
+pub fn table_lines(rows: [List<Text>], alignments: [unicode.Align]) -> List<Text> {
+  unicode.format_table(rows, alignments).lines().map(line => "{line}")
+}

@@ -10,8 +10,9 @@ import ./results
 // Counts a town's ranked ballots head to head. POLL is a folder that has projects.txt, and each
 // batch of ballots entered twice, as first/NAME.txt and second/NAME.txt.
 type Command =
-  | check(poll: cli.File)  // list the disagreements to recheck
-  | count(poll: cli.File)  // print the order of the projects, and any ties
+  | check(poll: cli.File)   // list the disagreements to recheck
+  | count(poll: cli.File)   // print the order of the projects, and any ties
+  | totals(poll: cli.File)  // print the head-to-head totals of every pair
 
 Command is cli.Cli
 
@@ -21,7 +22,7 @@ const exit_output_lost: u8 = 3
 
 fn Command.folder(self) -> Path {
   match self {
-    :check(poll) | :count(poll) => poll.path()
+    :check(poll) | :count(poll) | :totals(poll) => poll.path()
   }
 }
 
@@ -29,6 +30,7 @@ fn report(command: Command, poll: Poll) -> List<Text> {
   match command {
     :check(_) => recheck.report(poll)
     :count(_) => results.order_report(poll)
+    :totals(_) => results.totals_report(poll)
   }
 }
 

@@ -72,6 +72,32 @@ fn tie_lines(placed: Order, best_first: [Project]) -> List<Text> {
 
 fn numbers(projects: [Project]) -> Text { projects.map(project => "{project + 1}").join(", ") }
 
+// Forty columns wouldn't fit on a page, so the table is cut into bands.
+const columns_per_band = 10
+
+pub fn totals_report(poll: Poll) -> List<Text> {
+  totals = batches.totals(poll.batches)
+  count = poll.project_count()
+
+  var lines = recheck.coverage(poll)
+  lines.push("")
+  lines.push("Each cell counts the ballots that prefer its row's project to its column's.")
+  for start in 0..count by columns_per_band {
+    columns = List.filled_by(min(columns_per_band, count - start), at => Project(start + at))
+    var rows: List<List<Text>> = [["No."] + columns.map(b => "{b + 1}")]
+    for a in 0..count {
+      rows.push(
+        ["{a + 1}"] + columns.map(b => if a == b { "-" } else { "{totals.preferring[a][b]}" })
+      )
+    }
+
+    lines.push("")
+    lines.append(table_lines(rows, [unicode.Align.right; columns_per_band + 1]))
+  }
+
+  lines
+}
+
 pub fn table_lines(rows: [List<Text>], alignments: [unicode.Align]) -> List<Text> {
   unicode.format_table(rows, alignments).lines().map(line => "{line}")
 }

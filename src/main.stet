@@ -3,9 +3,11 @@ import cli
 import io
 import printf
 import system
+import ./batches { Batch }
 import ./polls { Poll }
 import ./recheck
 import ./results
+import ./sheets { Pair }
 
 // Counts a town's ranked ballots head to head. POLL is a folder that has projects.txt, and each
 // batch of ballots entered twice, as first/NAME.txt and second/NAME.txt.
@@ -13,8 +15,18 @@ type Command =
   | check(poll: cli.File)   // list the disagreements to recheck
   | count(poll: cli.File)   // print the order of the projects, and any ties
   | totals(poll: cli.File)  // print the head-to-head totals of every pair
+  // print hand-count sheets for projects A and B
+  | sheets(poll: cli.File, a: Int, b: Int, SheetOptions)
+
+data SheetOptions {
+  batch: Text?,  // print only this batch's sheet
+}
 
 Command is cli.Cli
+SheetOptions is cli.Cli { batch as "--batch NAME" }
+
+// The command line names something that the poll doesn't have.
+type BadRequest { message: Text }
 
 const exit_provisional: u8 = 1
 const exit_bad_input: u8 = 2
@@ -22,7 +34,7 @@ const exit_output_lost: u8 = 3
 
 fn Command.folder(self) -> Path {
   match self {
-    :check(poll) | :count(poll) | :totals(poll) => poll.path()
+    :check(poll) | :count(poll) | :totals(poll) | :sheets(poll, _, _, _) => poll.path()
   }
 }
 
@@ -31,7 +43,27 @@ fn report(command: Command, poll: Poll) -> List<Text> {
     :check(_) => recheck.report(poll)
     :count(_) => results.order_report(poll)
     :totals(_) => results.totals_report(poll)
+    :sheets(_, a, b, options) =>
+      sheets.report(poll, chosen_batches(poll, options.batch), chosen_pair(poll, a, b))
   }
+}
+
+fn chosen_pair(poll: Poll, a: Int, b: Int) -> Pair {
+  for number in [a, b] {
+    if not (1 <= number <= poll.project_count()) {
+      fail BadRequest { message: "there is no project {number}" }
+    }
+  }
+
+  if a == b { fail BadRequest { message: "name two different projects" } }
+  Pair { a: a - 1, b: b - 1 }
+}
+
+fn chosen_batches(poll: Poll, wanted: Text?) -> [Batch] {
+  name = wanted else return poll.batches
+  at = poll.batches.find_where(batch => batch.name == name)
+    else fail BadRequest { message: "there is no batch {name}" }
+  poll.batches[at..at + 1]
 }
 
 // Titles and file names are other people's text, which mustn't be able to redraw the terminal.
@@ -54,6 +86,7 @@ fn main() -> u8 {
     }
   }
 
-  print(report(command, poll)) catch e { return stop(exit_output_lost, "output was lost: {e}") }
+  lines = report(command, poll) catch e { return stop(exit_bad_input, e.message) }
+  print(lines) catch e { return stop(exit_output_lost, "output was lost: {e}") }
   if poll.is_settled() { 0 } else { exit_provisional }
 }

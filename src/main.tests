@@ -175,6 +175,58 @@ test "a wide table of totals is cut into bands" with scenarios {
   })
 }
 
+test "a batch's sheet" with scenarios {
+  with_poll(() => {
+    expect run_command("sheets poll 3 1 --batch west") == printed(0, """
+      Counted: 9 ballots in 2 batches.
+
+      - - - - - - - - - - - - - - - - - - - - - - - - - - - - - - - - - - - cut
+      Batch west: 3 (Library) against 1 (Roof)
+      Sort the ballots into three piles. A ranked project is above an unranked one.
+      If both are unranked, or they share a rank, neither is above.
+
+      Pile       Count  By hand
+      3 above 1      2  _______
+      1 above 3      1  _______
+      Neither        1  _______
+      All            4  _______
+
+      Ballots in the pile "3 above 1":
+        2 3
+
+      Ballots in the pile "1 above 3":
+        1
+
+      Ballots in the pile "Neither":
+        4
+
+      Checked by ____________________ and ____________________
+      """)
+  })
+}
+
+test "every batch has a sheet, unless it's held out" with scenarios {
+  with_poll(() => {
+    write_file("poll/first/north.txt", "batch north\n1: 1")
+    outcome = run_command("sheets poll 1 2")
+    expect outcome.exit_code == 1
+    expect outcome.stdout.lines().filter(line => line.starts_with("Batch ")) == [
+      "Batch east: 1 (Roof) against 2 (Dam)",
+      "Batch north is held out, so it has no sheet.",
+      "Batch west: 1 (Roof) against 2 (Dam)",
+    ]
+  })
+}
+
+test "a sheet needs two of the poll's projects, and one of its batches" with scenarios {
+  with_poll(() => {
+    expect run_command("sheets poll 0 1") == refused("there is no project 0")
+    expect run_command("sheets poll 1 4") == refused("there is no project 4")
+    expect run_command("sheets poll 2 2") == refused("name two different projects")
+    expect run_command("sheets poll 1 2 --batch north") == refused("there is no batch north")
+  })
+}
+
 test "a poll that can't be read is refused" with scenarios {
   with_poll(() => {
     expect run_command("check x") == refused(`"x/projects.txt": no such file or folder`)

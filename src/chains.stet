@@ -108,3 +108,27 @@ inline fn raise_row(edit row: [Size; max_projects], to_stop: Size, onward: [Size
 
   for b in 0..max_projects { row[b] = max(row[b], min(to_stop, onward[b])) }
 }
+
+// Returns the projects of a strongest chain, from start to end, or none if there is no chain. Of
+// equally strong chains it takes a shortest, which leaves the fewest wins to check by hand.
+pub fn Chains.example(self, totals: Totals, start: Project, end: Project) -> List<Project>? {
+  require start != end
+
+  needed = @strength[start][end]
+  if needed == 0 { return none }
+
+  var waiting = Deque<List<Project>>(), seen = Set.of([start])
+  waiting.push_back([start])
+  while waiting.pop_front() is some(chain) {
+    last = chain[chain.size - 1]
+    if last == end { return chain }
+
+    for next in 0..@project_count {
+      if seen.has(next) or win_strength(totals, last, next) < needed { continue }
+      seen.add(next)
+      waiting.push_back(chain + [next])
+    }
+  }
+
+  panic("these chains weren't found from these totals")
+}

@@ -54,3 +54,21 @@ test "a chain through all forty projects is as strong as its weakest win" {
   expect chains.strength[39][0] == 3 and chains.strength[39][17] == 100
   expect chains.strength[0][39] == 0
 }
+
+test "an example chain joins its ends, and is as strong as the strongest" (
+  small: samples.SmallTotals,
+) {
+  totals = samples.widened(small)
+  chains = strongest(totals, 6)
+  for end in 1..6 {
+    expected = strongest_by_search(totals, [0], end)
+    chain = chains.example(totals, 0, end) else {
+      expect expected == 0
+      continue
+    }
+
+    expect chain.first() == 0 and chain.last() == end
+    wins = List.filled_by(chain.size - 1, at => win_strength(totals, chain[at], chain[at + 1]))
+    expect wins.min() == expected
+  }
+}

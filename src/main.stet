@@ -4,6 +4,7 @@ import io
 import printf
 import system
 import ./batches { Batch }
+import ./pairs
 import ./polls { Poll }
 import ./recheck
 import ./results
@@ -12,9 +13,10 @@ import ./sheets { Pair }
 // Counts a town's ranked ballots head to head. POLL is a folder that has projects.txt, and each
 // batch of ballots entered twice, as first/NAME.txt and second/NAME.txt.
 type Command =
-  | check(poll: cli.File)   // list the disagreements to recheck
-  | count(poll: cli.File)   // print the order of the projects, and any ties
-  | totals(poll: cli.File)  // print the head-to-head totals of every pair
+  | check(poll: cli.File)                 // list the disagreements to recheck
+  | count(poll: cli.File)                 // print the order of the projects, and any ties
+  | totals(poll: cli.File)                // print the head-to-head totals of every pair
+  | pair(poll: cli.File, a: Int, b: Int)  // explain the result between projects A and B
   // print hand-count sheets for projects A and B
   | sheets(poll: cli.File, a: Int, b: Int, SheetOptions)
 
@@ -34,7 +36,8 @@ const exit_output_lost: u8 = 3
 
 fn Command.folder(self) -> Path {
   match self {
-    :check(poll) | :count(poll) | :totals(poll) | :sheets(poll, _, _, _) => poll.path()
+    :check(poll) | :count(poll) | :totals(poll) | :pair(poll, _, _) | :sheets(poll, _, _, _) =>
+      poll.path()
   }
 }
 
@@ -43,6 +46,7 @@ fn report(command: Command, poll: Poll) -> List<Text> {
     :check(_) => recheck.report(poll)
     :count(_) => results.order_report(poll)
     :totals(_) => results.totals_report(poll)
+    :pair(_, a, b) => pairs.report(poll, chosen_pair(poll, a, b))
     :sheets(_, a, b, options) =>
       sheets.report(poll, chosen_batches(poll, options.batch), chosen_pair(poll, a, b))
   }

@@ -227,6 +227,54 @@ test "a sheet needs two of the poll's projects, and one of its batches" with sce
   })
 }
 
+test "pair shows how a chain can outweigh a direct win" with scenarios {
+  with_poll(() => {
+    expect run_command("pair poll 3 1") == printed(0, """
+      Counted: 9 ballots in 2 batches.
+
+      3 (Library) against 1 (Roof)
+
+      Batch  3 above 1  1 above 3  Neither
+      east           2          2        1
+      west           2          1        1
+      Total          4          3        2
+
+      The strongest chain from 3 to 1 has strength 4:
+        3 beats 1 by 4 to 3
+      The strongest chain from 1 to 3 has strength 5:
+        1 beats 2 by 6 to 2
+        2 beats 3 by 5 to 3
+
+      Project 1 has the stronger chain, so it's placed above 3.
+      """)
+  })
+}
+
+test "pair reports a tie, and leaves out held batches" with scenarios {
+  with_poll(() => {
+    write_file("poll/second/west.txt", "")
+    expect run_command("pair poll 1 2").stdout.ends_with("so it's placed above 2.\n")
+
+    write_file("poll/projects.txt", "1 Roof\n2 Dam\n3 Library\n4 Pier\n5 Park\n")
+    expect run_command("pair poll 4 5") == printed(1, """
+      Counted: 5 ballots in 1 batch.
+      Held out for rechecking: batch west.
+      The count is PROVISIONAL until that is resolved.
+
+      4 (Pier) against 5 (Park)
+
+      Batch  4 above 5  5 above 4  Neither
+      east           0          0        5
+      Total          0          0        5
+
+      No chain of wins leads from 4 to 5.
+      No chain of wins leads from 5 to 4.
+
+      Neither has the stronger chain, so they are tied.
+      """)
+  })
+}
+
 test "a poll that can't be read is refused" with scenarios {
   with_poll(() => {
     expect run_command("check x") == refused(`"x/projects.txt": no such file or folder`)

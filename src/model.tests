@@ -1,0 +1,132 @@
+// Runs the real main on generated polls, and compares what it prints with a plain model that's
+// written from the spec and shares no code with the program.
+import server/scenarios { run_command, write_file }
+import ./main
+
+const projects = 4
+
+// The rank that a voter wrote beside each project, or 0 for an empty box.
+type Mark = Int where 0 <= it <= 3
+type Paper = [Mark; projects]
+type Papers = List<Paper> where 1 <= it.size <= 6
+
+type SecondEntry = correct | also_correct | missing | one_changed | last_skipped
+data Bundle { papers: Papers, second: SecondEntry }
+type Bundles = List<Bundle> where 1 <= it.size <= 4
+
+fn typed(paper: Paper) -> Text {
+  groups = [1, 2, 3]
+    .map(mark => all_projects().filter(project => paper[project] == mark))
+    .filter(group => not group.is_empty())
+    .map(group => group.map(project => "{project + 1}").join("="))
+  if groups.is_empty() { "blank" } else { groups.join(" ") }
+}
+
+fn all_projects() -> List<Int> { List.filled_by(projects, project => project) }
+
+fn write_entry(folder: Str, name: Int, papers: [Paper]) {
+  var text = "batch {name}\n"
+  for at, paper in papers { text.add("{at + 1}: {typed(paper)}\n") }
+  write_file("poll/{folder}/{name}.txt", text)
+}
+
+// Returns the ballots that should be counted.
+fn write_poll(bundles: [Bundle]) -> List<Paper> {
+  write_file("poll/projects.txt", "1 P\n2 P\n3 P\n4 P\n")
+  write_file("poll/second/.keep", "")
+
+  var counted = List<Paper>()
+  for name, bundle in bundles {
+    write_entry("first", name, bundle.papers)
+    var second: List<Paper> = copy bundle.papers
+    match bundle.second {
+      :correct | :also_correct => counted.extend(bundle.papers)
+      :missing => continue
+      :one_changed => second[0][0] = if second[0][0] == 0 { 1 } else { 0 }
+      :last_skipped => second.truncate(second.size - 1)
+    }
+
+    write_entry("second", name, second)
+  }
+
+  counted
+}
+
+fn votes(papers: [Paper], a: Int, b: Int) -> Int {
+  papers.count(paper => paper[a] != 0 and (paper[b] == 0 or paper[a] < paper[b]))
+}
+
+fn strength(papers: [Paper], start: Int, end: Int, unvisited: [Int]) -> Int {
+  var best = 0
+  for next in unvisited {
+    win = votes(papers, start, next)
+    if next == start or win <= votes(papers, next, start) { continue }
+
+    rest = unvisited.filter(other => other != start and other != next)
+    best = max(best, if next == end { win } else { min(win, strength(papers, next, end, rest)) })
+  }
+
+  best
+}
+
+fn is_above(papers: [Paper], a: Int, b: Int) -> Bool {
+  strength(papers, a, b, all_projects()) > strength(papers, b, a, all_projects())
+}
+
+fn expected_totals(papers: [Paper]) -> List<Text> {
+  all_projects().map(a => {
+    cells = all_projects().map(b => if a == b { "-" } else { "{votes(papers, a, b)}" })
+    "{a + 1} {cells.join(" ")}"
+  })
+}
+
+// Takes the unbeaten projects from those that are left, until none are.
+fn expected_order(papers: [Paper]) -> List<Text> {
+  var lines: List<Text> = ["Place No. Project"], ties = List<Text>(), left = all_projects()
+  while not left.is_empty() {
+    place = projects - left.size + 1
+    best = left.filter(b => not left.any(a => is_above(papers, a, b)))
+    left.retain(project => not best.has(project))
+    if best.size > 1 {
+      ties.push("Tie: projects {listed(best)} share place {place}.")
+    }
+
+    for a in best {
+      lines.push("{place}{if best.size > 1 { "=" } else { "" }} {a + 1} P")
+      lower = left.filter(b => not is_above(papers, a, b))
+      if not lower.is_empty() {
+        ties.push(
+          "Tie: project {a + 1} ties with {listed(lower)}, placed lower only by losses to others."
+        )
+      }
+    }
+  }
+
+  winner = all_projects()
+    .find_where(a => all_projects().all(b => a == b or votes(papers, a, b) > votes(papers, b, a)))
+  subject = if winner is some(project) { "Project {project + 1}" } else { "No project" }
+  lines.append(["", "{subject} beats every other head to head."])
+  if ties.is_empty() { ties.push("There are no ties.") }
+  lines + ties
+}
+
+fn listed(some_projects: [Int]) -> Text { some_projects.map(project => "{project + 1}").join(", ") }
+
+// The last lines that a command prints, without the spaces that line up their columns.
+fn last_lines(arguments: Str, count: Size) -> List<Text> {
+  run_command(arguments).stdout.lines().last_items(count).map(line => line.words().list().join(" "))
+}
+
+test "the totals, the order and the ties match a plain model" (bundles: Bundles) with scenarios {
+  scenarios.run(main.main, autostart: false, () => {
+    counted = write_poll(bundles)
+    is_settled = bundles.all(bundle => bundle.second is :correct | :also_correct)
+    expect run_command("check poll").exit_code == if is_settled { 0 } else { 1 }
+    expect last_lines("totals poll", projects) == expected_totals(counted)
+
+    if not counted.is_empty() {
+      expected = expected_order(counted)
+      expect last_lines("count poll", expected.size) == expected
+    }
+  })
+}

@@ -1,0 +1,101 @@
+#!/usr/bin/env python3
+"""Counts a large town's poll with the built program, $PROGRAM, and again here, plainly.
+
+This is what tries the real vector instructions, on all forty projects. It runs in an empty folder.
+"""
+import operator
+import os
+import random
+import subprocess
+
+PROJECTS = range(40)
+BALLOTS = 50_000
+UNRANKED = 99
+rng = random.Random(2027)
+
+
+def random_ballot():
+    """Returns each project's rank, and the ballot as it's typed."""
+    chosen = rng.sample(PROJECTS, rng.choice([0, 3, 10, 25, 40, 40]))
+    ranks, typed, rank = [UNRANKED] * len(PROJECTS), "", 0
+    for project in chosen:
+        if typed and rng.random() < 0.1:
+            typed += f"={project + 1}"
+        else:
+            typed += f" {project + 1}"
+            rank += 1
+        ranks[project] = rank
+    return ranks, typed or " blank"
+
+
+def write_entry(folder, name, lines):
+    with open(f"poll/{folder}/{name}.txt", "w") as file:
+        file.write(f"batch {name}\n")
+        file.writelines(f"{at + 1}:{line}\n" for at, line in enumerate(lines))
+
+
+def write_poll():
+    """Disputes every tenth batch, and returns the ballots of the others."""
+    os.makedirs("poll/first")
+    os.makedirs("poll/second")
+    with open("poll/projects.txt", "w") as file:
+        file.writelines(f"{project + 1} Project\n" for project in PROJECTS)
+
+    counted, name = [], 0
+    while len(counted) < BALLOTS:
+        name += 1
+        batch = [random_ballot() for _ in range(rng.choice([1, 50, 50, 255, 256, 700]))]
+        lines = [typed for _, typed in batch]
+        write_entry("first", name, lines)
+        if name % 10 == 0:
+            lines[-1] = " 1" if lines[-1] != " 1" else " 2"
+        else:
+            counted += [ranks for ranks, _ in batch]
+        write_entry("second", name, lines)
+    return counted
+
+
+def run(*arguments):
+    """Returns the words of each line that the program prints."""
+    done = subprocess.run([os.environ["PROGRAM"], *arguments], capture_output=True, text=True)
+    assert (done.returncode, done.stderr) == (1, ""), done
+    return [line.split() for line in done.stdout.splitlines()]
+
+
+def printed_totals():
+    totals = [[] for _ in PROJECTS]
+    for words in run("totals", "poll"):
+        if words and words[0].isdigit():
+            totals[int(words[0]) - 1] += [0 if word == "-" else int(word) for word in words[1:]]
+    return totals
+
+
+def plain_places(totals):
+    strength = [[totals[a][b] * (totals[a][b] > totals[b][a]) for b in PROJECTS] for a in PROJECTS]
+    for stop in PROJECTS:
+        for a in PROJECTS:
+            for b in PROJECTS:
+                strength[a][b] = max(strength[a][b], min(strength[a][stop], strength[stop][b]))
+
+    places = {}
+    while left := [project for project in PROJECTS if project not in places]:
+        best = [b for b in left if all(strength[a][b] <= strength[b][a] for a in left)]
+        places.update(dict.fromkeys(best, len(places) + 1))
+    return places
+
+
+counted = write_poll()
+columns = list(zip(*counted))
+totals = [[sum(map(operator.lt, a, b)) for b in columns] for a in columns]
+assert printed_totals() == totals
+
+standings = [words for words in run("count", "poll") if words[2:] == ["Project"]][1:]
+assert {int(number) - 1: int(place.rstrip("=")) for place, number, _ in standings} == plain_places(totals)
+
+assert run("check", "poll")[0] == "Batch 10 is held out:".split()
+
+expected = [totals[39][0], totals[0][39], len(counted) - totals[39][0] - totals[0][39]]
+assert ["Total", *map(str, expected)] in run("pair", "poll", "40", "1")
+
+sheet_rows = [words for words in run("sheets", "poll", "40", "1") if words[-1:] == ["_______"]]
+assert [sum(int(words[-2]) for words in sheet_rows[pile::4]) for pile in range(3)] == expected

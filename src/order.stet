@@ -36,6 +36,15 @@ pub spec fn beats_every_other(
 pub fn of_totals(totals: Totals, project_count: ProjectCount) -> Order {
   claim result.chains == chains.strongest(totals, project_count)
 
+  // A project with the stronger chain against another has the better place.
+  claim every a in 0..project_count {
+    every b in 0..project_count {
+      if result.chains.strength[a][b] > result.chains.strength[b][a] {
+        result.place(a) < result.place(b)
+      }
+    }
+  }
+
   // A project that beats every other head to head comes first, alone.
   claim every winner: Project {
     if beats_every_other(totals, project_count, winner) {
@@ -45,7 +54,9 @@ pub fn of_totals(totals: Totals, project_count: ProjectCount) -> Order {
 
   strongest = chains.strongest(totals, project_count)
   proof winners_outrank_all(totals, project_count)
-  Order { tiers: tiers_of(strongest), chains: strongest }
+  tiers = tiers_of(strongest)
+  proof places_follow_tiers(tiers)
+  Order { tiers, chains: strongest }
 }
 
 // Starts every project in tier 1, and moves down those that another in the same tier outranks.

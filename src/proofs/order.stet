@@ -99,3 +99,19 @@ proof fn winners_outrank_all(totals: Totals, count: ProjectCount) {
     winner_outranks(totals, count, winner, other)
   }
 }
+
+proof fn fewer_are_above(tiers: [Size], better: Int, worse: Int) {
+  require better < worse
+  claim tiers.count(tier => tier < better) + tiers.count(tier => tier == better)
+    <= tiers.count(tier => tier < worse)
+}
+
+proof fn places_follow_tiers(tiers: [Size]) {
+  claim every a: Project, b: Project {
+    if max(a, b) < tiers.size and tiers[a] < tiers[b] {
+      tiers.count(tier => tier < tiers[a]) < tiers.count(tier => tier < tiers[b])
+    }
+  } by {
+    fewer_are_above(tiers, tiers[a], tiers[b])
+  }
+}

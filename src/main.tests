@@ -282,6 +282,16 @@ test "a poll that can't be read is refused" with scenarios {
     write_file("poll/projects.txt", "1 Roof\n3 Library\n")
     expect run_command("check poll")
       == refused("projects.txt line 2: expected the number 2, a space and a title")
+
+    write_file("poll/projects.txt", "1 Roof\n")
+    expect run_command("check poll")
+      == refused("projects.txt lists 1 project, but a poll has from 2 to 40")
+  })
+}
+
+test "a command is needed" with scenarios {
+  with_poll(() => {
+    expect run_command("") == refused("a command is needed (see --help)")
   })
 }
 

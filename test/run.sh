@@ -29,6 +29,11 @@ printf 'batch 1\n1: 2 1\n' > poll/second/1.txt
 expect_exit 0 "$PROGRAM" check poll
 expect_text out 'Counted: 1 ballot in 1 batch.'
 
+if [ -w /dev/full ]; then
+  expect_exit 3 sh -c '"$PROGRAM" count poll > /dev/full'
+  expect_text err 'output was lost'
+fi
+
 expect_exit 2 "$PROGRAM" check missing
 expect_text err 'no such file or folder'
 

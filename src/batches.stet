@@ -64,11 +64,7 @@ pub fn totals(batches: [Batch]) -> Totals {
   }
 
   var counted = Totals {}
-  for at, batch in batches {
-    invariant every a: Project, b: Project {
-      counted.preferring[a][b] == batches[..at].sum(each => share_of_total(each, a, b))
-    }
-
+  for batch in batches {
     if batch.verdict is :agreed(agreed) { counted.add(agreed) }
   }
 

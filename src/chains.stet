@@ -73,8 +73,6 @@ fn direct_wins(totals: Totals) -> PairTable {
 
   var wins: PairTable = [[0; max_projects]; max_projects]
   for row in 0..max_projects {
-    invariant every a: Project, b: Project { a >= row or wins[a][b] == link(totals, a, b) }
-
     var strengths: [Size; max_projects] = [0; max_projects]
     for b in 0..max_projects { strengths[b] = win_strength(totals, row, b) }
     wins[row] = strengths
@@ -92,11 +90,6 @@ inline fn allow_stop(edit strength: PairTable, stop: Project) {
 
   onward = strength[stop]
   for row in 0..max_projects {
-    invariant every a: Project, b: Project {
-      strength[a][b]
-        == if a < row { with_stop(old strength, stop, a, b) } else { (old strength)[a][b] }
-    }
-
     to_stop = strength[row][stop]
     raise_row(edit strength[row], to_stop, onward)
   }

@@ -63,7 +63,7 @@ pub fn of_totals(totals: Totals, project_count: ProjectCount) -> Order {
 fn tiers_of(strongest: Chains) -> List<Size> {
   claim terminates
   claim result.size == strongest.project_count
-  claim every tier in result { tier >= 1 }
+  claim every tier in result { 1 <= tier < result.size + 2 }
   claim is_settled_above(strongest, result, result.size + 2)
   claim only_outranked_are_moved(strongest, result)
 

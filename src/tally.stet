@@ -18,11 +18,6 @@ pub fn Totals.add(edit self, ballots: [Ballot]) {
 
   var at: Size = 0
   while at < ballots.size {
-    invariant every a: Project, b: Project {
-      @preferring[a][b]
-        == (old @preferring)[a][b] + ballots[..at].count(ballot => ballot.prefers(a, b))
-    }
-
     end = min(at + block_size, ballots.size)
     add_block(edit @preferring, ballots[at..end])
     at = end
@@ -35,15 +30,7 @@ simd fn add_block(edit preferring: PairTable, block: [Ballot]) {
     preferring[a][b] == (old preferring)[a][b] + block.count(ballot => ballot.prefers(a, b))
   }
 
-  for row in 0..max_projects {
-    invariant every a: Project, b: Project {
-      preferring[a][b]
-        == (old preferring)[a][b]
-          + if a < row { block.count(ballot => ballot.prefers(a, b)) } else { 0 }
-    }
-
-    add_row(edit preferring[row], count_against_all(block, row))
-  }
+  for row in 0..max_projects { add_row(edit preferring[row], count_against_all(block, row)) }
 }
 
 inline fn add_row(edit row: [Size; max_projects], counts: [u8; lanes]) {
@@ -58,9 +45,7 @@ inline fn count_against_all(block: [Ballot], a: Project) -> [u8; lanes] {
   claim every b: Project { result[b] == block.count(ballot => ballot.prefers(a, b)) }
 
   var counts = [u8(0); lanes]
-  for at, ballot in block {
-    invariant every b: Project { counts[b] == block[..at].count(each => each.prefers(a, b)) }
-
+  for ballot in block {
     // A block is too small for a counter to wrap, and `+` would test every lane for it.
     rank = ballot.ranks[a]
     for b in 0..lanes {

@@ -58,9 +58,6 @@ proof fn weakest_of_joined(totals: Totals, a: Int, front: [Int], stop: Int, back
 
   if front.size > 0 {
     weakest_of_joined(totals, front[0], front[1..], stop, back, b)
-    prove (front + [stop] + back)[1..] == front[1..] + [stop] + back
-  } else {
-    prove (front + [stop] + back)[1..] == back
   }
 }
 
@@ -86,8 +83,6 @@ proof fn route_exists(totals: Totals, limit: Int, a: Int, b: Int) {
   }
 
   best_stops_are_that_strong(totals, limit, a, b)
-  best = Route { stops: best_stops(totals, limit, a, b) }
-  prove stays_within(best, limit)
 }
 
 proof fn best_is_strongest(totals: Totals, limit: Int) {

@@ -29,6 +29,7 @@ spec fn rivals_above(strongest: Chains, b: Project) -> Int {
   rivals_below(strongest, b, strongest.project_count)
 }
 
+// This follows from joining the chains, and is the reason that Schulze's rule gives an order.
 proof fn outranking_is_transitive(strongest: Chains, a: Project, b: Project, c: Project) {
   require max(a, max(b, c)) < strongest.project_count
   claim if strongest.outranks(a, b) and strongest.outranks(b, c) { strongest.outranks(a, c) }
@@ -41,6 +42,7 @@ proof fn has_fewer_rivals(strongest: Chains, a: Project, b: Project, limit: Proj
   claim rivals_below(strongest, a, limit) + Int(a < limit) <= rivals_below(strongest, b, limit)
 
   if limit > 0 {
+    // Whatever outranks a also outranks b.
     has_fewer_rivals(strongest, a, b, limit - 1)
     outranking_is_transitive(strongest, limit - 1, a, b)
   }
@@ -52,6 +54,7 @@ proof fn outranking_has_no_circles(strongest: Chains) {
       rivals_above(strongest, a) < rivals_above(strongest, b)
     }
   } by {
+    // b has all of a's rivals, and a as well. So no project can be moved down forever.
     has_fewer_rivals(strongest, a, b, strongest.project_count)
   }
 }
@@ -78,9 +81,6 @@ proof fn winner_outranks(totals: Totals, count: ProjectCount, winner: Project, o
   require beats_every_other(totals, count, winner), other < count, other != winner
   claim chains.strongest(totals, count).outranks(winner, other)
 
-  direct = chains.Route { stops: [] }
-  prove chains.stays_within(direct, count)
-  prove chains.weakest_win(totals, winner, direct.stops, other) > 0
   prove every route: chains.Route {
     if chains.stays_within(route, count) {
       chains.weakest_win(totals, other, route.stops, winner) <= 0
@@ -100,18 +100,10 @@ proof fn winners_outrank_all(totals: Totals, count: ProjectCount) {
   }
 }
 
-proof fn fewer_are_above(tiers: [Size], better: Int, worse: Int) {
-  require better < worse
-  claim tiers.count(tier => tier < better) + tiers.count(tier => tier == better)
-    <= tiers.count(tier => tier < worse)
-}
-
 proof fn places_follow_tiers(tiers: [Size]) {
   claim every a: Project, b: Project {
     if max(a, b) < tiers.size and tiers[a] < tiers[b] {
       tiers.count(tier => tier < tiers[a]) < tiers.count(tier => tier < tiers[b])
     }
-  } by {
-    fewer_are_above(tiers, tiers[a], tiers[b])
   }
 }

@@ -16,3 +16,20 @@
 5. A project that has the stronger chain of wins against another is placed above it.
 6. A true tie is reported, and never broken by a project's number.
 7. A hand-count sheet shows the same numbers that went into the result.
+
+## Other rules
+- Entries agree if they give the same rankings. Spacing, comments and `3=1` for `1=3` don't matter,
+  but typing a last choice that the other volunteer left out does.
+- A batch is also held if an entry is missing, has no ballots, or has a mistake, even one that both
+  share: a wrong heading, an unreadable line, an unknown or repeated project, or a ballot whose
+  number doesn't follow the one before.
+- There's no mark for a spoiled ballot. The clerk decides what it says, or has it entered as `blank`.
+- In first/ and second/, hidden files are passed over. Any other name that doesn't end in `.txt` is
+  reported, and makes the count provisional. Both folders have to exist.
+- The projects that no stronger chain beats share first place, then the same is asked of the rest.
+  Places skip after a tie, as in 1, 2, 2, 4.
+- A project can tie with two others although one of those has the stronger chain against the other.
+  That tie is reported too, though the places differ.
+- With no agreed batch, no order is printed.
+- Of equally strong chains, `pair` shows one with the fewest wins.
+- Control characters in titles and file names are printed as U+FFFD.

@@ -64,5 +64,5 @@ ballot numbers on a sheet, and turning all of the above into printed reports. Th
 the printed totals, order and ties with a plain model on generated polls, and the built program
 with a count in Python on 50,000 ballots and forty projects.
 
-Nothing can catch a slip that both volunteers make alike, or a second entry that was copied from
-the first. That's what the hand-count sheets are for.
+The program can't catch a slip that both volunteers make alike, or a second entry that was copied
+from the first. That's what the hand-count sheets are for.

@@ -6,14 +6,11 @@ pub const max_projects = 40  // The spec's poll has forty.
 pub type Project = Int where 0 <= it < max_projects
 pub type ProjectCount = Int where 0 <= it <= max_projects
 
-// A ballot is padded to a whole number of vectors. A row of 40 would be compared a byte at a time.
-pub const lanes = 64
-
 // The largest i8, so that an unranked project compares below every ranked one.
 const unranked: i8 = 127
 
 // A lower rank is better. Ranks are signed because AVX2 compares signed bytes in one instruction.
-pub data Ballot { ranks: [i8; lanes] = [unranked; lanes] }
+pub data Ballot { ranks: [i8; max_projects] = [unranked; max_projects] }
 
 // Returns none if the voter left the project unranked.
 pub fn Ballot.rank(self, project: Project) -> Int? {

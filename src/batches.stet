@@ -1,7 +1,7 @@
 // Compares the two entries of a batch, and keeps a batch out of the totals until they agree.
 import ./ballots { Ballot, Project }
 import ./entries { Entry }
-import ./tally { Totals }
+import ./tally { Tally, Totals }
 
 pub data Batch { name: Text, verdict: Verdict }
 
@@ -59,14 +59,14 @@ pub spec fn share_of_total(batch: Batch, a: Project, b: Project) -> Int {
 
 pub fn totals(batches: [Batch]) -> Totals {
   // Each total is a plain count of the agreed batches, and a held batch adds nothing.
-  claim every a: Project, b: Project {
+  tested claim every a: Project, b: Project {
     result.preferring[a][b] == batches.sum(batch => share_of_total(batch, a, b))
   }
 
-  var counted = Totals {}
+  var counted = Tally.new()
   for batch in batches {
     if batch.verdict is :agreed(agreed) { counted.add(agreed) }
   }
 
-  counted
+  counted.totals()
 }

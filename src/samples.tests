@@ -1,12 +1,12 @@
 // Polls that the tests of several modules share.
 import ./ballots { Ballot }
-import ./tally { Totals }
+import ./tally { Tally, Totals }
 
 // Each ranking comes with the number of voters who cast it.
 pub fn totals_of(votes: [(Int, Str)]) -> Totals {
-  var totals = Totals {}
-  for (voters, typed) in votes { totals.add(List.filled(voters, ballots.parse(typed, 40))) }
-  totals
+  var counted = Tally.new()
+  for (voters, typed) in votes { counted.add(List.filled(voters, ballots.parse(typed, 40))) }
+  counted.totals()
 }
 
 // The 45 voters of the method's usual textbook example, with A to E as 1 to 5. Nobody beats all

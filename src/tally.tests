@@ -13,9 +13,9 @@ fn plain_totals(cast: [Ballot]) -> Totals {
 }
 
 fn totals_of(cast: [Ballot]) -> Totals {
-  var totals = Totals {}
-  totals.add(cast)
-  totals
+  var counted = Tally.new()
+  counted.add(cast)
+  counted.totals()
 }
 
 // Ranks about half of the projects, many of them equally.
@@ -46,12 +46,23 @@ test "the totals equal a plain count, however the ballots are split" (
   first: List<Ballot>,
   second: List<Ballot>,
 ) {
-  var totals = totals_of(first)
-  totals.add(second)
-  expect totals == plain_totals(first + second)
+  var counted = Tally.new()
+  counted.add(first)
+  counted.add(second)
+  expect counted.totals() == plain_totals(first + second)
 }
 
 test "a unanimous town doesn't overflow a counter" {
   totals = totals_of(List.filled(1000, ballots.parse("40", 40)))
   expect totals.preferring[39][0] == 1000 and totals.preferring[0][39] == 0
+}
+
+test "nor does one that's too large for two-byte counters" {
+  var counted = Tally.new()
+  counted.recent[4][0][7 * side] = 65_530
+  counted.recent_ballots = 65_530
+
+  more = each(5, 6, 600)
+  counted.add(List.filled(more, ballots.parse("40", 40)))
+  expect counted.count(39, 0) == 65_530 + more and counted.count(39, 1) == more
 }

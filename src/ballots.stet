@@ -7,7 +7,7 @@ pub type Project = Int where 0 <= it < max_projects
 pub type ProjectCount = Int where 0 <= it <= max_projects
 
 // The largest i8, so that an unranked project compares below every ranked one.
-const unranked: i8 = 127
+pub const unranked: i8 = 127
 
 // A lower rank is better. Ranks are signed because AVX2 compares signed bytes in one instruction.
 pub data Ballot { ranks: [i8; max_projects] = [unranked; max_projects] }
@@ -41,7 +41,7 @@ pub fn RankingError.message(self) -> Text {
   }
 }
 
-const spaces = ascii_set(" \t")
+pub const spaces = ascii_set(" \t")
 const digits = ascii_set("0123456789")
 
 // Reads project numbers, best first, such as "12 7 3=9", where 3 and 9 share a rank. A blank ballot

@@ -4,6 +4,7 @@
 //     1: 12 7 3=9
 //     2: blank     # a comment
 import ./ballots { Ballot, ProjectCount, RankingError }
+import ./scanner { Scanner }
 
 // `number` is the one that's written on the paper ballot.
 pub data Row { number: Int, ballot: Ballot }
@@ -29,44 +30,75 @@ pub fn Reason.message(self) -> Text {
 }
 
 // Goes on after a mistake, so that all of them can be mended in one visit to the paper ballots.
-pub fn parse(text: [u8], batch_name: Str, project_count: ProjectCount) -> Entry {
-  var entry = Entry {}, line_number = 0, needs_heading = true, previous = 0
-  for line in (text.strip_prefix("\u{feff}") else text).split('\n') {
-    line_number += 1
-    content = without_comment(line)
-    if content.is_empty() { continue }
-
-    // The heading keeps a copy of a batch's files, under another name, from being counted again.
-    if needs_heading {
-      needs_heading = false
-      if is_heading(line, batch_name) { continue }
-
-      entry.note(line_number, :wrong_heading(batch_name))
-      if not content.has(':') { continue }
-    }
-
-    (number, ranking) = split_number(content) else {
-      entry.note(line_number, :no_ballot_number)
-      continue
-    }
-
-    if number - 1 != previous { entry.note(line_number, :out_of_sequence(number, previous)) }
-    previous = number
-
-    ballot = ballots.parse(ranking, project_count) catch error {
-      entry.note(line_number, :bad_ranking(error))
-      continue
-    }
-
-    entry.rows.push(Row { number, ballot })
+pub fn plain_parse(text: [u8], batch_name: Str, project_count: ProjectCount) -> Entry {
+  var reader = Reader {}
+  for line in without_order_mark(text).split('\n') {
+    reader.read_line(line, batch_name, project_count)
   }
 
-  entry
+  reader.entry
 }
 
-fn Entry.note(edit self, line_number: Int, take reason: Reason) {
-  @mistakes.push(Mistake { line_number, reason })
+// A guess, which only saves the list of rows from growing.
+const bytes_per_row = 32
+
+// Has the scanner read all the lines that it can.
+pub fn parse(text: [u8], batch_name: Str, project_count: ProjectCount) -> Entry {
+  tested claim same as plain_parse
+
+  body = without_order_mark(text)
+  var scanner = Scanner.new(body, project_count), reader = Reader {}, at: Size = 0
+  reader.entry.rows.reserve(body.size / bytes_per_row)
+  while at < body.size {
+    end = at + body[at..].find_or_end('\n')
+    reader.read_line(body[at..end], batch_name, project_count)
+    at = end + 1
+
+    if not reader.needs_heading and Size.of(reader.previous) is some(previous) {
+      before = reader.entry.rows.size
+      at = scanner.read_rows(at, previous, edit reader.entry.rows)
+      reader.previous += reader.entry.rows.size - before
+      reader.line_number += reader.entry.rows.size - before
+    }
+  }
+
+  reader.entry
 }
+
+type Reader {
+  entry: Entry = Entry {},
+  line_number: Int = 0,
+  needs_heading: Bool = true,
+  previous: Int = 0,
+}
+
+fn Reader.read_line(edit self, line: [u8], batch_name: Str, project_count: ProjectCount) {
+  @line_number += 1
+  content = without_comment(line)
+  if content.is_empty() { return }
+
+  // The heading keeps a copy of a batch's files, under another name, from being counted again.
+  if @needs_heading {
+    @needs_heading = false
+    if is_heading(line, batch_name) { return }
+
+    @note(:wrong_heading(batch_name))
+    if not content.has(':') { return }
+  }
+
+  (number, ranking) = split_number(content) else return @note(:no_ballot_number)
+  if number - 1 != @previous { @note(:out_of_sequence(number, @previous)) }
+  @previous = number
+
+  ballot = ballots.parse(ranking, project_count) catch error { return @note(:bad_ranking(error)) }
+  @entry.rows.push(Row { number, ballot })
+}
+
+fn Reader.note(edit self, take reason: Reason) {
+  @entry.mistakes.push(Mistake { line_number: @line_number, reason })
+}
+
+fn without_order_mark(text: [u8]) -> [u8] { text.strip_prefix("\u{feff}") else text }
 
 fn without_comment(line: [u8]) -> [u8] { line[..line.find_or_end('#')].trim() }
 

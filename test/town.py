@@ -29,9 +29,10 @@ def random_ballot():
 
 
 def write_entry(folder, name, lines):
-    with open(f"poll/{folder}/{name}.txt", "w") as file:
-        file.write(f"batch {name}\n")
-        file.writelines(f"{at + 1}:{line}\n" for at, line in enumerate(lines))
+    gap, end = rng.choice([(" ", "\n")] * 3 + [(" \t ", " \n"), (" ", "\r\n"), (" ", " # 1: 2\n")])
+    with open(f"poll/{folder}/{name}.txt", "w", newline="") as file:
+        file.write(f"batch {name}{end}")
+        file.writelines(f"{at + 1}:{line.replace(' ', gap)}{end}" for at, line in enumerate(lines))
 
 
 def write_poll():

@@ -1,0 +1,237 @@
+// Reads the ordinary lines of an entry quickly. It stops at any other line, such as one with a
+// mistake, and leaves that to the plain reader, which says what every line means.
+//
+// Vectors first find the project numbers in the whole text. Reading a line then takes hardly a
+// branch, and never has to wait for a vector's result.
+import masks
+import ./ballots { Ballot, ProjectCount, max_projects, spaces, unranked }
+import ./entries { Row }
+
+const width = 64
+
+type ProjectByte = u8 where it < max_projects
+
+// `starts` and `stops` have a bit for each byte of the text.
+pub type Scanner {
+  text: [u8],
+  starts: List<u8>,             // where a number starts
+  stops: List<u8>,              // where project numbers and spaces give way to anything else
+  projects: List<ProjectByte>,  // the project at each start, after `width` items of padding
+  run_size: Size = 255,         // how many lines are read before they're checked for repeats
+}
+
+pub simd fn Scanner.new(text: [u8], project_count: ProjectCount) -> Scanner {
+  // The last block is never full, so the end of the text is a stop.
+  blocks = text.size / width + 1
+  var starts = List.filled((blocks + 1) * 8, u8(0)), stops = List.filled((blocks + 1) * 8, u8(0))
+  var projects = List<ProjectByte>.filled((blocks + 1) * width, 0)
+  for block in 0..blocks {
+    at = block * width
+    edit found = projects[at + width..at + 2 * width]
+    (start_bits, stop_bits) = if 0 < at < text.size - width {
+      classify(text[at - 1..at + width + 1], project_count, edit found)
+    } else {
+      classify(padded_block(text, at), project_count, edit found)
+    }
+
+    starts.store_le64(block * 8, start_bits)
+    stops.store_le64(block * 8, stop_bits)
+  }
+
+  Scanner { text, starts, stops, projects }
+}
+
+fn padded_block(text: [u8], at: Size) -> [u8; width + 2] {
+  (from, to) = (max(at - 1, 0), min(at + width + 1, text.size))
+  var padded = [u8('\n'); width + 2]
+  padded[from + 1 - at..to + 1 - at].copy_from(text[from..to])
+  padded
+}
+
+const tens: [u8; 16] = [0, 10, 20, 30, 40, 50, 60, 70, 80, 90, 0, 0, 0, 0, 0, 0]
+
+// `bytes` is a block, with the byte before it and the byte after it. Returns its starts and stops.
+inline fn classify(
+  bytes: [u8],
+  project_count: ProjectCount,
+  edit projects: [ProjectByte],
+) -> (u64, u64) {
+  require bytes.size == width + 2, projects.size == width
+
+  // The number 0 wraps to 255, which is no project.
+  var found = [u8(0); width]
+  for k in 0..width {
+    (digit, next) = (bytes[k + 1] -% '0', bytes[k + 2] -% '0')
+    found[k] = (if next < 10 { tens[Int(digit & 15)] +% next } else { digit }) -% 1
+  }
+
+  // This only changes items that are never read, since an unknown project is a stop.
+  for k in 0..width { projects[k] = min(found[k], max_projects - 1) }
+
+  after_digit = masks.bitmask_x64(k => bytes[k] -% '0' < 10)
+  digits = masks.bitmask_x64(k => bytes[k + 1] -% '0' < 10)
+  before_digit = masks.bitmask_x64(k => bytes[k + 2] -% '0' < 10)
+  not_spaces = masks.bitmask_x64(k => (bytes[k + 1] != ' ') & (bytes[k + 1] != '\t'))
+  unknown = masks.bitmask_x64(k => found[k] >= u8(project_count))
+
+  starts = digits & ~after_digit
+  too_long = after_digit & digits & before_digit
+  (starts, (not_spaces & ~digits) | too_long | (starts & unknown))
+}
+
+// Reads lines from `start` for as long as they're ordinary, and their numbers count up from
+// `previous`. Adds a row for each, and returns where the next line starts.
+pub fn Scanner.read_rows(edit self, start: Size, previous: Size, edit rows: List<Row>) -> Size {
+  first = rows.size
+  var at = start
+  loop {
+    before = rows.size
+    (end, mentions) = @read_run(at, previous + before - first, edit rows)
+    if ranked_count(rows[before..]) == mentions {
+      if rows.size - before < @run_size { return end }
+      at = end
+    } else {
+      // Some line names a project twice. To find it, go on one line at a time.
+      rows.truncate(before)
+      if @run_size == 1 { return at }
+      @run_size = 1
+    }
+  }
+}
+
+// Returns where the next line starts, and how many project numbers were read.
+simd fn Scanner.read_run(self, start: Size, previous: Int, edit rows: List<Row>) -> (Size, Int) {
+  var at = start, mentions = 0
+  for number in previous + 1..previous + 1 + @run_size {
+    ranking = after_label(@text, at, number) else break
+    rows.push(Row { number, ballot: Ballot {} })
+    if @read_ranking(ranking, edit rows[rows.size - 1].ballot) is some((end, count))
+        and next_line(@text, end) is some(next) {
+      at = next
+      mentions += count
+    } else {
+      rows.truncate(rows.size - 1)
+      break
+    }
+  }
+
+  (at, mentions)
+}
+
+// Counts the projects that the rows rank. Two vectors that overlap cover a ballot's forty.
+simd fn ranked_count(rows: [Row]) -> Int {
+  require rows.size <= 255
+
+  overlap = 64 - max_projects
+  var low = [u8(0); 32], high = [u8(0); 32]
+  for row in rows {
+    for k in 0..32 {
+      low[k] = low[k] +% u8(row.ballot.ranks[k] < unranked)
+      high[k] = high[k] +% u8(row.ballot.ranks[max_projects - 32 + k] < unranked)
+    }
+  }
+
+  low.sum(count => Int(count)) + high[overlap..].sum(count => Int(count))
+}
+
+// A label such as "12:", as the low bytes of a word.
+data Label { word: u32, mask: u32, size: u8 }
+
+fn Label.of(number: Int) -> Label {
+  text = "{number}:"
+  mask = u32((1 << (8 * text.size)) - 1)
+  Label { word: text.pad_end(4).bytes.load_le32(0) & mask, mask, size: u8(text.size) }
+}
+
+const short_labels = List.filled_by(1000, number => Label.of(number))
+
+// Returns where the ranking starts, if the line is labeled with this number.
+inline fn after_label(text: [u8], start: Size, number: Int) -> Size? {
+  if short_labels.get(number) is some(label)
+      and text.le32(start) is some(word)
+      and (word & label.mask) == label.word {
+    return start + label.size
+  }
+
+  var at = start, found = 0
+  while text.get(at) == ' ' { at += 1 }
+  while text.get(at) is some(byte) and byte.is_digit() and found <= number {
+    found = found * 10 + Int(byte - '0')
+    at += 1
+  }
+
+  while text.get(at) == ' ' { at += 1 }
+  if found == number and text.get(at) == ':' { at + 1 } else { none }
+}
+
+// Returns where the next line starts, if this one has nothing more to read.
+inline fn next_line(text: [u8], at: Size) -> Size? {
+  match try text.get(at) {
+    '\n' => at + 1
+    '\r' if text.get(at + 1) == '\n' => at + 2
+    '#' => at + text[at..].find_or_end('\n') + 1
+    else => none
+  }
+}
+
+// One load gets at least this many bits, wherever they start.
+const stride = 56
+
+inline fn bits_at(bitmap: [u8], at: Size) -> u64 { bitmap.load_le64(at >> 3) >> (at & 7) }
+
+// Returns where the ranking ends, and how many project numbers it has.
+inline fn Scanner.read_ranking(self, start: Size, edit ballot: Ballot) -> (Size, Int)? {
+  var at = start, count = 0, rank = 0, needs_project = true
+  loop {
+    size = (bits_at(@stops, at) | (1 << stride)).trailing_zeros()
+    starts = bits_at(@starts, at) & ((u64(1) << size) - 1)
+    if starts != 0 {
+      found = starts.count_ones()
+      if count == 0 {
+        @rank_in_turn(at, starts, 0, edit ballot)  // Here the ranks become constants.
+      } else {
+        if count + found > max_projects { return none }
+        @rank_in_turn(at, starts, i8(rank), edit ballot)
+      }
+
+      (count, rank, needs_project) = (count + found, rank + found, false)
+    }
+
+    at += size
+    if size == stride { continue }
+    if needs_project {
+      if count > 0 or not @text[at..].starts_with("blank") { return none }
+      return (@text.skip(at + "blank".size, spaces), 0)
+    }
+
+    if @text.get(at) != '=' { return (at, count) }
+    (at, rank, needs_project) = (at + 1, rank - 1, true)
+  }
+}
+
+// Gives the ranks after `above` to the projects whose numbers start at the set bits.
+//
+// A loop that stopped at the last one would be mispredicted on every line, so this takes a fixed
+// number of steps at a time. It puts the last project just past the mask, where the spare steps
+// land, and gives that project its true rank at the end. No rank gets near to wrapping.
+inline fn Scanner.rank_in_turn(self, at: Size, starts: u64, above: i8, edit ballot: Ballot) {
+  require starts != 0
+
+  shift = starts.leading_zeros()
+  last = at + 63 - shift
+  projects = @projects[last..last + width + 1]
+
+  var left = (starts <<% shift) <<% 1, rank = above
+  for _ in 0..14 { rank_next(projects, edit left, edit rank, edit ballot) }
+  while left != 0 {
+    for _ in 0..7 { rank_next(projects, edit left, edit rank, edit ballot) }
+  }
+
+  ballot.ranks[Int(projects[width])] = above +% i8(starts.count_ones())
+}
+
+inline fn rank_next(projects: [ProjectByte], edit left: u64, edit rank: i8, edit ballot: Ballot) {
+  rank = rank +% 1
+  ballot.ranks[Int(projects[masks.first_set_bit(left)])] = rank
+  left = masks.clear_first_set_bit(left)
+}

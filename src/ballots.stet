@@ -1,4 +1,5 @@
 // One voter's ranking, and how a volunteer types it.
+import masks
 
 pub const max_projects = 40  // The spec's poll has forty.
 
@@ -95,17 +96,27 @@ inline fn read_project(text: [u8], edit at: Size, project_count: ProjectCount) -
 
 // Returns the ranking as a volunteer would type it.
 pub fn Ballot.typed(self) -> Text {
-  var groups = List<Text>()
-  for rank in 1..=max_projects {
-    var numbers = List<Text>()
-    for project in 0..max_projects {
-      if @rank(project) == rank { numbers.push("{project + 1}") }
-    }
-
-    if not numbers.is_empty() { groups.push(numbers.join("=")) }
+  // A bit for each project that has the rank.
+  var sharing = [u64(0); max_projects + 1]
+  for project in 0..max_projects {
+    rank = @ranks[project]
+    if 1 <= rank <= max_projects { sharing[Int(rank)] |= u64(1) << project }
   }
 
-  if groups.is_empty() { "blank" } else { groups.join(" ") }
+  var typed = ""
+  for group in sharing {
+    var left = group
+    while left != 0 {
+      if not typed.is_empty() {
+        typed.push(if left == group { ' ' } else { '=' })
+      }
+
+      typed.add_int(masks.first_set_bit(left) + 1)
+      left = masks.clear_first_set_bit(left)
+    }
+  }
+
+  if typed.is_empty() { "blank" } else { typed }
 }
 
 // Returns the best rank at which the two ballots differ, or none if they're the same.

@@ -53,6 +53,24 @@ test "a ballot prefers what was typed earlier" (marks: List<(Project, Bool)>) {
   }
 }
 
+fn plain_typed(ballot: Ballot) -> Text {
+  var groups = List<Text>()
+  for rank in 1..=max_projects {
+    var numbers = List<Text>()
+    for project in 0..max_projects {
+      if ballot.rank(project) == rank { numbers.push("{project + 1}") }
+    }
+
+    if not numbers.is_empty() { groups.push(numbers.join("=")) }
+  }
+
+  if groups.is_empty() { "blank" } else { groups.join(" ") }
+}
+
+test "any ballot is typed as the plain version types it" (ballot: Ballot) {
+  expect ballot.typed() == plain_typed(ballot)
+}
+
 fn first_difference(one: Str, other: Str) -> Int? {
   parse(one, 9).first_difference(parse(other, 9))
 }

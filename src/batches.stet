@@ -1,6 +1,6 @@
 // Compares the two entries of a batch, and keeps a batch out of the totals until they agree.
 import ./ballots { Ballot, Project }
-import ./entries { Entry }
+import ./entries { Entry, Row }
 import ./tally { Tally, Totals }
 
 pub data Batch { name: Text, verdict: Verdict }
@@ -37,7 +37,7 @@ fn is_clean(entry: Entry) -> Bool { entry.mistakes.is_empty() and not entry.rows
 pub data Difference { number: Int, first: Ballot?, second: Ballot? }
 
 // Matches the ballots by their numbers, so that a skipped one doesn't make all the rest differ.
-pub fn differences(first: Entry, second: Entry) -> List<Difference> {
+fn plain_differences(first: Entry, second: Entry) -> List<Difference> {
   in_first = Map.of(first.rows, row => (row.number, row.ballot))
   in_second = Map.of(second.rows, row => (row.number, row.ballot))
 
@@ -48,6 +48,43 @@ pub fn differences(first: Entry, second: Entry) -> List<Difference> {
     first: in_first.get(number),
     second: in_second.get(number),
   })
+}
+
+// Walks down both entries at once, unless a slip has put their numbers out of order.
+pub fn differences(first: Entry, second: Entry) -> List<Difference> {
+  tested claim same as plain_differences
+
+  if not (is_rising(first.rows) and is_rising(second.rows)) {
+    return plain_differences(first, second)
+  }
+
+  var found = List<Difference>(), in_first: Size = 0, in_second: Size = 0
+  loop {
+    number = match (first.rows.get(in_first), second.rows.get(in_second)) {
+      (some(one), some(other)) => min(one.number, other.number)
+      (some(row), none) | (none, some(row)) => row.number
+      (none, none) => return found
+    }
+
+    one = next_if_numbered(first.rows, edit in_first, number)
+    other = next_if_numbered(second.rows, edit in_second, number)
+    if one != other { found.push(Difference { number, first: one, second: other }) }
+  }
+}
+
+fn is_rising(rows: [Row]) -> Bool {
+  for at in 1..rows.size {
+    if rows[at - 1].number >= rows[at].number { return false }
+  }
+
+  true
+}
+
+inline fn next_if_numbered(rows: [Row], edit at: Size, number: Int) -> Ballot? {
+  row = try rows.get(at)
+  if row.number != number { return none }
+  at += 1
+  row.ballot
 }
 
 pub spec fn share_of_total(batch: Batch, a: Project, b: Project) -> Int {

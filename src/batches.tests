@@ -32,6 +32,29 @@ test "only the ballots that differ are listed, in order" {
     == ["2: - / 2", "4: 4 5 / 5 4", "5: 5 / -"]
 }
 
+// Each row has a ballot's number and its only choice. Few are possible, so that many match.
+type Digit = Int where 1 <= it <= 5
+
+fn entry_of(rows: [(Digit, Digit)]) -> Entry {
+  entry(rows.map(((number, choice)) => "{number}: {choice}\n").join(""))
+}
+
+fn in_order(rows: [(Digit, Digit)]) -> List<(Digit, Digit)> {
+  var sorted = rows.sorted()
+  sorted.dedup_by(row => row.0)
+  sorted
+}
+
+test "the differences are the plain version's, in order or not" (
+  first: List<(Digit, Digit)>,
+  second: List<(Digit, Digit)>,
+) {
+  one = entry_of(each(first, in_order(first)))
+  other = entry_of(in_order(second))
+  expect differences(one, other) == plain_differences(one, other)
+  expect differences(other, one) == plain_differences(other, one)
+}
+
 test "a held batch adds nothing to the totals, not even the ballots that match" {
   agreed = Batch { name: "a", verdict: compare(entry("1: 2"), entry("1: 2")) }
   held = Batch { name: "b", verdict: compare(entry("1: 1\n2: 1"), entry("1: 1\n2: 3")) }

@@ -4,11 +4,10 @@ import io
 import ./ballots { ProjectCount, max_projects }
 import ./batches { Batch }
 import ./entries { Entry }
+import ./listing
 
 pub type Titles = List<Text> where 2 <= it.size <= max_projects
 
-// `strays` are the files among the entries that aren't named NAME.txt. They may hold ballots, so
-// they're reported.
 pub data Poll { titles: Titles, batches: List<Batch>, strays: List<Text> }
 
 pub fn Poll.project_count(self) -> ProjectCount { @titles.size }
@@ -50,44 +49,28 @@ fn parse_titles(text: Str) -> Titles {
 pub fn load(folder: Path) -> Poll {
   titles = parse_titles(io.read_text("{folder}/projects.txt"))
 
-  var strays = List<Text>()
-  in_first = batch_names("{folder}/first", "first", edit strays)
-  in_second = batch_names("{folder}/second", "second", edit strays)
+  listed = listing.list(folder)
+  var loaded = List<Batch>()
+  for names in listed.sections {
+    for at, name in names.list() {
+      entered = names.entered[at]
+      first = if entered is :second {
+        none
+      } else {
+        read_entry("{folder}/first", name, titles.size)
+      }
 
-  names = in_first.union(in_second).keys().sorted_by(name => sort_key(name))
-  loaded = names.map(name => {
-    first = if in_first.has(name) { read_entry("{folder}/first", name, titles.size) } else { none }
-    second = if in_second.has(name) {
-      read_entry("{folder}/second", name, titles.size)
-    } else {
-      none
-    }
+      second = if entered is :first {
+        none
+      } else {
+        read_entry("{folder}/second", name, titles.size)
+      }
 
-    Batch { name, verdict: batches.compare(first, second) }
-  })
-
-  Poll { titles, batches: loaded, strays }
-}
-
-// People expect batch 9 before batch 10, and east-9 before east-10.
-fn sort_key(name: Str) -> (Text, Int, Text) {
-  stem_size = (name.bytes.find_last_where(byte => not byte.is_digit()) else -1) + 1
-  (name[..stem_size], name.size, name)
-}
-
-// Hidden files, such as those that editors and file browsers leave, are passed over.
-fn batch_names(folder: Path, folder_name: Str, edit strays: List<Text>) -> Set<Text> {
-  var names = Set<Text>()
-  for file in io.list_names(folder) {
-    if file.starts_with(".") { continue }
-    if file.strip_suffix(".txt") is some(name) {
-      names.add(name)
-    } else {
-      strays.push("{folder_name}/{file}")
+      loaded.push(Batch { name, verdict: batches.compare(first, second) })
     }
   }
 
-  names
+  Poll { titles, batches: loaded, strays: listed.strays }
 }
 
 fn read_entry(folder: Path, batch_name: Str, project_count: ProjectCount) -> Entry {

@@ -5,10 +5,11 @@ import printf
 import system
 import ./batches { Batch }
 import ./pairs
+import ./piles { Pair }
 import ./polls { Poll }
 import ./recheck
 import ./results
-import ./sheets { Pair }
+import ./sheets
 
 // Counts a town's ranked ballots head to head. POLL is a folder that has projects.txt, and each
 // batch of ballots entered twice, as first/NAME.txt and second/NAME.txt.
@@ -41,15 +42,28 @@ fn Command.folder(self) -> Path {
   }
 }
 
-fn report(command: Command, poll: Poll) -> List<Text> {
+fn report(command: Command, poll: Poll) -> Text {
   match command {
-    :check(_) => recheck.report(poll)
-    :count(_) => results.order_report(poll)
-    :totals(_) => results.totals_report(poll)
-    :pair(_, a, b) => pairs.report(poll, chosen_pair(poll, a, b))
+    :check(_) => printable(recheck.report(poll))
+    :count(_) => printable(results.order_report(poll))
+    :totals(_) => printable(results.totals_report(poll))
+    :pair(_, a, b) => printable(pairs.report(poll, chosen_pair(poll, a, b)))
     :sheets(_, a, b, options) =>
-      sheets.report(poll, chosen_batches(poll, options.batch), chosen_pair(poll, a, b))
+      sheets_report(poll, chosen_batches(poll, options.batch), chosen_pair(poll, a, b))
   }
+}
+
+fn sheets_report(poll: Poll, chosen: [Batch], pair: Pair) -> Text {
+  form = sheets.Form.new(poll.titles, pair)
+  var out = printable(recheck.coverage(poll))
+  for batch in chosen {
+    match batch.verdict {
+      :agreed(cast) => form.add_sheet(edit out, batch.name, cast.size, piles.sort(cast, pair))
+      :held(_, _) => sheets.add_held(edit out, batch.name)
+    }
+  }
+
+  out
 }
 
 fn chosen_pair(poll: Poll, a: Int, b: Int) -> Pair {
@@ -71,10 +85,10 @@ fn chosen_batches(poll: Poll, wanted: Text?) -> [Batch] {
 }
 
 // Titles and file names are other people's text, which mustn't be able to redraw the terminal.
-fn print(lines: [Text]) {
-  io.with_stdout(add => {
-    for line in lines { add("{printf.replace_control_chars(line)}\n") }
-  })
+fn printable(lines: [Text]) -> Text {
+  var text = ""
+  for line in lines { text.add("{printf.replace_control_chars(line)}\n") }
+  text
 }
 
 fn stop(exit_code: u8, message: Str) -> u8 {
@@ -90,7 +104,7 @@ fn main() -> u8 {
     }
   }
 
-  lines = report(command, poll) catch e { return stop(exit_bad_input, e.message) }
-  print(lines) catch e { return stop(exit_output_lost, "output was lost: {e}") }
+  text = report(command, poll) catch e { return stop(exit_bad_input, e.message) }
+  io.with_stdout(add => add(text)) catch e { return stop(exit_output_lost, "output was lost: {e}") }
   if poll.is_settled() { 0 } else { exit_provisional }
 }

@@ -2,10 +2,11 @@
 import ./ballots { Project }
 import ./batches
 import ./chains { Chains }
+import ./piles { Pair }
 import ./polls { Poll }
 import ./recheck
 import ./results
-import ./sheets { Pair }
+import ./sheets
 import ./tally { Totals }
 
 pub fn report(poll: Poll, pair: Pair) -> List<Text> {
@@ -13,7 +14,7 @@ pub fn report(poll: Poll, pair: Pair) -> List<Text> {
   strongest = chains.strongest(totals, poll.project_count())
 
   var lines = recheck.coverage(poll)
-  lines.append(["", sheets.pair_heading(poll, pair), ""])
+  lines.append(["", sheets.pair_heading(poll.titles, pair), ""])
   lines.append(batch_table(poll, totals, pair))
   lines.push("")
   lines.append(chain_lines(totals, strongest, pair.a, pair.b))
@@ -29,9 +30,9 @@ fn batch_table(poll: Poll, totals: Totals, pair: Pair) -> List<Text> {
   for batch in poll.batches {
     :agreed(cast) = batch.verdict else continue
 
-    piles = sheets.sort_into_piles(cast, pair)
-    rows.push([batch.name, "{piles.for_a.size}", "{piles.for_b.size}", "{piles.neither.size}"])
-    neither += piles.neither.size
+    counts = piles.count(piles.sort(cast, pair), cast.size)
+    rows.push([batch.name, "{counts.for_a}", "{counts.for_b}", "{counts.neither}"])
+    neither += counts.neither
   }
 
   (for_a, for_b) = (totals.preferring[pair.a][pair.b], totals.preferring[pair.b][pair.a])

@@ -1,85 +1,91 @@
 // Small sheets for checking one pair of projects by hand, a batch at a time.
-import ./ballots { Ballot, Project }
-import ./batches { Batch }
-import ./polls { Poll }
-import ./recheck
-import ./results
-
-pub data Pair { a: Project, b: Project } where a != b
-
-// The numbers of the ballots in each of a hand counter's three piles.
-pub data Piles { for_a: List<Int> = [], for_b: List<Int> = [], neither: List<Int> = [] }
-
-// An agreed batch has its ballots in order, and numbered from 1.
-pub fn sort_into_piles(cast: [Ballot], pair: Pair) -> Piles {
-  // The piles have the same counts that the batch adds to the totals, and no ballot is left over.
-  claim result.for_a.size == cast.count(ballot => ballot.prefers(pair.a, pair.b))
-  claim result.for_b.size == cast.count(ballot => ballot.prefers(pair.b, pair.a))
-  claim result.for_a.size + result.for_b.size + result.neither.size == cast.size
-
-  var piles = Piles {}
-  for at, ballot in cast {
-    if ballot.prefers(pair.a, pair.b) {
-      piles.for_a.push(at + 1)
-    } else if ballot.prefers(pair.b, pair.a) {
-      piles.for_b.push(at + 1)
-    } else {
-      piles.neither.push(at + 1)
-    }
-  }
-
-  piles
-}
+import masks
+import printf
+import ./piles { Group, Pair, Pile, group_size }
 
 const cut_line = "- ".repeat(35) + "cut"
 const numbers_per_line = 15
 
-// `chosen` are the batches to print, of the poll's.
-pub fn report(poll: Poll, chosen: [Batch], pair: Pair) -> List<Text> {
-  var lines = recheck.coverage(poll)
-  for batch in chosen {
-    lines.append(["", cut_line])
-    match batch.verdict {
-      :agreed(cast) => lines.append(sheet(poll, batch.name, cast, pair))
-      :held(_, _) => lines.push("Batch {batch.name} is held out, so it has no sheet.")
-    }
-  }
-
-  lines
+pub fn pair_heading(titles: [Text], pair: Pair) -> Text {
+  "{pair.a + 1} ({titles[pair.a]}) against {pair.b + 1} ({titles[pair.b]})"
 }
 
-fn sheet(poll: Poll, batch_name: Str, cast: [Ballot], pair: Pair) -> List<Text> {
-  piles = sort_into_piles(cast, pair)
+// The words that all of one pair's sheets have.
+pub type Form { instructions: Text, for_a: Text, for_b: Text }
+
+pub fn Form.new(titles: [Text], pair: Pair) -> Form {
   (a, b) = (pair.a + 1, pair.b + 1)
-  named = [
-    ("{a} above {b}", piles.for_a),
-    ("{b} above {a}", piles.for_b),
-    ("Neither", piles.neither),
-  ]
+  for_a = "{a} above {b}"
+  instructions = """
+    {printf.replace_control_chars(pair_heading(titles, pair))}
+    Sort the ballots into three piles. A ranked project is above an unranked one.
+    If both are unranked, or they share a rank, neither is above.
+    """
+  Form { instructions, for_a, for_b: "{b} above {a}" }
+}
 
-  var rows: List<List<Text>> = [["Pile", "Count", "By hand"]]
-  for (label, numbers) in named { rows.push([label, "{numbers.size}", "_______"]) }
-  rows.push(["All", "{cast.size}", "_______"])
+fn Form.label(self, pile: Pile) -> Str {
+  match pile {
+    :for_a => @for_a
+    :for_b => @for_b
+    :neither => "Neither"
+  }
+}
 
-  var lines: List<Text> = [
-    "Batch {batch_name}: {pair_heading(poll, pair)}",
-    "Sort the ballots into three piles. A ranked project is above an unranked one.",
-    "If both are unranked, or they share a rank, neither is above.",
-    "",
-  ]
-  lines.append(results.table_lines(rows, [:left, :right, :left]))
-  for (label, numbers) in named {
-    if numbers.is_empty() { continue }
+pub fn add_held(edit out: Text, batch_name: Str) {
+  name = printf.replace_control_chars(batch_name)
+  out.add("\n{cut_line}\nBatch {name} is held out, so it has no sheet.\n")
+}
 
-    lines.append(["", "Ballots in the pile \"{label}\":"])
-    for some_numbers in numbers.chunks(numbers_per_line) {
-      lines.push("  {some_numbers.map(number => "{number}").join(" ")}")
+// An agreed batch has its ballots in order, and numbered from 1.
+pub fn Form.add_sheet(self, edit out: Text, batch_name: Str, ballot_count: Size, groups: [Group]) {
+  out.add("\n{cut_line}\nBatch {printf.replace_control_chars(batch_name)}: {@instructions}\n\n")
+
+  counted = piles.count(groups, ballot_count)
+  counts = [counted.for_a, counted.for_b, counted.neither]
+  width = @for_a.size + 2 + max("Count".size, digit_count(ballot_count))
+  out.add("Pile{spaces(width - "PileCount".size)}Count  By hand\n")
+  for pile in Pile.all { add_row(edit out, @label(pile), counts[Int(pile)], width) }
+  add_row(edit out, "All", ballot_count, width)
+
+  for pile in Pile.all {
+    if counts[Int(pile)] == 0 { continue }
+    out.add("\nBallots in the pile \"{@label(pile)}\":")
+    add_numbers(edit out, groups, pile, ballot_count)
+  }
+
+  out.add("\nChecked by ____________________ and ____________________\n")
+}
+
+fn add_row(edit out: Text, label: Str, count: Int, width: Int) {
+  out.add("{label}{spaces(width - label.size - digit_count(count))}{count}  _______\n")
+}
+
+fn add_numbers(edit out: Text, groups: [Group], pile: Pile, ballot_count: Size) {
+  var room_on_line = 0
+  for at, group in groups {
+    before = at * group_size
+    var left = group.members(pile, min(ballot_count - before, group_size))
+    while left != 0 {
+      if room_on_line == 0 {
+        out.add("\n ")
+        room_on_line = numbers_per_line
+      }
+
+      out.add(" {before + masks.first_set_bit(left) + 1}")
+      left = masks.clear_first_set_bit(left)
+      room_on_line -= 1
     }
   }
 
-  lines + ["", "Checked by ____________________ and ____________________"]
+  out.push('\n')
 }
 
-pub fn pair_heading(poll: Poll, pair: Pair) -> Text {
-  "{pair.a + 1} ({poll.titles[pair.a]}) against {pair.b + 1} ({poll.titles[pair.b]})"
+fn digit_count(number: Int) -> Int {
+  if number == 0 { 1 } else { u64(number).ilog10() + 1 }
 }
+
+// Enough for the longest label beside the longest number.
+const padding = " ".repeat(40)
+
+fn spaces(count: Int) -> Str { padding[..count] }

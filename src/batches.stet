@@ -1,9 +1,7 @@
 // Compares the two entries of a batch, and keeps a batch out of the totals until they agree.
-import ./ballots { Ballot, Project }
+import ./ballots { Ballot, Project, ProjectCount }
 import ./entries { Entry, Row }
-import ./tally { Tally, Totals }
-
-pub data Batch { name: Text, verdict: Verdict }
+import ./tally { Tally }
 
 // An entry is none if its file is missing.
 pub type Verdict = agreed(List<Ballot>) | held(first: Entry?, second: Entry?)
@@ -29,6 +27,21 @@ pub fn compare(take first: Entry?, take second: Entry?) -> Verdict {
   }
 
   :held(first, second)
+}
+
+// Compares the entries in a batch's two files. If their bytes are the same, it only reads one.
+pub fn judge(first: [u8]?, second: [u8]?, name: Str, project_count: ProjectCount) -> Verdict {
+  tested claim result == compare(
+    first.map(text => entries.parse(text, name, project_count)),
+    second.map(text => entries.parse(text, name, project_count)),
+  )
+
+  one = first.map(text => entries.parse(text, name, project_count))
+  if first == second and one is some(entry) and is_clean(entry) {
+    return :agreed(entry.rows.map(row => row.ballot))
+  }
+
+  compare(one, second.map(text => entries.parse(text, name, project_count)))
 }
 
 fn is_clean(entry: Entry) -> Bool { entry.mistakes.is_empty() and not entry.rows.is_empty() }
@@ -87,23 +100,18 @@ inline fn next_if_numbered(rows: [Row], edit at: Size, number: Int) -> Ballot? {
   row.ballot
 }
 
-pub spec fn share_of_total(batch: Batch, a: Project, b: Project) -> Int {
-  match batch.verdict {
+pub spec fn share_of_total(verdict: Verdict, a: Project, b: Project) -> Int {
+  match verdict {
     :agreed(agreed) => agreed.count(ballot => ballot.prefers(a, b))
     :held(_, _) => 0
   }
 }
 
-pub fn totals(batches: [Batch]) -> Totals {
-  // Each total is a plain count of the agreed batches, and a held batch adds nothing.
+pub fn add_to_tally(verdict: Verdict, edit counted: Tally) {
+  // An agreed batch adds a plain count of its ballots, and a held batch adds nothing.
   tested claim every a: Project, b: Project {
-    result.preferring[a][b] == batches.sum(batch => share_of_total(batch, a, b))
+    counted.count(a, b) == (old counted).count(a, b) + share_of_total(verdict, a, b)
   }
 
-  var counted = Tally.new()
-  for batch in batches {
-    if batch.verdict is :agreed(agreed) { counted.add(agreed) }
-  }
-
-  counted.totals()
+  if verdict is :agreed(agreed) { counted.add(agreed) }
 }

@@ -56,8 +56,17 @@ test "the differences are the plain version's, in order or not" (
 }
 
 test "a held batch adds nothing to the totals, not even the ballots that match" {
-  agreed = Batch { name: "a", verdict: compare(entry("1: 2"), entry("1: 2")) }
-  held = Batch { name: "b", verdict: compare(entry("1: 1\n2: 1"), entry("1: 1\n2: 3")) }
-  expect totals([agreed, held]) == totals([agreed])
-  expect totals([agreed, held]).preferring[1][0] == 1
+  var counted = Tally.new()
+  add_to_tally(compare(entry("1: 2"), entry("1: 2")), edit counted)
+  before = counted.totals()
+  add_to_tally(compare(entry("1: 1\n2: 1"), entry("1: 1\n2: 3")), edit counted)
+  expect counted.totals() == before
+  expect before.preferring[1][0] == 1
+}
+
+test "files with the same bytes are only agreed if they're clean" {
+  clean = "batch 07\n1: 2\n".bytes
+  expect judge(clean, clean, "07", 5) == :agreed([ballots.parse("2", 5)])
+  expect judge(clean, clean, "08", 5) is :held(some(_), some(_))
+  expect judge(clean, none, "07", 5) is :held(some(_), none)
 }

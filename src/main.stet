@@ -1,12 +1,12 @@
 // The command line. It reads a poll's folder, prints one report, and changes nothing.
 import cli
 import io
-import printf
 import system
-import ./batches { Batch }
+import ./ballots { ProjectCount }
 import ./pairs
 import ./piles { Pair }
-import ./polls { Poll }
+import ./polls { Need, Poll }
+import ./printing
 import ./recheck
 import ./results
 import ./sheets
@@ -42,33 +42,49 @@ fn Command.folder(self) -> Path {
   }
 }
 
-fn report(command: Command, poll: Poll) -> Text {
-  match command {
-    :check(_) => printable(recheck.report(poll))
-    :count(_) => printable(results.order_report(poll))
-    :totals(_) => printable(results.totals_report(poll))
-    :pair(_, a, b) => printable(pairs.report(poll, chosen_pair(poll, a, b)))
-    :sheets(_, a, b, options) =>
-      sheets_report(poll, chosen_batches(poll, options.batch), chosen_pair(poll, a, b))
+// A bad pair needs nothing, but the poll is still read, since its own faults are reported first.
+fn Command.need(self, project_count: ProjectCount) -> Need {
+  match self {
+    :check(_) => :findings
+    :count(_) | :totals(_) => :totals
+    :pair(_, a, b) => :totals_and_counts(chosen_pair(project_count, a, b))
+    :sheets(_, a, b, _) => :piles(chosen_pair(project_count, a, b))
+  } catch _ {
+    :nothing
   }
 }
 
-fn sheets_report(poll: Poll, chosen: [Batch], pair: Pair) -> Text {
-  form = sheets.Form.new(poll.titles, pair)
-  var out = printable(recheck.coverage(poll))
-  for batch in chosen {
-    match batch.verdict {
-      :agreed(cast) => form.add_sheet(edit out, batch.name, cast.size, piles.sort(cast, pair))
-      :held(_, _) => sheets.add_held(edit out, batch.name)
+fn load(command: Command) -> Poll {
+  titles = polls.load_titles(command.folder())
+  need = command.need(titles.size)
+  polls.load(command.folder(), titles, need)
+}
+
+fn print_report(command: Command, poll: Poll, add: fn([u8]) fails io.Error) {
+  match command {
+    :check(_) => {
+      for section in poll.sections { add(section.findings) }
+      add(printing.text_of(recheck.coverage(poll)))
+    }
+    :count(_) => add(printing.text_of(results.order_report(poll)))
+    :totals(_) => add(printing.text_of(results.totals_report(poll)))
+    :pair(_, a, b) =>
+      add(printing.text_of(pairs.report(poll, chosen_pair(poll.project_count(), a, b))))
+    :sheets(_, a, b, options) => {
+      if options.batch is some(name) and not poll.has_batch(name) {
+        fail BadRequest { message: "there is no batch {name}" }
+      }
+
+      pair = chosen_pair(poll.project_count(), a, b)
+      add(printing.text_of(recheck.coverage(poll)))
+      sheets.print(poll, pair, options.batch, add)
     }
   }
-
-  out
 }
 
-fn chosen_pair(poll: Poll, a: Int, b: Int) -> Pair {
+fn chosen_pair(project_count: ProjectCount, a: Int, b: Int) -> Pair {
   for number in [a, b] {
-    if not (1 <= number <= poll.project_count()) {
+    if not (1 <= number <= project_count) {
       fail BadRequest { message: "there is no project {number}" }
     }
   }
@@ -77,34 +93,25 @@ fn chosen_pair(poll: Poll, a: Int, b: Int) -> Pair {
   Pair { a: a - 1, b: b - 1 }
 }
 
-fn chosen_batches(poll: Poll, wanted: Text?) -> [Batch] {
-  name = wanted else return poll.batches
-  at = poll.batches.find_where(batch => batch.name == name)
-    else fail BadRequest { message: "there is no batch {name}" }
-  poll.batches[at..at + 1]
-}
-
-// Titles and file names are other people's text, which mustn't be able to redraw the terminal.
-fn printable(lines: [Text]) -> Text {
-  var text = ""
-  for line in lines { text.add("{printf.replace_control_chars(line)}\n") }
-  text
-}
-
 fn stop(exit_code: u8, message: Str) -> u8 {
   io.report(exit_code, "towncount: {system.unquoted_line(message)}")
 }
 
 fn main() -> u8 {
   command = cli.read<Command>("towncount") catch e { return cli.report(e) }
-  poll = polls.load(command.folder()) catch e {
+  poll = load(command) catch e {
     return match e {
       io.Error(error) => stop(exit_bad_input, "{error}")
       polls.ProjectsError(error) => stop(exit_bad_input, error.message())
     }
   }
 
-  text = report(command, poll) catch e { return stop(exit_bad_input, e.message) }
-  io.with_stdout(add => add(text)) catch e { return stop(exit_output_lost, "output was lost: {e}") }
+  io.with_stdout(add => print_report(command, poll, add)) catch e {
+    return match e {
+      BadRequest(request) => stop(exit_bad_input, request.message)
+      io.Error(error) => stop(exit_output_lost, "output was lost: {error}")
+    }
+  }
+
   if poll.is_settled() { 0 } else { exit_provisional }
 }

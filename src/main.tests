@@ -275,6 +275,40 @@ test "pair reports a tie, and leaves out held batches" with scenarios {
   })
 }
 
+// Enough batches to be shared among the cores. Batch n has n ballots, and every fifth is disputed.
+fn write_many_batches() {
+  for name in 1..=18 {
+    text = "batch {name}\n" + List.filled_by(name, at => "{at + 1}: 3 1\n").join("")
+    write_file("poll/first/{name}.txt", text)
+    write_file("poll/second/{name}.txt", if name % 5 == 0 { text + "99: 1" } else { text })
+  }
+}
+
+test "batches that are read at the same time are each counted once, and listed in order"
+    with scenarios {
+  with_poll(() => {
+    write_many_batches()
+    expect run_command("totals poll").stdout.ends_with("\n  3  145  144  -\n")
+    expect run_command("check poll").stdout.lines().filter(line => line.starts_with("Batch "))
+      == ["Batch 5 is held out:", "Batch 10 is held out:", "Batch 15 is held out:"]
+
+    sizes = run_command("sheets poll 1 2").stdout
+      .lines()
+      .filter_map(line => { (try line.strip_prefix("All")).words().first() })
+    expect sizes.join(" ") == "1 2 3 4 6 7 8 9 11 12 13 14 16 17 18 5 4"
+    expect run_command("sheets poll 1 2 --batch 11").stdout
+      .contains(":\n  1 2 3 4 5 6 7 8 9 10 11\n")
+  })
+}
+
+test "of several entries that can't be read, the first is reported" with scenarios {
+  with_poll(() => {
+    write_many_batches()
+    for folder in ["second/04.txt", "first/19.txt"] { write_file("poll/{folder}/note", "") }
+    expect run_command("sheets poll 1 1") == refused(`"poll/second/04.txt": it's a folder`)
+  })
+}
+
 test "a poll that can't be read is refused" with scenarios {
   with_poll(() => {
     expect run_command("check x") == refused(`"x/projects.txt": no such file or folder`)

@@ -1,6 +1,5 @@
 // Explains the result between two projects: how the batches' sheets add up, and the chains of wins.
 import ./ballots { Project }
-import ./batches
 import ./chains { Chains }
 import ./piles { Pair }
 import ./polls { Poll }
@@ -10,7 +9,7 @@ import ./sheets
 import ./tally { Totals }
 
 pub fn report(poll: Poll, pair: Pair) -> List<Text> {
-  totals = batches.totals(poll.batches)
+  totals = poll.totals
   strongest = chains.strongest(totals, poll.project_count())
 
   var lines = recheck.coverage(poll)
@@ -27,12 +26,17 @@ fn batch_table(poll: Poll, totals: Totals, pair: Pair) -> List<Text> {
   (a, b) = (pair.a + 1, pair.b + 1)
   var rows: List<List<Text>> = [["Batch", "{a} above {b}", "{b} above {a}", "Neither"]]
   var neither = 0
-  for batch in poll.batches {
-    :agreed(cast) = batch.verdict else continue
+  for section in poll.sections {
+    var agreed = 0
+    for at, name in section.names.list() {
+      ballot_count = section.ballot_counts[at]
+      if ballot_count == 0 { continue }
 
-    counts = piles.count(piles.sort(cast, pair), cast.size)
-    rows.push([batch.name, "{counts.for_a}", "{counts.for_b}", "{counts.neither}"])
-    neither += counts.neither
+      (for_a, for_b) = section.counts[agreed]
+      rows.push([name, "{for_a}", "{for_b}", "{ballot_count - for_a - for_b}"])
+      neither += ballot_count - for_a - for_b
+      agreed += 1
+    }
   }
 
   (for_a, for_b) = (totals.preferring[pair.a][pair.b], totals.preferring[pair.b][pair.a])

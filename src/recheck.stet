@@ -4,38 +4,27 @@ import ./batches
 import ./entries { Entry }
 import ./polls { Poll }
 
-pub fn report(poll: Poll) -> List<Text> {
-  var lines = List<Text>()
-  for batch in poll.batches {
-    :held(first, second) = batch.verdict else continue
-
-    lines.push("Batch {batch.name} is held out:")
-    lines.append(mistakes("first/{batch.name}.txt", first))
-    lines.append(mistakes("second/{batch.name}.txt", second))
-    if first is some(one) and second is some(other) {
-      lines.append(batches.differences(one, other).flat_map(found => difference(found)))
-    }
-
-    lines.push("")
+pub fn findings(batch_name: Str, first: Entry?, second: Entry?) -> List<Text> {
+  var lines: List<Text> = ["Batch {batch_name} is held out:"]
+  lines.append(mistakes("first/{batch_name}.txt", first))
+  lines.append(mistakes("second/{batch_name}.txt", second))
+  if first is some(one) and second is some(other) {
+    lines.append(batches.differences(one, other).flat_map(found => difference(found)))
   }
 
-  lines + coverage(poll)
+  lines + [""]
 }
 
 // Says what's in the count and what isn't. Every report that has a number from the count has this.
 pub fn coverage(poll: Poll) -> List<Text> {
-  var ballot_count = 0, agreed_count = 0, held = List<Text>()
-  for batch in poll.batches {
-    match batch.verdict {
-      :agreed(agreed) => {
-        ballot_count += agreed.size
-        agreed_count += 1
-      }
-      :held(_, _) => held.push(batch.name)
+  var agreed_count = 0, held = List<Str>()
+  for section in poll.sections {
+    for at, name in section.names.list() {
+      if section.ballot_counts[at] == 0 { held.push(name) } else { agreed_count += 1 }
     }
   }
 
-  counted = ballot_count.with_noun("ballot", "ballots")
+  counted = poll.ballot_count().with_noun("ballot", "ballots")
   var lines: List<Text> = ["Counted: {counted} in {agreed_count.with_noun("batch", "batches")}."]
   if not held.is_empty() {
     lines.push(

@@ -1,7 +1,6 @@
 // The reports on the whole poll.
 import unicode
 import ./ballots { Project }
-import ./batches
 import ./order { Order }
 import ./polls { Poll }
 import ./recheck
@@ -9,11 +8,11 @@ import ./tally { Totals }
 
 pub fn order_report(poll: Poll) -> List<Text> {
   heading = recheck.coverage(poll) + [""]
-  if not poll.batches.any(batch => batch.verdict is :agreed(_)) {
+  if poll.ballot_count() == 0 {
     return heading + ["There is no order yet, as no ballots are counted."]
   }
 
-  totals = batches.totals(poll.batches)
+  totals = poll.totals
   placed = order.of_totals(totals, poll.project_count())
   best_first = List
     .filled_by(poll.project_count(), at => Project(at))
@@ -76,7 +75,7 @@ fn numbers(projects: [Project]) -> Text { projects.map(project => "{project + 1}
 const columns_per_band = 10
 
 pub fn totals_report(poll: Poll) -> List<Text> {
-  totals = batches.totals(poll.batches)
+  totals = poll.totals
   count = poll.project_count()
 
   var lines = recheck.coverage(poll)

@@ -1,7 +1,9 @@
 // Small sheets for checking one pair of projects by hand, a batch at a time.
 import masks
+import parallel
 import printf
 import ./piles { Group, Pair, Pile, group_size }
+import ./polls { Poll, Section }
 
 const cut_line = "- ".repeat(35) + "cut"
 const numbers_per_line = 15
@@ -10,10 +12,21 @@ pub fn pair_heading(titles: [Text], pair: Pair) -> Text {
   "{pair.a + 1} ({titles[pair.a]}) against {pair.b + 1} ({titles[pair.b]})"
 }
 
-// The words that all of one pair's sheets have.
-pub type Form { instructions: Text, for_a: Text, for_b: Text }
+// So many sections' sheets are written at once, on all cores, and then printed.
+const sections_at_once = 8
 
-pub fn Form.new(titles: [Text], pair: Pair) -> Form {
+// Prints every batch's sheet, or only the one that's named.
+pub fn print<E>(poll: Poll, pair: Pair, only: Text?, add: fn([u8]) fails E) {
+  form = Form.new(poll.titles, pair)
+  for sections in poll.sections.chunks(sections_at_once) {
+    for text in parallel.map(sections, section => form.sheets_of(section, only)) { add(text) }
+  }
+}
+
+// The words that all of one pair's sheets have.
+type Form { instructions: Text, for_a: Text, for_b: Text }
+
+fn Form.new(titles: [Text], pair: Pair) -> Form {
   (a, b) = (pair.a + 1, pair.b + 1)
   for_a = "{a} above {b}"
   instructions = """
@@ -32,13 +45,30 @@ fn Form.label(self, pile: Pile) -> Str {
   }
 }
 
-pub fn add_held(edit out: Text, batch_name: Str) {
+fn Form.sheets_of(self, section: Section, only: Text?) -> Text {
+  var out = "", end = 0
+  for at, name in section.names.list() {
+    (start, ballot_count) = (end, section.ballot_counts[at])
+    end += ballot_count.ceil_div(group_size)
+    if only is some(wanted) and wanted != name { continue }
+
+    if ballot_count == 0 {
+      add_held(edit out, name)
+    } else {
+      @add_sheet(edit out, name, ballot_count, section.groups[start..end])
+    }
+  }
+
+  out
+}
+
+fn add_held(edit out: Text, batch_name: Str) {
   name = printf.replace_control_chars(batch_name)
   out.add("\n{cut_line}\nBatch {name} is held out, so it has no sheet.\n")
 }
 
 // An agreed batch has its ballots in order, and numbered from 1.
-pub fn Form.add_sheet(self, edit out: Text, batch_name: Str, ballot_count: Size, groups: [Group]) {
+fn Form.add_sheet(self, edit out: Text, batch_name: Str, ballot_count: Size, groups: [Group]) {
   out.add("\n{cut_line}\nBatch {printf.replace_control_chars(batch_name)}: {@instructions}\n\n")
 
   counted = piles.count(groups, ballot_count)

@@ -7,6 +7,16 @@ pub type PairTable = [[Size; max_projects]; max_projects]
 // `preferring[a][b]` is the number of ballots that prefer a to b.
 pub data Totals { preferring: PairTable = [[0; max_projects]; max_projects] }
 
+pub fn Totals.add(edit self, other: Totals) {
+  claim every a: Project, b: Project {
+    @preferring[a][b] == (old @preferring)[a][b] + other.preferring[a][b]
+  }
+
+  for a in 0..max_projects {
+    for b in 0..max_projects { @preferring[a][b] += other.preferring[a][b] }
+  }
+}
+
 // Whether more ballots prefer a to b than b to a.
 pub fn Totals.beats(self, a: Project, b: Project) -> Bool { @preferring[a][b] > @preferring[b][a] }
 

@@ -68,8 +68,7 @@ fn print_report(command: Command, poll: Poll, add: fn([u8]) fails io.Error) {
     }
     :count(_) => add(printing.text_of(results.order_report(poll)))
     :totals(_) => add(printing.text_of(results.totals_report(poll)))
-    :pair(_, a, b) =>
-      add(printing.text_of(pairs.report(poll, chosen_pair(poll.project_count(), a, b))))
+    :pair(_, a, b) => pairs.print(poll, chosen_pair(poll.project_count(), a, b), add)
     :sheets(_, a, b, options) => {
       if options.batch is some(name) and not poll.has_batch(name) {
         fail BadRequest { message: "there is no batch {name}" }

@@ -7,3 +7,13 @@ pub fn text_of(lines: [Text]) -> Text {
   for line in lines { text.add("{printf.replace_control_chars(line)}\n") }
   text
 }
+
+pub fn digit_count(number: Int) -> Int {
+  if number == 0 { 1 } else { u64(number).ilog10() + 1 }
+}
+
+const spaces = " ".repeat(16)
+
+pub fn add_spaces(edit out: Text, count: Int) {
+  for done in 0..count by spaces.size { out.add(spaces[..min(count - done, spaces.size)]) }
+}

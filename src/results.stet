@@ -97,6 +97,6 @@ pub fn totals_report(poll: Poll) -> List<Text> {
   lines
 }
 
-pub fn table_lines(rows: [List<Text>], alignments: [unicode.Align]) -> List<Text> {
+fn table_lines(rows: [List<Text>], alignments: [unicode.Align]) -> List<Text> {
   unicode.format_table(rows, alignments).lines().map(line => "{line}")
 }

@@ -4,6 +4,7 @@ import parallel
 import printf
 import ./piles { Group, Pair, Pile, group_size }
 import ./polls { Poll, Section }
+import ./printing { add_spaces, digit_count }
 
 const cut_line = "- ".repeat(35) + "cut"
 const numbers_per_line = 15
@@ -74,7 +75,9 @@ fn Form.add_sheet(self, edit out: Text, batch_name: Str, ballot_count: Size, gro
   counted = piles.count(groups, ballot_count)
   counts = [counted.for_a, counted.for_b, counted.neither]
   width = @for_a.size + 2 + max("Count".size, digit_count(ballot_count))
-  out.add("Pile{spaces(width - "PileCount".size)}Count  By hand\n")
+  out.add("Pile")
+  add_spaces(edit out, width - "Pile".size - "Count".size)
+  out.add("Count  By hand\n")
   for pile in Pile.all { add_row(edit out, @label(pile), counts[Int(pile)], width) }
   add_row(edit out, "All", ballot_count, width)
 
@@ -88,7 +91,9 @@ fn Form.add_sheet(self, edit out: Text, batch_name: Str, ballot_count: Size, gro
 }
 
 fn add_row(edit out: Text, label: Str, count: Int, width: Int) {
-  out.add("{label}{spaces(width - label.size - digit_count(count))}{count}  _______\n")
+  out.add(label)
+  add_spaces(edit out, width - label.size - digit_count(count))
+  out.add("{count}  _______\n")
 }
 
 fn add_numbers(edit out: Text, groups: [Group], pile: Pile, ballot_count: Size) {
@@ -110,12 +115,3 @@ fn add_numbers(edit out: Text, groups: [Group], pile: Pile, ballot_count: Size) 
 
   out.push('\n')
 }
-
-fn digit_count(number: Int) -> Int {
-  if number == 0 { 1 } else { u64(number).ilog10() + 1 }
-}
-
-// Enough for the longest label beside the longest number.
-const padding = " ".repeat(40)
-
-fn spaces(count: Int) -> Str { padding[..count] }

@@ -3,6 +3,7 @@
 import cores
 import io
 import unix { FileInfo }
+import sorted/numbers as vector_sorts { sort_ints }
 
 pub type Side = first | second
 
@@ -102,7 +103,7 @@ fn in_order(take found: Found) -> Listing {
   var sections = Sections { size: section_size(file_count) }, written = ""
   for stem in found.by_stem.keys().sorted() {
     edit numbers = found.by_stem.get(stem) else panic("it's one of the keys")
-    numbers.short.sort_by_int(number => number)
+    sort_ints(edit numbers.short)
     for number in numbers.short {
       written.clear()
       written.add_int(number / 2)

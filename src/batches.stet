@@ -31,7 +31,7 @@ pub fn compare(take first: Entry?, take second: Entry?) -> Verdict {
 
 // Compares the entries in a batch's two files. If their bytes are the same, it only reads one.
 pub fn judge(first: [u8]?, second: [u8]?, name: Str, project_count: ProjectCount) -> Verdict {
-  tested claim result == compare(
+  claim result == compare(
     first.map(text => entries.parse(text, name, project_count)),
     second.map(text => entries.parse(text, name, project_count)),
   )
@@ -109,7 +109,7 @@ pub spec fn share_of_total(verdict: Verdict, a: Project, b: Project) -> Int {
 
 pub fn add_to_tally(verdict: Verdict, edit counted: Tally) {
   // An agreed batch adds a plain count of its ballots, and a held batch adds nothing.
-  tested claim every a: Project, b: Project {
+  claim every a: Project, b: Project {
     counted.count(a, b) == (old counted).count(a, b) + share_of_total(verdict, a, b)
   }
 

@@ -13,25 +13,50 @@ pub data Group { for_a: u64, for_b: u64 }
 
 pub fn sort(cast: [Ballot], pair: Pair) -> List<Group> {
   // The piles have the same counts that the batch adds to the totals.
-  tested claim count(result, cast.size).for_a
-    == cast.count(ballot => ballot.prefers(pair.a, pair.b))
-  tested claim count(result, cast.size).for_b
-    == cast.count(ballot => ballot.prefers(pair.b, pair.a))
+  claim count(result, cast.size).for_a == cast.count(ballot => ballot.prefers(pair.a, pair.b))
+  claim count(result, cast.size).for_b == cast.count(ballot => ballot.prefers(pair.b, pair.a))
 
-  cast.chunks(group_size).map(some_ballots => sort_group(some_ballots, pair))
+  var groups = List<Group>(), at: Size = 0
+  while at < cast.size {
+    invariant groups.sum(group => group.for_a.count_ones())
+      == cast[..at].count(ballot => ballot.prefers(pair.a, pair.b))
+    invariant groups.sum(group => group.for_b.count_ones())
+      == cast[..at].count(ballot => ballot.prefers(pair.b, pair.a))
+
+    end = min(at + group_size, cast.size)
+    groups.push(sort_group(cast[at..end], pair))
+    at = end
+  }
+
+  groups
 }
 
 fn sort_group(cast: [Ballot], pair: Pair) -> Group {
   require cast.size <= group_size
+  claim result.for_a.count_ones() == cast.count(ballot => ballot.prefers(pair.a, pair.b))
+  claim result.for_b.count_ones() == cast.count(ballot => ballot.prefers(pair.b, pair.a))
 
   var for_a: u64 = 0, for_b: u64 = 0
-  for ballot in reverse cast {
+  for at, ballot in reverse cast {
+    invariant for_a.leading_zeros() >= at and for_b.leading_zeros() >= at
+    invariant for_a.count_ones() == cast[at..].count(later => later.prefers(pair.a, pair.b))
+    invariant for_b.count_ones() == cast[at..].count(later => later.prefers(pair.b, pair.a))
+
     (rank_a, rank_b) = (ballot.ranks[pair.a], ballot.ranks[pair.b])
-    for_a = (for_a <<% 1) | u64(rank_a < rank_b)
-    for_b = (for_b <<% 1) | u64(rank_b < rank_a)
+    for_a = shifted_in(for_a, rank_a < rank_b)
+    for_b = shifted_in(for_b, rank_b < rank_a)
   }
 
   Group { for_a, for_b }
+}
+
+fn shifted_in(pile: u64, is_member: Bool) -> u64 {
+  claim result.leading_zeros() >= pile.leading_zeros() - 1 by bits
+  claim if pile.leading_zeros() > 0 {
+    result.count_ones() == pile.count_ones() + Int(is_member)
+  } by bits
+
+  (pile <<% 1) | u64(is_member)
 }
 
 // Returns a bit for each of the group's ballots that's in the pile.

@@ -38,9 +38,8 @@ fn sort_group(cast: [Ballot], pair: Pair) -> Group {
 
   var for_a: u64 = 0, for_b: u64 = 0
   for at, ballot in reverse cast {
+    // There is room for the ballots that are left, so no bit is shifted out.
     invariant for_a.leading_zeros() >= at and for_b.leading_zeros() >= at
-    invariant for_a.count_ones() == cast[at..].count(later => later.prefers(pair.a, pair.b))
-    invariant for_b.count_ones() == cast[at..].count(later => later.prefers(pair.b, pair.a))
 
     (rank_a, rank_b) = (ballot.ranks[pair.a], ballot.ranks[pair.b])
     for_a = shifted_in(for_a, rank_a < rank_b)

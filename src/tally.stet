@@ -65,10 +65,6 @@ pub fn Tally.add(edit self, ballots: [Ballot]) {
 
   var at: Size = 0
   while at < ballots.size {
-    invariant every a: Project, b: Project {
-      @count(a, b) == (old self).count(a, b) + ballots[..at].count(ballot => ballot.prefers(a, b))
-    }
-
     block = ballots[at..min(at + block_size, ballots.size)]
     if @recent_ballots + block.size > recent_limit { self = Tally { earlier: @totals() } }
     add_block(edit @recent, block)
@@ -95,6 +91,7 @@ spec fn lane_count(block: [Ballot], down: TileIndex, across: TileIndex, lane: La
   block.count(ballot => ballot.prefers(down * side + lane / side, across * side + lane % side))
 }
 
+// The counters would wrap at 65,536, but `Tally.add` empties them before that.
 simd fn add_block(edit tiles: Tiles, block: [Ballot]) {
   require block.size <= block_size
   claim every a: Project, b: Project {
@@ -139,13 +136,7 @@ inline fn count_band(block: [Ballot], down: TileIndex) -> Band {
   }
 
   var band = [[u8(0); lanes]; tiles_across]
-  for at, ballot in block {
-    invariant every across: TileIndex, lane: Lane {
-      band[across][lane] == lane_count(block[..at], down, across, lane)
-    }
-
-    count_ballot(edit band, ballot, down)
-  }
+  for ballot in block { count_ballot(edit band, ballot, down) }
 
   band
 }

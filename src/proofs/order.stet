@@ -100,6 +100,7 @@ proof fn winners_outrank_all(totals: Totals, count: ProjectCount) {
   }
 }
 
+// A better tier has fewer projects above it, and so a better place.
 proof fn places_follow_tiers(tiers: [Size]) {
   claim every a: Project, b: Project {
     if max(a, b) < tiers.size and tiers[a] < tiers[b] {

@@ -106,3 +106,22 @@ test "so is a line that follows a huge ballot number" {
   text = "batch 7\n{number}: 1\n{number + 1}: 2\n99999999999999999999999: 3\n"
   expect entries.parse(text, "7", 40) == entries.plain_parse(text, "7", 40)
 }
+
+test "so is a line that names projects over and over, even after a full run of lines" {
+  before = each(0, 255)
+  ranking = List.filled(each(2, 41, 300), "7").join(each(" ", "="))
+  text = "batch 7\n"
+    + List.filled_by(before, at => "{at + 1}: 1\n").join("")
+    + "{before + 1}: {ranking}\n{before + 2}: 2\n"
+  expect entries.parse(text, "7", 40) == entries.plain_parse(text, "7", 40)
+}
+
+const example_entries = embed "../example/first/"
+
+test "so are the example's entries" {
+  for (file, text) in example_entries {
+    name = file.trim_suffix(".txt")
+    entry = entries.parse(text, name, 5)
+    expect entry == entries.plain_parse(text, name, 5) and entry.mistakes.is_empty()
+  }
+}

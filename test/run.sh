@@ -29,6 +29,11 @@ printf 'batch 1\n1: 2 1\n' > poll/second/1.txt
 expect_exit 0 "$PROGRAM" check poll
 expect_text out 'Counted: 1 ballot in 1 batch.'
 
+# More ballots than the tally's two-byte counters can take.
+{ echo 'batch 2'; seq 70000 | sed 's/$/: 1/'; } | tee poll/first/2.txt > poll/second/2.txt
+expect_exit 0 "$PROGRAM" pair poll 1 2
+expect_text out '1 beats 2 by 70000 to 1'
+
 if [ -w /dev/full ]; then
   expect_exit 3 sh -c '"$PROGRAM" count poll > /dev/full'
   expect_text err 'output was lost'

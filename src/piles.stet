@@ -1,45 +1,74 @@
 // Sorts a batch's ballots into a hand counter's three piles, for one pair of projects.
+part proofs/piles
+
+import masks
 import ./ballots { Ballot, Project }
 
 pub data Pair { a: Project, b: Project } where a != b
 
 pub type Pile = for_a | for_b | neither
 
+// Where a hand counter puts a ballot.
+pub spec fn pile_of(ballot: Ballot, pair: Pair) -> Pile {
+  if ballot.prefers(pair.a, pair.b) { return :for_a }
+  if ballot.prefers(pair.b, pair.a) { :for_b } else { :neither }
+}
+
 // A batch is sorted in groups, so that a ballot takes only two bits.
-pub const group_size = 64
+const group_size = 64
 
 // A group's first ballot has the lowest bit.
-pub data Group { for_a: u64, for_b: u64 }
+data Group { for_a: u64, for_b: u64 }
 
-pub fn sort(cast: [Ballot], pair: Pair) -> List<Group> {
-  // The piles have the same counts that the batch adds to the totals.
-  claim count(result, cast.size).for_a == cast.count(ballot => ballot.prefers(pair.a, pair.b))
-  claim count(result, cast.size).for_b == cast.count(ballot => ballot.prefers(pair.b, pair.a))
+// Whether the group stands for these ballots' piles, and has no other bit set.
+spec fn is_group_of(group: Group, placed: [Pile]) -> Bool {
+  every k in 0..group_size {
+    has_bit(group.for_a, k) == (placed.get(k) is some(:for_a))
+      and has_bit(group.for_b, k) == (placed.get(k) is some(:for_b))
+  }
+}
 
-  var groups = List<Group>(), at: Size = 0
-  while at < cast.size {
-    invariant groups.sum(group => group.for_a.count_ones())
-      == cast[..at].count(ballot => ballot.prefers(pair.a, pair.b))
-    invariant groups.sum(group => group.for_b.count_ones())
-      == cast[..at].count(ballot => ballot.prefers(pair.b, pair.a))
+spec fn in_group(placed: [Pile], at: Int) -> [Pile] {
+  start = min(max(at, 0) * group_size, placed.size)
+  placed[start..min(start + group_size, placed.size)]
+}
 
-    end = min(at + group_size, cast.size)
-    groups.push(sort_group(cast[at..end], pair))
-    at = end
+// One batch's piles. `placed` is what the groups mean: each ballot's pile, in the batch's order.
+pub type Piles {
+  pub readonly ballot_count: Size,
+  groups: List<Group>,
+  pub readonly placed: ProofOnly<List<Pile>>,
+}
+  claim @placed.size == @ballot_count and @groups.size == @ballot_count.ceil_div(group_size)
+  claim every at, group in @groups { is_group_of(group, in_group(@placed, at)) }
+
+pub fn sort(cast: [Ballot], pair: Pair) -> Piles {
+  claim result.placed == cast.map(ballot => pile_of(ballot, pair))
+
+  spec placed = cast.map(ballot => pile_of(ballot, pair))
+  var groups = List<Group>()
+  groups.reserve_exact(cast.size.ceil_div(group_size))
+  for at in 0..cast.size.ceil_div(group_size) {
+    invariant groups.size == at
+    invariant every done, group in groups { is_group_of(group, in_group(placed, done)) }
+
+    start = at * group_size
+    groups.push(sort_group(cast[start..min(start + group_size, cast.size)], pair))
   }
 
-  groups
+  Piles { ballot_count: cast.size, groups, placed: proof_only(placed) }
 }
 
 fn sort_group(cast: [Ballot], pair: Pair) -> Group {
   require cast.size <= group_size
-  claim result.for_a.count_ones() == cast.count(ballot => ballot.prefers(pair.a, pair.b))
-  claim result.for_b.count_ones() == cast.count(ballot => ballot.prefers(pair.b, pair.a))
+  claim is_group_of(result, cast.map(ballot => pile_of(ballot, pair)))
 
   var for_a: u64 = 0, for_b: u64 = 0
   for at, ballot in reverse cast {
-    // There is room for the ballots that are left, so no bit is shifted out.
-    invariant for_a.leading_zeros() >= at and for_b.leading_zeros() >= at
+    invariant every k in 0..group_size {
+      has_bit(for_a, k) == (at + k < cast.size and cast[at + k].prefers(pair.a, pair.b))
+        and has_bit(for_b, k) == (at + k < cast.size and cast[at + k].prefers(pair.b, pair.a))
+    }
 
     (rank_a, rank_b) = (ballot.ranks[pair.a], ballot.ranks[pair.b])
     for_a = shifted_in(for_a, rank_a < rank_b)
@@ -50,32 +79,119 @@ fn sort_group(cast: [Ballot], pair: Pair) -> Group {
 }
 
 fn shifted_in(pile: u64, is_member: Bool) -> u64 {
-  claim result.leading_zeros() >= pile.leading_zeros() - 1 by bits
-  claim if pile.leading_zeros() > 0 {
-    result.count_ones() == pile.count_ones() + Int(is_member)
+  claim every k in 0..64 {
+    has_bit(result, k) == if k == 0 { is_member } else { has_bit(pile, k - 1) }
   } by bits
 
   (pile <<% 1) | u64(is_member)
 }
 
-// Returns a bit for each of the group's ballots that's in the pile.
-pub fn Group.members(self, pile: Pile, ballot_count: Int) -> u64 {
-  require 1 <= ballot_count <= group_size
+// Returns a bit for each ballot of one group that's in the pile.
+fn Piles.members(self, at: Size, pile: Pile) -> u64 {
+  require at < @groups.size
+  claim every k in 0..group_size {
+    has_bit(result, k) == (@placed.get(at * group_size + k) == pile)
+  }
 
+  group = @groups[at]
   match pile {
-    :for_a => @for_a
-    :for_b => @for_b
-    :neither => ~(@for_a | @for_b) & (u64.max_value() >> (group_size - ballot_count))
+    :for_a => group.for_a
+    :for_b => group.for_b
+    :neither => in_neither(group, min(@ballot_count - at * group_size, group_size))
   }
 }
 
-pub data Counts { for_a: Int, for_b: Int, neither: Int }
+fn in_neither(group: Group, ballot_count: Int) -> u64 {
+  require 1 <= ballot_count <= group_size
+  claim every k in 0..64 {
+    has_bit(result, k)
+      == (k < ballot_count and not has_bit(group.for_a, k) and not has_bit(group.for_b, k))
+  } by bits
 
-pub fn count(groups: [Group], ballot_count: Size) -> Counts {
-  // No ballot is left over.
-  claim result.for_a + result.for_b + result.neither == ballot_count
+  ~(group.for_a | group.for_b) & (u64.max_value() >> (group_size - ballot_count))
+}
 
-  for_a = groups.sum(group => group.for_a.count_ones())
-  for_b = groups.sum(group => group.for_b.count_ones())
-  Counts { for_a, for_b, neither: ballot_count - for_a - for_b }
+pub fn Piles.count(self, pile: Pile) -> Size {
+  claim result == @placed.count_of(pile)
+
+  var count: Size = 0
+  for at in 0..@groups.size {
+    invariant count == @placed[..min(at * group_size, @ballot_count)].count_of(pile)
+
+    members = @members(at, pile)
+    proof ones_are_members(members, in_group(@placed, at), pile)
+    count += members.count_ones()
+  }
+
+  count
+}
+
+pub data Counts { for_a: Size, for_b: Size, neither: Size }
+
+pub fn Piles.counts(self) -> Counts {
+  claim result.for_a == @placed.count_of(:for_a) and result.for_b == @placed.count_of(:for_b)
+  claim result.neither == @placed.count_of(:neither)
+
+  Counts { for_a: @count(:for_a), for_b: @count(:for_b), neither: @count(:neither) }
+}
+
+// The numbers of the ballots that are in the pile, among the first so many. They start at 1.
+pub spec fn numbers_in(placed: [Pile], pile: Pile, end: Int) -> [Int] {
+  range_list(1, end + 1).filter(number => placed.get(number - 1) == pile)
+}
+
+pub fn Piles.numbers(self, pile: Pile) -> List<Int> {
+  claim result == numbers_in(@placed, pile, @ballot_count)
+
+  var numbers = List<Int>()
+  numbers.reserve_exact(@count(pile))
+  for at in 0..@groups.size {
+    invariant numbers == numbers_in(@placed, pile, at * group_size)
+
+    before = at * group_size
+    var left = @members(at, pile)
+    spec var from = 0
+    while left != 0 {
+      invariant 0 <= from <= group_size and numbers == numbers_in(@placed, pile, before + from)
+      invariant every k in 0..group_size {
+        has_bit(left, k) == (k >= from and @placed.get(before + k) == pile)
+      }
+
+      next = masks.first_set_bit(left)
+      proof none_between(@placed, pile, before + from, before + next)
+      numbers.push(before + next + 1)
+      left = masks.clear_first_set_bit(left)
+      spec from = next + 1
+    }
+
+    proof none_between(@placed, pile, before + from, before + group_size)
+  }
+
+  proof none_between(@placed, pile, @ballot_count, @groups.size * group_size)
+  numbers
+}
+
+// A sheet lists each of the batch's ballots once, in the pile where a hand counter would put it and
+// in no other, and lists no other number. Each pile's count is that of its list.
+pub proof fn every_ballot_is_in_its_pile_alone(
+  cast: [Ballot],
+  pair: Pair,
+  pile: Pile,
+  number: Int,
+) {
+  claim sort(cast, pair).numbers(pile).count_of(number)
+    == Int(cast.get(number - 1) is some(ballot) and pile_of(ballot, pair) == pile)
+  claim sort(cast, pair).numbers(pile).size == sort(cast, pair).count(pile)
+
+  listed_once(cast.map(ballot => pile_of(ballot, pair)), pile, cast.size, number)
+}
+
+// The piles have the same counts that the batch adds to the totals, and no ballot is left over.
+pub proof fn counts_add_up(cast: [Ballot], pair: Pair) {
+  claim sort(cast, pair).count(:for_a) == cast.count(ballot => ballot.prefers(pair.a, pair.b))
+  claim sort(cast, pair).count(:for_b) == cast.count(ballot => ballot.prefers(pair.b, pair.a))
+  claim sort(cast, pair).count(:for_a)
+      + sort(cast, pair).count(:for_b)
+      + sort(cast, pair).count(:neither)
+    == cast.size
 }

@@ -71,7 +71,7 @@ pub data Section {
   ballot_counts: List<Size> = [],
   findings: Text = "",              // what `check` prints about the held batches
   counts: List<(Size, Size)> = [],  // each agreed batch's ballots for a, and for b
-  groups: List<piles.Group> = [],   // the agreed batches' piles, one after another
+  piles: List<piles.Piles> = [],    // each agreed batch's piles
 }
 
 pub fn load_titles(folder: Path) -> Titles { parse_titles(io.read_text("{folder}/projects.txt")) }
@@ -120,7 +120,7 @@ fn read_section(
 
   section.findings.shrink_to_fit()
   section.counts.shrink_to_fit()
-  section.groups.shrink_to_fit()
+  section.piles.shrink_to_fit()
   (section, if need is :totals | :totals_and_counts(_) { Box.of(counted.totals()) } else { none })
 }
 
@@ -130,10 +130,10 @@ fn Section.note(edit self, name: Str, verdict: Verdict, need: Need) {
       @ballot_counts.push(cast.size)
       match need {
         :totals_and_counts(pair) => {
-          counts = piles.count(piles.sort(cast, pair), cast.size)
+          counts = piles.sort(cast, pair).counts()
           @counts.push((counts.for_a, counts.for_b))
         }
-        :piles(pair) => @groups.append(piles.sort(cast, pair))
+        :piles(pair) => @piles.push(piles.sort(cast, pair))
         :findings | :totals | :nothing => {}
       }
     }

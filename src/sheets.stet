@@ -1,8 +1,7 @@
 // Small sheets for checking one pair of projects by hand, a batch at a time.
-import masks
 import parallel
 import printf
-import ./piles { Group, Pair, Pile, group_size }
+import ./piles { Pair, Pile, Piles }
 import ./polls { Poll, Section }
 import ./printing { add_spaces, digit_count }
 
@@ -47,16 +46,16 @@ fn Form.label(self, pile: Pile) -> Str {
 }
 
 fn Form.sheets_of(self, section: Section, only: Text?) -> Text {
-  var out = "", end = 0
+  var out = "", agreed = 0
   for at, name in section.names.list() {
-    (start, ballot_count) = (end, section.ballot_counts[at])
-    end += ballot_count.ceil_div(group_size)
+    ballot_count = section.ballot_counts[at]
+    if ballot_count > 0 { agreed += 1 }
     if only is some(wanted) and wanted != name { continue }
 
     if ballot_count == 0 {
       add_held(edit out, name)
     } else {
-      @add_sheet(edit out, name, ballot_count, section.groups[start..end])
+      @add_sheet(edit out, name, section.piles[agreed - 1])
     }
   }
 
@@ -69,22 +68,22 @@ fn add_held(edit out: Text, batch_name: Str) {
 }
 
 // An agreed batch has its ballots in order, and numbered from 1.
-fn Form.add_sheet(self, edit out: Text, batch_name: Str, ballot_count: Size, groups: [Group]) {
+fn Form.add_sheet(self, edit out: Text, batch_name: Str, sorted: Piles) {
   out.add("\n{cut_line}\nBatch {printf.replace_control_chars(batch_name)}: {@instructions}\n\n")
 
-  counted = piles.count(groups, ballot_count)
-  counts = [counted.for_a, counted.for_b, counted.neither]
-  width = @for_a.size + 2 + max("Count".size, digit_count(ballot_count))
+  width = @for_a.size + 2 + max("Count".size, digit_count(sorted.ballot_count))
   out.add("Pile")
   add_spaces(edit out, width - "Pile".size - "Count".size)
   out.add("Count  By hand\n")
-  for pile in Pile.all { add_row(edit out, @label(pile), counts[Int(pile)], width) }
-  add_row(edit out, "All", ballot_count, width)
+  for pile in Pile.all { add_row(edit out, @label(pile), sorted.count(pile), width) }
+  add_row(edit out, "All", sorted.ballot_count, width)
 
   for pile in Pile.all {
-    if counts[Int(pile)] == 0 { continue }
+    numbers = sorted.numbers(pile)
+    if numbers.is_empty() { continue }
+
     out.add("\nBallots in the pile \"{@label(pile)}\":")
-    add_numbers(edit out, groups, pile, ballot_count)
+    add_numbers(edit out, numbers)
   }
 
   out.add("\nChecked by ____________________ and ____________________\n")
@@ -96,21 +95,10 @@ fn add_row(edit out: Text, label: Str, count: Int, width: Int) {
   out.add("{count}  _______\n")
 }
 
-fn add_numbers(edit out: Text, groups: [Group], pile: Pile, ballot_count: Size) {
-  var room_on_line = 0
-  for at, group in groups {
-    before = at * group_size
-    var left = group.members(pile, min(ballot_count - before, group_size))
-    while left != 0 {
-      if room_on_line == 0 {
-        out.add("\n ")
-        room_on_line = numbers_per_line
-      }
-
-      out.add(" {before + masks.first_set_bit(left) + 1}")
-      left = masks.clear_first_set_bit(left)
-      room_on_line -= 1
-    }
+fn add_numbers(edit out: Text, numbers: [Int]) {
+  for line in numbers.chunks(numbers_per_line) {
+    out.add("\n ")
+    for number in line { out.add(" {number}") }
   }
 
   out.push('\n')

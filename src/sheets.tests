@@ -47,7 +47,7 @@ fn plain_sheet(batch_name: Str, cast: [Ballot], pair: Pair) -> Text {
 
 fn sheet(batch_name: Str, cast: [Ballot], pair: Pair) -> Text {
   var out = ""
-  Form.new(titles, pair).add_sheet(edit out, batch_name, cast.size, piles.sort(cast, pair))
+  Form.new(titles, pair).add_sheet(edit out, batch_name, piles.sort(cast, pair))
   out
 }
 
@@ -71,9 +71,7 @@ test "so is one whose batch ends near the end of a group, or has longer numbers"
 }
 
 test "a count that's wider than its heading widens the column" {
-  var out = ""
-  groups = List.filled(1563, Group { for_a: 0, for_b: 0 })
-  Form.new(titles, Pair { a: 0, b: 1 }).add_sheet(edit out, "7", 100_000, groups)
+  out = sheet("7", List.filled(100_000, Ballot {}), Pair { a: 0, b: 1 })
   expect out.contains("\nPile        Count  By hand\n1 above 2       0  _______\n")
   expect out.contains("\nAll        100000  _______\n")
 }

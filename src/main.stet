@@ -3,9 +3,10 @@ import cli
 import io
 import system
 import ./ballots { ProjectCount }
+import ./outcomes { Need }
 import ./pairs
 import ./piles { Pair }
-import ./polls { Need, Poll }
+import ./polls { Poll }
 import ./printing
 import ./recheck
 import ./results
@@ -63,7 +64,10 @@ fn load(command: Command) -> Poll {
 fn print_report(command: Command, poll: Poll, add: fn([u8]) fails io.Error) {
   match command {
     :check(_) => {
-      for section in poll.sections { add(section.findings) }
+      for batch in poll.batches {
+        if batch.outcome is :held(findings) { add(findings) }
+      }
+
       add(printing.text_of(recheck.coverage(poll)))
     }
     :count(_) => add(printing.text_of(results.order_report(poll)))

@@ -3,8 +3,9 @@ import printf
 import unicode
 import ./ballots { Project }
 import ./chains { Chains }
+import ./outcomes { Batch }
 import ./piles { Counts, Pair }
-import ./polls { Poll, Section }
+import ./polls { Poll }
 import ./printing { digit_count }
 import ./recheck
 import ./sheets
@@ -25,28 +26,21 @@ pub fn print<E>(poll: Poll, pair: Pair, add: fn([u8]) fails E) {
 // total is the vector tally's, and not the sum of the rows, so adding those up checks it.
 fn print_table<E>(poll: Poll, pair: Pair, add: fn([u8]) fails E) {
   var neither = 0, name_width = "Batch".size
-  for section in poll.sections {
-    each_agreed(section, (name, counts) => {
-      neither += counts.neither
-      name_width = max(name_width, if is_plain(name) { name.size } else { cell_of(name).1 })
-    })
+  for batch in poll.batches {
+    counts = counts_of(batch) else continue
+    neither += counts.neither
+    name = batch.name
+    name_width = max(name_width, if is_plain(name) { name.size } else { cell_of(name).1 })
   }
 
-  (a, b) = (pair.a + 1, pair.b + 1)
-  headings = ["{a} above {b}", "{b} above {a}", "Neither"]
   preferring = poll.totals.preferring
   total = [preferring[pair.a][pair.b], preferring[pair.b][pair.a], neither]
-  widths = List.filled_by(3, at => 2 + max(headings[at].size, digit_count(total[at])))
 
-  var out = "Batch".pad_end(name_width)
-  for at, heading in headings { out.add(heading.pad_start(widths[at])) }
-  out.push('\n')
-
-  for section in poll.sections {
-    each_agreed(section, (name, counts) => {
-      add_row(edit out, name, name_width, [counts.for_a, counts.for_b, counts.neither], widths)
-    })
-
+  var out = ""
+  widths = add_headings(edit out, pair, name_width, total)
+  for batch in poll.batches {
+    counts = counts_of(batch) else continue
+    add_row(edit out, batch.name, name_width, [counts.for_a, counts.for_b, counts.neither], widths)
     add(out)
     out.clear()
   }
@@ -55,15 +49,24 @@ fn print_table<E>(poll: Poll, pair: Pair, add: fn([u8]) fails E) {
   add(out)
 }
 
-fn each_agreed(section: Section, visit: fn(Str, Counts)) {
-  var agreed = 0
-  for at, name in section.names.list() {
-    ballot_count = section.ballot_counts[at]
-    if ballot_count == 0 { continue }
+// Returns the width of each column of numbers, which has room for its total.
+fn add_headings(edit out: Text, pair: Pair, name_width: Int, total: [Int]) -> List<Int> {
+  (a, b) = (pair.a + 1, pair.b + 1)
+  headings = ["{a} above {b}", "{b} above {a}", "Neither"]
+  widths = List.filled_by(3, at => 2 + max(headings[at].size, digit_count(total[at])))
 
-    (for_a, for_b) = section.counts[agreed]
-    visit(name, Counts { for_a, for_b, neither: ballot_count - for_a - for_b })
-    agreed += 1
+  out.add("Batch".pad_end(name_width))
+  for at, heading in headings { out.add(heading.pad_start(widths[at])) }
+  out.push('\n')
+  widths
+}
+
+// Returns none if the batch is held.
+fn counts_of(batch: Batch) -> Counts? {
+  match batch.outcome {
+    :held(_) => none
+    :counted(counts) => counts
+    :agreed(_) | :sorted(_) => panic("the poll was read without its counts")
   }
 }
 

@@ -51,20 +51,16 @@ test "the table of any batches is the one that a plain layout gives" (count: u8)
   names = Set.of(List.filled_by(count % 8, _ => any_name())).keys()
   poll = poll_of(names)
 
-  var rows = List<List<Text>>()
-  for section in poll.sections {
-    for name in section.names.list() { rows.push([name, "1", "0", "0"]) }
-  }
-
+  rows: List<List<Text>> = poll.batches.map(batch => [batch.name, "1", "0", "0"])
   expect table_of(poll) == plain_table(rows + [["Total", "{names.size}", "0", "0"]])
 }
 
 test "a number that's wider than its heading widens the column" {
-  var poll = poll_of(["7"])
-  poll.sections[0].ballot_counts[0] = 3_000_000_001
-  poll.sections[0].counts[0] = (1, 2_000_000_000)
-  poll.totals.preferring[1][0] = 2_000_000_000
+  var out = ""
+  total = [1, 2_000_000_000, 1_000_000_000]
+  widths = add_headings(edit out, pair, "Batch".size, total)
+  for name in ["7", "Total"] { add_row(edit out, name, "Batch".size, total, widths) }
 
   numbers: List<Text> = ["1", "2000000000", "1000000000"]
-  expect table_of(poll) == plain_table([["7"] + numbers, ["Total"] + numbers])
+  expect out == plain_table([["7"] + numbers, ["Total"] + numbers])
 }

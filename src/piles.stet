@@ -126,15 +126,6 @@ pub fn Piles.count(self, pile: Pile) -> Size {
   count
 }
 
-pub data Counts { for_a: Size, for_b: Size, neither: Size }
-
-pub fn Piles.counts(self) -> Counts {
-  claim result.for_a == @placed.count_of(:for_a) and result.for_b == @placed.count_of(:for_b)
-  claim result.neither == @placed.count_of(:neither)
-
-  Counts { for_a: @count(:for_a), for_b: @count(:for_b), neither: @count(:neither) }
-}
-
 // The numbers of the ballots that are in the pile, among the first so many. They start at 1.
 pub spec fn numbers_in(placed: [Pile], pile: Pile, end: Int) -> [Int] {
   range_list(1, end + 1).filter(number => placed.get(number - 1) == pile)
@@ -186,8 +177,29 @@ pub proof fn every_ballot_is_in_its_pile_alone(
   listed_once(cast.map(ballot => pile_of(ballot, pair)), pile, cast.size, number)
 }
 
+pub data Counts { for_a: Size, for_b: Size, neither: Size }
+
 // The piles have the same counts that the batch adds to the totals, and no ballot is left over.
-pub proof fn counts_add_up(cast: [Ballot], pair: Pair) {
+pub spec fn are_counts_of(counts: Counts, cast: [Ballot], pair: Pair) -> Bool {
+  counts.for_a == cast.count(ballot => ballot.prefers(pair.a, pair.b))
+    and counts.for_b == cast.count(ballot => ballot.prefers(pair.b, pair.a))
+    and counts.for_a + counts.for_b + counts.neither == cast.size
+}
+
+pub fn count(cast: [Ballot], pair: Pair) -> Counts {
+  claim are_counts_of(result, cast, pair)
+
+  sorted = sort(cast, pair)
+  proof a_sheet_has_the_same_counts(cast, pair)
+  Counts {
+    for_a: sorted.count(:for_a),
+    for_b: sorted.count(:for_b),
+    neither: sorted.count(:neither),
+  }
+}
+
+// So has a sheet.
+pub proof fn a_sheet_has_the_same_counts(cast: [Ballot], pair: Pair) {
   claim sort(cast, pair).count(:for_a) == cast.count(ballot => ballot.prefers(pair.a, pair.b))
   claim sort(cast, pair).count(:for_b) == cast.count(ballot => ballot.prefers(pair.b, pair.a))
   claim sort(cast, pair).count(:for_a)

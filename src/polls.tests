@@ -16,8 +16,9 @@ with Fs, Disk, FileInfo, FileControl = disk_with([
 
 test "a batch is counted once, whatever copies of it lie about" {
   poll = load("poll", load_titles("poll"), :totals)
-  expect poll.sections.flat_map(section => section.names.list()) == ["9", "10", "9 copy"]
-  expect poll.sections.flat_map(section => section.ballot_counts) == [1, 0, 0]
+  expect poll.batches.map(batch => batch.name) == ["9", "10", "9 copy"]
+  expect poll.batches.map(batch => batch.ballot_count()) == [1, 0, 0]
+  expect poll.batches.map(batch => batch.is_held()) == [false, true, true]
   expect poll.totals.preferring[1][0] == 1
   expect poll.strays == ["first/9.txt~", "second/9.TXT"]
   expect not poll.is_settled()

@@ -17,13 +17,12 @@ pub fn findings(batch_name: Str, first: Entry?, second: Entry?) -> List<Text> {
 
 // Says what's in the count and what isn't. Every report that has a number from the count has this.
 pub fn coverage(poll: Poll) -> List<Text> {
-  var agreed_count = 0, held = List<Str>()
-  for section in poll.sections {
-    for at, name in section.names.list() {
-      if section.ballot_counts[at] == 0 { held.push(name) } else { agreed_count += 1 }
-    }
+  var held = List<Str>()
+  for batch in poll.batches {
+    if batch.is_held() { held.push(batch.name) }
   }
 
+  agreed_count = poll.batches.size - held.size
   counted = poll.ballot_count().with_noun("ballot", "ballots")
   var lines: List<Text> = ["Counted: {counted} in {agreed_count.with_noun("batch", "batches")}."]
   if not held.is_empty() {

@@ -1,8 +1,9 @@
 // Small sheets for checking one pair of projects by hand, a batch at a time.
 import parallel
 import printf
+import ./outcomes { Batch }
 import ./piles { Pair, Pile, Piles }
-import ./polls { Poll, Section }
+import ./polls { Poll }
 import ./printing { add_spaces, digit_count }
 
 const cut_line = "- ".repeat(35) + "cut"
@@ -12,14 +13,14 @@ pub fn pair_heading(titles: [Text], pair: Pair) -> Text {
   "{pair.a + 1} ({titles[pair.a]}) against {pair.b + 1} ({titles[pair.b]})"
 }
 
-// So many sections' sheets are written at once, on all cores, and then printed.
-const sections_at_once = 8
+// So many batches' sheets are written at once, on all cores, and then printed.
+const batches_at_once = 256
 
 // Prints every batch's sheet, or only the one that's named.
 pub fn print<E>(poll: Poll, pair: Pair, only: Text?, add: fn([u8]) fails E) {
   form = Form.new(poll.titles, pair)
-  for sections in poll.sections.chunks(sections_at_once) {
-    for text in parallel.map(sections, section => form.sheets_of(section, only)) { add(text) }
+  for batches in poll.batches.chunks(batches_at_once) {
+    for text in parallel.map(batches, batch => form.sheet_of(batch, only)) { add(text) }
   }
 }
 
@@ -45,18 +46,14 @@ fn Form.label(self, pile: Pile) -> Str {
   }
 }
 
-fn Form.sheets_of(self, section: Section, only: Text?) -> Text {
-  var out = "", agreed = 0
-  for at, name in section.names.list() {
-    ballot_count = section.ballot_counts[at]
-    if ballot_count > 0 { agreed += 1 }
-    if only is some(wanted) and wanted != name { continue }
+fn Form.sheet_of(self, batch: Batch, only: Text?) -> Text {
+  var out = ""
+  if only is some(wanted) and wanted != batch.name { return out }
 
-    if ballot_count == 0 {
-      add_held(edit out, name)
-    } else {
-      @add_sheet(edit out, name, section.piles[agreed - 1])
-    }
+  match batch.outcome {
+    :held(_) => add_held(edit out, batch.name)
+    :sorted(sorted) => @add_sheet(edit out, batch.name, sorted)
+    :agreed(_) | :counted(_) => panic("the poll was read without its piles")
   }
 
   out

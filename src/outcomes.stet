@@ -1,0 +1,119 @@
+// Reads one batch's files, and keeps what a report needs from it, since its ballots aren't kept.
+import io
+import ./ballots { Ballot, Project, ProjectCount }
+import ./batches { Verdict }
+import ./listing { Entered }
+import ./piles { Counts, Pair, Piles }
+import ./printing
+import ./recheck
+import ./tally { Tally }
+
+pub type Need = findings | totals | totals_and_counts(Pair) | piles(Pair) | nothing
+
+pub fn Need.has_totals(self) -> Bool { self is :totals | :totals_and_counts(_) }
+
+pub type Outcome =
+  | held(findings: Text)  // what `check` prints about it, which is empty unless it's needed
+  | agreed(ballot_count: Size)
+  | counted(Counts)  // agreed, and counted for one pair
+  | sorted(Piles)    // agreed, and sorted for one pair
+
+// Only `Batch.read` makes one. `verdict` is what came of its two files.
+pub type Batch {
+  pub readonly name: Text,
+  pub readonly outcome: Outcome,
+  pub readonly verdict: ProofOnly<Verdict>,
+  pub readonly need: ProofOnly<Need>,
+}
+  // A batch keeps its own numbers, and is marked as held exactly when its entries aren't agreed.
+  claim is_outcome_of(@outcome, @verdict, @need)
+
+spec fn is_outcome_of(outcome: Outcome, verdict: Verdict, need: Need) -> Bool {
+  :agreed(cast) = verdict else return outcome is :held(_)
+  match need {
+    :totals_and_counts(pair) =>
+      outcome is :counted(counts) and piles.are_counts_of(counts, cast, pair)
+    :piles(pair) => outcome is :sorted(sorted)
+      and sorted.placed == cast.map(ballot => piles.pile_of(ballot, pair))
+    :findings | :totals | :nothing => outcome is :agreed(count) and count == cast.size
+  }
+}
+
+pub fn Batch.is_held(self) -> Bool {
+  claim result == (@verdict is :held(_, _))
+
+  @outcome is :held(_)
+}
+
+// The ballots that it adds to the count.
+pub fn Batch.ballot_count(self) -> Int {
+  claim result == if @verdict is :agreed(cast) { cast.size } else { 0 }
+
+  match @outcome {
+    :held(_) => 0
+    :agreed(count) => count
+    :counted(counts) => counts.for_a + counts.for_b + counts.neither
+    :sorted(sorted) => sorted.ballot_count
+  }
+}
+
+// The two folders of entries, and what's asked of every batch in them.
+pub data Source { first: Path, second: Path, project_count: ProjectCount, need: Need }
+
+// Reads the entries that are there, and adds the batch to the tally if the totals are needed.
+pub fn Batch.read(source: Source, name: Str, entered: Entered, edit counted: Tally) -> Batch {
+  claim if succeeds { result.name == name and result.need == source.need }
+
+  // Its verdict is that of its own two files, or it's held if one is missing.
+  claim if succeeds and entered is :both {
+    any read_entry(one_folder, one_name) returned first {
+      any read_entry(other_folder, other_name) returned second {
+        one_folder == source.first
+          and other_folder == source.second
+          and one_name == name
+          and other_name == name
+          and result.verdict == batches.judge(first, second, name, source.project_count)
+      }
+    }
+  }
+
+  claim if succeeds and entered is not :both { result.is_held() }
+
+  claim if succeeds and source.need.has_totals() {
+    every a: Project, b: Project {
+      counted.count(a, b)
+        == (old counted).count(a, b) + batches.share_of_total(result.verdict, a, b)
+    }
+  }
+
+  first: List<u8>? = if entered is :second { none } else { read_entry(source.first, name) }
+  second: List<u8>? = if entered is :first { none } else { read_entry(source.second, name) }
+
+  verdict = batches.judge(first, second, name, source.project_count)
+  if source.need.has_totals() { batches.add_to_tally(verdict, edit counted) }
+  outcome = outcome_of(name, verdict, source.need)
+  Batch { name, outcome, verdict: proof_only(verdict), need: proof_only(source.need) }
+}
+
+fn read_entry(folder: Path, name: Str) -> List<u8> {
+  file = "{name}.txt"
+  io.read("{folder}/{file}")
+}
+
+fn outcome_of(name: Str, verdict: Verdict, need: Need) -> Outcome {
+  claim is_outcome_of(result, verdict, need)
+
+  match verdict {
+    :agreed(cast) => match need {
+      :totals_and_counts(pair) => :counted(piles.count(cast, pair))
+      :piles(pair) => :sorted(piles.sort(cast, pair))
+      :findings | :totals | :nothing => :agreed(cast.size)
+    }
+    :held(first, second) if need is :findings => {
+      var findings = printing.text_of(recheck.findings(name, first, second))
+      findings.shrink_to_fit()
+      :held(findings)
+    }
+    :held(_, _) => :held("")
+  }
+}

@@ -13,7 +13,15 @@ pub type Entered = first | second | both
 // Some batches, in order. One text holds all of their names, with a slash before each.
 pub type Names { joined: Text = "", pub readonly entered: List<Entered> = [] }
 
-pub fn Names.list(self) -> List<Str> { @joined.strip_prefix("/")?.split('/').list() else [] }
+pub spec fn Names.all(self) -> [[u8]] {
+  if @joined.starts_with("/") { @joined.bytes[1..].parts('/') } else { [] }
+}
+
+pub fn Names.list(self) -> List<Str> {
+  claim result == @all()
+
+  @joined.strip_prefix("/")?.split('/').list() else []
+}
 
 // `strays` are the files among the entries that aren't named NAME.txt. They may hold ballots, so
 // they're reported.

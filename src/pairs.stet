@@ -15,10 +15,11 @@ pub fn print<E>(poll: Poll, pair: Pair, add: fn([u8]) fails E) {
   add(printing.text_of(recheck.coverage(poll) + ["", sheets.pair_heading(poll.titles, pair), ""]))
   print_table(poll, pair, add)
 
-  strongest = chains.strongest(poll.totals, poll.project_count())
+  totals = poll.totals()
+  strongest = chains.strongest(totals, poll.project_count())
   var lines: List<Text> = [""]
-  lines.append(chain_lines(poll.totals, strongest, pair.a, pair.b))
-  lines.append(chain_lines(poll.totals, strongest, pair.b, pair.a))
+  lines.append(chain_lines(totals, strongest, pair.a, pair.b))
+  lines.append(chain_lines(totals, strongest, pair.b, pair.a))
   add(printing.text_of(lines + ["", conclusion(strongest, pair)]))
 }
 
@@ -33,7 +34,7 @@ fn print_table<E>(poll: Poll, pair: Pair, add: fn([u8]) fails E) {
     name_width = max(name_width, if is_plain(name) { name.size } else { cell_of(name).1 })
   }
 
-  preferring = poll.totals.preferring
+  preferring = poll.totals().preferring
   total = [preferring[pair.a][pair.b], preferring[pair.b][pair.a], neither]
 
   var out = ""

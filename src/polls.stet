@@ -2,18 +2,41 @@
 // second/NAME.txt.
 import cores
 import io
-import ./ballots { ProjectCount, max_projects }
+import ./ballots { Project, ProjectCount, max_projects }
+import ./batches { share_of_total }
 import ./listing { Names }
 import ./outcomes { Batch, Need, Source }
 import ./tally { Tally, Totals }
 
 pub type Titles = List<Text> where 2 <= it.size <= max_projects
 
-pub data Poll {
-  titles: Titles,
-  strays: List<Text>,
-  batches: List<Batch> = [],
-  totals: Totals = Totals {},  // all zero unless they're needed
+// Only `load` makes one.
+pub type Poll {
+  pub readonly titles: Titles,
+  pub readonly strays: List<Text>,
+  pub readonly batches: List<Batch> = [],
+  sums: Totals = Totals {},  // all zero unless they're needed
+  pub readonly need: Need,
+}
+  // Each total is the sum over all the batches: a plain count of each agreed batch's ballots, once,
+  // and nothing from a held one.
+  claim if @need.has_totals() { are_totals_of(@sums, @batches) }
+  claim every batch in @batches { batch.need == @need }
+
+pub spec fn are_totals_of(totals: Totals, batches: [Batch]) -> Bool {
+  every a: Project, b: Project { totals.preferring[a][b] == sum_of_shares(batches, a, b) }
+}
+
+spec fn sum_of_shares(batches: [Batch], a: Project, b: Project) -> Int {
+  batches.sum(batch => share_of_total(batch.verdict, a, b))
+}
+
+// Every report gets its totals from here.
+pub fn Poll.totals(self) -> Totals {
+  require @need.has_totals()
+  claim are_totals_of(result, @batches)
+
+  @sums
 }
 
 pub fn Poll.project_count(self) -> ProjectCount { @titles.size }
@@ -60,6 +83,24 @@ pub fn load_titles(folder: Path) -> Titles { parse_titles(io.read_text("{folder}
 
 // Reads the batches on all cores. If several files can't be read, it fails with the first.
 pub fn load(folder: Path, take titles: Titles, need: Need) -> Poll {
+  claim if succeeds { result.titles == old titles and result.need == need }
+
+  // The poll has each batch and each stray file that was listed, once and in order.
+  claim if succeeds {
+    any listing.list(listed_folder) returned listed {
+      listed_folder == folder
+        and result.strays == listed.strays
+        and names_of(result.batches) == listed.sections.flat_map(names => names.all())
+    }
+  }
+
+  // Each batch's entries come from the two different folders of this poll.
+  claim before Batch.read(from, _, _, _) {
+    from.first == listing.folder_of(folder, :first)
+      and from.second == listing.folder_of(folder, :second)
+      and from.project_count == (old titles).size
+  }
+
   listed = listing.list(folder)
   source = Source {
     first: listing.folder_of(folder, :first),
@@ -68,31 +109,65 @@ pub fn load(folder: Path, take titles: Titles, need: Need) -> Poll {
     need,
   }
 
-  var empty = Poll { titles, strays: listed.strays }
-  empty.batches.reserve_exact(listed.sections.sum(names => names.entered.size))
+  read_batches(Poll { titles, strays: listed.strays, need }, source, listed.sections)
+}
+
+fn read_batches(take empty: Poll, source: Source, sections: [Names]) -> Poll {
+  require empty.batches.is_empty(), empty.need == source.need
+  claim if succeeds {
+    result.titles == old empty.titles
+      and result.strays == old empty.strays
+      and result.need == source.need
+  }
+
+  claim if succeeds {
+    names_of(result.batches) == sections.flat_map(names => names.all())
+  }
+
+  empty.batches.reserve_exact(sections.sum(names => names.entered.size))
   cores.fold(
-    listed.sections,
+    sections,
     :in_order,
     empty,
     names => read_section(source, names),
-    (edit poll, take section) => {
-      poll.batches.append(take section.batches)
-      if section.totals is some(more) { poll.totals.add(more) }
-    },
+    (edit poll, take section) => poll.add(section),
   )
 }
 
+spec fn names_of(batches: [Batch]) -> [Text] { batches.map(batch => batch.name) }
+
 // Some batches, which one core has read.
-type Section { batches: List<Batch>, totals: Box<Totals>? }
+type Section { batches: List<Batch>, totals: Box<Totals>?, need: Need }
+  claim if @need.has_totals() { @totals is some(totals) and are_totals_of(totals, @batches) }
+  claim every batch in @batches { batch.need == @need }
 
 fn read_section(source: Source, names: Names) -> Section {
+  claim if succeeds {
+    names_of(result.batches) == names.all() and result.need == source.need
+  }
+
   var batches = List<Batch>(), counted = Tally.new()
-  for at, name in names.list() {
+  listed = names.list()
+  for at, name in listed {
+    invariant names_of(batches) == names.all()[..at]
+    invariant every batch in batches { batch.need == source.need }
+    invariant if source.need.has_totals() {
+      every a: Project, b: Project { counted.count(a, b) == sum_of_shares(batches, a, b) }
+    }
+
     batches.push(Batch.read(source, name, names.entered[at], edit counted))
   }
 
-  Section {
-    batches,
-    totals: if source.need.has_totals() { Box.of(counted.totals()) } else { none },
-  }
+  totals: Box<Totals>? = if source.need.has_totals() { Box.of(counted.totals()) } else { none }
+  Section { batches, totals, need: source.need }
+}
+
+fn Poll.add(edit self, take section: Section) {
+  require section.need == @need
+  claim names_of(@batches) == names_of(old @batches) + names_of(old section.batches)
+  claim @titles == old @titles and @strays == old @strays and @need == old @need
+
+  Section { batches, totals, .. } = take section
+  @batches.append(batches)
+  if totals is some(more) { @sums.add(more) }
 }

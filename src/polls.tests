@@ -19,7 +19,7 @@ test "a batch is counted once, whatever copies of it lie about" {
   expect poll.batches.map(batch => batch.name) == ["9", "10", "9 copy"]
   expect poll.batches.map(batch => batch.ballot_count()) == [1, 0, 0]
   expect poll.batches.map(batch => batch.is_held()) == [false, true, true]
-  expect poll.totals.preferring[1][0] == 1
+  expect poll.totals().preferring[1][0] == 1
   expect poll.strays == ["first/9.txt~", "second/9.TXT"]
   expect not poll.is_settled()
 }

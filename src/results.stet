@@ -1,18 +1,23 @@
 // The reports on the whole poll.
 import unicode
-import ./ballots { Project }
+import ./ballots { Project, ProjectCount }
 import ./order { Order }
 import ./polls { Poll }
 import ./recheck
 import ./tally { Totals }
 
 pub fn order_report(poll: Poll) -> List<Text> {
+  // The order is that of the sums over all the batches.
+  claim before order.of_totals(used, project_count) {
+    polls.are_totals_of(used, poll.batches) and project_count == poll.titles.size
+  }
+
   heading = recheck.coverage(poll) + [""]
   if poll.ballot_count() == 0 {
     return heading + ["There is no order yet, as no ballots are counted."]
   }
 
-  totals = poll.totals
+  totals = poll.totals()
   placed = order.of_totals(totals, poll.project_count())
   best_first = List
     .filled_by(poll.project_count(), at => Project(at))
@@ -75,26 +80,50 @@ fn numbers(projects: [Project]) -> Text { projects.map(project => "{project + 1}
 const columns_per_band = 10
 
 pub fn totals_report(poll: Poll) -> List<Text> {
-  totals = poll.totals
+  // The table is made from the sums over all the batches.
+  claim before band_rows(used, project_count, _) {
+    polls.are_totals_of(used, poll.batches) and project_count == poll.titles.size
+  }
+
+  totals = poll.totals()
   count = poll.project_count()
 
   var lines = recheck.coverage(poll)
   lines.push("")
   lines.push("Each cell counts the ballots that prefer its row's project to its column's.")
   for start in 0..count by columns_per_band {
-    columns = List.filled_by(min(columns_per_band, count - start), at => Project(start + at))
-    var rows: List<List<Text>> = [["No."] + columns.map(b => "{b + 1}")]
-    for a in 0..count {
-      rows.push(
-        ["{a + 1}"] + columns.map(b => if a == b { "-" } else { "{totals.preferring[a][b]}" })
-      )
-    }
-
     lines.push("")
-    lines.append(table_lines(rows, [unicode.Align.right; columns_per_band + 1]))
+    lines.append(
+      table_lines(band_rows(totals, count, start), [unicode.Align.right; columns_per_band + 1])
+    )
   }
 
   lines
+}
+
+// A row of headings, and then a row for each project. `start` is the project of the first column.
+fn band_rows(totals: Totals, project_count: ProjectCount, start: Project) -> List<List<Text>> {
+  require start < project_count
+
+  // Each cell has the total of its own row's project over its own column's.
+  claim result.size == project_count + 1
+  claim every a in 0..project_count {
+    every b in start..min(start + columns_per_band, project_count) {
+      result[0].get(1 + b - start) == "{b + 1}"
+        and result[1 + a].get(0) == "{a + 1}"
+        and (a == b or result[1 + a].get(1 + b - start) == "{totals.preferring[a][b]}")
+    }
+  }
+
+  columns = List.filled_by(min(columns_per_band, project_count - start), at => Project(start + at))
+  var rows: List<List<Text>> = [["No."] + columns.map(b => "{b + 1}")]
+  for a in 0..project_count {
+    rows.push(
+      ["{a + 1}"] + columns.map(b => if a == b { "-" } else { "{totals.preferring[a][b]}" })
+    )
+  }
+
+  rows
 }
 
 fn table_lines(rows: [List<Text>], alignments: [unicode.Align]) -> List<Text> {

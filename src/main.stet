@@ -62,6 +62,9 @@ fn load(command: Command) -> Poll {
 }
 
 fn print_report(command: Command, poll: Poll, add: fn([u8]) fails io.Error) {
+  // No report is made without the lines that say what's left out.
+  claim if succeeds { recheck.coverage called }
+
   match command {
     :check(_) => {
       for batch in poll.batches {
@@ -101,6 +104,14 @@ fn stop(exit_code: u8, message: Str) -> u8 {
 }
 
 fn main() -> u8 {
+  // The exit code is never 0 if anything is left out of the count, and never 1 unless it is.
+  claim every load(_) returned poll {
+    (result != 0 or poll.is_whole()) and (result != 1 or not poll.is_whole())
+  }
+
+  // Those two are the codes of a run that prints its report, and of no other that reads a poll.
+  claim load never called or (result <= 1) == (io.with_stdout returned _)
+
   command = cli.read<Command>("towncount") catch e { return cli.report(e) }
   poll = load(command) catch e {
     return match e {

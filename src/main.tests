@@ -110,6 +110,19 @@ test "a disputed batch stays out of the order until it's resolved" with scenario
   })
 }
 
+test "one stray file or one held batch makes every report provisional" with scenarios {
+  with_poll(() => {
+    command = each("check poll", "count poll", "totals poll", "pair poll 1 2", "sheets poll 1 2")
+    settled = run_command(command)
+    expect settled.exit_code == 0 and not settled.stdout.contains("PROVISIONAL")
+
+    write_file(each("poll/second/north.doc", "poll/second/north.txt"), "batch north\n1: 1\n")
+    unsettled = run_command(command)
+    expect unsettled.exit_code == 1
+    expect unsettled.stdout.lines().has("The count is PROVISIONAL until that is resolved.")
+  })
+}
+
 test "count reports ties, including one between different places" with scenarios {
   with_poll(() => {
     for file in ["first/east", "second/east"] {

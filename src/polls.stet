@@ -43,9 +43,27 @@ pub fn Poll.project_count(self) -> ProjectCount { @titles.size }
 
 pub fn Poll.ballot_count(self) -> Int { @batches.sum(batch => batch.ballot_count()) }
 
+pub fn Poll.held_names(self) -> List<Str> {
+  claim result == names_of(@batches.filter(batch => batch.verdict is :held(_, _)))
+
+  var names = List<Str>()
+  for batch in @batches {
+    if batch.is_held() { names.push(batch.name) }
+  }
+
+  names
+}
+
 pub fn Poll.has_batch(self, name: Str) -> Bool { @batches.any(batch => batch.name == name) }
 
+// Nothing is left out of the count: no batch is held, and no file is a stray.
+pub spec fn Poll.is_whole(self) -> Bool {
+  @strays.size == 0 and every batch in @batches { batch.verdict is :agreed(_) }
+}
+
 pub fn Poll.is_settled(self) -> Bool {
+  claim result == @is_whole()
+
   @strays.is_empty() and not @batches.any(batch => batch.is_held())
 }
 

@@ -15,13 +15,14 @@ pub fn findings(batch_name: Str, first: Entry?, second: Entry?) -> List<Text> {
   lines + [""]
 }
 
+const provisional_mark = "The count is PROVISIONAL until that is resolved."
+
 // Says what's in the count and what isn't. Every report that has a number from the count has this.
 pub fn coverage(poll: Poll) -> List<Text> {
-  var held = List<Str>()
-  for batch in poll.batches {
-    if batch.is_held() { held.push(batch.name) }
-  }
+  // The count is marked as provisional exactly when a batch is held or a file is a stray.
+  claim result.has(provisional_mark) == not poll.is_whole()
 
+  held = poll.held_names()
   agreed_count = poll.batches.size - held.size
   counted = poll.ballot_count().with_noun("ballot", "ballots")
   var lines: List<Text> = ["Counted: {counted} in {agreed_count.with_noun("batch", "batches")}."]
@@ -35,9 +36,7 @@ pub fn coverage(poll: Poll) -> List<Text> {
     lines.push("Not read, as its name doesn't end in .txt: {stray}")
   }
 
-  if not poll.is_settled() {
-    lines.push("The count is PROVISIONAL until that is resolved.")
-  }
+  if not poll.is_settled() { lines.push(provisional_mark) }
 
   lines
 }

@@ -7,6 +7,8 @@ import ./recheck
 import ./tally { Totals }
 
 pub fn order_report(poll: Poll) -> List<Text> {
+  claim recheck.coverage(poll).is_prefix_of(result)
+
   // The order is that of the sums over all the batches.
   claim before order.of_totals(used, project_count) {
     polls.are_totals_of(used, poll.batches) and project_count == poll.titles.size
@@ -80,6 +82,8 @@ fn numbers(projects: [Project]) -> Text { projects.map(project => "{project + 1}
 const columns_per_band = 10
 
 pub fn totals_report(poll: Poll) -> List<Text> {
+  claim recheck.coverage(poll).is_prefix_of(result)
+
   // The table is made from the sums over all the batches.
   claim before band_rows(used, project_count, _) {
     polls.are_totals_of(used, poll.batches) and project_count == poll.titles.size

@@ -1,4 +1,6 @@
 // Compares the two entries of a batch, and keeps a batch out of the totals until they agree.
+part proofs/batches
+
 import ./ballots { Ballot, Project, ProjectCount }
 import ./entries { Entry, Row }
 import ./tally { Tally }
@@ -49,43 +51,112 @@ fn is_clean(entry: Entry) -> Bool { entry.mistakes.is_empty() and not entry.rows
 // A ballot is none if that entry lacks it, or has it on a line that can't be read.
 pub data Difference { number: Int, first: Ballot?, second: Ballot? }
 
+// The ballot that an entry has under a number. If a slip repeats the number, it's the later one.
+pub spec fn ballot_numbered(rows: [Row], number: Int) -> Ballot? {
+  last = rows.last() else return none
+  if last.number == number { last.ballot } else { ballot_numbered(rows[..rows.size - 1], number) }
+}
+
+// Every ballot that differs is listed, with both of its readings, once and in order. No other is.
+pub spec fn are_differences(listed: [Difference], first: [Row], second: [Row]) -> Bool {
+  are_real_differences(listed, first, second) and every number: Int {
+    ballot_numbered(first, number) == ballot_numbered(second, number)
+      or any found in listed { found.number == number }
+  }
+}
+
+spec fn are_real_differences(listed: [Difference], first: [Row], second: [Row]) -> Bool {
+  listed.strictly_sorted((one, next) => one.number < next.number) and every found in listed {
+    found.first == ballot_numbered(first, found.number)
+      and found.second == ballot_numbered(second, found.number)
+      and found.first != found.second
+  }
+}
+
 // Matches the ballots by their numbers, so that a skipped one doesn't make all the rest differ.
 fn plain_differences(first: Entry, second: Entry) -> List<Difference> {
-  in_first = Map.of(first.rows, row => (row.number, row.ballot))
-  in_second = Map.of(second.rows, row => (row.number, row.ballot))
+  claim are_differences(result, first.rows, second.rows)
 
-  var numbers = (in_first.keys() + in_second.keys()).sorted()
+  (in_first, in_second) = (by_number(first.rows), by_number(second.rows))
+
+  numbers = numbers_in_either(in_first, in_second)
+  var found = List<Difference>()
+  for at, number in numbers {
+    invariant are_real_differences(found, first.rows, second.rows)
+    invariant every listed in found { at > 0 and listed.number <= numbers[at - 1] }
+    invariant every done in 0..at {
+      in_first.get(numbers[done]) == in_second.get(numbers[done])
+        or any listed in found { listed.number == numbers[done] }
+    }
+
+    (one, other) = (in_first.get(number), in_second.get(number))
+    if one != other { found.push(Difference { number, first: one, second: other }) }
+  }
+
+  found
+}
+
+fn numbers_in_either(first: Map<Int, Ballot>, second: Map<Int, Ballot>) -> List<Int> {
+  claim every at in 1..result.size { result[at - 1] < result[at] }
+  claim every number: Int {
+    result.has(number) == (first.has(number) or second.has(number))
+  }
+
+  var numbers = (first.keys() + second.keys()).sorted()
   numbers.dedup()
-  numbers.filter(number => in_first.get(number) != in_second.get(number)).map(number => Difference {
-    number,
-    first: in_first.get(number),
-    second: in_second.get(number),
-  })
+  numbers
+}
+
+fn by_number(rows: [Row]) -> Map<Int, Ballot> {
+  claim every number: Int { result.get(number) == ballot_numbered(rows, number) }
+
+  Map.of(rows, row => (row.number, row.ballot))
 }
 
 // Walks down both entries at once, unless a slip has put their numbers out of order.
 pub fn differences(first: Entry, second: Entry) -> List<Difference> {
-  tested claim same as plain_differences
+  claim are_differences(result, first.rows, second.rows)
+  claim same as plain_differences
 
   if not (is_rising(first.rows) and is_rising(second.rows)) {
     return plain_differences(first, second)
   }
 
   var found = List<Difference>(), in_first: Size = 0, in_second: Size = 0
+  spec var passed = Int.min_value() - 1
   loop {
+    invariant is_split_at(first.rows, in_first, passed)
+      and is_split_at(second.rows, in_second, passed)
+    decreases first.rows.size - in_first + second.rows.size - in_second
+    invariant are_real_differences(found, first.rows, second.rows)
+    invariant every listed in found { listed.number <= passed }
+    invariant every earlier: Int {
+      earlier > passed
+        or ballot_numbered(first.rows, earlier) == ballot_numbered(second.rows, earlier)
+        or any listed in found { listed.number == earlier }
+    }
+
+    proof nothing_before_next(first.rows, in_first, passed)
+    proof nothing_before_next(second.rows, in_second, passed)
     number = match (first.rows.get(in_first), second.rows.get(in_second)) {
       (some(one), some(other)) => min(one.number, other.number)
       (some(row), none) | (none, some(row)) => row.number
-      (none, none) => return found
+      (none, none) => {
+        proof only_one_list(found, plain_differences(first, second), first.rows, second.rows)
+        return found
+      }
     }
 
     one = next_if_numbered(first.rows, edit in_first, number)
     other = next_if_numbered(second.rows, edit in_second, number)
     if one != other { found.push(Difference { number, first: one, second: other }) }
+    spec passed = number
   }
 }
 
 fn is_rising(rows: [Row]) -> Bool {
+  claim if result { rises(rows) }
+
   for at in 1..rows.size {
     if rows[at - 1].number >= rows[at].number { return false }
   }

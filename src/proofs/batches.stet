@@ -1,0 +1,48 @@
+part of batches
+
+spec fn rises(rows: [Row]) -> Bool {
+  every j in 0..rows.size {
+    every i in 0..j { rows[i].number < rows[j].number }
+  }
+}
+
+// The rows before `at` are those with the numbers up to `passed`.
+spec fn is_split_at(rows: [Row], at: Int, passed: Int) -> Bool {
+  0 <= at <= rows.size and every i, row in rows { (i < at) == (row.number <= passed) }
+}
+
+proof fn nothing_before_next(rows: [Row], at: Int, passed: Int) {
+  require rises(rows), is_split_at(rows, at, passed)
+  claim at == rows.size or ballot_numbered(rows, rows[at].number) == rows[at].ballot
+  claim every number: Int {
+    if passed < number and (at == rows.size or number < rows[at].number) {
+      ballot_numbered(rows, number) is none
+    }
+  }
+
+  if at < rows.size { found_if_rising(rows, at) }
+  prove every number: Int {
+    ballot_numbered(rows, number) is none or any row in rows { row.number == number }
+  } by {
+    found_only_if_there(rows, number)
+  }
+}
+
+proof fn found_if_rising(rows: [Row], at: Int) {
+  require rises(rows), 0 <= at < rows.size
+  claim ballot_numbered(rows, rows[at].number) == rows[at].ballot
+}
+
+proof fn found_only_if_there(rows: [Row], number: Int) {
+  claim ballot_numbered(rows, number) is none or any row in rows { row.number == number }
+}
+
+proof fn only_one_list(one: [Difference], other: [Difference], first: [Row], second: [Row]) {
+  require are_differences(one, first, second), are_differences(other, first, second)
+  claim one == other
+
+  prove every found in one { other.has(found) }
+  prove every found in other { one.has(found) }
+
+  same_members_sorted(one, other, (found, next) => found.number < next.number)
+}

@@ -1,5 +1,6 @@
 // One voter's ranking, and how a volunteer types it.
 import masks
+import ./rankings { digits_end, is_digit_at, is_faultless, is_space_at, number_at, reading }
 
 pub const max_projects = 40  // The spec's poll has forty.
 
@@ -48,6 +49,12 @@ const digits = ascii_set("0123456789")
 // Reads project numbers, best first, such as "12 7 3=9", where 3 and 9 share a rank. A blank ballot
 // has to be typed as "blank", so that an unfinished line isn't taken for one.
 pub fn parse(typed: [u8], project_count: ProjectCount) -> Ballot {
+  // Every sound ranking is accepted and no other, and the ballot has the ranks that were typed.
+  claim succeeds == rankings.is_ranking(typed.trim(), project_count)
+  claim if succeeds {
+    result.ranks == rankings.ranks_of(typed.trim(), project_count)
+  }
+
   text = typed.trim()
   if text.is_empty() { fail RankingError.empty }
 
@@ -56,16 +63,28 @@ pub fn parse(typed: [u8], project_count: ProjectCount) -> Ballot {
 
   var at: Size = 0, rank: i8 = 1
   loop {
+    spec read = reading(text, 0, at, project_count)
+
+    invariant at <= text.size and not rankings.is_filler(text, at)
+    invariant is_faultless(read) and ballot.ranks == read.ranks and rank == read.rank + 1
+    invariant read.needs_project or (at < text.size and text[at] != '=')
+
+    spec start = at
+    proof rankings.a_fault_stays(text, 0, start + 1, text.size, project_count)
     project = read_project(text, edit at, project_count)
+    prove reading(text, 0, start + 1, project_count) == rankings.naming(read, project)
     if ballot.ranks[project] != unranked { fail RankingError.repeated_project(project) }
     ballot.ranks[project] = rank
 
     skip_spaces(text, edit at)
+    proof rankings.passes_filler(text, 0, start + 1, at, project_count)
     if at == text.size { return ballot }
 
     if text[at] == '=' {
       at += 1
+      spec after_sign = at
       skip_spaces(text, edit at)
+      proof rankings.passes_filler(text, 0, after_sign, at, project_count)
     } else {
       rank += 1
     }
@@ -73,20 +92,33 @@ pub fn parse(typed: [u8], project_count: ProjectCount) -> Ballot {
 }
 
 inline fn skip_spaces(text: [u8], edit at: Size) {
+  claim old at <= at <= max(old at, text.size) and not is_space_at(text, at)
+  claim every i in old at..at { is_space_at(text, i) }
+
   while at < text.size and spaces.has(text[at]) { at += 1 }
 }
 
 inline fn read_project(text: [u8], edit at: Size, project_count: ProjectCount) -> Project {
+  claim succeeds == (1 <= number_at(text, old at) <= project_count)
+  claim if succeeds {
+    result + 1 == number_at(text, old at) and at == digits_end(text, old at)
+  }
+
   start = at
 
   // Stopping at the first digit that makes the number too large keeps it from overflowing.
   var number = 0
   while at < text.size and text[at].is_digit() and number <= project_count {
+    invariant start <= at <= digits_end(text, start)
+    invariant at == start or number == value_of_digits(text[start..at], 10)
+    invariant at > start or number == 0
+
     number = number * 10 + Int(text[at] - '0')
     at += 1
   }
 
   if at == start { fail RankingError.unreadable }
+  proof valued_on(text[start..digits_end(text, start)], 10, at - start)
   if not (1 <= number <= project_count) {
     fail RankingError.unknown_project(text[start..text.skip(start, digits)].utf8_lossy())
   }

@@ -3,9 +3,12 @@
 //
 // Vectors first find the project numbers in the whole text. Reading a line then takes hardly a
 // branch, and never has to wait for a vector's result.
+part proofs/marks
+
 import masks
 import ./ballots { Ballot, ProjectCount, max_projects, spaces, unranked }
 import ./entries { Row }
+import ./rankings { is_digit_at, is_space_at, starts_number }
 
 const width = 64
 
@@ -13,20 +16,35 @@ type ProjectByte = u8 where it < max_projects
 
 // `starts` and `stops` have a bit for each byte of the text.
 pub type Scanner {
-  text: [u8],
+  pub readonly text: [u8],
   starts: List<u8>,             // where a number starts
   stops: List<u8>,              // where project numbers and spaces give way to anything else
   projects: List<ProjectByte>,  // the project at each start, after `width` items of padding
   run_size: Size = 255,         // how many lines are read before they're checked for repeats
+  pub readonly project_count: ProofOnly<ProjectCount>,
 }
+  claim is_scanned(
+    @text,
+    @project_count,
+    @starts,
+    @stops,
+    @projects,
+    (@text.size / width + 1) * width,
+  )
+  claim 1 <= @run_size <= 255
 
 pub simd fn Scanner.new(text: [u8], project_count: ProjectCount) -> Scanner {
+  claim result.text == text and result.project_count == project_count
+
   // The last block is never full, so the end of the text is a stop.
   blocks = text.size / width + 1
   var starts = List.filled((blocks + 1) * 8, u8(0)), stops = List.filled((blocks + 1) * 8, u8(0))
   var projects = List<ProjectByte>.filled((blocks + 1) * width, 0)
   for block in 0..blocks {
+    invariant is_scanned(text, project_count, starts, stops, projects, block * width)
+
     at = block * width
+    spec earlier = projects
     edit found = projects[at + width..at + 2 * width]
     (start_bits, stop_bits) = if 0 < at < text.size - width {
       classify(text[at - 1..at + width + 1], project_count, edit found)
@@ -34,14 +52,59 @@ pub simd fn Scanner.new(text: [u8], project_count: ProjectCount) -> Scanner {
       classify(padded_block(text, at), project_count, edit found)
     }
 
-    starts.store_le64(block * 8, start_bits)
-    stops.store_le64(block * 8, stop_bits)
+    spec bytes = if 0 < at < text.size - width {
+      text[at - 1..at + width + 1]
+    } else {
+      padded_block(text, at)[..]
+    }
+
+    proof block_is_like_text(
+      bytes,
+      text,
+      at,
+      project_count,
+      start_bits,
+      stop_bits,
+      projects[at + width..at + 2 * width],
+    )
+    prove every i in 0..at + width { projects[i] == earlier[i] }
+    prove every i in at..at + width {
+      is_classified(
+        text,
+        i,
+        project_count,
+        has_bit(start_bits, i - at),
+        has_bit(stop_bits, i - at),
+        projects[i + width],
+      )
+    }
+
+    store_marks(edit starts, block, start_bits)
+    store_marks(edit stops, block, stop_bits)
   }
 
-  Scanner { text, starts, stops, projects }
+  Scanner { text, starts, stops, projects, project_count: proof_only(project_count) }
+}
+
+inline fn store_marks(edit bitmap: [u8], block: Size, marks: u64) {
+  require block * 8 + 8 <= bitmap.size
+  claim every at in 0..(block + 1) * width {
+    is_marked(bitmap, at)
+      == if at < block * width {
+        is_marked(old bitmap, at)
+      } else {
+        has_bit(marks, at - block * width)
+      }
+  }
+
+  bitmap.store_le64(block * 8, marks)
+  proof word_has_marks(bitmap, block * 8)
 }
 
 fn padded_block(text: [u8], at: Size) -> [u8; width + 2] {
+  require at <= text.size
+  claim is_block(result, text, at)
+
   (from, to) = (max(at - 1, 0), min(at + width + 1, text.size))
   var padded = [u8('\n'); width + 2]
   padded[from + 1 - at..to + 1 - at].copy_from(text[from..to])
@@ -57,12 +120,26 @@ inline fn classify(
   edit projects: [ProjectByte],
 ) -> (u64, u64) {
   require bytes.size == width + 2, projects.size == width
+  claim every k in 0..width {
+    is_classified(
+      bytes,
+      k + 1,
+      project_count,
+      has_bit(result.0, k),
+      has_bit(result.1, k),
+      projects[k],
+    )
+  }
 
   // The number 0 wraps to 255, which is no project.
   var found = [u8(0); width]
   for k in 0..width {
     (digit, next) = (bytes[k + 1] -% '0', bytes[k + 2] -% '0')
     found[k] = (if next < 10 { tens[Int(digit & 15)] +% next } else { digit }) -% 1
+  }
+
+  prove every k in 0..width {
+    if is_digit_at(bytes, k + 1) { found[k] == (short_number(bytes, k + 1) + 255) % 256 }
   }
 
   // This only changes items that are never read, since an unknown project is a stop.
@@ -76,7 +153,21 @@ inline fn classify(
 
   starts = digits & ~after_digit
   too_long = after_digit & digits & before_digit
-  (starts, (not_spaces & ~digits) | too_long | (starts & unknown))
+  stops = (not_spaces & ~digits) | too_long | (starts & unknown)
+  prove every k in 0..64 {
+    has_bit(starts, k) == (has_bit(digits, k) and not has_bit(after_digit, k))
+      and has_bit(stops, k)
+        == ((has_bit(not_spaces, k) and not has_bit(digits, k))
+          or (has_bit(after_digit, k) and has_bit(digits, k) and has_bit(before_digit, k))
+          or (has_bit(starts, k) and has_bit(unknown, k)))
+  } by bits
+
+  prove every k in 0..64 { has_bit(after_digit, k) == is_digit_at(bytes, k) }
+  prove every k in 0..64 { has_bit(digits, k) == is_digit_at(bytes, k + 1) }
+  prove every k in 0..64 { has_bit(before_digit, k) == is_digit_at(bytes, k + 2) }
+  prove every k in 0..64 { has_bit(not_spaces, k) == not is_space_at(bytes, k + 1) }
+  prove every k in 0..64 { has_bit(unknown, k) == (found[k] >= project_count) }
+  (starts, stops)
 }
 
 // Reads lines from `start` for as long as they're ordinary, and their numbers count up from

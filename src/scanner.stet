@@ -3,12 +3,14 @@
 //
 // Vectors first find the project numbers in the whole text. Reading a line then takes hardly a
 // branch, and never has to wait for a vector's result.
-part proofs/marks
+part proofs/marks, proofs/turns, proofs/lines
 
 import masks
 import ./ballots { Ballot, ProjectCount, max_projects, spaces, unranked }
 import ./entries { Row }
-import ./rankings { is_digit_at, is_space_at, starts_number }
+import ./rankings {
+  Reading, is_digit_at, is_filler, is_space_at, number_at, ranked, reading, starts_number,
+}
 
 const width = 64
 
@@ -192,6 +194,8 @@ pub fn Scanner.read_rows(edit self, start: Size, previous: Size, edit rows: List
 
 // Returns where the next line starts, and how many project numbers were read.
 simd fn Scanner.read_run(self, start: Size, previous: Int, edit rows: List<Row>) -> (Size, Int) {
+  proved require 0 <= previous <= 1 << 57
+
   var at = start, mentions = 0
   for number in previous + 1..previous + 1 + @run_size {
     ranking = after_label(@text, at, number) else break
@@ -238,6 +242,10 @@ const short_labels = List.filled_by(1000, number => Label.of(number))
 
 // Returns where the ranking starts, if the line is labeled with this number.
 inline fn after_label(text: [u8], start: Size, number: Int) -> Size? {
+  proved require 1 <= number <= 1 << 58
+  claim if result is some(ranking) { is_label(text, start, ranking - 1, number) }
+
+  proof short_label_is_right(text, start, number)
   if short_labels.get(number) is some(label)
       and text.le32(start) is some(word)
       and (word & label.mask) == label.word {
@@ -245,18 +253,39 @@ inline fn after_label(text: [u8], start: Size, number: Int) -> Size? {
   }
 
   var at = start, found = 0
-  while text.get(at) == ' ' { at += 1 }
+  while text.get(at) == ' ' {
+    invariant are_spaces(text, start, at)
+
+    at += 1
+  }
+
+  spec first = at
   while text.get(at) is some(byte) and byte.is_digit() and found <= number {
+    invariant first <= at and every i in first..at { is_digit_at(text, i) }
+    invariant found == if at == first { 0 } else { value_of_digits(text[first..at], 10) }
+
     found = found * 10 + Int(byte - '0')
     at += 1
   }
 
-  while text.get(at) == ' ' { at += 1 }
+  spec end = at
+  while text.get(at) == ' ' {
+    invariant are_spaces(text, end, at)
+
+    at += 1
+  }
+
+  prove if found == number and text.get(at) == ':' { is_label(text, start, at, number) } by {
+    label_from_parts(text, start, first, end, at)
+  }
+
   if found == number and text.get(at) == ':' { at + 1 } else { none }
 }
 
 // Returns where the next line starts, if this one has nothing more to read.
 inline fn next_line(text: [u8], at: Size) -> Size? {
+  claim if result is some(next) { ends_ranking(text, at) and next == line_end(text, at) + 1 }
+
   match try text.get(at) {
     '\n' => at + 1
     '\r' if text.get(at + 1) == '\n' => at + 2
@@ -268,14 +297,72 @@ inline fn next_line(text: [u8], at: Size) -> Size? {
 // One load gets at least this many bits, wherever they start.
 const stride = 56
 
-inline fn bits_at(bitmap: [u8], at: Size) -> u64 { bitmap.load_le64(at >> 3) >> (at & 7) }
+inline fn bits_at(bitmap: [u8], at: Size) -> u64 {
+  require (at >> 3) + 8 <= bitmap.size
+  claim every k in 0..stride { has_bit(result, k) == is_marked(bitmap, at + k) }
+
+  proof word_has_marks(bitmap, at >> 3)
+  spec word = bitmap.load_le64(at >> 3)
+  prove every k in 0..stride { has_bit(word >> (at & 7), k) == has_bit(word, k + (at & 7)) } by bits
+  bitmap.load_le64(at >> 3) >> (at & 7)
+}
+
+// Returns how many bytes come before the next stop, up to a stride, and where their numbers start.
+inline fn Scanner.stretch_at(self, at: Size) -> (Int, u64) {
+  proved require at <= @text.size
+  claim @is_stretch(at, result.0, result.1)
+
+  stops = bits_at(@stops, at)
+  size = (stops | (1 << stride)).trailing_zeros()
+  prove size <= stride and every k in 0..stride { k >= size or not has_bit(stops, k) } by bits
+  prove every i in at..min(at + size, @text.size + 1) {
+    not has_bit(stops, i - at) and not is_stop(@text, i, @project_count)
+  }
+
+  prove is_stop(@text, @text.size, @project_count)
+  prove at + size <= @text.size
+
+  starts = bits_at(@starts, at)
+  prove every k in 0..64 {
+    has_bit(starts & ((u64(1) << size) - 1), k) == (k < size and has_bit(starts, k))
+  } by bits
+
+  (size, starts & ((u64(1) << size) - 1))
+}
 
 // Returns where the ranking ends, and how many project numbers it has.
 inline fn Scanner.read_ranking(self, start: Size, edit ballot: Ballot) -> (Size, Int)? {
+  proved require 0 < start <= @text.size, @text[start - 1] == ':', ballot == Ballot {}
+
+  // If it stops at a digit, that's in a number that's too long or isn't a project's.
+  claim if result is some((end, count)) {
+    start <= end <= @text.size
+      and 0 <= count <= 64
+      and (is_digit_at(@text, end)
+        or gives_ranks(@text, @project_count, start, end, ballot.ranks, count))
+  }
+
   var at = start, count = 0, rank = 0, needs_project = true
   loop {
-    size = (bits_at(@stops, at) | (1 << stride)).trailing_zeros()
-    starts = bits_at(@starts, at) & ((u64(1) << size) - 1)
+    spec read = reading(@text, start, at, @project_count)
+
+    decreases @text.size - at
+    invariant start <= at <= @text.size and Int(not needs_project) <= rank <= count <= 64
+    invariant is_inside_long_number(@text, at)
+      or (is_read(read, ballot.ranks, count)
+        and read.rank == rank
+        and read.needs_project == needs_project)
+
+    (size, starts) = @stretch_at(at)
+    prove if is_inside_long_number(@text, at) { size == 0 } by {
+      prove is_stop(@text, at, @project_count)
+    }
+
+    spec next = reading(@text, start, at + size, @project_count)
+    spec is_whole = not is_inside_long_number(@text, at + size)
+    prove if is_whole { read.ranks == ballot.ranks and read.rank == rank }
+    proof stretch_is_read(self, start, at, size, starts, i8(rank))
+    prove (starts == 0) == (starts.count_ones() == 0) by bits
     if starts != 0 {
       found = starts.count_ones()
       if count == 0 {
@@ -285,13 +372,22 @@ inline fn Scanner.read_ranking(self, start: Size, edit ballot: Ballot) -> (Size,
         @rank_in_turn(at, starts, i8(rank), edit ballot)
       }
 
+      prove if is_whole { next.ranks == ballot.ranks }
       (count, rank, needs_project) = (count + found, rank + found, false)
     }
 
     at += size
+    prove is_inside_long_number(@text, at) or (next.ranks == ballot.ranks)
+    prove is_inside_long_number(@text, at)
+      or (next.is_sound and next.mentions == count and next.rank == rank)
+    prove is_inside_long_number(@text, at) or (next.needs_project == needs_project)
     if size == stride { continue }
     if needs_project {
       if count > 0 or not @text[at..].starts_with("blank") { return none }
+      prove @text[at] == 'b'
+      proof no_mentions_is_spaces(@text, @project_count, start, at)
+      prove after_spaces(@text, start) == at
+      prove is_blank_between(@text, start, @text.skip(at + 5, spaces))
       return (@text.skip(at + "blank".size, spaces), 0)
     }
 
@@ -307,21 +403,46 @@ inline fn Scanner.read_ranking(self, start: Size, edit ballot: Ballot) -> (Size,
 // land, and gives that project its true rank at the end. No rank gets near to wrapping.
 inline fn Scanner.rank_in_turn(self, at: Size, starts: u64, above: i8, edit ballot: Ballot) {
   require starts != 0
+  proved require at + 63 - starts.leading_zeros() <= @text.size
+  claim ballot.ranks == @in_turn((old ballot).ranks, at, starts, above)
 
   shift = starts.leading_zeros()
   last = at + 63 - shift
   projects = @projects[last..last + width + 1]
 
   var left = (starts <<% shift) <<% 1, rank = above
-  for _ in 0..14 { rank_next(projects, edit left, edit rank, edit ballot) }
+  spec last_rank = above +% i8(starts.count_ones())
+  spec goal = after_turns(ballot.ranks, projects, left, rank, last_rank)
+  for _ in 0..14 {
+    invariant after_turns(ballot.ranks, projects, left, rank, last_rank) == goal
+
+    rank_next(projects, edit left, edit rank, edit ballot)
+  }
+
   while left != 0 {
-    for _ in 0..7 { rank_next(projects, edit left, edit rank, edit ballot) }
+    decreases left
+    invariant after_turns(ballot.ranks, projects, left, rank, last_rank) == goal
+
+    spec before = left
+    for step in 0..7 {
+      invariant after_turns(ballot.ranks, projects, left, rank, last_rank) == goal
+      invariant left + Int(step > 0) <= before
+
+      rank_next(projects, edit left, edit rank, edit ballot)
+    }
   }
 
   ballot.ranks[Int(projects[width])] = above +% i8(starts.count_ones())
 }
 
 inline fn rank_next(projects: [ProjectByte], edit left: u64, edit rank: i8, edit ballot: Ballot) {
+  proved require projects.size == width + 1
+  claim left == 0 or left < old left
+  claim every last_rank: i8 {
+    after_turns(ballot.ranks, projects, left, rank, last_rank)
+      == after_turns((old ballot).ranks, projects, old left, old rank, last_rank)
+  }
+
   rank = rank +% 1
   ballot.ranks[Int(projects[masks.first_set_bit(left)])] = rank
   left = masks.clear_first_set_bit(left)

@@ -3,8 +3,11 @@
 //     batch 07
 //     1: 12 7 3=9
 //     2: blank     # a comment
+part proofs/entries
+
 import ./ballots { Ballot, ProjectCount, RankingError }
-import ./scanner { Scanner }
+import ./rankings
+import ./scanner { Scanner, are_rows_between, is_row_at, line_end, lines_on, max_text_size }
 
 // `number` is the one that's written on the paper ballot.
 pub data Row { number: Int, ballot: Ballot }
@@ -44,25 +47,69 @@ const bytes_per_row = 32
 
 // Has the scanner read all the lines that it can.
 pub fn parse(text: [u8], batch_name: Str, project_count: ProjectCount) -> Entry {
-  tested claim same as plain_parse
+  claim same as plain_parse
 
   body = without_order_mark(text)
+  if body.size > max_text_size { return plain_parse(text, batch_name, project_count) }
+
   var scanner = Scanner.new(body, project_count), reader = Reader {}, at: Size = 0
   reader.entry.rows.reserve(body.size / bytes_per_row)
   while at < body.size {
+    decreases body.size + 1 - at
+    invariant scanner.text == body and scanner.project_count == project_count
+    invariant reader.entry.rows.size <= reader.line_number <= at <= body.size + 1
+    invariant plain_parse.after(reader.line_number).reader == reader
+    invariant plain_parse.after(reader.line_number)._rest.remaining() == lines_from(body, at)
+
     end = at + body[at..].find_or_end('\n')
+    proof first_line(body, at)
     reader.read_line(body[at..end], batch_name, project_count)
     at = end + 1
+    prove plain_parse.after(reader.line_number).reader == reader
+    prove plain_parse.after(reader.line_number)._rest.remaining() == lines_from(body, at)
 
     if not reader.needs_heading and Size.of(reader.previous) is some(previous) {
       before = reader.entry.rows.size
+      spec start = at
+      spec was = reader
       at = scanner.read_rows(at, previous, edit reader.entry.rows)
+      spec added = reader.entry.rows[before..]
+      prove every done in 0..added.size + 1 {
+        is_reader_after(plain_parse.after(was.line_number + done).reader, was, added[..done])
+          and plain_parse.after(was.line_number + done)._rest.remaining()
+            == lines_from(body, lines_on(body, start, done))
+      } by {
+        if done > 0 {
+          next_row(body, project_count, start, at, previous, added, done - 1)
+        }
+      }
+
       reader.previous += reader.entry.rows.size - before
       reader.line_number += reader.entry.rows.size - before
+      prove is_reader_after(reader, was, added)
+      prove is_reader_after(plain_parse.after(was.line_number + added.size).reader, was, added)
     }
   }
 
+  // The plain loop also reads the empty line that follows a last line feed.
+  spec passes = reader.line_number + Int(at == body.size)
+  prove at > body.size or (lines_from(body, at).size == 1 and lines_from(body, at)[0].size == 0)
+  prove at > body.size or content_of(lines_from(body, at)[0]).size == 0
+  prove plain_parse.after(passes).reader.entry == reader.entry
+  prove plain_parse.after(passes)._rest.remaining().size == 0
+  prove plain_parse.passes() == passes
   reader.entry
+}
+
+pub spec fn content_of(line: [u8]) -> [u8] { line[..line.find_or_end('#')].trim() }
+
+// Whether a line is a ballot's number, a colon and a sound ranking, which give this row.
+pub spec fn means(line: [u8], row: Row, project_count: ProjectCount) -> Bool {
+  content_of(line).cut(':') is (label, some(ranking))
+    and row.number >= 1
+    and label.trim().parse_digits(10) == row.number
+    and rankings.is_ranking(ranking.trim(), project_count)
+    and rankings.ranks_of(ranking.trim(), project_count) == row.ballot.ranks
 }
 
 type Reader {
@@ -73,6 +120,16 @@ type Reader {
 }
 
 fn Reader.read_line(edit self, line: [u8], batch_name: Str, project_count: ProjectCount) {
+  claim @line_number == old @line_number + 1 and @entry.rows.size <= old @entry.rows.size + 1
+  claim if content_of(line).size == 0 { @entry == old @entry }
+  claim every row: Row {
+    if not old @needs_heading
+        and row.number == old @previous + 1
+        and means(line, row, project_count) {
+      is_reader_after(self, old self, [row])
+    }
+  }
+
   @line_number += 1
   content = without_comment(line)
   if content.is_empty() { return }

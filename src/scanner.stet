@@ -3,7 +3,7 @@
 //
 // Vectors first find the project numbers in the whole text. Reading a line then takes hardly a
 // branch, and never has to wait for a vector's result.
-part proofs/marks, proofs/turns, proofs/lines
+part proofs/marks, proofs/turns, proofs/lines, proofs/runs
 
 import masks
 import ./ballots { Ballot, ProjectCount, max_projects, spaces, unranked }
@@ -13,6 +13,9 @@ import ./rankings {
 }
 
 const width = 64
+
+// Its lists are a little longer than the text, so the largest texts would be too much for them.
+pub const max_text_size = 1 << 47
 
 type ProjectByte = u8 where it < max_projects
 
@@ -175,17 +178,40 @@ inline fn classify(
 // Reads lines from `start` for as long as they're ordinary, and their numbers count up from
 // `previous`. Adds a row for each, and returns where the next line starts.
 pub fn Scanner.read_rows(edit self, start: Size, previous: Size, edit rows: List<Row>) -> Size {
+  proved require @text.size <= max_text_size, rows.size <= start <= @text.size + 1
+  claim @text == old @text and @project_count == old @project_count
+  claim (old rows).is_prefix_of(rows) and result <= @text.size + 1
+  claim are_rows_between(@text, @project_count, start, result, previous, rows[old rows.size..])
+
   first = rows.size
   var at = start
   loop {
+    decreases (@run_size, @text.size + 1 - at)
+    invariant @text == old @text and @project_count == old @project_count
+    invariant (old rows).is_prefix_of(rows) and at <= @text.size + 1
+    invariant are_rows_between(@text, @project_count, start, at, previous, rows[first..])
+
+    spec earlier = rows
     before = rows.size
     (end, mentions) = @read_run(at, previous + before - first, edit rows)
     if ranked_count(rows[before..]) == mentions {
+      proof runs_join(
+        @text,
+        @project_count,
+        start,
+        at,
+        end,
+        previous,
+        earlier[first..],
+        rows[before..],
+      )
+      prove earlier[first..] + rows[before..] == rows[first..]
       if rows.size - before < @run_size { return end }
       at = end
     } else {
       // Some line names a project twice. To find it, go on one line at a time.
       rows.truncate(before)
+      prove rows == earlier
       if @run_size == 1 { return at }
       @run_size = 1
     }
@@ -194,18 +220,45 @@ pub fn Scanner.read_rows(edit self, start: Size, previous: Size, edit rows: List
 
 // Returns where the next line starts, and how many project numbers were read.
 simd fn Scanner.read_run(self, start: Size, previous: Int, edit rows: List<Row>) -> (Size, Int) {
-  proved require 0 <= previous <= 1 << 57
+  proved require 0 <= previous <= 1 << 57,
+    @text.size <= max_text_size,
+    rows.size <= start <= @text.size + 1
+  claim (old rows).is_prefix_of(rows)
+    and rows.size - old rows.size <= @run_size
+    and result.0 <= @text.size + 1
+  claim is_run(@text, @project_count, start, result.0, previous, rows[old rows.size..], result.1)
 
   var at = start, mentions = 0
   for number in previous + 1..previous + 1 + @run_size {
+    invariant (old rows).is_prefix_of(rows) and rows.size - old rows.size == number - previous - 1
+    invariant rows.size <= at <= @text.size + 1 and 0 <= mentions <= 64 * (number - previous - 1)
+    invariant is_run(@text, @project_count, start, at, previous, rows[old rows.size..], mentions)
+
+    spec earlier = rows
     ranking = after_label(@text, at, number) else break
     rows.push(Row { number, ballot: Ballot {} })
     if @read_ranking(ranking, edit rows[rows.size - 1].ballot) is some((end, count))
         and next_line(@text, end) is some(next) {
+      spec row = rows[rows.size - 1]
+      proof run_grows(
+        @text,
+        @project_count,
+        start,
+        at,
+        previous,
+        earlier[old rows.size..],
+        mentions,
+        ranking,
+        end,
+        row,
+        count,
+      )
+      prove rows[old rows.size..] == earlier[old rows.size..] + [row]
       at = next
       mentions += count
     } else {
       rows.truncate(rows.size - 1)
+      prove rows == earlier
       break
     }
   }
@@ -216,17 +269,33 @@ simd fn Scanner.read_run(self, start: Size, previous: Int, edit rows: List<Row>)
 // Counts the projects that the rows rank. Two vectors that overlap cover a ballot's forty.
 simd fn ranked_count(rows: [Row]) -> Int {
   require rows.size <= 255
+  claim result == ranked_in(rows)
 
   overlap = 64 - max_projects
   var low = [u8(0); 32], high = [u8(0); 32]
-  for row in rows {
-    for k in 0..32 {
-      low[k] = low[k] +% u8(row.ballot.ranks[k] < unranked)
-      high[k] = high[k] +% u8(row.ballot.ranks[max_projects - 32 + k] < unranked)
-    }
+  for at, row in rows {
+    invariant every k in 0..32 { low[k] <= at and high[k] <= at }
+    invariant low.sum(count => Int(count)) + high[overlap..].sum(count => Int(count))
+      == ranked_in(rows[..at])
+
+    spec was_low = low
+    spec was_high = high
+    count_ranked(edit low, row.ballot.ranks[..32])
+    count_ranked(edit high, row.ballot.ranks[max_projects - 32..])
+    proof counters_add_up(was_low, low, row.ballot.ranks[..32])
+    proof counters_add_up(was_high[overlap..], high[overlap..], row.ballot.ranks[32..])
+    prove ranked(row.ballot.ranks)
+      == ranked(row.ballot.ranks[..32]) + ranked(row.ballot.ranks[32..])
   }
 
   low.sum(count => Int(count)) + high[overlap..].sum(count => Int(count))
+}
+
+inline fn count_ranked(edit counts: [u8; 32], ranks: [i8]) {
+  require ranks.size == 32
+  claim every k in 0..32 { counts[k] == (old counts)[k] +% u8(ranks[k] < unranked) }
+
+  for k in 0..32 { counts[k] = counts[k] +% u8(ranks[k] < unranked) }
 }
 
 // A label such as "12:", as the low bytes of a word.

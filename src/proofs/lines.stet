@@ -101,3 +101,252 @@ pub spec fn line_end(text: [u8], at: Int) -> Int {
 spec fn ends_ranking(text: [u8], at: Int) -> Bool {
   text.get(at) == '\n' or text.get(at) == '#' or (text.get(at) == '\r' and text.get(at + 1) == '\n')
 }
+
+spec fn before_spaces(text: [u8], at: Int) -> Int {
+  decreases at
+  claim are_spaces(text, result, at) and not is_space_at(text, result - 1)
+
+  if is_space_at(text, at - 1) { before_spaces(text, at - 1) } else { at }
+}
+
+// None of these bytes is whitespace, a line's end or a comment's start.
+spec fn is_printed_at(text: [u8], at: Int) -> Bool { 0 <= at < text.size and text[at] >= '0' }
+
+spec fn is_whitespace_at(text: [u8], at: Int) -> Bool {
+  is_space_at(text, at) or text.get(at) == '\r'
+}
+
+proof fn trims_to(text: [u8], from: Int, first: Int, end: Int, to: Int) {
+  require 0 <= from <= first < end <= to <= text.size
+  require are_spaces(text, from, first), every i in end..to { is_whitespace_at(text, i) }
+  require is_printed_at(text, first), is_printed_at(text, end - 1)
+  claim text[from..to].trim() == text[first..end]
+
+  part = text[from..to]
+  spaces_end_at(part, 0, first - from)
+  spaces_start_at(part, first - from, end - from, part.size)
+  prove part[first - from..end - from] == text[first..end]
+}
+
+proof fn spaces_end_at(text: [u8], at: Int, first: Int) {
+  require 0 <= at, are_spaces(text, at, first), is_printed_at(text, first)
+  decreases first - at
+  claim spaces_from(text, at) == first
+
+  if at < first { spaces_end_at(text, at + 1, first) }
+}
+
+proof fn spaces_start_at(text: [u8], first: Int, end: Int, at: Int) {
+  require 0 <= first < end <= at <= text.size, is_printed_at(text, end - 1)
+  require every i in end..at { is_whitespace_at(text, i) }
+  decreases at
+  claim spaces_back(text, first, at) == end
+
+  if end < at { spaces_start_at(text, first, end, at - 1) }
+}
+
+// Whether `text[first..end]` is a ranking with these ranks, and has no whitespace around it.
+spec fn is_trimmed_ranking(
+  text: [u8],
+  project_count: ProjectCount,
+  first: Int,
+  end: Int,
+  ranks: [i8],
+) -> Bool {
+  first < end
+    and is_printed_at(text, first)
+    and is_printed_at(text, end - 1)
+    and (every i in first..end { is_printed_at(text, i) or is_space_at(text, i) })
+    and rankings.is_ranking(text[first..end], project_count)
+    and rankings.ranks_of(text[first..end], project_count) == ranks
+}
+
+proof fn ranking_without_spaces(
+  text: [u8],
+  project_count: ProjectCount,
+  start: Int,
+  end: Int,
+  ranks: [i8],
+  count: Int,
+) {
+  require 0 < start <= end <= text.size, text[start - 1] == ':', not is_digit_at(text, end)
+  require gives_ranks(text, project_count, start, end, ranks, count)
+  claim ranked(ranks) <= count
+  claim if ranked(ranks) == count {
+    is_trimmed_ranking(
+      text,
+      project_count,
+      after_spaces(text, start),
+      before_spaces(text, end),
+      ranks,
+    )
+  }
+
+  (first, last) = (after_spaces(text, start), before_spaces(text, end))
+  if is_blank_between(text, start, end) and ranks == Ballot {}.ranks and count == 0 {
+    prove text[first..first + 5] == "blank".bytes
+    prove text[first] == 'b'
+      and text[first + 1] == 'l'
+      and text[first + 2] == 'a'
+      and text[first + 3] == 'n'
+      and text[first + 4] == 'k'
+    prove last == first + 5
+    prove rankings.is_blank(text[first..last])
+    return
+  }
+
+  read = reading(text, start, end, project_count)
+  prove is_read(read, ranks, count) and not read.needs_project
+  if first >= end {
+    rankings.passes_filler(text, start, start, end, project_count)
+  }
+
+  prove first < end
+  prove first < last
+  rankings.passes_filler(text, start, last, end, project_count)
+  rankings.passes_filler(text, start, start, first, project_count)
+  sound_bytes(text, project_count, start, end)
+  reads_alike_in_a_slice(text, project_count, start, first, last, last)
+  prove reading(text[first..last], 0, last - first, project_count) == read
+  prove text[first..last][0] <= '='
+  prove not rankings.is_blank(text[first..last])
+}
+
+proof fn sound_bytes(text: [u8], project_count: ProjectCount, from: Int, to: Int) {
+  decreases to - from
+  claim if reading(text, from, to, project_count).is_sound {
+    every i in from..to {
+      is_space_at(text, i) or is_digit_at(text, i) or text.get(i) == '='
+    }
+  }
+
+  if from < to { sound_bytes(text, project_count, from, to - 1) }
+}
+
+proof fn reads_alike_in_a_slice(
+  text: [u8],
+  project_count: ProjectCount,
+  start: Int,
+  first: Int,
+  end: Int,
+  to: Int,
+) {
+  require 0 <= start <= first <= to <= end <= text.size, are_spaces(text, start, first)
+  require not is_digit_at(text, first - 1), not is_digit_at(text, end)
+  decreases to - first
+  claim reading(text[first..end], 0, to - first, project_count)
+    == reading(text, start, to, project_count)
+
+  if to == first {
+    rankings.passes_filler(text, start, start, first, project_count)
+    return
+  }
+
+  (part, at) = (text[first..end], to - 1)
+  reads_alike_in_a_slice(text, project_count, start, first, end, at)
+  prove is_digit_at(part, at - first) == is_digit_at(text, at)
+  prove is_digit_at(part, at - first - 1) == is_digit_at(text, at - 1)
+  prove is_space_at(part, at - first) == is_space_at(text, at)
+    and part.get(at - first) == text.get(at)
+  same_number_in_a_slice(text, first, end, at)
+}
+
+proof fn same_number_in_a_slice(text: [u8], first: Int, end: Int, at: Int) {
+  require 0 <= first <= at <= end <= text.size, not is_digit_at(text, end)
+  decreases end - at
+  claim rankings.digits_end(text[first..end], at - first) == rankings.digits_end(text, at) - first
+  claim number_at(text[first..end], at - first) == number_at(text, at)
+
+  if at < end { same_number_in_a_slice(text, first, end, at + 1) }
+  prove rankings.digits_end(text[first..end], at - first) == rankings.digits_end(text, at) - first
+  prove text[first..end][at - first..rankings.digits_end(text, at) - first]
+    == text[at..rankings.digits_end(text, at)]
+}
+
+// Whether the line that starts here means this row.
+pub spec fn is_row_at(text: [u8], project_count: ProjectCount, at: Int, row: Row) -> Bool {
+  opaque
+  0 <= at < text.size and entries.means(text[at..line_end(text, at)], row, project_count)
+}
+
+proof fn line_means_row(
+  text: [u8],
+  project_count: ProjectCount,
+  at: Int,
+  start: Int,
+  end: Int,
+  row: Row,
+  count: Int,
+) {
+  require row.number >= 1,
+    is_label(text, at, start - 1, row.number),
+    start <= end,
+    ends_ranking(text, end)
+  require gives_ranks(text, project_count, start, end, row.ballot.ranks, count)
+  claim at < start and ranked(row.ballot.ranks) <= count
+  claim if ranked(row.ballot.ranks) == count {
+    is_row_at(text, project_count, at, row) and line_end(text, at) == line_end(text, end)
+  }
+
+  ranking_without_spaces(text, project_count, start, end, row.ballot.ranks, count)
+  if ranked(row.ballot.ranks) < count { return }
+
+  (label, colon) = (after_spaces(text, at), start - 1)
+  (first, last) = (after_spaces(text, start), before_spaces(text, end))
+  prove every i in at..colon { is_space_at(text, i) or is_digit_at(text, i) }
+  prove every i in at..end { is_space_at(text, i) or is_printed_at(text, i) }
+  content_is(text, at, label, last, end)
+  cuts_at(text, label, colon, last)
+  label_is_parsed(text, at, colon, row.number)
+  trims_to(text, start, first, last, last)
+  prove entries.means(text[at..line_end(text, at)], row, project_count)
+}
+
+proof fn content_is(text: [u8], at: Int, first: Int, last: Int, end: Int) {
+  require 0 <= at,
+    are_spaces(text, at, first),
+    first < last,
+    are_spaces(text, last, end),
+    ends_ranking(text, end)
+  require is_printed_at(text, first), is_printed_at(text, last - 1)
+  require every i in at..end { is_space_at(text, i) or is_printed_at(text, i) }
+  claim line_end(text, at) == line_end(text, end)
+  claim entries.content_of(text[at..line_end(text, at)]) == text[first..last]
+
+  stop = line_end(text, end)
+  finds_at(text, at, stop, text.size, '\n')
+  comment = if text[end] == '\r' { end + 1 } else { end }
+  prove if text[end] != '#' { stop == comment } by { finds_at(text, end, comment, text.size, '\n') }
+  finds_at(text, at, comment, stop, '#')
+  prove text[at..stop][..comment - at] == text[at..comment]
+  trims_to(text, at, first, last, comment)
+}
+
+proof fn finds_at(text: [u8], from: Int, at: Int, to: Int, byte: u8) {
+  require 0 <= from <= at <= to <= text.size, at == to or text[at] == byte
+  require every i in from..at { text[i] != byte }
+  claim text[from..to].find_or_end(byte) == at - from
+
+  prove at == to or text[from..to][at - from] == byte
+}
+
+proof fn cuts_at(text: [u8], from: Int, colon: Int, to: Int) {
+  require 0 <= from <= colon < to <= text.size,
+    text[colon] == ':',
+    every i in from..colon { text[i] != ':' }
+  claim text[from..to].cut(':') is (label, some(ranking))
+    and label == text[from..colon]
+    and ranking == text[colon + 1..to]
+
+  finds_at(text, from, colon, to, ':')
+}
+
+proof fn label_is_parsed(text: [u8], at: Int, colon: Int, number: Int) {
+  require is_label(text, at, colon, number), number <= Int.max_value()
+  claim text[after_spaces(text, at)..colon].trim().parse_digits(10) == number
+
+  first = after_spaces(text, at)
+  end = rankings.digits_end(text, first)
+  trims_to(text, first, first, end, colon)
+  prove every byte in text[first..end] { digit_of(byte) < 10 }
+}

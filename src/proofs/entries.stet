@@ -1,0 +1,41 @@
+part of entries
+
+spec fn lines_from(text: [u8], at: Int) -> List<List<u8>> {
+  if 0 <= at <= text.size { text[at..].parts('\n') } else { [] }
+}
+
+// Whether `reader` is `before` with a line read for each of the rows.
+spec fn is_reader_after(reader: Reader, before: Reader, rows: [Row]) -> Bool {
+  reader.entry.rows == before.entry.rows + rows
+    and reader.entry.mistakes == before.entry.mistakes
+    and reader.line_number == before.line_number + rows.size
+    and reader.needs_heading == before.needs_heading
+    and reader.previous == before.previous + rows.size
+}
+
+proof fn first_line(text: [u8], at: Int) {
+  require 0 <= at <= text.size
+  claim lines_from(text, at)
+    == [text[at..line_end(text, at)]] + lines_from(text, line_end(text, at) + 1)
+}
+
+proof fn next_row(
+  text: [u8],
+  project_count: ProjectCount,
+  start: Int,
+  end: Int,
+  previous: Int,
+  rows: [Row],
+  done: Int,
+) {
+  spec lines = lines_from(text, lines_on(text, start, done))
+
+  require are_rows_between(text, project_count, start, end, previous, rows), 0 <= done < rows.size
+
+  claim lines.size > 0 and lines[1..] == lines_from(text, lines_on(text, start, done + 1))
+  claim means(lines[0], rows[done], project_count) and rows[done].number == previous + done + 1
+  claim rows[..done + 1] == rows[..done] + [rows[done]]
+
+  prove is_row_at(text, project_count, lines_on(text, start, done), rows[done])
+  first_line(text, lines_on(text, start, done))
+}

@@ -32,11 +32,52 @@ pub fn Reason.message(self) -> Text {
   }
 }
 
+pub spec fn lines_of(text: [u8]) -> List<List<u8>> {
+  (text.strip_prefix("\u{feff}") else text).parts('\n')
+}
+
+pub spec fn content_of(line: [u8]) -> [u8] { line[..line.find_or_end('#')].trim() }
+
+// Whether a line is a ballot's number, a colon and a sound ranking, which give this row.
+pub spec fn means(line: [u8], row: Row, project_count: ProjectCount) -> Bool {
+  content_of(line).cut(':') is (label, some(ranking))
+    and row.number >= 1
+    and label.trim().parse_digits(10) == row.number
+    and rankings.is_ranking(ranking.trim(), project_count)
+    and rankings.ranks_of(ranking.trim(), project_count) == row.ballot.ranks
+}
+
+// Each line after the heading gives one row, unless it's empty or a comment, and no row comes from
+// anywhere else. They're numbered from 1.
+pub spec fn are_rows_of(rows: [Row], lines: [List<u8>], project_count: ProjectCount) -> Bool {
+  typed = lines.filter(line => content_of(line).size > 0)
+  rows.size == max(typed.size - 1, 0) and every at, row in rows {
+    row.number == at + 1 and means(typed[at + 1], row, project_count)
+  }
+}
+
+// Unless it has a mistake, an entry's ballots are numbered 1, 2, 3 and so on, as a sheet takes them
+// to be.
+pub spec fn is_numbered(entry: Entry) -> Bool {
+  entry.mistakes.size > 0 or every at, row in entry.rows { row.number == at + 1 }
+}
+
 // Goes on after a mistake, so that all of them can be mended in one visit to the paper ballots.
 pub fn plain_parse(text: [u8], batch_name: Str, project_count: ProjectCount) -> Entry {
+  claim if result.mistakes.is_empty() { are_rows_of(result.rows, lines_of(text), project_count) }
+
   var reader = Reader {}
   for line in without_order_mark(text).split('\n') {
+    spec done = lines_of(text)[..reader.line_number]
+
+    invariant 0 <= reader.line_number <= lines_of(text).size
+    invariant _rest.remaining() == lines_of(text)[reader.line_number..]
+    invariant if reader.entry.mistakes.is_empty() { has_read(reader, done, project_count) }
+
+    spec before = reader
     reader.read_line(line, batch_name, project_count)
+    prove lines_of(text)[..reader.line_number] == done + [line]
+    proof reads_one_more(before, reader, done, line, project_count)
   }
 
   reader.entry
@@ -48,6 +89,7 @@ const bytes_per_row = 32
 // Has the scanner read all the lines that it can.
 pub fn parse(text: [u8], batch_name: Str, project_count: ProjectCount) -> Entry {
   claim same as plain_parse
+  claim is_numbered(result)
 
   body = without_order_mark(text)
   if body.size > max_text_size { return plain_parse(text, batch_name, project_count) }
@@ -58,6 +100,8 @@ pub fn parse(text: [u8], batch_name: Str, project_count: ProjectCount) -> Entry 
     decreases body.size + 1 - at
     invariant scanner.text == body and scanner.project_count == project_count
     invariant reader.entry.rows.size <= reader.line_number <= at <= body.size + 1
+    invariant is_numbered(reader.entry)
+    invariant reader.entry.mistakes.size > 0 or reader.previous == reader.entry.rows.size
     invariant plain_parse.after(reader.line_number).reader == reader
     invariant plain_parse.after(reader.line_number)._rest.remaining() == lines_from(body, at)
 
@@ -101,17 +145,6 @@ pub fn parse(text: [u8], batch_name: Str, project_count: ProjectCount) -> Entry 
   reader.entry
 }
 
-pub spec fn content_of(line: [u8]) -> [u8] { line[..line.find_or_end('#')].trim() }
-
-// Whether a line is a ballot's number, a colon and a sound ranking, which give this row.
-pub spec fn means(line: [u8], row: Row, project_count: ProjectCount) -> Bool {
-  content_of(line).cut(':') is (label, some(ranking))
-    and row.number >= 1
-    and label.trim().parse_digits(10) == row.number
-    and rankings.is_ranking(ranking.trim(), project_count)
-    and rankings.ranks_of(ranking.trim(), project_count) == row.ballot.ranks
-}
-
 type Reader {
   entry: Entry = Entry {},
   line_number: Int = 0,
@@ -122,6 +155,9 @@ type Reader {
 fn Reader.read_line(edit self, line: [u8], batch_name: Str, project_count: ProjectCount) {
   claim @line_number == old @line_number + 1 and @entry.rows.size <= old @entry.rows.size + 1
   claim if content_of(line).size == 0 { @entry == old @entry }
+
+  // No line is passed over without a mistake being noted, and a sound one gives its row.
+  claim if @entry.mistakes.is_empty() { is_clean_step(old self, self, line, project_count) }
   claim every row: Row {
     if not old @needs_heading
         and row.number == old @previous + 1

@@ -39,3 +39,45 @@ proof fn next_row(
   prove is_row_at(text, project_count, lines_on(text, start, done), rows[done])
   first_line(text, lines_on(text, start, done))
 }
+
+spec fn is_clean_step(
+  before: Reader,
+  after: Reader,
+  line: [u8],
+  project_count: ProjectCount,
+) -> Bool {
+  if before.entry.mistakes.size > 0 { return false }
+  if content_of(line).size == 0 or before.needs_heading {
+    return after.entry.rows == before.entry.rows
+      and after.previous == before.previous
+      and after.needs_heading == (before.needs_heading and content_of(line).size == 0)
+  }
+
+  after.entry.rows.last() is some(row)
+    and row.number == before.previous + 1
+    and means(line, row, project_count)
+    and is_reader_after(after, before, [row])
+}
+
+spec fn has_read(reader: Reader, lines: [List<u8>], project_count: ProjectCount) -> Bool {
+  are_rows_of(reader.entry.rows, lines, project_count)
+    and reader.previous == reader.entry.rows.size
+    and reader.needs_heading == (lines.filter(line => content_of(line).size > 0).size == 0)
+}
+
+proof fn reads_one_more(
+  before: Reader,
+  after: Reader,
+  lines: [List<u8>],
+  line: List<u8>,
+  project_count: ProjectCount,
+) {
+  claim if has_read(before, lines, project_count)
+      and is_clean_step(before, after, line, project_count) {
+    has_read(after, lines + [line], project_count)
+  }
+
+  prove (lines + [line]).filter(each => content_of(each).size > 0)
+    == lines.filter(each => content_of(each).size > 0)
+      + if content_of(line).size > 0 { [line] } else { [] }
+}

@@ -24,11 +24,26 @@ pub fn compare(take first: Entry?, take second: Entry?) -> Verdict {
       and every at in 0..agreed.size { agreed[at] == one.rows[at].ballot }
   }
 
+  claim if result is :held(one, other) { one == old first and other == old second }
+
   if first is some(one) and second is some(other) and is_clean(one) and one == other {
     return :agreed(one.rows.map(row => row.ballot))
   }
 
   :held(first, second)
+}
+
+// Whether there is something to recheck: a missing or empty entry, a mistake, or a ballot that
+// differs.
+pub spec fn has_fault(first: Entry?, second: Entry?) -> Bool {
+  (some(one), some(other)) = (first, second) else return true
+  one.rows.size == 0
+    or other.rows.size == 0
+    or one.mistakes.size > 0
+    or other.mistakes.size > 0
+    or any number: Int {
+      ballot_numbered(one.rows, number) != ballot_numbered(other.rows, number)
+    }
 }
 
 // Compares the entries in a batch's two files. If their bytes are the same, it only reads one.
@@ -38,12 +53,17 @@ pub fn judge(first: [u8]?, second: [u8]?, name: Str, project_count: ProjectCount
     second.map(text => entries.parse(text, name, project_count)),
   )
 
+  // No batch is held without a reason.
+  claim if result is :held(one_entry, other_entry) { has_fault(one_entry, other_entry) }
+
   one = first.map(text => entries.parse(text, name, project_count))
   if first == second and one is some(entry) and is_clean(entry) {
     return :agreed(entry.rows.map(row => row.ballot))
   }
 
-  compare(one, second.map(text => entries.parse(text, name, project_count)))
+  other = second.map(text => entries.parse(text, name, project_count))
+  proof unequal_entries_have_a_fault(one, other)
+  compare(one, other)
 }
 
 fn is_clean(entry: Entry) -> Bool { entry.mistakes.is_empty() and not entry.rows.is_empty() }

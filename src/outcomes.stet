@@ -79,6 +79,13 @@ pub fn Batch.read(source: Source, name: Str, entered: Entered, edit counted: Tal
 
   claim if succeeds and entered is not :both { result.is_held() }
 
+  // What `check` prints of a held batch is its own findings, which always give a reason.
+  claim if succeeds and source.need is :findings and result.verdict is :held(first, second) {
+    batches.has_fault(first, second)
+      and result.outcome is :held(findings)
+      and findings == printing.text_of(recheck.findings(name, first, second))
+  }
+
   claim if succeeds and source.need.has_totals() {
     every a: Project, b: Project {
       counted.count(a, b)

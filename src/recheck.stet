@@ -5,6 +5,17 @@ import ./entries { Entry }
 import ./polls { Poll }
 
 pub fn findings(batch_name: Str, first: Entry?, second: Entry?) -> List<Text> {
+  // Between its heading and its empty last line, a batch with any fault has a reason.
+  claim result[0] == "Batch {batch_name} is held out:"
+  claim if batches.has_fault(first, second) { result.size > 2 }
+
+  // Every ballot that differs has its lines there.
+  claim if first is some(one) and second is some(other) {
+    every found in batches.differences(one, other) {
+      every line in difference(found) { result.has(line) }
+    }
+  }
+
   var lines: List<Text> = ["Batch {batch_name} is held out:"]
   lines.append(mistakes("first/{batch_name}.txt", first))
   lines.append(mistakes("second/{batch_name}.txt", second))
@@ -42,6 +53,10 @@ pub fn coverage(poll: Poll) -> List<Text> {
 }
 
 fn mistakes(file: Str, entered: Entry?) -> List<Text> {
+  // It has a line for each mistake, or says that the entry is missing or empty.
+  claim result.size
+    == if entered is some(entry) { max(entry.mistakes.size, Int(entry.rows.is_empty())) } else { 1 }
+
   entry = entered else return ["  {file} is missing"]
   if entry.rows.is_empty() and entry.mistakes.is_empty() { return ["  {file} has no ballots"] }
 
@@ -49,6 +64,8 @@ fn mistakes(file: Str, entered: Entry?) -> List<Text> {
 }
 
 fn difference(found: batches.Difference) -> List<Text> {
+  claim result.size == 3 and result[0].starts_with("  ballot {found.number} differs")
+
   var heading = "  ballot {found.number} differs"
   if found.first is some(one)
       and found.second is some(other)

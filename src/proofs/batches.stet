@@ -46,3 +46,31 @@ proof fn only_one_list(one: [Difference], other: [Difference], first: [Row], sec
 
   same_members_sorted(one, other, (found, next) => found.number < next.number)
 }
+
+proof fn unequal_entries_have_a_fault(first: Entry?, second: Entry?) {
+  require if first is some(one) { entries.is_numbered(one) }
+  require if second is some(other) { entries.is_numbered(other) }
+  claim has_fault(first, second)
+    or (first is some(one) and second is some(other) and one.rows == other.rows)
+
+  (some(one), some(other)) = (first, second) else return
+  if has_fault(first, second) { return }
+
+  prove every at, row in one.rows { other.rows.get(at) == row } by {
+    same_row(one.rows, other.rows, at)
+  }
+
+  same_row(other.rows, one.rows, other.rows.size - 1)
+}
+
+proof fn same_row(rows: [Row], others: [Row], at: Int) {
+  require 0 <= at < rows.size
+  require every i, row in rows { row.number == i + 1 },
+    every i, row in others { row.number == i + 1 }
+  require ballot_numbered(rows, rows[at].number) == ballot_numbered(others, rows[at].number)
+  claim others.get(at) == rows[at]
+
+  found_if_rising(rows, at)
+  found_only_if_there(others, at + 1)
+  found_if_rising(others, at)
+}

@@ -1,5 +1,7 @@
 // Finds the names of a poll's batches, and puts them in order. People expect batch 9 before batch
 // 10, and east-9 before east-10, so a name is a stem, and then a number that may have no digits.
+part proofs/listing
+
 import cores
 import io
 import unix { FileInfo }
@@ -12,6 +14,7 @@ pub type Entered = first | second | both
 
 // Some batches, in order. One text holds all of their names, with a slash before each.
 pub type Names { joined: Text = "", pub readonly entered: List<Entered> = [] }
+  claim @all().size == @entered.size and (@joined.size == 0 or @joined.starts_with("/"))
 
 pub spec fn Names.all(self) -> [[u8]] {
   if @joined.starts_with("/") { @joined.bytes[1..].parts('/') } else { [] }
@@ -23,9 +26,82 @@ pub fn Names.list(self) -> List<Str> {
   @joined.strip_prefix("/")?.split('/').list() else []
 }
 
+fn Names.push(edit self, name: Str, entered: Entered) {
+  proved require not name.bytes.has('/')
+  claim @all() == (old self).all() + [name.bytes] and @entered == old @entered + [entered]
+  claim every file: EntryFile {
+    @has(file) == ((old self).has(file) or (file.name == name and entered.has(file.side)))
+  }
+
+  spec before = @joined.bytes
+  @joined.add("/{name}")
+  @entered.push(entered)
+  prove before.size == 0 or @joined.bytes[1..] == before[1..] + ['/'] + name.bytes
+  prove before.size > 0 or @joined.bytes[1..] == name.bytes
+  proof parts_join(before[min(1, before.size)..], '/', name)
+}
+
+fn Names.add_to_last(edit self, entered: Entered) {
+  require not @entered.is_empty()
+  claim @all() == (old self).all()
+  claim every file: EntryFile {
+    @has(file) == ((old self).has(file) or (@all().last() == file.name and entered.has(file.side)))
+  }
+
+  edit so_far = @entered[@entered.size - 1]
+  if so_far != entered { so_far = :both }
+}
+
+// One entry of a batch, in the file NAME.txt.
+pub spec data EntryFile { name: List<u8>, side: Side }
+
+pub spec fn names_in(sections: [Names]) -> [[u8]] { sections.flat_map(names => names.all()) }
+
+pub spec fn Entered.has(self, side: Side) -> Bool {
+  self is :both or (self is :first) == (side is :first)
+}
+
+pub spec fn Names.has(self, file: EntryFile) -> Bool {
+  any at in 0..@entered.size { @all().get(at) == file.name and @entered[at].has(file.side) }
+}
+
+pub spec fn is_listed(sections: [Names], file: EntryFile) -> Bool {
+  any names in sections { names.has(file) }
+}
+
 // `strays` are the files among the entries that aren't named NAME.txt. They may hold ballots, so
 // they're reported.
-pub data Listing { sections: List<Names>, strays: List<Text> }
+pub type Listing {
+  pub readonly sections: List<Names>,
+  pub readonly strays: List<Text>,
+  pub readonly files: ProofOnly<List<Seen>>,
+}
+  // No batch is listed twice. Each entry in the folders is listed, and nothing else is.
+  claim names_in(@sections).all_distinct(name => name)
+  claim every file: EntryFile { is_listed(@sections, file) == is_entry(@files, file) }
+  claim are_strays_of(@strays, @files)
+
+// A name that one of the two folders gave.
+pub spec data Seen { file: List<u8>, side: Side }
+
+pub spec fn is_entry(files: [Seen], entry: EntryFile) -> Bool {
+  any seen in files {
+    seen.file == entry.name + ".txt".bytes
+      and seen.side == entry.side
+      and not seen.file.starts_with(".")
+  }
+}
+
+pub spec fn is_stray(seen: Seen) -> Bool {
+  not seen.file.starts_with(".") and not seen.file.ends_with(".txt")
+}
+
+// Each stray file is reported, and there are no more reports than that.
+pub spec fn are_strays_of(strays: [Text], files: [Seen]) -> Bool {
+  strays.size == files.count(is_stray) and every seen in files {
+    not is_stray(seen) or any stray in strays { stray == seen.side.name.bytes + ['/'] + seen.file }
+  }
+}
 
 // The numbers that follow one stem.
 data Numbers {
@@ -36,9 +112,29 @@ data Numbers {
 
 const most_short_digits = 18
 
-data Found { by_stem: Map<Text, Numbers> = Map(), strays: List<Text> = [] }
+type Found {
+  by_stem: Map<Text, Numbers> = Map(),
+  strays: List<Text> = [],
+  files: ProofOnly<List<Seen>> = proof_only([]),
+}
+  claim is_valid(@by_stem)
+  claim every file: EntryFile { is_found(@by_stem, file) == is_entry(@files, file) }
+  claim are_strays_of(@strays, @files)
 
 pub fn list(poll: Path) -> Listing {
+  // It's the listing of both of the poll's folders.
+  claim if succeeds {
+    any list_side(one_path, one_side) returned one {
+      any list_side(other_path, other_side) returned other {
+        one_side is :first
+          and one_path == folder_of(poll, :first)
+          and other_side is :second
+          and other_path == folder_of(poll, :second)
+          and result.files == one.files + other.files
+      }
+    }
+  }
+
   found = cores.fold(
     Side.all,
     :in_order,
@@ -59,16 +155,42 @@ pub fn folder_of(poll: Path, side: Side) -> Path {
 
 // `io.list_names` would hold every name at once, and sort them in an order that's of no use here.
 fn list_side(path: Path, side: Side) -> Found {
+  // It reads the folder to its end, and takes in each name that it's given.
+  claim if succeeds {
+    (last FileInfo.read_names(_, _) returned :ok(names) and names.is_empty())
+  }
+
+  claim if succeeds {
+    every FileInfo.read_names(_, _) returned answer {
+      answer is :ok(names)
+        and every name in names { result.files.has(Seen { file: name.text().bytes, side }) }
+    }
+  }
+
   folder = io.Folder.open_to_read(path)
   var found = Found {}, is_start = true
   loop {
+    invariant every FileInfo.read_names(_, _) returned answer {
+      answer is :ok(names)
+        and every name in names { found.files.has(Seen { file: name.text().bytes, side }) }
+    }
+
     files = match FileInfo.read_names(folder.handle, is_start) {
       :ok(files) => files
       :failed(reason) => fail io.error(path, reason)
     }
 
     if files.is_empty() { break }
-    for file in files { found.add(file.text(), side) }
+    spec before = found.files
+    for at, file in files {
+      invariant every seen in before { found.files.has(seen) }
+      invariant every name in files[..at] {
+        found.files.has(Seen { file: name.text().bytes, side })
+      }
+
+      found.add(file.text(), side)
+    }
+
     is_start = false
   }
 
@@ -78,69 +200,315 @@ fn list_side(path: Path, side: Side) -> Found {
 
 // Hidden files, such as those that editors and file browsers leave, are passed over.
 fn Found.add(edit self, file: Str, side: Side) {
+  require not file.has('/')
+  claim @files == old @files + [Seen { file: file.bytes, side }]
+
+  @files = proof_only(@files + [Seen { file: file.bytes, side }])
+  prove every entry: EntryFile {
+    is_entry(@files, entry)
+      == (is_entry(old @files, entry)
+        or (file.bytes == entry.name + ".txt".bytes
+          and side == entry.side
+          and not file.starts_with(".")))
+  }
+
   if file.starts_with(".") { return }
   name = file.strip_suffix(".txt") else return @strays.push("{side.name}/{file}")
 
+  prove file.bytes == name.bytes + ".txt".bytes
+  prove every entry: EntryFile {
+    (file.bytes == entry.name + ".txt".bytes) == (entry.name == name.bytes)
+  }
+
+  add_entry(edit @by_stem, name, side)
+}
+
+fn add_entry(edit by_stem: Map<Text, Numbers>, name: Str, side: Side) {
+  proved require is_valid(by_stem), not name.bytes.has('/')
+  claim is_valid(by_stem)
+  claim every file: EntryFile {
+    is_found(by_stem, file)
+      == (is_found(old by_stem, file) or (file.name == name and file.side == side))
+  }
+
   stem_size = (name.bytes.find_last_where(byte => not byte.is_digit()) else -1) + 1
-  digits = name[stem_size..]
-  edit numbers = @by_stem.get_or_insert(name[..stem_size], Numbers {})
-  if digits.size > most_short_digits { return numbers.long.push((digits, side)) }
+  (stem, digits) = (name[..stem_size], name[stem_size..])
+  prove is_stem(stem) and are_digits(digits) and name.bytes == stem.bytes + digits.bytes
+  by_stem.get_or_insert(stem, Numbers {}).add(proof_only(stem.bytes), digits, side)
+}
+
+fn Numbers.add(edit self, stem: ProofOnly<List<u8>>, digits: Str, side: Side) {
+  proved require is_stem(stem), are_digits(digits), are_short(@short), are_long(@long)
+  claim are_short(@short) and are_long(@long)
+  claim every file: EntryFile {
+    @has(stem, file)
+      == ((old self).has(stem, file) or (file.name == stem + digits.bytes and file.side == side))
+  }
+
+  prove every file: EntryFile {
+    (file.name == stem + digits.bytes)
+      == (stem_of(file.name) == stem and digits_of(file.name) == digits)
+  } by {
+    file_of_digits(stem, digits, file.name)
+  }
+
+  if digits.size > most_short_digits { return @long.push((digits, side)) }
 
   var number = 1
-  for digit in digits.bytes { number = number * 10 + Int(digit - '0') }
-  numbers.short.push(number * 2 + Int(side))
+  for at, digit in digits.bytes {
+    invariant number == short_code(digits.bytes[..at])
+
+    prove (['1'] + digits.bytes[..at + 1])[..at + 1] == ['1'] + digits.bytes[..at]
+    number = number * 10 + Int(digit - '0')
+  }
+
+  proof code_has_its_digits(digits)
+  prove every file: EntryFile {
+    is_in_short(file, stem, [number * 2 + Int(side)])
+      == (file.name == stem + digits.bytes and file.side == side)
+  } by {
+    file_of_number(stem, number * 2 + Int(side), file)
+  }
+
+  @short.push(number * 2 + Int(side))
 }
 
 fn Found.join(edit self, take other: Found) {
-  Found { by_stem, strays } = take other
+  claim @files == old @files + old other.files
+
+  Found { by_stem, strays, files } = take other
+  @files = proof_only(@files + files)
   @strays.append(strays)
-  for stem, more in take by_stem {
-    edit numbers = @by_stem.get_or_insert(stem, Numbers {})
-    numbers.short.append(take more.short)
-    numbers.long.append(take more.long)
+  add_entries(edit @by_stem, by_stem)
+}
+
+fn add_entries(edit by_stem: Map<Text, Numbers>, others: Map<Text, Numbers>) {
+  proved require is_valid(by_stem), is_valid(others)
+  claim is_valid(by_stem)
+  claim every file: EntryFile {
+    is_found(by_stem, file) == (is_found(old by_stem, file) or is_found(others, file))
   }
+
+  for stem, more in others {
+    invariant is_valid(by_stem)
+    invariant every file: EntryFile {
+      is_found(by_stem, file)
+        == (is_found(old by_stem, file)
+          or any done, numbers in others { not _rest.has(done) and numbers.has(done, file) })
+    }
+
+    add_numbers(edit by_stem, stem, more)
+  }
+}
+
+fn add_numbers(edit by_stem: Map<Text, Numbers>, stem: Str, more: Numbers) {
+  proved require is_valid(by_stem),
+    is_stem(stem),
+    not stem.bytes.has('/'),
+    are_short(more.short),
+    are_long(more.long)
+  claim is_valid(by_stem)
+  claim every file: EntryFile {
+    is_found(by_stem, file) == (is_found(old by_stem, file) or more.has(stem, file))
+  }
+
+  edit numbers = by_stem.get_or_insert(stem, Numbers {})
+  numbers.short.extend(more.short)
+  numbers.long.extend(more.long)
 }
 
 // A section is one core's job. It should be worth handing over, but leave work for the others.
 fn section_size(file_count: Int) -> Int { (file_count / 64).clamp(4, 32) }
 
 fn in_order(take found: Found) -> Listing {
-  var file_count = 0
-  for _, numbers in found.by_stem { file_count += numbers.short.size + numbers.long.size }
+  claim result.files == old found.files
 
-  var sections = Sections { size: section_size(file_count) }, written = ""
-  for stem in found.by_stem.keys().sorted() {
-    edit numbers = found.by_stem.get(stem) else panic("it's one of the keys")
-    sort_ints(edit numbers.short)
-    for number in numbers.short {
-      written.clear()
-      written.add_int(number / 2)
-      sections.add(stem, written[1..], Side.all[number % 2])
+  var by_stem = take found.by_stem
+  (strays, files) = (take found.strays, found.files)
+  var file_count = 0
+  for _, numbers in by_stem { file_count += numbers.short.size + numbers.long.size }
+
+  var sections = Sections { size: section_size(file_count) }
+  stems = by_stem.keys().sorted()
+  spec unsorted = by_stem
+  prove stems.all_distinct(stem => stem)
+  for at, stem in stems {
+    invariant every later in at..stems.size {
+      by_stem.get(stems[later]) == unsorted.get(stems[later])
     }
 
-    numbers.long.sort_by(((digits, side)) => (digits.size, digits[..], Int(side)))
-    for (digits, side) in numbers.long { sections.add(stem, digits, side) }
+    invariant every name in names_in(sections.all) {
+      any done in 0..at { stems[done] == stem_of(name) }
+    }
+
+    invariant every file: EntryFile {
+      is_listed(sections.all, file) == any done in 0..at {
+        unsorted.get(stems[done]) is some(numbers) and numbers.has(stems[done], file)
+      }
+    }
+
+    edit numbers = by_stem.get(stem) else panic("it's one of the keys")
+    sections.add_stem(stem, edit numbers)
   }
 
-  Listing { sections: sections.all, strays: found.strays }
+  prove every file: EntryFile { is_listed(sections.all, file) == is_found(unsorted, file) }
+  Listing { sections: sections.all, strays, files }
 }
 
-data Sections { size: Int, all: List<Names> = [], latest_name: Text = "" }
+fn Sections.add_stem(edit self, stem: Str, edit numbers: Numbers) {
+  proved require is_stem(stem),
+    not stem.bytes.has('/'),
+    are_short(numbers.short),
+    are_long(numbers.long)
+  proved require every name in names_in(@all) { stem_of(name) != stem }
+  claim every name in names_in(@all) { names_in(old @all).has(name) or stem_of(name) == stem }
+  claim every file: EntryFile {
+    is_listed(@all, file) == (is_listed(old @all, file) or (old numbers).has(stem, file))
+  }
+
+  sort_ints(edit numbers.short)
+  prove every file: EntryFile {
+    is_in_short(file, stem, numbers.short) == is_in_short(file, stem, (old numbers).short)
+  }
+
+  @add_short(stem, numbers.short)
+
+  numbers.long.sort_by(((digits, side)) => (digits.size, digits[..], Int(side)))
+  prove every file: EntryFile {
+    is_in_long(file, stem, numbers.long) == is_in_long(file, stem, (old numbers).long)
+  }
+
+  @add_long(stem, numbers.long)
+}
+
+fn Sections.add_short(edit self, stem: Str, short: [Int]) {
+  proved require is_stem(stem), not stem.bytes.has('/'), are_short(short)
+  proved require every j in 0..short.size {
+    every i in 0..j { short[i] <= short[j] }
+  }
+
+  proved require every name in names_in(@all) { stem_of(name) != stem }
+  claim every name in names_in(@all) {
+    names_in(old @all).has(name)
+      or (stem_of(name) == stem and digits_of(name).size <= most_short_digits)
+  }
+
+  claim every file: EntryFile {
+    is_listed(@all, file) == (is_listed(old @all, file) or is_in_short(file, stem, short))
+  }
+
+  var written = ""
+  for at, number in short {
+    invariant every name in names_in(@all) {
+      names_in(old @all).has(name)
+        or (at > 0
+          and stem_of(name) == stem
+          and digits_of(name).size <= most_short_digits
+          and short_code(digits_of(name)) <= short[at - 1] / 2)
+    }
+
+    invariant at == 0 or names_in(@all).last() == stem.bytes + decimal(short[at - 1] / 2)[1..]
+    invariant every file: EntryFile {
+      is_listed(@all, file) == (is_listed(old @all, file) or is_in_short(file, stem, short[..at]))
+    }
+
+    written.clear()
+    written.add_int(number / 2)
+    prove written == decimal(number / 2)
+    proof digits_have_their_code(number / 2)
+    proof splits_one_way(stem, decimal(number / 2)[1..])
+    prove every file: EntryFile {
+      is_in_short(file, stem, short[..at + 1])
+        == (is_in_short(file, stem, short[..at])
+          or (file.name == stem.bytes + decimal(number / 2)[1..]
+            and file.side == Side.all[number % 2]))
+    } by {
+      file_of_number(stem, number, file)
+    }
+
+    @add(stem, written[1..], Side.all[number % 2])
+  }
+}
+
+fn Sections.add_long(edit self, stem: Str, long: [(Text, Side)]) {
+  proved require is_stem(stem), not stem.bytes.has('/'), are_long(long)
+  proved require every j in 0..long.size {
+    every i in 0..j { not is_before(long[j].0, long[i].0) }
+  }
+
+  proved require every name in names_in(@all) {
+    stem_of(name) != stem or digits_of(name).size <= most_short_digits
+  }
+
+  claim every name in names_in(@all) { names_in(old @all).has(name) or stem_of(name) == stem }
+  claim every file: EntryFile {
+    is_listed(@all, file) == (is_listed(old @all, file) or is_in_long(file, stem, long))
+  }
+
+  for at, (digits, side) in long {
+    invariant every name in names_in(@all) {
+      names_in(old @all).has(name)
+        or (stem_of(name) == stem and any i in 0..at { long[i].0 == digits_of(name) })
+    }
+
+    invariant at == 0 or names_in(@all).last() == stem.bytes + long[at - 1].0.bytes
+    invariant every file: EntryFile {
+      is_listed(@all, file) == (is_listed(old @all, file) or is_in_long(file, stem, long[..at]))
+    }
+
+    proof splits_one_way(stem, digits)
+    prove every i in 0..at { long[i].0 != digits or long[at - 1].0 == digits }
+    prove every file: EntryFile {
+      is_in_long(file, stem, long[..at + 1])
+        == (is_in_long(file, stem, long[..at])
+          or (file.name == stem.bytes + digits.bytes and file.side == side))
+    } by {
+      file_of_digits(stem, digits, file.name)
+    }
+
+    @add(stem, digits, side)
+  }
+}
+
+spec fn is_before(one: Str, other: Str) -> Bool {
+  one.size < other.size or (one.size == other.size and one < other)
+}
+
+type Sections { size: Int, all: List<Names> = [], latest_name: Text = "" }
+  claim names_in(@all).all_distinct(name => name)
+  claim if @all.last() is some(names) { names.all().last() == @latest_name.bytes }
 
 // The files have to come in order. A folder may list one twice, if it's saved meanwhile.
 fn Sections.add(edit self, stem: Str, digits: Str, side: Side) {
+  spec name = stem.bytes + digits.bytes
+  spec is_latest = names_in(old @all).last() == name
+  proved require not stem.bytes.has('/'), are_digits(digits)
+  proved require names_in(@all).last() == name or not names_in(@all).has(name)
+  claim names_in(@all) == if is_latest { names_in(old @all) } else { names_in(old @all) + [name] }
+  claim every file: EntryFile {
+    is_listed(@all, file)
+      == (is_listed(old @all, file) or (file.name == name and file.side == side))
+  }
+
   entered: Entered = if side is :first { :first } else { :second }
+  proof last_section(@all)
   if @latest_name.strip_prefix(stem) == digits and edit @all.last() is some(names) {
-    edit so_far = names.entered[names.entered.size - 1]
-    if so_far != entered { so_far = :both }
+    names.add_to_last(entered)
+    proof last_section(@all)
+    prove @all[..@all.size - 1] == (old @all)[..@all.size - 1]
     return
   }
 
+  prove not is_latest
   @latest_name.clear()
   @latest_name.add("{stem}{digits}")
   if (@all.last()?.entered.size else @size) == @size { @all.push(Names {}) }
 
-  edit names = @all[@all.size - 1]
-  names.joined.add("/{@latest_name}")
-  names.entered.push(entered)
+  spec before = @all
+  proof last_section(before)
+  prove names_in(before) == names_in(old @all)
+  prove every file: EntryFile { is_listed(before, file) == is_listed(old @all, file) }
+  @all[@all.size - 1].push(@latest_name, entered)
+  proof last_section(@all)
+  prove @all[..@all.size - 1] == before[..@all.size - 1]
 }

@@ -108,9 +108,12 @@ pub fn load(folder: Path, take titles: Titles, need: Need) -> Poll {
     any listing.list(listed_folder) returned listed {
       listed_folder == folder
         and result.strays == listed.strays
-        and names_of(result.batches) == listed.sections.flat_map(names => names.all())
+        and names_of(result.batches) == listing.names_in(listed.sections)
     }
   }
+
+  // So no batch is counted twice.
+  claim if succeeds { names_of(result.batches).all_distinct(name => name) }
 
   // Each batch's entries come from the two different folders of this poll.
   claim before Batch.read(from, _, _, _) {
@@ -138,9 +141,7 @@ fn read_batches(take empty: Poll, source: Source, sections: [Names]) -> Poll {
       and result.need == source.need
   }
 
-  claim if succeeds {
-    names_of(result.batches) == sections.flat_map(names => names.all())
-  }
+  claim if succeeds { names_of(result.batches) == listing.names_in(sections) }
 
   empty.batches.reserve_exact(sections.sum(names => names.entered.size))
   cores.fold(
@@ -164,9 +165,13 @@ fn read_section(source: Source, names: Names) -> Section {
     names_of(result.batches) == names.all() and result.need == source.need
   }
 
+  // Each batch is read with the entries that were listed under its name.
+  claim before Batch.read(_, read_name, entered, _) {
+    any i in 0..names.entered.size { names.all()[i] == read_name and names.entered[i] == entered }
+  }
+
   var batches = List<Batch>(), counted = Tally.new()
-  listed = names.list()
-  for at, name in listed {
+  for at, name in names.list() {
     invariant names_of(batches) == names.all()[..at]
     invariant every batch in batches { batch.need == source.need }
     invariant if source.need.has_totals() {

@@ -102,10 +102,20 @@ inline fn raise_row(edit row: [Size; max_projects], to_stop: Size, onward: [Size
   for b in 0..max_projects { row[b] = max(row[b], min(to_stop, onward[b])) }
 }
 
+// Whether each of the projects beats the next, with at least this strength.
+pub spec fn is_chain(totals: Totals, chain: [Project], start: Project, strength: Int) -> Bool {
+  chain.first() == start
+    and every at in 1..chain.size { link(totals, chain[at - 1], chain[at]) >= strength }
+}
+
 // Returns the projects of a strongest chain, from start to end, or none if there is no chain. Of
 // equally strong chains it takes a shortest, which leaves the fewest wins to check by hand.
 pub fn Chains.example(self, totals: Totals, start: Project, end: Project) -> List<Project>? {
   require start != end
+  claim (result is none) == (@strength[start][end] == 0)
+  claim if result is some(chain) {
+    is_chain(totals, chain, start, @strength[start][end]) and chain.last() == end
+  }
 
   needed = @strength[start][end]
   if needed == 0 { return none }
@@ -113,10 +123,14 @@ pub fn Chains.example(self, totals: Totals, start: Project, end: Project) -> Lis
   var waiting = Deque<List<Project>>(), seen = Set.of([start])
   waiting.push_back([start])
   while waiting.pop_front() is some(chain) {
+    invariant every each in waiting.items() { is_chain(totals, each, start, needed) }
+
     last = chain[chain.size - 1]
     if last == end { return chain }
 
     for next in 0..@project_count {
+      invariant every each in waiting.items() { is_chain(totals, each, start, needed) }
+
       if seen.has(next) or win_strength(totals, last, next) < needed { continue }
       seen.add(next)
       waiting.push_back(chain + [next])

@@ -56,12 +56,16 @@ fn Command.need(self, project_count: ProjectCount) -> Need {
 }
 
 fn load(command: Command) -> Poll {
+  claim if succeeds { result.need == command.need(result.project_count()) }
+
   titles = polls.load_titles(command.folder())
   need = command.need(titles.size)
   polls.load(command.folder(), titles, need)
 }
 
 fn print_report(command: Command, poll: Poll, add: fn([u8]) fails io.Error) {
+  proved require poll.need == command.need(poll.project_count())
+
   // No report is made without the lines that say what's left out.
   claim if succeeds { recheck.coverage called }
 

@@ -12,6 +12,8 @@ import ./sheets
 import ./tally { Totals }
 
 pub fn print<E>(poll: Poll, pair: Pair, add: fn([u8]) fails E) {
+  proved require poll.need == :totals_and_counts(pair)
+
   add(printing.text_of(recheck.coverage(poll) + ["", sheets.pair_heading(poll.titles, pair), ""]))
   print_table(poll, pair, add)
 

@@ -18,6 +18,8 @@ const batches_at_once = 256
 
 // Prints every batch's sheet, or only the one that's named.
 pub fn print<E>(poll: Poll, pair: Pair, only: Text?, add: fn([u8]) fails E) {
+  proved require poll.need == :piles(pair)
+
   form = Form.new(poll.titles, pair)
   for batches in poll.batches.chunks(batches_at_once) {
     for text in parallel.map(batches, batch => form.sheet_of(batch, only)) { add(text) }

@@ -143,6 +143,8 @@ fn read_batches(take empty: Poll, source: Source, sections: [Names]) -> Poll {
 
   claim if succeeds { names_of(result.batches) == listing.names_in(sections) }
 
+  claim before Batch.read(from, _, _, _) { identical(from, source) }
+
   empty.batches.reserve_exact(sections.sum(names => names.entered.size))
   cores.fold(
     sections,
@@ -169,6 +171,8 @@ fn read_section(source: Source, names: Names) -> Section {
   claim before Batch.read(_, read_name, entered, _) {
     any i in 0..names.entered.size { names.all()[i] == read_name and names.entered[i] == entered }
   }
+
+  claim before Batch.read(from, _, _, _) { identical(from, source) }
 
   var batches = List<Batch>(), counted = Tally.new()
   for at, name in names.list() {

@@ -109,9 +109,7 @@ inline fn read_project(text: [u8], edit at: Size, project_count: ProjectCount) -
   // Stopping at the first digit that makes the number too large keeps it from overflowing.
   var number = 0
   while at < text.size and text[at].is_digit() and number <= project_count {
-    invariant start <= at <= digits_end(text, start)
     invariant at == start or number == value_of_digits(text[start..at], 10)
-    invariant at > start or number == 0
 
     number = number * 10 + Int(text[at] - '0')
     at += 1

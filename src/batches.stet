@@ -145,9 +145,11 @@ pub fn differences(first: Entry, second: Entry) -> List<Difference> {
   var found = List<Difference>(), in_first: Size = 0, in_second: Size = 0
   spec var passed = Int.min_value() - 1
   loop {
+    decreases first.rows.size - in_first + second.rows.size - in_second
+
+    // Each entry has been read exactly as far as the number `passed`.
     invariant is_split_at(first.rows, in_first, passed)
       and is_split_at(second.rows, in_second, passed)
-    decreases first.rows.size - in_first + second.rows.size - in_second
     invariant are_real_differences(found, first.rows, second.rows)
     invariant every listed in found { listed.number <= passed }
     invariant every earlier: Int {

@@ -129,8 +129,6 @@ pub fn Chains.example(self, totals: Totals, start: Project, end: Project) -> Lis
     if last == end { return chain }
 
     for next in 0..@project_count {
-      invariant every each in waiting.items() { is_chain(totals, each, start, needed) }
-
       if seen.has(next) or win_strength(totals, last, next) < needed { continue }
       seen.add(next)
       waiting.push_back(chain + [next])

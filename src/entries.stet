@@ -70,14 +70,10 @@ pub fn plain_parse(text: [u8], batch_name: Str, project_count: ProjectCount) -> 
   for line in without_order_mark(text).split('\n') {
     spec done = lines_of(text)[..reader.line_number]
 
-    invariant 0 <= reader.line_number <= lines_of(text).size
     invariant _rest.remaining() == lines_of(text)[reader.line_number..]
     invariant if reader.entry.mistakes.is_empty() { has_read(reader, done, project_count) }
 
-    spec before = reader
     reader.read_line(line, batch_name, project_count)
-    prove lines_of(text)[..reader.line_number] == done + [line]
-    proof reads_one_more(before, reader, done, line, project_count)
   }
 
   reader.entry

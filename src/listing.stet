@@ -37,8 +37,6 @@ fn Names.push(edit self, name: Str, entered: Entered) {
   @joined.add("/{name}")
   @entered.push(entered)
   prove before.size == 0 or @joined.bytes[1..] == before[1..] + ['/'] + name.bytes
-  prove before.size > 0 or @joined.bytes[1..] == name.bytes
-  proof parts_join(before[min(1, before.size)..], '/', name)
 }
 
 fn Names.add_to_last(edit self, entered: Entered) {
@@ -170,11 +168,6 @@ fn list_side(path: Path, side: Side) -> Found {
   folder = io.Folder.open_to_read(path)
   var found = Found {}, is_start = true
   loop {
-    invariant every FileInfo.read_names(_, _) returned answer {
-      answer is :ok(names)
-        and every name in names { found.files.has(Seen { file: name.text().bytes, side }) }
-    }
-
     files = match FileInfo.read_names(folder.handle, is_start) {
       :ok(files) => files
       :failed(reason) => fail io.error(path, reason)
@@ -204,21 +197,9 @@ fn Found.add(edit self, file: Str, side: Side) {
   claim @files == old @files + [Seen { file: file.bytes, side }]
 
   @files = proof_only(@files + [Seen { file: file.bytes, side }])
-  prove every entry: EntryFile {
-    is_entry(@files, entry)
-      == (is_entry(old @files, entry)
-        or (file.bytes == entry.name + ".txt".bytes
-          and side == entry.side
-          and not file.starts_with(".")))
-  }
 
   if file.starts_with(".") { return }
   name = file.strip_suffix(".txt") else return @strays.push("{side.name}/{file}")
-
-  prove file.bytes == name.bytes + ".txt".bytes
-  prove every entry: EntryFile {
-    (file.bytes == entry.name + ".txt".bytes) == (entry.name == name.bytes)
-  }
 
   add_entry(edit @by_stem, name, side)
 }
@@ -233,7 +214,6 @@ fn add_entry(edit by_stem: Map<Text, Numbers>, name: Str, side: Side) {
 
   stem_size = (name.bytes.find_last_where(byte => not byte.is_digit()) else -1) + 1
   (stem, digits) = (name[..stem_size], name[stem_size..])
-  prove is_stem(stem) and are_digits(digits) and name.bytes == stem.bytes + digits.bytes
   by_stem.get_or_insert(stem, Numbers {}).add(proof_only(stem.bytes), digits, side)
 }
 
@@ -245,20 +225,12 @@ fn Numbers.add(edit self, stem: ProofOnly<List<u8>>, digits: Str, side: Side) {
       == ((old self).has(stem, file) or (file.name == stem + digits.bytes and file.side == side))
   }
 
-  prove every file: EntryFile {
-    (file.name == stem + digits.bytes)
-      == (stem_of(file.name) == stem and digits_of(file.name) == digits)
-  } by {
-    file_of_digits(stem, digits, file.name)
-  }
-
   if digits.size > most_short_digits { return @long.push((digits, side)) }
 
   var number = 1
   for at, digit in digits.bytes {
     invariant number == short_code(digits.bytes[..at])
 
-    prove (['1'] + digits.bytes[..at + 1])[..at + 1] == ['1'] + digits.bytes[..at]
     number = number * 10 + Int(digit - '0')
   }
 
@@ -291,11 +263,6 @@ fn add_entries(edit by_stem: Map<Text, Numbers>, others: Map<Text, Numbers>) {
 
   for stem, more in others {
     invariant is_valid(by_stem)
-    invariant every file: EntryFile {
-      is_found(by_stem, file)
-        == (is_found(old by_stem, file)
-          or any done, numbers in others { not _rest.has(done) and numbers.has(done, file) })
-    }
 
     add_numbers(edit by_stem, stem, more)
   }
@@ -367,16 +334,10 @@ fn Sections.add_stem(edit self, stem: Str, edit numbers: Numbers) {
   }
 
   sort_ints(edit numbers.short)
-  prove every file: EntryFile {
-    is_in_short(file, stem, numbers.short) == is_in_short(file, stem, (old numbers).short)
-  }
 
   @add_short(stem, numbers.short)
 
   numbers.long.sort_by(((digits, side)) => (digits.size, digits[..], Int(side)))
-  prove every file: EntryFile {
-    is_in_long(file, stem, numbers.long) == is_in_long(file, stem, (old numbers).long)
-  }
 
   @add_long(stem, numbers.long)
 }
@@ -414,7 +375,6 @@ fn Sections.add_short(edit self, stem: Str, short: [Int]) {
 
     written.clear()
     written.add_int(number / 2)
-    prove written == decimal(number / 2)
     proof digits_have_their_code(number / 2)
     proof splits_one_way(stem, decimal(number / 2)[1..])
     prove every file: EntryFile {
@@ -457,14 +417,6 @@ fn Sections.add_long(edit self, stem: Str, long: [(Text, Side)]) {
     }
 
     proof splits_one_way(stem, digits)
-    prove every i in 0..at { long[i].0 != digits or long[at - 1].0 == digits }
-    prove every file: EntryFile {
-      is_in_long(file, stem, long[..at + 1])
-        == (is_in_long(file, stem, long[..at])
-          or (file.name == stem.bytes + digits.bytes and file.side == side))
-    } by {
-      file_of_digits(stem, digits, file.name)
-    }
 
     @add(stem, digits, side)
   }
@@ -494,21 +446,12 @@ fn Sections.add(edit self, stem: Str, digits: Str, side: Side) {
   proof last_section(@all)
   if @latest_name.strip_prefix(stem) == digits and edit @all.last() is some(names) {
     names.add_to_last(entered)
-    proof last_section(@all)
-    prove @all[..@all.size - 1] == (old @all)[..@all.size - 1]
     return
   }
 
-  prove not is_latest
   @latest_name.clear()
   @latest_name.add("{stem}{digits}")
   if (@all.last()?.entered.size else @size) == @size { @all.push(Names {}) }
 
-  spec before = @all
-  proof last_section(before)
-  prove names_in(before) == names_in(old @all)
-  prove every file: EntryFile { is_listed(before, file) == is_listed(old @all, file) }
   @all[@all.size - 1].push(@latest_name, entered)
-  proof last_section(@all)
-  prove @all[..@all.size - 1] == before[..@all.size - 1]
 }

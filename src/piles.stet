@@ -49,9 +49,6 @@ pub fn sort(cast: [Ballot], pair: Pair) -> Piles {
   var groups = List<Group>()
   groups.reserve_exact(cast.size.ceil_div(group_size))
   for at in 0..cast.size.ceil_div(group_size) {
-    invariant groups.size == at
-    invariant every done, group in groups { is_group_of(group, in_group(placed, done)) }
-
     start = at * group_size
     groups.push(sort_group(cast[start..min(start + group_size, cast.size)], pair))
   }
@@ -65,6 +62,7 @@ fn sort_group(cast: [Ballot], pair: Pair) -> Group {
 
   var for_a: u64 = 0, for_b: u64 = 0
   for at, ballot in reverse cast {
+    // The bits are those of the ballots from `at` on, with that one's lowest.
     invariant every k in 0..group_size {
       has_bit(for_a, k) == (at + k < cast.size and cast[at + k].prefers(pair.a, pair.b))
         and has_bit(for_b, k) == (at + k < cast.size and cast[at + k].prefers(pair.b, pair.a))

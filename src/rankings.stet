@@ -118,7 +118,6 @@ pub proof fn left_out_is_unranked(typed: [u8], project_count: ProjectCount, proj
   }
 
   ranked_if_named(text, text.size, project_count, project)
-  if is_blank(text) { blank_has_no_digits(text) }
 }
 
 // Of two projects that are typed one after the other, the first is one rank better, unless an =
@@ -144,7 +143,6 @@ pub proof fn ranks_follow_the_typing(
 
   if is_blank(text) { blank_has_no_digits(text) }
   a_fault_stays(text, 0, at_b, text.size, project_count)
-  a_rank_stays(text, at_a, text.size, project_count, a)
   a_rank_stays(text, at_b, text.size, project_count, b)
   between_numbers(text, at_a, at_b, project_count)
 }

@@ -46,10 +46,7 @@ pub simd fn Scanner.new(text: [u8], project_count: ProjectCount) -> Scanner {
   var starts = List.filled((blocks + 1) * 8, u8(0)), stops = List.filled((blocks + 1) * 8, u8(0))
   var projects = List<ProjectByte>.filled((blocks + 1) * width, 0)
   for block in 0..blocks {
-    invariant is_scanned(text, project_count, starts, stops, projects, block * width)
-
     at = block * width
-    spec earlier = projects
     edit found = projects[at + width..at + 2 * width]
     (start_bits, stop_bits) = if 0 < at < text.size - width {
       classify(text[at - 1..at + width + 1], project_count, edit found)
@@ -72,17 +69,6 @@ pub simd fn Scanner.new(text: [u8], project_count: ProjectCount) -> Scanner {
       stop_bits,
       projects[at + width..at + 2 * width],
     )
-    prove every i in 0..at + width { projects[i] == earlier[i] }
-    prove every i in at..at + width {
-      is_classified(
-        text,
-        i,
-        project_count,
-        has_bit(start_bits, i - at),
-        has_bit(stop_bits, i - at),
-        projects[i + width],
-      )
-    }
 
     store_marks(edit starts, block, start_bits)
     store_marks(edit stops, block, stop_bits)
@@ -103,7 +89,6 @@ inline fn store_marks(edit bitmap: [u8], block: Size, marks: u64) {
   }
 
   bitmap.store_le64(block * 8, marks)
-  proof word_has_marks(bitmap, block * 8)
 }
 
 fn padded_block(text: [u8], at: Size) -> [u8; width + 2] {
@@ -143,10 +128,6 @@ inline fn classify(
     found[k] = (if next < 10 { tens[Int(digit & 15)] +% next } else { digit }) -% 1
   }
 
-  prove every k in 0..width {
-    if is_digit_at(bytes, k + 1) { found[k] == (short_number(bytes, k + 1) + 255) % 256 }
-  }
-
   // This only changes items that are never read, since an unknown project is a stop.
   for k in 0..width { projects[k] = min(found[k], max_projects - 1) }
 
@@ -159,19 +140,7 @@ inline fn classify(
   starts = digits & ~after_digit
   too_long = after_digit & digits & before_digit
   stops = (not_spaces & ~digits) | too_long | (starts & unknown)
-  prove every k in 0..64 {
-    has_bit(starts, k) == (has_bit(digits, k) and not has_bit(after_digit, k))
-      and has_bit(stops, k)
-        == ((has_bit(not_spaces, k) and not has_bit(digits, k))
-          or (has_bit(after_digit, k) and has_bit(digits, k) and has_bit(before_digit, k))
-          or (has_bit(starts, k) and has_bit(unknown, k)))
-  } by bits
 
-  prove every k in 0..64 { has_bit(after_digit, k) == is_digit_at(bytes, k) }
-  prove every k in 0..64 { has_bit(digits, k) == is_digit_at(bytes, k + 1) }
-  prove every k in 0..64 { has_bit(before_digit, k) == is_digit_at(bytes, k + 2) }
-  prove every k in 0..64 { has_bit(not_spaces, k) == not is_space_at(bytes, k + 1) }
-  prove every k in 0..64 { has_bit(unknown, k) == (found[k] >= project_count) }
   (starts, stops)
 }
 
@@ -187,9 +156,6 @@ pub fn Scanner.read_rows(edit self, start: Size, previous: Size, edit rows: List
   var at = start
   loop {
     decreases (@run_size, @text.size + 1 - at)
-    invariant @text == old @text and @project_count == old @project_count
-    invariant (old rows).is_prefix_of(rows) and at <= @text.size + 1
-    invariant are_rows_between(@text, @project_count, start, at, previous, rows[first..])
 
     spec earlier = rows
     before = rows.size
@@ -205,13 +171,11 @@ pub fn Scanner.read_rows(edit self, start: Size, previous: Size, edit rows: List
         earlier[first..],
         rows[before..],
       )
-      prove earlier[first..] + rows[before..] == rows[first..]
       if rows.size - before < @run_size { return end }
       at = end
     } else {
       // Some line names a project twice. To find it, go on one line at a time.
       rows.truncate(before)
-      prove rows == earlier
       if @run_size == 1 { return at }
       @run_size = 1
     }
@@ -230,10 +194,6 @@ simd fn Scanner.read_run(self, start: Size, previous: Int, edit rows: List<Row>)
 
   var at = start, mentions = 0
   for number in previous + 1..previous + 1 + @run_size {
-    invariant (old rows).is_prefix_of(rows) and rows.size - old rows.size == number - previous - 1
-    invariant rows.size <= at <= @text.size + 1 and 0 <= mentions <= 64 * (number - previous - 1)
-    invariant is_run(@text, @project_count, start, at, previous, rows[old rows.size..], mentions)
-
     spec earlier = rows
     ranking = after_label(@text, at, number) else break
     rows.push(Row { number, ballot: Ballot {} })
@@ -253,12 +213,10 @@ simd fn Scanner.read_run(self, start: Size, previous: Int, edit rows: List<Row>)
         row,
         count,
       )
-      prove rows[old rows.size..] == earlier[old rows.size..] + [row]
       at = next
       mentions += count
     } else {
       rows.truncate(rows.size - 1)
-      prove rows == earlier
       break
     }
   }
@@ -279,13 +237,9 @@ simd fn ranked_count(rows: [Row]) -> Int {
       == ranked_in(rows[..at])
 
     spec was_low = low
-    spec was_high = high
     count_ranked(edit low, row.ballot.ranks[..32])
     count_ranked(edit high, row.ballot.ranks[max_projects - 32..])
     proof counters_add_up(was_low, low, row.ballot.ranks[..32])
-    proof counters_add_up(was_high[overlap..], high[overlap..], row.ballot.ranks[32..])
-    prove ranked(row.ballot.ranks)
-      == ranked(row.ballot.ranks[..32]) + ranked(row.ballot.ranks[32..])
   }
 
   low.sum(count => Int(count)) + high[overlap..].sum(count => Int(count))
@@ -322,15 +276,10 @@ inline fn after_label(text: [u8], start: Size, number: Int) -> Size? {
   }
 
   var at = start, found = 0
-  while text.get(at) == ' ' {
-    invariant are_spaces(text, start, at)
-
-    at += 1
-  }
+  while text.get(at) == ' ' { at += 1 }
 
   spec first = at
   while text.get(at) is some(byte) and byte.is_digit() and found <= number {
-    invariant first <= at and every i in first..at { is_digit_at(text, i) }
     invariant found == if at == first { 0 } else { value_of_digits(text[first..at], 10) }
 
     found = found * 10 + Int(byte - '0')
@@ -338,11 +287,7 @@ inline fn after_label(text: [u8], start: Size, number: Int) -> Size? {
   }
 
   spec end = at
-  while text.get(at) == ' ' {
-    invariant are_spaces(text, end, at)
-
-    at += 1
-  }
+  while text.get(at) == ' ' { at += 1 }
 
   prove if found == number and text.get(at) == ':' { is_label(text, start, at, number) } by {
     label_from_parts(text, start, first, end, at)
@@ -371,8 +316,6 @@ inline fn bits_at(bitmap: [u8], at: Size) -> u64 {
   claim every k in 0..stride { has_bit(result, k) == is_marked(bitmap, at + k) }
 
   proof word_has_marks(bitmap, at >> 3)
-  spec word = bitmap.load_le64(at >> 3)
-  prove every k in 0..stride { has_bit(word >> (at & 7), k) == has_bit(word, k + (at & 7)) } by bits
   bitmap.load_le64(at >> 3) >> (at & 7)
 }
 
@@ -389,12 +332,8 @@ inline fn Scanner.stretch_at(self, at: Size) -> (Int, u64) {
   }
 
   prove is_stop(@text, @text.size, @project_count)
-  prove at + size <= @text.size
 
   starts = bits_at(@starts, at)
-  prove every k in 0..64 {
-    has_bit(starts & ((u64(1) << size) - 1), k) == (k < size and has_bit(starts, k))
-  } by bits
 
   (size, starts & ((u64(1) << size) - 1))
 }
@@ -423,11 +362,8 @@ inline fn Scanner.read_ranking(self, start: Size, edit ballot: Ballot) -> (Size,
         and read.needs_project == needs_project)
 
     (size, starts) = @stretch_at(at)
-    prove if is_inside_long_number(@text, at) { size == 0 } by {
-      prove is_stop(@text, at, @project_count)
-    }
+    prove if is_inside_long_number(@text, at) { size == 0 }
 
-    spec next = reading(@text, start, at + size, @project_count)
     spec is_whole = not is_inside_long_number(@text, at + size)
     prove if is_whole { read.ranks == ballot.ranks and read.rank == rank }
     proof stretch_is_read(self, start, at, size, starts, i8(rank))
@@ -441,15 +377,10 @@ inline fn Scanner.read_ranking(self, start: Size, edit ballot: Ballot) -> (Size,
         @rank_in_turn(at, starts, i8(rank), edit ballot)
       }
 
-      prove if is_whole { next.ranks == ballot.ranks }
       (count, rank, needs_project) = (count + found, rank + found, false)
     }
 
     at += size
-    prove is_inside_long_number(@text, at) or (next.ranks == ballot.ranks)
-    prove is_inside_long_number(@text, at)
-      or (next.is_sound and next.mentions == count and next.rank == rank)
-    prove is_inside_long_number(@text, at) or (next.needs_project == needs_project)
     if size == stride { continue }
     if needs_project {
       if count > 0 or not @text[at..].starts_with("blank") { return none }
@@ -494,7 +425,6 @@ inline fn Scanner.rank_in_turn(self, at: Size, starts: u64, above: i8, edit ball
 
     spec before = left
     for step in 0..7 {
-      invariant after_turns(ballot.ranks, projects, left, rank, last_rank) == goal
       invariant left + Int(step > 0) <= before
 
       rank_next(projects, edit left, edit rank, edit ballot)

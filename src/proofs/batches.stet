@@ -19,22 +19,6 @@ proof fn nothing_before_next(rows: [Row], at: Int, passed: Int) {
       ballot_numbered(rows, number) is none
     }
   }
-
-  if at < rows.size { found_if_rising(rows, at) }
-  prove every number: Int {
-    ballot_numbered(rows, number) is none or any row in rows { row.number == number }
-  } by {
-    found_only_if_there(rows, number)
-  }
-}
-
-proof fn found_if_rising(rows: [Row], at: Int) {
-  require rises(rows), 0 <= at < rows.size
-  claim ballot_numbered(rows, rows[at].number) == rows[at].ballot
-}
-
-proof fn found_only_if_there(rows: [Row], number: Int) {
-  claim ballot_numbered(rows, number) is none or any row in rows { row.number == number }
 }
 
 proof fn only_one_list(one: [Difference], other: [Difference], first: [Row], second: [Row]) {
@@ -43,8 +27,6 @@ proof fn only_one_list(one: [Difference], other: [Difference], first: [Row], sec
 
   prove every found in one { other.has(found) }
   prove every found in other { one.has(found) }
-
-  same_members_sorted(one, other, (found, next) => found.number < next.number)
 }
 
 proof fn unequal_entries_have_a_fault(first: Entry?, second: Entry?) {
@@ -56,9 +38,7 @@ proof fn unequal_entries_have_a_fault(first: Entry?, second: Entry?) {
   (some(one), some(other)) = (first, second) else return
   if has_fault(first, second) { return }
 
-  prove every at, row in one.rows { other.rows.get(at) == row } by {
-    same_row(one.rows, other.rows, at)
-  }
+  prove every at, row in one.rows { other.rows.get(at) == row }
 
   same_row(other.rows, one.rows, other.rows.size - 1)
 }
@@ -69,8 +49,4 @@ proof fn same_row(rows: [Row], others: [Row], at: Int) {
     every i, row in others { row.number == i + 1 }
   require ballot_numbered(rows, rows[at].number) == ballot_numbered(others, rows[at].number)
   claim others.get(at) == rows[at]
-
-  found_if_rising(rows, at)
-  found_only_if_there(others, at + 1)
-  found_if_rising(others, at)
 }

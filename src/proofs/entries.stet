@@ -35,9 +35,6 @@ proof fn next_row(
   claim lines.size > 0 and lines[1..] == lines_from(text, lines_on(text, start, done + 1))
   claim means(lines[0], rows[done], project_count) and rows[done].number == previous + done + 1
   claim rows[..done + 1] == rows[..done] + [rows[done]]
-
-  prove is_row_at(text, project_count, lines_on(text, start, done), rows[done])
-  first_line(text, lines_on(text, start, done))
 }
 
 spec fn is_clean_step(
@@ -63,21 +60,4 @@ spec fn has_read(reader: Reader, lines: [List<u8>], project_count: ProjectCount)
   are_rows_of(reader.entry.rows, lines, project_count)
     and reader.previous == reader.entry.rows.size
     and reader.needs_heading == (lines.filter(line => content_of(line).size > 0).size == 0)
-}
-
-proof fn reads_one_more(
-  before: Reader,
-  after: Reader,
-  lines: [List<u8>],
-  line: List<u8>,
-  project_count: ProjectCount,
-) {
-  claim if has_read(before, lines, project_count)
-      and is_clean_step(before, after, line, project_count) {
-    has_read(after, lines + [line], project_count)
-  }
-
-  prove (lines + [line]).filter(each => content_of(each).size > 0)
-    == lines.filter(each => content_of(each).size > 0)
-      + if content_of(line).size > 0 { [line] } else { [] }
 }

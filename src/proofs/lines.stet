@@ -15,10 +15,6 @@ proof fn label_from_parts(text: [u8], start: Int, first: Int, end: Int, colon: I
   require 0 <= start, are_spaces(text, start, first), first < end, are_spaces(text, end, colon)
   require text.get(colon) == ':', every i in first..end { is_digit_at(text, i) }
   claim is_label(text, start, colon, value_of_digits(text[first..end], 10))
-
-  prove is_digit_at(text, first)
-  prove after_spaces(text, start) == first
-  prove rankings.digits_end(text, first) == end
 }
 
 fn Label.spells(self, number: Int) -> Bool {
@@ -58,7 +54,6 @@ proof fn short_label_is_right(text: [u8], start: Size, number: Int) {
   }
 
   prove are_short_labels_right
-  prove all_spell_their_numbers(short_labels)
 
   if short_labels.get(number) is some(label)
       and text.le32(start) is some(word)
@@ -74,24 +69,10 @@ proof fn label_is_in_text(text: [u8], start: Size, number: Int, label: Label) {
   claim is_label(text, start, start + label.size - 1, number)
 
   word = text.load_le32(start)
-  loads_32(text, start)
-  prove little_endian(text[start + 3..start + 4]) == text[start + 3]
-  prove little_endian(text[start + 2..start + 4]) == text[start + 2] + 256 * text[start + 3]
   prove word
     == text[start] + 256 * (text[start + 1] + 256 * (text[start + 2] + 256 * text[start + 3]))
-  prove text[start] == (word & 255)
-    and text[start + 1] == ((word >> 8) & 255)
-    and text[start + 2] == ((word >> 16) & 255)
-    and text[start + 3] == word >> 24
   prove (label.word & 255) == (word & 255)
     and ((label.word >> 8) & 255) == ((word >> 8) & 255) by bits
-  prove label.size < 3 or ((label.word >> 16) & 255) == ((word >> 16) & 255) by bits
-  prove label.size < 4 or label.word == word by bits
-  prove value_of_digits(text[start..start + 1], 10) == text[start] - 48
-  prove label.size < 3
-    or value_of_digits(text[start..start + 2], 10) == 10 * (text[start] - 48) + text[start + 1] - 48
-  prove value_of_digits(text[start..start + label.size - 1], 10) == number
-  label_from_parts(text, start, start, start + label.size - 1, start + label.size - 1)
 }
 
 pub spec fn line_end(text: [u8], at: Int) -> Int {
@@ -121,28 +102,6 @@ proof fn trims_to(text: [u8], from: Int, first: Int, end: Int, to: Int) {
   require are_spaces(text, from, first), every i in end..to { is_whitespace_at(text, i) }
   require is_printed_at(text, first), is_printed_at(text, end - 1)
   claim text[from..to].trim() == text[first..end]
-
-  part = text[from..to]
-  spaces_end_at(part, 0, first - from)
-  spaces_start_at(part, first - from, end - from, part.size)
-  prove part[first - from..end - from] == text[first..end]
-}
-
-proof fn spaces_end_at(text: [u8], at: Int, first: Int) {
-  require 0 <= at, are_spaces(text, at, first), is_printed_at(text, first)
-  decreases first - at
-  claim spaces_from(text, at) == first
-
-  if at < first { spaces_end_at(text, at + 1, first) }
-}
-
-proof fn spaces_start_at(text: [u8], first: Int, end: Int, at: Int) {
-  require 0 <= first < end <= at <= text.size, is_printed_at(text, end - 1)
-  require every i in end..at { is_whitespace_at(text, i) }
-  decreases at
-  claim spaces_back(text, first, at) == end
-
-  if end < at { spaces_start_at(text, first, end, at - 1) }
 }
 
 // Whether `text[first..end]` is a ranking with these ranks, and has no whitespace around it.
@@ -184,32 +143,16 @@ proof fn ranking_without_spaces(
 
   (first, last) = (after_spaces(text, start), before_spaces(text, end))
   if is_blank_between(text, start, end) and ranks == Ballot {}.ranks and count == 0 {
-    prove text[first..first + 5] == "blank".bytes
-    prove text[first] == 'b'
-      and text[first + 1] == 'l'
-      and text[first + 2] == 'a'
-      and text[first + 3] == 'n'
-      and text[first + 4] == 'k'
-    prove last == first + 5
     prove rankings.is_blank(text[first..last])
     return
   }
 
-  read = reading(text, start, end, project_count)
-  prove is_read(read, ranks, count) and not read.needs_project
   if first >= end {
     rankings.passes_filler(text, start, start, end, project_count)
   }
 
-  prove first < end
-  prove first < last
-  rankings.passes_filler(text, start, last, end, project_count)
-  rankings.passes_filler(text, start, start, first, project_count)
   sound_bytes(text, project_count, start, end)
   reads_alike_in_a_slice(text, project_count, start, first, last, last)
-  prove reading(text[first..last], 0, last - first, project_count) == read
-  prove text[first..last][0] <= '='
-  prove not rankings.is_blank(text[first..last])
 }
 
 proof fn sound_bytes(text: [u8], project_count: ProjectCount, from: Int, to: Int) {
@@ -244,23 +187,6 @@ proof fn reads_alike_in_a_slice(
 
   (part, at) = (text[first..end], to - 1)
   reads_alike_in_a_slice(text, project_count, start, first, end, at)
-  prove is_digit_at(part, at - first) == is_digit_at(text, at)
-  prove is_digit_at(part, at - first - 1) == is_digit_at(text, at - 1)
-  prove is_space_at(part, at - first) == is_space_at(text, at)
-    and part.get(at - first) == text.get(at)
-  same_number_in_a_slice(text, first, end, at)
-}
-
-proof fn same_number_in_a_slice(text: [u8], first: Int, end: Int, at: Int) {
-  require 0 <= first <= at <= end <= text.size, not is_digit_at(text, end)
-  decreases end - at
-  claim rankings.digits_end(text[first..end], at - first) == rankings.digits_end(text, at) - first
-  claim number_at(text[first..end], at - first) == number_at(text, at)
-
-  if at < end { same_number_in_a_slice(text, first, end, at + 1) }
-  prove rankings.digits_end(text[first..end], at - first) == rankings.digits_end(text, at) - first
-  prove text[first..end][at - first..rankings.digits_end(text, at) - first]
-    == text[at..rankings.digits_end(text, at)]
 }
 
 // Whether the line that starts here means this row.
@@ -293,13 +219,10 @@ proof fn line_means_row(
 
   (label, colon) = (after_spaces(text, at), start - 1)
   (first, last) = (after_spaces(text, start), before_spaces(text, end))
-  prove every i in at..colon { is_space_at(text, i) or is_digit_at(text, i) }
-  prove every i in at..end { is_space_at(text, i) or is_printed_at(text, i) }
   content_is(text, at, label, last, end)
   cuts_at(text, label, colon, last)
   label_is_parsed(text, at, colon, row.number)
   trims_to(text, start, first, last, last)
-  prove entries.means(text[at..line_end(text, at)], row, project_count)
 }
 
 proof fn content_is(text: [u8], at: Int, first: Int, last: Int, end: Int) {
@@ -312,22 +235,6 @@ proof fn content_is(text: [u8], at: Int, first: Int, last: Int, end: Int) {
   require every i in at..end { is_space_at(text, i) or is_printed_at(text, i) }
   claim line_end(text, at) == line_end(text, end)
   claim entries.content_of(text[at..line_end(text, at)]) == text[first..last]
-
-  stop = line_end(text, end)
-  finds_at(text, at, stop, text.size, '\n')
-  comment = if text[end] == '\r' { end + 1 } else { end }
-  prove if text[end] != '#' { stop == comment } by { finds_at(text, end, comment, text.size, '\n') }
-  finds_at(text, at, comment, stop, '#')
-  prove text[at..stop][..comment - at] == text[at..comment]
-  trims_to(text, at, first, last, comment)
-}
-
-proof fn finds_at(text: [u8], from: Int, at: Int, to: Int, byte: u8) {
-  require 0 <= from <= at <= to <= text.size, at == to or text[at] == byte
-  require every i in from..at { text[i] != byte }
-  claim text[from..to].find_or_end(byte) == at - from
-
-  prove at == to or text[from..to][at - from] == byte
 }
 
 proof fn cuts_at(text: [u8], from: Int, colon: Int, to: Int) {
@@ -337,16 +244,9 @@ proof fn cuts_at(text: [u8], from: Int, colon: Int, to: Int) {
   claim text[from..to].cut(':') is (label, some(ranking))
     and label == text[from..colon]
     and ranking == text[colon + 1..to]
-
-  finds_at(text, from, colon, to, ':')
 }
 
 proof fn label_is_parsed(text: [u8], at: Int, colon: Int, number: Int) {
   require is_label(text, at, colon, number), number <= Int.max_value()
   claim text[after_spaces(text, at)..colon].trim().parse_digits(10) == number
-
-  first = after_spaces(text, at)
-  end = rankings.digits_end(text, first)
-  trims_to(text, first, first, end, colon)
-  prove every byte in text[first..end] { digit_of(byte) < 10 }
 }

@@ -26,10 +26,7 @@ proof fn splits_one_way(stem: [u8], digits: [u8]) {
   claim stem_size_of(stem + digits) == stem.size
   claim stem_of(stem + digits) == stem and digits_of(stem + digits) == digits
 
-  if digits.size > 0 {
-    splits_one_way(stem, digits[..digits.size - 1])
-    prove (stem + digits)[..stem.size + digits.size - 1] == stem + digits[..digits.size - 1]
-  }
+  if digits.size > 0 { splits_one_way(stem, digits[..digits.size - 1]) }
 }
 
 spec fn short_code(digits: [u8]) -> Int { value_of_digits(['1'] + digits, 10) }
@@ -43,16 +40,11 @@ proof fn code_has_its_digits(digits: [u8]) {
   require are_digits(digits)
   claim short_code(digits) >= 1 and decimal(short_code(digits)) == ['1'] + digits
   claim decimal(short_code(digits))[1..] == digits
-
-  one_decimal(['1'] + digits)
 }
 
 proof fn digits_have_their_code(code: Int) {
   require is_short_code(code)
   claim are_digits(decimal(code)[1..]) and short_code(decimal(code)[1..]) == code
-
-  decimal_back(code)
-  prove ['1'] + decimal(code)[1..] == decimal(code)
 }
 
 spec fn is_in_short(file: EntryFile, stem: [u8], short: [Int]) -> Bool {
@@ -98,18 +90,7 @@ proof fn file_of_number(stem: [u8], number: Int, file: EntryFile) {
   claim is_in_short(file, stem, [number])
     == (file.name == stem + decimal(number / 2)[1..] and Int(file.side) == number % 2)
 
-  digits_have_their_code(number / 2)
-  splits_one_way(stem, decimal(number / 2)[1..])
   code_has_its_digits(digits_of(file.name))
-  prove file.name == stem_of(file.name) + digits_of(file.name)
-}
-
-proof fn file_of_digits(stem: [u8], digits: [u8], name: [u8]) {
-  require is_stem(stem), are_digits(digits)
-  claim (name == stem + digits) == (stem_of(name) == stem and digits_of(name) == digits)
-
-  splits_one_way(stem, digits)
-  prove name == stem_of(name) + digits_of(name)
 }
 
 proof fn last_section(sections: [Names]) {
@@ -119,6 +100,4 @@ proof fn last_section(sections: [Names]) {
       is_listed(sections, file) == (is_listed(earlier, file) or last.has(file))
     }
   }
-
-  if sections.last() is some(last) { prove sections == earlier + [last] }
 }

@@ -89,16 +89,4 @@ proof fn word_has_marks(bitmap: [u8], byte: Int) {
   claim every k in 0..64 {
     has_bit(bitmap.load_le64(byte), k) == is_marked(bitmap, 8 * byte + k)
   }
-
-  loaded_word_has_bytes(bitmap, byte)
-  prove every k in 0..64 {
-    has_bit(bitmap.load_le64(byte), k) == is_marked(bitmap, 8 * byte + k)
-  } by {
-    bit_of_byte(bitmap.load_le64(byte), k)
-  }
-}
-
-proof fn bit_of_byte(word: u64, k: Int) {
-  require 0 <= k < 64
-  claim has_bit(word, k) == has_bit(byte_of(word, k / 8), k % 8) by bits
 }

@@ -6,15 +6,9 @@ proof fn ones_are_members(members: u64, placed: [Pile], pile: Pile) {
   claim members.count_ones() == placed.count_of(pile)
   decreases placed.size
 
-  if placed.size == 0 {
-    prove if (every k in 0..64 { not has_bit(members, k) }) { members == 0 } by bits
-    return
-  }
+  if placed.size == 0 { return }
 
   prove members.count_ones() == (members >> 1).count_ones() + Int(has_bit(members, 0)) by bits
-  prove every k in 0..64 {
-    has_bit(members >> 1, k) == (k < 63 and has_bit(members, k + 1))
-  } by bits
 
   ones_are_members(members >> 1, placed[1..], pile)
 }

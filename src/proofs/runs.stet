@@ -48,11 +48,8 @@ proof fn runs_join(
   require are_rows_between(text, project_count, middle, end, previous + rows.size, more)
   claim are_rows_between(text, project_count, start, end, previous, rows + more)
 
-  lines_add_up(text, start, rows.size, more.size)
   prove every at in rows.size..rows.size + more.size {
     lines_on(text, start, at) == lines_on(text, middle, at - rows.size)
-  } by {
-    lines_add_up(text, start, rows.size, at - rows.size)
   }
 }
 
@@ -102,7 +99,6 @@ proof fn run_grows(
   )
 
   line_means_row(text, project_count, at, ranking, end, row, count)
-  prove ranked_in(rows + [row]) == ranked_in(rows) + ranked(row.ballot.ranks)
 }
 
 proof fn counters_add_up(before: [u8], after: [u8], ranks: [i8]) {

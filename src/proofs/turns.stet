@@ -92,7 +92,6 @@ proof fn turns_are_read(
     no_bits_is_zero(left)
   } else if starts_number(text, at) {
     prove has_bit(left, at - last + width)
-    prove left != 0
     prove masks.first_set_bit(left) == at - last + width
     clearing_drops_one(left)
     prove reading(text, from, at + 1, project_count)
@@ -110,7 +109,6 @@ proof fn turns_are_read(
       last_rank,
     )
   } else {
-    prove reading(text, from, at + 1, project_count) == before
     turns_are_read(text, project_count, from, at + 1, last, left, projects, rank, last_rank)
   }
 }
@@ -133,7 +131,7 @@ proof fn shifted_past_the_top(word: u64) {
   claim has_bit(word, 63 - shift) by bits
   claim every k in 0..64 { k <= 63 - shift or not has_bit(word, k) } by bits
   claim every k in 0..64 { has_bit(left, k) == has_bit(word, k - shift - 1) } by bits
-  claim left.count_ones() == word.count_ones() - 1 by { cases shift }
+  claim left.count_ones() == word.count_ones() - 1
 }
 
 // `starts` has the numbers that start in a stretch of the text that has no stop.
@@ -150,9 +148,6 @@ spec fn Scanner.is_stretch(self, at: Int, size: Int, starts: u64) -> Bool {
 proof fn short_is_whole(text: [u8], at: Int) {
   require starts_number(text, at), not is_inside_long_number(text, at + 1)
   claim number_at(text, at) == short_number(text, at)
-
-  prove rankings.digits_end(text, at) == at + 1 + Int(is_digit_at(text, at + 1))
-  prove value_of_digits(text[at..at + 1], 10) == text[at] - 48
 }
 
 proof fn stretch_is_read(scanner: Scanner, from: Int, at: Int, size: Int, starts: u64, rank: i8) {
@@ -176,7 +171,6 @@ proof fn stretch_is_read(scanner: Scanner, from: Int, at: Int, size: Int, starts
   if starts != 0 { shifted_past_the_top(starts) }
   if not is_whole { return }
   if starts == 0 {
-    prove every i in at..at + size { not has_bit(starts, i - at) and is_filler(text, i) }
     rankings.passes_filler(text, from, at, at + size, scanner.project_count)
     return
   }
@@ -208,7 +202,6 @@ proof fn stretch_is_read(scanner: Scanner, from: Int, at: Int, size: Int, starts
     rank,
     rank +% i8(starts.count_ones()),
   )
-  prove every i in last + 1..at + size { not has_bit(starts, i - at) and is_filler(text, i) }
   rankings.passes_filler(text, from, last + 1, at + size, scanner.project_count)
 }
 

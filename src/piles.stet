@@ -133,7 +133,7 @@ pub fn Piles.numbers(self, pile: Pile) -> List<Int> {
   claim result == numbers_in(@placed, pile, @ballot_count)
 
   var numbers = List<Int>()
-  numbers.reserve_exact(@count(pile))
+  numbers.reserve(@ballot_count)
   for at in 0..@groups.size {
     invariant numbers == numbers_in(@placed, pile, at * group_size)
 

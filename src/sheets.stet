@@ -13,16 +13,18 @@ pub fn pair_heading(titles: [Text], pair: Pair) -> Text {
   "{pair.a + 1} ({titles[pair.a]}) against {pair.b + 1} ({titles[pair.b]})"
 }
 
-// So many batches' sheets are written at once, on all cores, and then printed.
-const batches_at_once = 256
+// Each core writes a run of sheets. So many runs are written at once, and then printed.
+const sheets_per_run = 32
+const runs_at_once = 8
 
 // Prints every batch's sheet, or only the one that's named.
 pub fn print<E>(poll: Poll, pair: Pair, only: Text?, add: fn([u8]) fails E) {
   proved require poll.need == :piles(pair)
 
   form = Form.new(poll.titles, pair)
-  for batches in poll.batches.chunks(batches_at_once) {
-    for text in parallel.map(batches, batch => form.sheet_of(batch, only)) { add(text) }
+  for batches in poll.batches.chunks(sheets_per_run * runs_at_once) {
+    runs = batches.chunks(sheets_per_run).list()
+    for text in parallel.map(runs, run => form.sheets_of(run, only)) { add(text) }
   }
 }
 
@@ -48,14 +50,23 @@ fn Form.label(self, pile: Pile) -> Str {
   }
 }
 
-fn Form.sheet_of(self, batch: Batch, only: Text?) -> Text {
-  var out = ""
-  if only is some(wanted) and wanted != batch.name { return out }
+fn Form.sheets_of(self, batches: [Batch], only: Text?) -> Text {
+  // A sheet has the piles of the batch that it names.
+  claim before Form.add_sheet(_, _, name, shown) {
+    any batch in batches {
+      batch.name == name and batch.outcome is :sorted(own) and identical(own, shown)
+    }
+  }
 
-  match batch.outcome {
-    :held(_) => add_held(edit out, batch.name)
-    :sorted(sorted) => @add_sheet(edit out, batch.name, sorted)
-    :agreed(_) | :counted(_) => panic("the poll was read without its piles")
+  var out = ""
+  for batch in batches {
+    if only is some(wanted) and wanted != batch.name { continue }
+
+    match batch.outcome {
+      :held(_) => add_held(edit out, batch.name)
+      :sorted(sorted) => @add_sheet(edit out, batch.name, sorted)
+      :agreed(_) | :counted(_) => panic("the poll was read without its piles")
+    }
   }
 
   out
@@ -97,7 +108,10 @@ fn add_row(edit out: Text, label: Str, count: Int, width: Int) {
 fn add_numbers(edit out: Text, numbers: [Int]) {
   for line in numbers.chunks(numbers_per_line) {
     out.add("\n ")
-    for number in line { out.add(" {number}") }
+    for number in line {
+      out.push(' ')
+      out.add_int(number)
+    }
   }
 
   out.push('\n')

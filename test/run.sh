@@ -34,6 +34,13 @@ expect_text out 'Counted: 1 ballot in 1 batch.'
 expect_exit 0 "$PROGRAM" pair poll 1 2
 expect_text out '1 beats 2 by 70000 to 1'
 
+# More batches than `sheets` writes at once. Each has a sheet, in order.
+for name in $(seq 3 600); do
+  printf 'batch %s\n1: 1\n' "$name" | tee "poll/first/$name.txt" > "poll/second/$name.txt"
+done
+expect_exit 0 "$PROGRAM" sheets poll 1 2
+[ "$(sed -n 's/^Batch \([0-9]*\):.*/\1/p' out)" = "$(seq 600)" ] || { echo "a sheet is lost"; exit 1; }
+
 if [ -w /dev/full ]; then
   expect_exit 3 sh -c '"$PROGRAM" count poll > /dev/full'
   expect_text err 'output was lost'

@@ -114,13 +114,13 @@ fn listed(some_projects: [Int]) -> Text { some_projects.map(project => "{project
 
 // The last lines that a command prints, without the spaces that line up their columns.
 fn last_lines(arguments: Str, count: Size) -> List<Text> {
-  run_command(arguments).stdout.lines().last_items(count).map(line => line.words().list().join(" "))
+  copy without_spacing(run_command(arguments).stdout).last_items(count)
 }
 
 test "the totals, the order and the ties match a plain model" (bundles: Bundles) with scenarios {
   scenarios.run(main.main, autostart: false, () => {
     counted = write_poll(bundles)
-    is_settled = bundles.all(bundle => bundle.second is :correct | :also_correct)
+    is_settled = bundles.all(bundle => bundle.is_agreed())
     expect run_command("check poll").exit_code == if is_settled { 0 } else { 1 }
     expect last_lines("totals poll", projects) == expected_totals(counted)
 
@@ -128,5 +128,97 @@ test "the totals, the order and the ties match a plain model" (bundles: Bundles)
       expected = expected_order(counted)
       expect last_lines("count poll", expected.size) == expected
     }
+  })
+}
+
+// Five batches are enough for two cores to read some each.
+type ManyBundles = List<Bundle> where 5 <= it.size <= 10
+
+fn Bundle.is_agreed(self) -> Bool { @second is :correct | :also_correct }
+
+fn without_spacing(output: Str) -> List<Text> {
+  output.lines().map(line => line.words().list().join(" "))
+}
+
+// Each pile's label and its ballots' numbers, for project 3 against project 1.
+fn expected_piles(papers: [Paper]) -> List<(Text, List<Int>)> {
+  var piles: List<(Text, List<Int>)> = [("3 above 1", []), ("1 above 3", []), ("Neither", [])]
+  for at, paper in papers {
+    pile = if votes([paper], 2, 0) == 1 { 0 } else if votes([paper], 0, 2) == 1 { 1 } else { 2 }
+    piles[pile].1.push(at + 1)
+  }
+
+  piles
+}
+
+fn expected_sheet(name: Int, bundle: Bundle) -> List<Text> {
+  if not bundle.is_agreed() { return ["Batch {name} is held out, so it has no sheet."] }
+
+  piles = expected_piles(bundle.papers)
+  var lines: List<Text> = ["Batch {name}: 3 (P) against 1 (P)"]
+  for (label, numbers) in piles { lines.push("{label} {numbers.size} _______") }
+  lines.push("All {bundle.papers.size} _______")
+  for (label, numbers) in piles {
+    if numbers.is_empty() { continue }
+    lines.push("Ballots in the pile \"{label}\":")
+    lines.push(numbers.map(number => "{number}").join(" "))
+  }
+
+  lines
+}
+
+fn has_digit(line: Str) -> Bool { line.bytes.any(byte => byte.is_digit()) }
+
+test "each batch's row and sheet have its own ballots, and a held one has neither" (
+  bundles: ManyBundles,
+) with scenarios {
+  scenarios.run(main.main, autostart: false, () => {
+    counted = write_poll(bundles)
+    var rows = List<Text>(), sheets = List<Text>()
+    for name, bundle in bundles {
+      sheets.append(expected_sheet(name, bundle))
+      sizes = expected_piles(bundle.papers).map(pile => "{pile.1.size}")
+      if bundle.is_agreed() { rows.push("{name} {sizes.join(" ")}") }
+    }
+
+    rows.push("Total {expected_piles(counted).map(pile => "{pile.1.size}").join(" ")}")
+    table = without_spacing(run_command("pair poll 3 1").stdout).split_where(line => line == "")[2]
+    expect table[1..] == rows
+
+    printed = without_spacing(run_command("sheets poll 3 1").stdout)
+    first_cut = printed.find_where(line => line.ends_with("cut")) else panic("it has a sheet")
+    expect printed[first_cut..].filter(line => has_digit(line) or line.starts_with("Ballots"))
+      == sheets
+  })
+}
+
+fn expected_reason(name: Int, bundle: Bundle) -> Text? {
+  match bundle.second {
+    :correct | :also_correct => none
+    :missing => "second/{name}.txt is missing"
+    :one_changed => "ballot 1 differs"
+    :last_skipped if bundle.papers.size == 1 => "second/{name}.txt has no ballots"
+    :last_skipped => "ballot {bundle.papers.size} differs"
+  }
+}
+
+test "check gives each held batch its own reason, and lists no other batch" (bundles: ManyBundles)
+    with scenarios {
+  scenarios.run(main.main, autostart: false, () => {
+    _ = write_poll(bundles)
+    var expected = List<(Text, Text)>()
+    for name, bundle in bundles {
+      if expected_reason(name, bundle) is some(reason) {
+        expected.push(("Batch {name} is held out:", reason))
+      }
+    }
+
+    lines = without_spacing(run_command("check poll").stdout)
+    var printed = List<(Text, Text)>()
+    for at, line in lines {
+      if line.starts_with("Batch ") { printed.push((line, lines[at + 1].cut_text(" at choice").0)) }
+    }
+
+    expect printed == expected
   })
 }

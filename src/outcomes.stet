@@ -103,6 +103,10 @@ pub fn Batch.read(source: Source, name: Str, entered: Entered, edit counted: Tal
 }
 
 fn read_entry(folder: Path, name: Str) -> List<u8> {
+  claim if succeeds {
+    any io.read(_, _) returned contents { result == contents }
+  }
+
   file = "{name}.txt"
   io.read("{folder}/{file}")
 }

@@ -15,7 +15,10 @@
 4. The projects that I leave unranked share last place on my ballot.
 5. A project that has the stronger chain of wins against another is placed above it.
 6. A true tie is reported, and never broken by a project's number.
-7. A hand-count sheet shows the same numbers that went into the result.
+7. A hand-count sheet shows the same numbers that went into the result, and lists each ballot in its
+   own pile alone.
+8. If a batch is held or a file isn't read, every report says PROVISIONAL, and the exit code isn't 0.
+9. `check` gives a reason for every held batch, and lists every ballot that differs.
 
 ## Other rules
 - Entries agree if they give the same rankings. Spacing, comments and `3=1` for `1=3` don't matter,
@@ -23,6 +26,8 @@
 - A batch is also held if an entry is missing, has no ballots, or has a mistake, even one that both
   share: a wrong heading, an unreadable line, an unknown or repeated project, or a ballot whose
   number doesn't follow the one before.
+- If an entry repeats a ballot's number, `check` reports that mistake, and compares only the last
+  readable line with that number.
 - There's no mark for a spoiled ballot. The clerk decides what it says, or has it entered as `blank`.
 - In first/ and second/, hidden files are passed over. Any other name that doesn't end in `.txt` is
   reported, and makes the count provisional. Both folders have to exist.

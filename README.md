@@ -53,35 +53,68 @@ the system's cache, each command takes about this much:
 | Ballots, each typed twice | Time | Memory |
 |-|-|-|
 | 50,000 | 7 ms | 4 MB |
-| 5,000,000 | 0.35 s | 7 MB, or 10 MB for `sheets` |
+| 5,000,000 | 0.35 s | 10 MB, or 12 MB for `sheets` |
 
 `bench/make_poll.py FOLDER BALLOTS` writes such a poll.
 
 ## What's proved
-For any entries, once they've been read:
-- An agreed batch adds a plain count of its ballots to each total of the vector tally, in which an
-  unranked project is below every ranked one and above none. A held batch adds nothing. Putting two
-  tallies' totals together adds them exactly.
-- A batch is agreed exactly when both entries are there, with no noted mistake, at least one ballot
-  and the same ballots. Its ballots are then those, once each. Two files with the same bytes get
-  that same verdict, though only one is parsed.
-- Each chain strength is that of a real chain of wins, and no chain is stronger.
+These hold for any poll, in every run that gets as far as an answer. The proofs take Stet's own
+libraries on trust, including that work on several cores has a plain loop's result.
+
+**Finding the batches** (listing.stet, polls.stet)
+- Both folders are read to their ends. Of the names that they give, each NAME.txt that isn't hidden
+  is an entry of batch NAME, and the poll has each batch once. Every other name that isn't hidden is
+  a stray.
+
+**Reading an entry** (rankings.stet, ballots.stet, entries.stet)
+- A ranking is accepted exactly when it's `blank`, or is numbers of the poll's projects, with spaces
+  or an `=` between them and none repeated.
+- A project is unranked exactly when the ranking leaves it out. Each project that's typed is one
+  rank below the one before, unless an `=` joins them.
+- The vector scanner gives the plain reader's rows and mistakes, for any bytes.
+- If no mistake is noted, each line after the heading gives one ballot, as it's typed, unless it's
+  empty or a comment. Those ballots are numbered from 1, and there are no others.
+
+**Comparing the entries** (batches.stet, outcomes.stet, recheck.stet)
+- A batch is agreed exactly when both of its own entries are there, with no noted mistake, at least
+  one ballot and the same ballots. Its ballots are then those, once each. Two files with the same
+  bytes get that same verdict, though only one is parsed.
+- Every held batch has a reason in the findings that `check` gets for it. They list every ballot
+  whose number has different readings in the two entries, and the list of those has no others.
+
+**The totals and the order** (polls.stet, tally.stet, chains.stet, order.stet, results.stet)
+- Each total is the sum over all the batches: a plain count of each agreed batch's ballots, once,
+  and nothing from a held batch. An unranked project is below every ranked one and above none.
+  The order is worked out from those totals, and each cell of `totals` gets its own pair's.
+- Each chain strength is that of a real chain of wins, and no chain is stronger. The chain that's
+  picked for `pair` has that strength.
 - A project with the stronger chain against another gets the better place, and only a stronger
   chain against it moves a project down. The ties found are exactly the pairs with equal chains.
 - A project that beats every other head to head is alone in first place.
-- When a batch is sorted into piles for a pair, each project's pile has the count that the batch
-  adds to the totals. "Neither" counts the rest.
+
+**The piles** (piles.stet, outcomes.stet)
+- A batch keeps its own counts and piles, for the pair that the report is about.
+- Each ballot's number is listed once in the pile where a hand counter would put it, and in no
+  other. A pile's count is that of its list, and the three add up to the batch. Each project's pile
+  has the count that the batch adds to the totals.
+
+**What's left out** (recheck.stet, main.stet)
+- The lines that say what was counted have the PROVISIONAL mark exactly when a batch is held or
+  there's a stray. A run that prints its report exits with 1 then, and otherwise with 0.
 
 ## What's only tested
-- Finding the batches and sharing them among the cores, so that each goes into the totals once, and
-  keeps its own name and piles.
-- Reading the files and noticing their mistakes, and listing disagreements. The fast code for each
-  has a `tested claim` that it gives a plain version's answers.
-- Picking a chain to show, the ballot numbers on a sheet, and turning all of the above into printed
-  reports.
+- Reading the command line and projects.txt, and making the paths of the folders and files.
+- Whether a heading names its batch, and each mistake's kind, line number and wording.
+- The order in which batches are listed, and that a chain to show is found, with the fewest wins.
+- Laying the answers out and printing them. That includes the lines that give the places, the ties
+  and the winner, the rows of `pair`, the text of a sheet, and that each report prints all of its
+  findings and its PROVISIONAL mark.
 
-The tests compare the printed totals, order and ties with a plain model on generated polls, and the
-built program with a count in Python on 50,000 ballots and forty projects.
+The tests compare the printed totals, order, ties, rows, sheets and reasons with a plain model on
+generated polls, and the built program with a count in Python on 50,000 ballots and forty projects.
+
+Nothing proves that a run can't panic. Indexes and sums that aren't proved safe are checked as it
+runs, and so is that a report only asks for totals or piles that were counted.
 
 The program can't catch a slip that both volunteers make alike, or a second entry that was copied
 from the first. That's what the hand-count sheets are for.

@@ -110,6 +110,20 @@ test "a disputed batch stays out of the order until it's resolved" with scenario
   })
 }
 
+test "a batch's copy isn't counted, even if its name is the start of the heading" with scenarios {
+  with_poll(() => {
+    for name in ["box #2", each("box", "box ", "box #2 ")] {
+      for side in ["first", "second"] {
+        write_file("poll/{side}/{name}.txt", "batch box #2  # Ann\n1: 3\n")
+      }
+    }
+
+    outcome = run_command("count poll")
+    expect outcome.stdout.lines()[0] == "Counted: 10 ballots in 3 batches."
+    expect outcome.exit_code == 1
+  })
+}
+
 test "one stray file or one held batch makes every report provisional" with scenarios {
   with_poll(() => {
     command = each("check poll", "count poll", "totals poll", "pair poll 1 2", "sheets poll 1 2")

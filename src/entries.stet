@@ -56,6 +56,12 @@ pub spec fn are_rows_of(rows: [Row], lines: [List<u8>], project_count: ProjectCo
   }
 }
 
+// The first line that isn't empty or a comment, if there is one, is this batch's heading.
+pub spec fn is_headed(lines: [List<u8>], batch_name: Str) -> Bool {
+  heading = lines.filter(line => content_of(line).size > 0).first() else return true
+  is_heading(heading, batch_name)
+}
+
 // Unless it has a mistake, an entry's ballots are numbered 1, 2, 3 and so on, as a sheet takes them
 // to be.
 pub spec fn is_numbered(entry: Entry) -> Bool {
@@ -65,6 +71,7 @@ pub spec fn is_numbered(entry: Entry) -> Bool {
 // Goes on after a mistake, so that all of them can be mended in one visit to the paper ballots.
 pub fn plain_parse(text: [u8], batch_name: Str, project_count: ProjectCount) -> Entry {
   claim if result.mistakes.is_empty() { are_rows_of(result.rows, lines_of(text), project_count) }
+  claim if result.mistakes.is_empty() { is_headed(lines_of(text), batch_name) }
 
   var reader = Reader {}
   for line in without_order_mark(text).split('\n') {
@@ -72,11 +79,27 @@ pub fn plain_parse(text: [u8], batch_name: Str, project_count: ProjectCount) -> 
 
     invariant _rest.remaining() == lines_of(text)[reader.line_number..]
     invariant if reader.entry.mistakes.is_empty() { has_read(reader, done, project_count) }
+    invariant if reader.entry.mistakes.is_empty() { is_headed(done, batch_name) }
 
     reader.read_line(line, batch_name, project_count)
   }
 
   reader.entry
+}
+
+// A file with ballots has a mistake under every name but one, so a copy of it is never counted too.
+pub proof fn a_file_passes_for_one_batch(
+  text: [u8],
+  name: Str,
+  other_name: Str,
+  project_count: ProjectCount,
+) {
+  claim if plain_parse(text, name, project_count) returns one
+      and plain_parse(text, other_name, project_count) returns other
+      and one.rows.size > 0
+      and name != other_name {
+    one.mistakes.size > 0 or other.mistakes.size > 0
+  }
 }
 
 // A guess, which only saves the list of rows from growing.
@@ -160,6 +183,10 @@ fn Reader.read_line(edit self, line: [u8], batch_name: Str, project_count: Proje
         and means(line, row, project_count) {
       is_reader_after(self, old self, [row])
     }
+  }
+
+  claim if @entry.mistakes.is_empty() and old @needs_heading and content_of(line).size > 0 {
+    is_heading(line, batch_name)
   }
 
   @line_number += 1

@@ -74,6 +74,8 @@ libraries on trust, including that work on several cores has a plain loop's resu
 - The vector scanner gives the plain reader's rows and mistakes, for any bytes.
 - If no mistake is noted, each line after the heading gives one ballot, as it's typed, unless it's
   empty or a comment. Those ballots are numbered from 1, and there are no others.
+- A file with ballots has a mistake under every batch name but one, so an unchanged copy of it under
+  another name is held.
 
 **Comparing the entries** (batches.stet, outcomes.stet, recheck.stet)
 - A batch is agreed exactly when both of its own entries are there, with no noted mistake, at least
@@ -104,7 +106,7 @@ libraries on trust, including that work on several cores has a plain loop's resu
 
 ## What's only tested
 - Reading the command line and projects.txt, and making the paths of the folders and files.
-- Whether a heading names its batch, and each mistake's kind, line number and wording.
+- Which name a heading gives, and each mistake's kind, line number and wording.
 - The order in which batches are listed, and that a chain to show is found, with the fewest wins.
 - Laying the answers out and printing them. That includes the lines that give the places, the ties
   and the winner, the rows of `pair`, the text of a sheet, and that each report prints all of its

@@ -218,9 +218,15 @@ fn without_order_mark(text: [u8]) -> [u8] { text.strip_prefix("\u{feff}") else t
 
 fn without_comment(line: [u8]) -> [u8] { line[..line.find_or_end('#')].trim() }
 
-// A batch's name may have a # in it, so the comment is only looked for after the name.
-fn is_heading(line: [u8], batch_name: Str) -> Bool {
-  line.trim().strip_prefix("batch {batch_name}") is some(rest) and without_comment(rest).is_empty()
+fn is_heading(line: [u8], batch_name: Str) -> Bool { name_in_heading(line) == batch_name.bytes }
+
+// The line alone says where the name ends, so that it can't pass for two batches. A # before a
+// digit is part of the name, as in "box #2", and any other starts a comment.
+fn name_in_heading(line: [u8]) -> [u8]? {
+  var end: Size = 0
+  while end < line.size and (line[end] != '#' or line.get(end + 1) is some('0'..='9')) { end += 1 }
+
+  line[..end].trim().strip_prefix("batch ")
 }
 
 fn split_number(line: [u8]) -> (Int, [u8])? {

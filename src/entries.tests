@@ -18,8 +18,10 @@ test "the heading has to name the batch" {
   expect rows_of("{heading}1: 2") == ["1: 2"]
 }
 
-test "a batch's name may have a # in it" {
-  expect parse("batch box #2 # Ann\n1: 2", "box #2", 5).mistakes.is_empty()
+test "in a heading, a # before a digit is part of the name, and any other starts a comment" {
+  comment = each("", " # Ann", " #Ann", "#", " # box #3")
+  expect parse("batch box #2{comment}\n1: 2", "box #2", 5).mistakes.is_empty()
+  expect mistakes_in("batch 07 #2{comment}\n1: 2") == [`1: expected the heading "batch 07"`]
 }
 
 test "ballots are numbered from 1, with none skipped or repeated" {

@@ -124,6 +124,14 @@ test "a batch's copy isn't counted, even if its name is the start of the heading
   })
 }
 
+test "check asks for a new name if no heading can give the file's" with scenarios {
+  with_poll(() => {
+    write_file("poll/first/7 .txt", "batch 7 \n1: 3\n")
+    expect run_command("check poll").stdout.lines()[1]
+      == "  first/7 .txt line 1: no heading can give this name, so rename the file"
+  })
+}
+
 test "one stray file or one held batch makes every report provisional" with scenarios {
   with_poll(() => {
     command = each("check poll", "count poll", "totals poll", "pair poll 1 2", "sheets poll 1 2")

@@ -1,3 +1,7 @@
+import sim
+import system
+import ./printing
+
 fn rows_of(text: Str) -> List<Text> {
   parse(text, "07", 5).rows.map(row => "{row.number}: {row.ballot.typed()}")
 }
@@ -22,6 +26,34 @@ test "in a heading, a # before a digit is part of the name, and any other starts
   comment = each("", " # Ann", " #Ann", "#", " # box #3")
   expect parse("batch box #2{comment}\n1: 2", "box #2", 5).mistakes.is_empty()
   expect mistakes_in("batch 07 #2{comment}\n1: 2") == [`1: expected the heading "batch 07"`]
+}
+
+fn any_name() -> Text {
+  pieces: List<Text> = [
+    "7",
+    "box",
+    "é",
+    " ",
+    "#",
+    ":",
+    "\t",
+    "\n",
+    "\u{1b}",
+    system.decode_file_name([0xe9]),
+  ]
+  List.filled_by(1 + Sim.below(4), _ => sim.one_of(pieces)).join("")
+}
+
+test "any heading that a mistake asks for is accepted, if it's typed as it's printed" (
+  start: Text,
+) {
+  name = each("", start) + any_name()
+  printed = printing.text_of([parse("1: 2", name, 5).mistakes[0].reason.message()])
+  if printed.strip_prefix("expected the heading \"")?.trim_suffix("\"\n") is some(heading) {
+    expect parse("{heading}\n1: 2", name, 5).mistakes == []
+  } else {
+    expect printed.contains("rename the file")
+  }
 }
 
 test "ballots are numbered from 1, with none skipped or repeated" {

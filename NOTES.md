@@ -29,7 +29,8 @@
 - If an entry repeats a ballot's number, `check` reports that mistake, and compares only the last
   readable line with that number.
 - In a heading, a `#` before a digit is part of the name, as in `batch box #2`. Any other starts a
-  comment. The name has to be the file's, byte for byte.
+  comment. The name has to be the file's, byte for byte. If a name can't be typed in a heading as
+  it's printed, as when it ends in a space, `check` asks for the file to be renamed.
 - There's no mark for a spoiled ballot. The clerk decides what it says, or has it entered as `blank`.
 - In first/ and second/, hidden files are passed over. Any other name that doesn't end in `.txt` is
   reported, and makes the count provisional. Both folders have to exist.

@@ -5,6 +5,7 @@
 //     2: blank     # a comment
 part proofs/entries
 
+import printf
 import ./ballots { Ballot, ProjectCount, RankingError }
 import ./rankings
 import ./scanner { Scanner, are_rows_between, is_row_at, line_end, lines_on, max_text_size }
@@ -24,12 +25,20 @@ pub type Reason =
 
 pub fn Reason.message(self) -> Text {
   match self {
-    :wrong_heading(name) => "expected the heading \"batch {name}\""
+    :wrong_heading(name) => heading_advice(name)
     :no_ballot_number => "expected a ballot's number and a colon, as in \"1: 12 7\""
     :out_of_sequence(found, 0) => "the first ballot is number {found}, and not 1"
     :out_of_sequence(found, previous) => "ballot {found} follows ballot {previous}"
     :bad_ranking(error) => error.message()
   }
+}
+
+// Only asks for a heading that will be accepted, if it's typed as it's printed.
+fn heading_advice(batch_name: Str) -> Text {
+  heading = printf.replace_control_chars("batch {batch_name}")
+  if is_heading(heading, batch_name) { return "expected the heading \"{heading}\"" }
+
+  "no heading can give this name, so rename the file"
 }
 
 pub spec fn lines_of(text: [u8]) -> List<List<u8>> {

@@ -63,6 +63,24 @@ test "check lists every disagreement" with scenarios {
   })
 }
 
+test "check lists a ballot that differs, even if a later line repeats its number" with scenarios {
+  with_poll(() => {
+    write_file("poll/first/north.txt", "batch north\n1: 3\n2: 1\n1: 2\n")
+    write_file("poll/second/north.txt", "batch north\n1: 2\n2: 1\n3: 2\n")
+    expect run_command("check poll").stdout.cut_text("\n\n").0 == """
+      Batch north is held out:
+        first/north.txt line 4: ballot 1 follows ballot 2
+        ballot 1 differs
+          first:  3
+          first:  2
+          second: 2
+        ballot 3 differs
+          first:  (missing or unreadable)
+          second: 2
+      """
+  })
+}
+
 test "count breaks a circle of wins at its weakest" with scenarios {
   with_poll(() => {
     expect run_command("count poll") == printed(0, """

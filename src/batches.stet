@@ -138,6 +138,12 @@ pub fn differences(first: Entry, second: Entry) -> List<Difference> {
   claim are_differences(result, first.rows, second.rows)
   claim same as plain_differences
 
+  // Whatever one volunteer typed and the other didn't, its ballot is listed.
+  claim every row: Row {
+    first.rows.has(row) == second.rows.has(row)
+      or any found in result { found.number == row.number }
+  }
+
   if not (is_rising(first.rows) and is_rising(second.rows)) {
     return plain_differences(first, second)
   }

@@ -55,6 +55,18 @@ test "the differences are the plain version's, in order or not" (
   expect differences(other, one) == plain_differences(other, one)
 }
 
+test "a ballot is listed exactly when the lines with its number aren't the same in both" (
+  first: List<(Digit, Digit)>,
+  second: List<(Digit, Digit)>,
+) {
+  // The second choice has the same last line for each number.
+  other = each(second, second + first)
+  expect differences(entry_of(first), entry_of(other)).map(found => found.number)
+    == [1, 2, 3, 4, 5].filter(number => {
+      first.filter(row => row.0 == number) != other.filter(row => row.0 == number)
+    })
+}
+
 test "a held batch adds nothing to the totals, not even the ballots that match" {
   var counted = Tally.new()
   add_to_tally(compare(entry("1: 2"), entry("1: 2")), edit counted)

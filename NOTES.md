@@ -26,8 +26,8 @@
 - A batch is also held if an entry is missing, has no ballots, or has a mistake, even one that both
   share: a wrong heading, an unreadable line, an unknown or repeated project, or a ballot whose
   number doesn't follow the one before.
-- If an entry repeats a ballot's number, `check` reports that mistake, and compares only the last
-  readable line with that number.
+- If an entry repeats a ballot's number, `check` reports that mistake, and compares all the readable
+  lines with that number, in order. If they differ from the other entry's, it shows each of them.
 - In a heading, a `#` before a digit is part of the name, as in `batch box #2`. Any other starts a
   comment. The name has to be the file's, byte for byte. If a name can't be typed in a heading as
   it's printed, as when it ends in a space, `check` asks for the file to be renamed.

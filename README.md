@@ -82,7 +82,8 @@ libraries on trust, including that work on several cores has a plain loop's resu
   one ballot and the same ballots. Its ballots are then those, once each. Two files with the same
   bytes get that same verdict, though only one is parsed.
 - Every held batch has a reason in the findings that `check` gets for it. They list every ballot
-  whose number has different readings in the two entries, and the list of those has no others.
+  whose number has different readings in the two entries, counting every line that has that number,
+  and the list of those has no others.
 
 **The totals and the order** (polls.stet, tally.stet, chains.stet, order.stet, results.stet)
 - Each total is the sum over all the batches: a plain count of each agreed batch's ballots, once,

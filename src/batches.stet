@@ -41,9 +41,7 @@ pub spec fn has_fault(first: Entry?, second: Entry?) -> Bool {
     or other.rows.size == 0
     or one.mistakes.size > 0
     or other.mistakes.size > 0
-    or any number: Int {
-      ballot_numbered(one.rows, number) != ballot_numbered(other.rows, number)
-    }
+    or any number: Int { readings(one.rows, number) != readings(other.rows, number) }
 }
 
 // Compares the entries in a batch's two files. If their bytes are the same, it only reads one.
@@ -68,27 +66,27 @@ pub fn judge(first: [u8]?, second: [u8]?, name: Str, project_count: ProjectCount
 
 fn is_clean(entry: Entry) -> Bool { entry.mistakes.is_empty() and not entry.rows.is_empty() }
 
-// A ballot is none if that entry lacks it, or has it on a line that can't be read.
-pub data Difference { number: Int, first: Ballot?, second: Ballot? }
+// An entry has no reading of a ballot that it lacks, or has on a line that can't be read. It has
+// several if a slip repeats the number.
+pub data Difference { number: Int, first: List<Ballot>, second: List<Ballot> }
 
-// The ballot that an entry has under a number. If a slip repeats the number, it's the later one.
-pub spec fn ballot_numbered(rows: [Row], number: Int) -> Ballot? {
-  last = rows.last() else return none
-  if last.number == number { last.ballot } else { ballot_numbered(rows[..rows.size - 1], number) }
+// All that an entry has under a number.
+pub spec fn readings(rows: [Row], number: Int) -> [Ballot] {
+  rows.filter(row => row.number == number).map(row => row.ballot)
 }
 
-// Every ballot that differs is listed, with both of its readings, once and in order. No other is.
+// Every ballot that differs is listed, with all of its readings, once and in order. No other is.
 pub spec fn are_differences(listed: [Difference], first: [Row], second: [Row]) -> Bool {
   are_real_differences(listed, first, second) and every number: Int {
-    ballot_numbered(first, number) == ballot_numbered(second, number)
+    readings(first, number) == readings(second, number)
       or any found in listed { found.number == number }
   }
 }
 
 spec fn are_real_differences(listed: [Difference], first: [Row], second: [Row]) -> Bool {
   listed.strictly_sorted((one, next) => one.number < next.number) and every found in listed {
-    found.first == ballot_numbered(first, found.number)
-      and found.second == ballot_numbered(second, found.number)
+    found.first == readings(first, found.number)
+      and found.second == readings(second, found.number)
       and found.first != found.second
   }
 }
@@ -105,18 +103,18 @@ fn plain_differences(first: Entry, second: Entry) -> List<Difference> {
     invariant are_real_differences(found, first.rows, second.rows)
     invariant every listed in found { at > 0 and listed.number <= numbers[at - 1] }
     invariant every done in 0..at {
-      in_first.get(numbers[done]) == in_second.get(numbers[done])
+      readings(first.rows, numbers[done]) == readings(second.rows, numbers[done])
         or any listed in found { listed.number == numbers[done] }
     }
 
-    (one, other) = (in_first.get(number), in_second.get(number))
+    (one, other) = (in_first.get(number) else [], in_second.get(number) else [])
     if one != other { found.push(Difference { number, first: one, second: other }) }
   }
 
   found
 }
 
-fn numbers_in_either(first: Map<Int, Ballot>, second: Map<Int, Ballot>) -> List<Int> {
+fn numbers_in_either(first: Map<Int, List<Ballot>>, second: Map<Int, List<Ballot>>) -> List<Int> {
   claim every at in 1..result.size { result[at - 1] < result[at] }
   claim every number: Int {
     result.has(number) == (first.has(number) or second.has(number))
@@ -127,10 +125,17 @@ fn numbers_in_either(first: Map<Int, Ballot>, second: Map<Int, Ballot>) -> List<
   numbers
 }
 
-fn by_number(rows: [Row]) -> Map<Int, Ballot> {
-  claim every number: Int { result.get(number) == ballot_numbered(rows, number) }
+fn by_number(rows: [Row]) -> Map<Int, List<Ballot>> {
+  claim every number: Int { (result.get(number) else []) == readings(rows, number) }
 
-  Map.of(rows, row => (row.number, row.ballot))
+  var found = Map<Int, List<Ballot>>()
+  for at, row in rows {
+    invariant every number: Int { (found.get(number) else []) == readings(rows[..at], number) }
+
+    found.get_or_insert(row.number, []).push(row.ballot)
+  }
+
+  found
 }
 
 // Walks down both entries at once, unless a slip has put their numbers out of order.
@@ -144,6 +149,8 @@ pub fn differences(first: Entry, second: Entry) -> List<Difference> {
       or any found in result { found.number == row.number }
   }
 
+  proof rows_are_readings(first.rows)
+  proof rows_are_readings(second.rows)
   if not (is_rising(first.rows) and is_rising(second.rows)) {
     return plain_differences(first, second)
   }
@@ -160,7 +167,7 @@ pub fn differences(first: Entry, second: Entry) -> List<Difference> {
     invariant every listed in found { listed.number <= passed }
     invariant every earlier: Int {
       earlier > passed
-        or ballot_numbered(first.rows, earlier) == ballot_numbered(second.rows, earlier)
+        or readings(first.rows, earlier) == readings(second.rows, earlier)
         or any listed in found { listed.number == earlier }
     }
 
@@ -177,7 +184,10 @@ pub fn differences(first: Entry, second: Entry) -> List<Difference> {
 
     one = next_if_numbered(first.rows, edit in_first, number)
     other = next_if_numbered(second.rows, edit in_second, number)
-    if one != other { found.push(Difference { number, first: one, second: other }) }
+    if one != other {
+      found.push(Difference { number, first: as_list(one), second: as_list(other) })
+    }
+
     spec passed = number
   }
 }
@@ -197,6 +207,10 @@ inline fn next_if_numbered(rows: [Row], edit at: Size, number: Int) -> Ballot? {
   if row.number != number { return none }
   at += 1
   row.ballot
+}
+
+fn as_list(reading: Ballot?) -> List<Ballot> {
+  if reading is some(ballot) { [ballot] } else { [] }
 }
 
 pub spec fn share_of_total(verdict: Verdict, a: Project, b: Project) -> Int {

@@ -1,8 +1,12 @@
 fn entry(lines: Str) -> Entry { entries.parse("batch 07\n{lines}", "07", 5) }
 
+fn typed(read: [Ballot]) -> Text {
+  if read.is_empty() { "-" } else { read.map(ballot => ballot.typed()).join(", ") }
+}
+
 fn listed(first: Str, second: Str) -> List<Text> {
   differences(entry(first), entry(second)).map(found => {
-    "{found.number}: {found.first?.typed() else "-"} / {found.second?.typed() else "-"}"
+    "{found.number}: {typed(found.first)} / {typed(found.second)}"
   })
 }
 

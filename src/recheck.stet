@@ -64,16 +64,24 @@ fn mistakes(file: Str, entered: Entry?) -> List<Text> {
 }
 
 fn difference(found: batches.Difference) -> List<Text> {
-  claim result.size == 3 and result[0].starts_with("  ballot {found.number} differs")
+  claim result.size >= 3 and result[0].starts_with("  ballot {found.number} differs")
+
+  // Each reading is shown, under the entry that has it.
+  claim every ballot in found.first { result.has("    first:  {ballot.typed()}") }
+  claim every ballot in found.second { result.has("    second: {ballot.typed()}") }
 
   var heading = "  ballot {found.number} differs"
-  if found.first is some(one)
-      and found.second is some(other)
+  if found.first is [one]
+      and found.second is [other]
       and one.first_difference(other) is some(rank) {
     heading.add(" at choice {rank}")
   }
 
-  [heading, "    first:  {shown(found.first)}", "    second: {shown(found.second)}"]
+  [heading] + shown("    first:  ", found.first) + shown("    second: ", found.second)
 }
 
-fn shown(ballot: Ballot?) -> Text { ballot?.typed() else "(missing or unreadable)" }
+fn shown(label: Str, readings: [Ballot]) -> List<Text> {
+  if readings.is_empty() { return ["{label}(missing or unreadable)"] }
+
+  readings.map(ballot => "{label}{ballot.typed()}")
+}

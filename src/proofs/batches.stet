@@ -11,12 +11,16 @@ spec fn is_split_at(rows: [Row], at: Int, passed: Int) -> Bool {
   0 <= at <= rows.size and every i, row in rows { (i < at) == (row.number <= passed) }
 }
 
+proof fn rows_are_readings(rows: [Row]) {
+  claim every row: Row { rows.has(row) == readings(rows, row.number).has(row.ballot) }
+}
+
 proof fn nothing_before_next(rows: [Row], at: Int, passed: Int) {
   require rises(rows), is_split_at(rows, at, passed)
-  claim at == rows.size or ballot_numbered(rows, rows[at].number) == rows[at].ballot
+  claim at == rows.size or readings(rows, rows[at].number) == [rows[at].ballot]
   claim every number: Int {
     if passed < number and (at == rows.size or number < rows[at].number) {
-      ballot_numbered(rows, number) is none
+      readings(rows, number).size == 0
     }
   }
 }
@@ -47,6 +51,6 @@ proof fn same_row(rows: [Row], others: [Row], at: Int) {
   require 0 <= at < rows.size
   require every i, row in rows { row.number == i + 1 },
     every i, row in others { row.number == i + 1 }
-  require ballot_numbered(rows, rows[at].number) == ballot_numbered(others, rows[at].number)
+  require readings(rows, rows[at].number) == readings(others, rows[at].number)
   claim others.get(at) == rows[at]
 }

@@ -201,6 +201,21 @@ test "there's no order before a batch is agreed" with scenarios {
   })
 }
 
+test "pair reports no tie before a batch is agreed" with scenarios {
+  with_poll(() => {
+    for name in ["east", "west"] { write_file("poll/first/{name}.txt", "") }
+    expect run_command("pair poll 1 2") == printed(1, """
+      Counted: 0 ballots in 0 batches.
+      Held out for rechecking: batches east, west.
+      The count is PROVISIONAL until that is resolved.
+
+      1 (Roof) against 2 (Dam)
+
+      There is no result yet, as no ballots are counted.
+      """)
+  })
+}
+
 test "totals prints every pair" with scenarios {
   with_poll(() => {
     expect run_command("totals poll") == printed(0, """

@@ -3,6 +3,7 @@ import cli
 import io
 import system
 import ./ballots { ProjectCount }
+import ./chains
 import ./outcomes { Need }
 import ./pairs
 import ./piles { Pair }
@@ -68,6 +69,9 @@ fn print_report(command: Command, poll: Poll, add: fn([u8]) fails io.Error) {
 
   // No report is made without the lines that say what's left out.
   claim if succeeds { recheck.coverage called }
+
+  // Every place and tie comes from the chains, so no report gives one before a ballot is counted.
+  claim before chains.strongest(_, _) { poll.ballot_count() > 0 }
 
   match command {
     :check(_) => {

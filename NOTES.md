@@ -38,6 +38,6 @@
   Places skip after a tie, as in 1, 2, 2, 4.
 - A project can tie with two others although one of those has the stronger chain against the other.
   That tie is reported too, though the places differ.
-- With no agreed batch, no order is printed.
+- With no agreed batch, no order is printed, and `pair` gives no result.
 - Of equally strong chains, `pair` shows one with the fewest wins.
 - Control characters in titles and file names are printed as U+FFFD.

@@ -211,6 +211,9 @@ test "pair reports no tie before a batch is agreed" with scenarios {
 
       1 (Roof) against 2 (Dam)
 
+      Batch  1 above 2  2 above 1  Neither
+      Total          0          0        0
+
       There is no result yet, as no ballots are counted.
       """)
   })

@@ -16,6 +16,9 @@ pub fn print<E>(poll: Poll, pair: Pair, add: fn([u8]) fails E) {
 
   add(printing.text_of(recheck.coverage(poll) + ["", sheets.pair_heading(poll.titles, pair), ""]))
   print_table(poll, pair, add)
+  if poll.ballot_count() == 0 {
+    return add("\nThere is no result yet, as no ballots are counted.\n")
+  }
 
   totals = poll.totals()
   strongest = chains.strongest(totals, poll.project_count())

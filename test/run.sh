@@ -46,6 +46,14 @@ if [ -w /dev/full ]; then
   expect_text err 'output was lost'
 fi
 
+# One folder under both names isn't two entries.
+mkdir -p linked/first
+cp poll/projects.txt linked
+cp poll/first/1.txt linked/first
+ln -s first linked/second
+expect_exit 2 "$PROGRAM" count linked
+expect_text err 'first and second are the same folder'
+
 expect_exit 2 "$PROGRAM" check missing
 expect_text err 'no such file or folder'
 

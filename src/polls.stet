@@ -115,12 +115,15 @@ pub fn load(folder: Path, take titles: Titles, need: Need) -> Poll {
   // So no batch is counted twice.
   claim if succeeds { names_of(result.batches).all_distinct(name => name) }
 
-  // Each batch's entries come from the two different folders of this poll.
+  // Each batch's entries come from the two folders of this poll.
   claim before Batch.read(from, _, _, _) {
     from.first == listing.folder_of(folder, :first)
       and from.second == listing.folder_of(folder, :second)
       and from.project_count == (old titles).size
   }
+
+  // Whatever their paths lead to, the system has said that they're two different folders.
+  claim before Batch.read(from, _, _, _) { io.is_same_file(from.first, from.second) returned false }
 
   listed = listing.list(folder)
   source = Source {

@@ -33,7 +33,8 @@
   it's printed, as when it ends in a space, `check` asks for the file to be renamed.
 - There's no mark for a spoiled ballot. The clerk decides what it says, or has it entered as `blank`.
 - In first/ and second/, hidden files are passed over. Any other name that doesn't end in `.txt` is
-  reported, and makes the count provisional. Both folders have to exist.
+  reported, and makes the count provisional. Both folders have to exist, and the poll is refused if
+  a link makes them the same folder.
 - The projects that no stronger chain beats share first place, then the same is asked of the rest.
   Places skip after a tie, as in 1, 2, 2, 4.
 - A project can tie with two others although one of those has the stronger chain against the other.

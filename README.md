@@ -65,6 +65,7 @@ libraries on trust, including that work on several cores has a plain loop's resu
 - Both folders are read to their ends. Of the names that they give, each NAME.txt that isn't hidden
   is an entry of batch NAME, and the poll has each batch once. Every other name that isn't hidden is
   a stray.
+- No batch is read until the system has said that the two aren't the same folder.
 
 **Reading an entry** (rankings.stet, ballots.stet, entries.stet)
 - A ranking is accepted exactly when it's `blank`, or is numbers of the poll's projects, with spaces

@@ -125,6 +125,7 @@ fn main() -> u8 {
     return match e {
       io.Error(error) => stop(exit_bad_input, "{error}")
       polls.ProjectsError(error) => stop(exit_bad_input, error.message())
+      polls.SameFolder(_) => stop(exit_bad_input, "first and second are the same folder")
     }
   }
 

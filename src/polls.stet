@@ -99,6 +99,9 @@ fn parse_titles(text: Str) -> Titles {
 
 pub fn load_titles(folder: Path) -> Titles { parse_titles(io.read_text("{folder}/projects.txt")) }
 
+// A link makes first/ and second/ one folder, so each entry would be compared with itself.
+pub type SameFolder {}
+
 // Reads the batches on all cores. If several files can't be read, it fails with the first.
 pub fn load(folder: Path, take titles: Titles, need: Need) -> Poll {
   claim if succeeds { result.titles == old titles and result.need == need }
@@ -132,6 +135,8 @@ pub fn load(folder: Path, take titles: Titles, need: Need) -> Poll {
     project_count: titles.size,
     need,
   }
+
+  if io.is_same_file(source.first, source.second) { fail SameFolder {} }
 
   read_batches(Poll { titles, strays: listed.strays, need }, source, listed.sections)
 }

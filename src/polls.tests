@@ -24,6 +24,19 @@ test "a batch is counted once, whatever copies of it lie about" {
   expect not poll.is_settled()
 }
 
+test "a read that fails stops the count, and never just leaves a batch out" {
+  Fs.denied = [each("poll/first", "poll/second", "poll/first/9.txt", "poll/second/10.txt")]
+  expect load("poll", ["Roof", "Dam"], :totals) fails io.Error { reason: :denied, .. }
+}
+
+test "on a failing disk, a poll is read whole or not at all" {
+  simulate(() => {
+    poll = load("poll", ["Roof", "Dam"], :totals) catch io.Error(_) { return }
+    expect poll.batches.map(batch => batch.ballot_count()) == [1, 0, 0]
+    expect poll.totals().preferring[1][0] == 1 and poll.strays.size == 2
+  })
+}
+
 test "the list of projects" {
   expect parse_titles("\u{feff}# 2027\r\n1 Well #2\r\n\r\n02\t Café roof ")
     == ["Well #2", "Café roof"]

@@ -86,10 +86,12 @@ libraries on trust, including that work on several cores has a plain loop's resu
   whose number has different readings in the two entries, counting every line that has that number,
   and the list of those has no others.
 
-**The totals and the order** (polls.stet, tally.stet, chains.stet, order.stet, results.stet)
+**The totals and the order** (polls.stet, tally.stet, chains.stet, order.stet, results.stet,
+pairs.stet, main.stet)
 - Each total is the sum over all the batches: a plain count of each agreed batch's ballots, once,
   and nothing from a held batch. An unranked project is below every ranked one and above none.
-  The order is worked out from those totals, and each cell of `totals` gets its own pair's.
+  The order and `pair`'s chains are worked out from those totals, and each cell of `totals` gets its
+  own pair's.
 - Each chain strength is that of a real chain of wins, and no chain is stronger. The chain that's
   picked for `pair` has that strength.
 - A project with the stronger chain against another gets the better place, and only a stronger

@@ -14,6 +14,15 @@ import ./tally { Totals }
 pub fn print<E>(poll: Poll, pair: Pair, add: fn([u8]) fails E) {
   proved require poll.need == :totals_and_counts(pair)
 
+  // The chains and the verdict come from the sums over all the batches, as the order does.
+  claim before chain_lines(used, found, _, _) {
+    polls.are_totals_of(used, poll.batches) and found == chains.strongest(used, poll.titles.size)
+  }
+
+  claim before conclusion(found, about) {
+    found == chains.strongest(poll.totals(), poll.titles.size) and about == pair
+  }
+
   add(printing.text_of(recheck.coverage(poll) + ["", sheets.pair_heading(poll.titles, pair), ""]))
   print_table(poll, pair, add)
   if poll.ballot_count() == 0 {

@@ -31,7 +31,7 @@ The two entries of the example's batch 3 disagree, so `count` prints this until 
     Tie: projects 2, 5 share place 4.
 
 It exits with 0 if everything was counted, 1 if the count is provisional, 2 if the poll or the
-command line can't be read, and 3 if output was lost.
+command line can't be read, and 3 if output was lost. A closed pipe, as with `| head`, gives 141.
 
 ## Entering a poll
 A poll is a folder, like [example/](example). Its `projects.txt` has a line for each project, such
@@ -97,6 +97,7 @@ pairs.stet, main.stet)
 - A project with the stronger chain against another gets the better place, and only a stronger
   chain against it moves a project down. The ties found are exactly the pairs with equal chains.
 - A project that beats every other head to head is alone in first place.
+- No report works out chains, and so a place or a tie, until a ballot is counted.
 
 **The piles** (piles.stet, outcomes.stet)
 - A batch keeps its own counts and piles, for the pair that the report is about.
@@ -113,8 +114,9 @@ pairs.stet, main.stet)
 - Which name a heading gives, and each mistake's kind, line number and wording.
 - The order in which batches are listed, and that a chain to show is found, with the fewest wins.
 - Laying the answers out and printing them. That includes the lines that give the places, the ties
-  and the winner, the rows of `pair`, the text of a sheet, and that each report prints all of its
-  findings and its PROVISIONAL mark.
+  and the winner, the numbers after "Counted", how `check` writes a ranking, the rows and verdict of
+  `pair`, the text of a sheet, and that each report prints all of its findings and its PROVISIONAL
+  mark.
 
 The tests compare the printed totals, order, ties, rows, sheets and reasons with a plain model on
 generated polls, and the built program with a count in Python on 50,000 ballots and forty projects.
@@ -123,4 +125,5 @@ Nothing proves that a run can't panic. Indexes and sums that aren't proved safe 
 runs, and so is that a report only asks for totals or piles that were counted.
 
 The program can't catch a slip that both volunteers make alike, or a second entry that was copied
-from the first. That's what the hand-count sheets are for.
+from the first. That's what the hand-count sheets are for. Nor does it know of a batch that nobody
+entered, so compare the numbers after "Counted" with the clerk's own.

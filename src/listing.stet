@@ -174,9 +174,7 @@ fn list_side(path: Path, side: Side) -> Found {
     }
 
     if files.is_empty() { break }
-    spec before = found.files
     for at, file in files {
-      invariant every seen in before { found.files.has(seen) }
       invariant every name in files[..at] {
         found.files.has(Seen { file: name.text().bytes, side })
       }

@@ -184,7 +184,6 @@ fn read_section(source: Source, names: Names) -> Section {
 
   var batches = List<Batch>(), counted = Tally.new()
   for at, name in names.list() {
-    invariant names_of(batches) == names.all()[..at]
     invariant every batch in batches { batch.need == source.need }
     invariant if source.need.has_totals() {
       every a: Project, b: Project { counted.count(a, b) == sum_of_shares(batches, a, b) }

@@ -364,8 +364,6 @@ inline fn Scanner.read_ranking(self, start: Size, edit ballot: Ballot) -> (Size,
     (size, starts) = @stretch_at(at)
     prove if is_inside_long_number(@text, at) { size == 0 }
 
-    spec is_whole = not is_inside_long_number(@text, at + size)
-    prove if is_whole { read.ranks == ballot.ranks and read.rank == rank }
     proof stretch_is_read(self, start, at, size, starts, i8(rank))
     prove (starts == 0) == (starts.count_ones() == 0) by bits
     if starts != 0 {

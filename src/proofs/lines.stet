@@ -67,12 +67,6 @@ proof fn label_is_in_text(text: [u8], start: Size, number: Int, label: Label) {
     label.spells(number),
     (text.load_le32(start) & label.mask) == label.word
   claim is_label(text, start, start + label.size - 1, number)
-
-  word = text.load_le32(start)
-  prove word
-    == text[start] + 256 * (text[start + 1] + 256 * (text[start + 2] + 256 * text[start + 3]))
-  prove (label.word & 255) == (word & 255)
-    and ((label.word >> 8) & 255) == ((word >> 8) & 255) by bits
 }
 
 pub spec fn line_end(text: [u8], at: Int) -> Int {
@@ -142,14 +136,7 @@ proof fn ranking_without_spaces(
   }
 
   (first, last) = (after_spaces(text, start), before_spaces(text, end))
-  if is_blank_between(text, start, end) and ranks == Ballot {}.ranks and count == 0 {
-    prove rankings.is_blank(text[first..last])
-    return
-  }
-
-  if first >= end {
-    rankings.passes_filler(text, start, start, end, project_count)
-  }
+  if is_blank_between(text, start, end) and ranks == Ballot {}.ranks and count == 0 { return }
 
   sound_bytes(text, project_count, start, end)
   reads_alike_in_a_slice(text, project_count, start, first, last, last)

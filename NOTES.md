@@ -1,19 +1,7 @@
 # Notes
 
 ## Open questions about the spec
-- **How strong is a win?** The spec doesn't say. Here it's the number of ballots for the winner
-  ("winning votes"), as Schulze's method usually has it, and not the margin. The two can give
-  different orders when ballots leave projects unranked, so the town should agree before counting.
-- **May a voter give two projects the same rank?** Here they may, and the ballot then prefers neither.
-- **Is forty a limit?** Here it is: a poll has from two to forty projects.
-- **Is there an order while batches are disputed?** Here there is, marked as provisional.
-- **Should the clerk list the batches and their sizes?** Here there's no such list, so the count is
-  of what's in first/ and second/. It isn't marked as provisional if a batch is in neither, or if
-  both volunteers stopped at the same ballot. A list would catch both.
-- **Should a hidden file, such as `.7.txt`, be reported?** Here it isn't, since editors and file
-  browsers leave such files. A batch that's hidden in both folders is left out without a word.
-- **Should an entry name its volunteer?** Here it doesn't, so a second entry that's a copy of the
-  first, or a hard link to it, is counted as agreed. Asking for two different names would catch that.
+None.
 
 ## Rules that must always hold
 1. Every head-to-head total is what I'd get by counting the ballots one at a time.
@@ -27,8 +15,18 @@
 8. If a batch is held, or a file in first/ or second/ is neither read nor hidden, every report says
    PROVISIONAL, and the exit code isn't 0.
 9. `check` gives a reason for every held batch, and lists every ballot that differs.
+10. The winner, the ties and the chains that are printed are the ones that the totals give, whole,
+    for up to forty projects.
 
 ## Other rules
+- A poll has from two to forty projects.
+- A voter may give projects the same rank, and the ballot then prefers neither.
+- A win's strength is the number of ballots for its winner, and not the margin.
+- An order is printed while batches are held, marked as provisional.
+- There's no clerk's list of batches yet, though one is wanted. So the count isn't marked as
+  provisional if a batch is in neither folder, or if both volunteers stopped at the same ballot.
+- An entry doesn't name its volunteer. A copy or a hard link of the first entry can't be told from
+  an honest second one, and is counted as agreed.
 - Entries agree if they give the same rankings. Spacing, comments and `3=1` for `1=3` don't matter,
   but typing a last choice that the other volunteer left out does.
 - A batch is also held if an entry is missing, has no ballots, or has a mistake, even one that both
@@ -42,9 +40,9 @@
 - Lines end in LF or CR LF. A CR alone doesn't end a line, a comment or a title.
 - If an entry's file can't be read at all, the run stops with its name, and prints no report.
 - There's no mark for a spoiled ballot. The clerk decides what it says, or has it entered as `blank`.
-- In first/ and second/, hidden files are passed over. Any other name that doesn't end in `.txt` is
-  reported, and makes the count provisional. Both folders have to exist, and the poll is refused if
-  a link makes them the same folder.
+- In first/ and second/, hidden files such as `.7.txt` are passed over without a word. Any other name
+  that doesn't end in `.txt` is reported, and makes the count provisional. Both folders have to
+  exist, and the poll is refused if a link makes them the same folder.
 - The projects that no stronger chain beats share first place, then the same is asked of the rest.
   Places skip after a tie, as in 1, 2, 2, 4.
 - A project can tie with two others although one of those has the stronger chain against the other.

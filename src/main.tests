@@ -18,6 +18,18 @@ fn with_poll(scene: fn()) {
   scenarios.run(main, autostart: false, files: files, scene)
 }
 
+const three_projects = "1 Roof\n2 Dam\n3 Walk\n"
+
+// A poll that has no batches yet.
+fn with_projects(projects: Str, scene: fn()) {
+  files: [(Str, [u8]); 1] = [("poll/projects.txt", projects)]
+  scenarios.run(main, autostart: false, files: files, scene)
+}
+
+fn write_both(name: Str, entry: Str) {
+  for side in ["first", "second"] { write_file("poll/{side}/{name}.txt", entry) }
+}
+
 fn printed(exit_code: Int, text: Str) -> CommandResult {
   CommandResult { exit_code, stdout: "{text}\n" }
 }
@@ -147,6 +159,31 @@ test "check asks for a new name if no heading can give the file's" with scenario
     write_file("poll/first/7 .txt", "batch 7 \n1: 3\n")
     expect run_command("check poll").stdout.lines()[1]
       == "  first/7 .txt line 1: no heading can give this name, so rename the file"
+  })
+}
+
+const hidden_ballots = "batch 1\n1: 1 2 # faint\r2: 2 1\r3: 2 1\r"
+
+test "a batch is held if a carriage return hides some of its ballots" with scenarios {
+  with_projects(three_projects, () => {
+    write_both("1", hidden_ballots)
+    expect run_command("check poll") == printed(1, """
+      Batch 1 is held out:
+        first/1.txt line 2: a carriage return is in the middle of this line
+        second/1.txt line 2: a carriage return is in the middle of this line
+
+      Counted: 0 ballots in 0 batches.
+      Held out for rechecking: batch 1.
+      The count is PROVISIONAL until that is resolved.
+      """)
+  })
+}
+
+test "a poll is refused if a carriage return hides one of its projects" with scenarios {
+  with_projects("1 Roof\n2 Dam\r3 Walk\r", () => {
+    write_both("1", "batch 1\n1: 1 2\n")
+    expect run_command("count poll")
+      == refused("projects.txt line 2: a carriage return is in the middle of this line")
   })
 }
 

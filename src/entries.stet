@@ -7,6 +7,7 @@ part proofs/entries
 
 import printf
 import ./ballots { Ballot, ProjectCount, RankingError }
+import ./line_ends
 import ./rankings
 import ./scanner { Scanner, are_rows_between, is_row_at, line_end, lines_on, max_text_size }
 
@@ -81,6 +82,11 @@ pub spec fn is_numbered(entry: Entry) -> Bool {
 pub fn plain_parse(text: [u8], batch_name: Str, project_count: ProjectCount) -> Entry {
   claim if result.mistakes.is_empty() { are_rows_of(result.rows, lines_of(text), project_count) }
   claim if result.mistakes.is_empty() { is_headed(lines_of(text), batch_name) }
+
+  // None of those lines hides another that an editor would show.
+  claim if result.mistakes.is_empty() {
+    every line in lines_of(text) { line_ends.is_one_line(line) }
+  }
 
   var reader = Reader {}
   for line in without_order_mark(text).split('\n') {

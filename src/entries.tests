@@ -1,6 +1,7 @@
 import sim
 import system
 import ./printing
+import ./samples
 
 fn rows_of(text: Str) -> List<Text> {
   parse(text, "07", 5).rows.map(row => "{row.number}: {row.ballot.typed()}")
@@ -89,4 +90,16 @@ test "no line of a damaged entry is dropped without a mistake" (position: u8, ne
   if entry.mistakes.is_empty() and new_byte != '#' {
     expect entry.rows.map(row => row.number) == [1, 2, 3]
   }
+}
+
+test "however its lines end, an entry gives every ballot that an editor shows, or has a mistake" (
+  size: u8,
+  has_every_feed: Bool,
+) {
+  typed = List.filled_by(1 + size % 4, at => "{at + 1}: {sim.one_of(["3 1=2", "5", "blank"])}")
+  lines = (["batch 07"] + typed).map(line => line + sim.one_of(["", " # faint", "#"]))
+  text = samples.with_any_line_ends(lines, has_every_feed)
+
+  if has_every_feed { expect mistakes_in(text) == [] }
+  if mistakes_in(text).is_empty() { expect rows_of(text) == typed }
 }

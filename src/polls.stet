@@ -4,6 +4,7 @@ import cores
 import io
 import ./ballots { Project, ProjectCount, max_projects }
 import ./batches { share_of_total }
+import ./line_ends
 import ./listing { Names }
 import ./outcomes { Batch, Need, Source }
 import ./tally { Tally, Totals }
@@ -79,6 +80,11 @@ pub fn ProjectsError.message(self) -> Text {
 
 // Each line gives its project's number, so that a lost line can't move votes to another title.
 fn parse_titles(text: Str) -> Titles {
+  // No line hides another that an editor would show.
+  claim if succeeds {
+    every line in text.trim_prefix("\u{feff}").lines() { line_ends.is_one_line(line.bytes) }
+  }
+
   var titles = List<Text>()
   for index, raw in text.trim_prefix("\u{feff}").lines() {
     line = raw.replace("\t", " ").trim()

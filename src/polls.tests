@@ -1,4 +1,5 @@
 import system { FakeDisk }
+import ./samples
 
 fn disk_with(paths: [Str]) -> FakeDisk {
   var disk = FakeDisk.new()
@@ -51,4 +52,18 @@ test "a poll has from two to forty projects" {
   expect parse_titles(listing(40)).size == 40
   count = each(0, 1, 41)
   expect parse_titles(listing(count)) fails ProjectsError.wrong_count(count)
+}
+
+test "however its lines end, the list gives every project that an editor shows, or is refused" (
+  size: u8,
+  has_every_feed: Bool,
+) {
+  count = 2 + size % 4
+  lines = List.filled_by(count, at => "{at + 1} Road")
+  titles = parse_titles(samples.with_any_line_ends(lines, has_every_feed)) catch _ {
+    expect not has_every_feed
+    return
+  }
+
+  expect titles.size == count and titles.all(title => title == "Road")
 }

@@ -1,4 +1,5 @@
 // Polls that the tests of several modules share.
+import sim
 import ./ballots { Ballot }
 import ./tally { Tally, Totals }
 
@@ -37,4 +38,21 @@ pub fn widened(small: SmallTotals) -> Totals {
   }
 
   totals
+}
+
+const ends_with_feed: List<Text> = ["\n", "\r\n", "\r\r\n", "\n\r", " \r\t\n", "\r\n\r\n"]
+const ends_without_feed: List<Text> = ["\r", "\r\r", " \r "]
+
+// A file that an editor would show as these lines, among comments and empty ones. Its lines end in
+// a mix of ways, and unless `has_every_feed`, some may lack their line feed.
+pub fn with_any_line_ends(lines: [Text], has_every_feed: Bool) -> Text {
+  ends = if has_every_feed { ends_with_feed } else { ends_with_feed + ends_without_feed }
+  var text = sim.one_of(["", "\r", "\u{feff}", "\u{feff}\r"]) + ""
+  for at, line in lines {
+    if at > 0 { text.add(sim.one_of(ends)) }
+    if Sim.below(4) == 0 { text.add("# a note{sim.one_of(ends)}") }
+    text.add(line)
+  }
+
+  text + sim.one_of(ends_with_feed + ends_without_feed + [""])
 }

@@ -1,7 +1,10 @@
 # Notes
 
 ## Open questions about the spec
-None.
+- **Should Unicode's other line breaks be mistakes too?** A few editors also start a new line at
+  U+0085, U+2028, U+2029, a form feed or a vertical tab. Here those are part of a comment or a title,
+  so a ballot or a project that follows one is lost without a word, which strains rule 11. They're
+  left alone because a poll with no carriage return in the middle of a line has to keep its answers.
 
 ## Rules that must always hold
 1. Every head-to-head total is what I'd get by counting the ballots one at a time.
@@ -17,6 +20,7 @@ None.
 9. `check` gives a reason for every held batch, and lists every ballot that differs.
 10. The winner, the ties and the chains that are printed are the ones that the totals give, whole,
     for up to forty projects.
+11. No ballot or project is lost without a word because of how a file's lines end.
 
 ## Other rules
 - A poll has from two to forty projects.
@@ -37,7 +41,12 @@ None.
 - In a heading, a `#` before a digit is part of the name, as in `batch box #2`. Any other starts a
   comment. The name has to be the file's, byte for byte. If a name can't be typed in a heading as
   it's printed, as when it ends in a space, `check` asks for the file to be renamed.
-- Lines end in LF or CR LF. A CR alone doesn't end a line, a comment or a title.
+- A line ends at a line feed. A carriage return is in the middle of a line, even a comment or a
+  heading, if there's something other than white space both before and after it. White space is
+  spaces, tabs, form feeds and carriage returns, so those at either end of a line are accepted.
+- In an entry, a carriage return in the middle of a line is a mistake. `check` gives it once for the
+  line, before that line's other mistakes, and the line is otherwise read as usual. In projects.txt,
+  the poll is refused, and as with any fault there, only the first faulty line is named.
 - If an entry's file can't be read at all, the run stops with its name, and prints no report.
 - There's no mark for a spoiled ballot. The clerk decides what it says, or has it entered as `blank`.
 - In first/ and second/, hidden files such as `.7.txt` are passed over without a word. Any other name

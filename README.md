@@ -46,6 +46,9 @@ One volunteer types the batch into `first/NAME.txt`, and another into `second/NA
 The heading repeats the file's NAME. Projects that a line leaves out share last place. To resolve
 a disagreement, look at the paper ballot, correct the file that's wrong, and run the command again.
 
+Save the files with LF or CR LF line ends. A carriage return in the middle of a line holds its
+batch, and in projects.txt it has the poll refused.
+
 ## Speed
 The batches are read on all cores, and their ballots aren't kept. On four cores, with the files in
 the system's cache, each command takes about this much:
@@ -67,7 +70,7 @@ libraries on trust, including that work on several cores has a plain loop's resu
   a stray.
 - No batch is read until the system has said that the two aren't the same folder.
 
-**Reading an entry** (rankings.stet, ballots.stet, entries.stet)
+**Reading an entry** (rankings.stet, ballots.stet, entries.stet, line_ends.stet, polls.stet)
 - A ranking is accepted exactly when it's `blank`, or is numbers of the poll's projects, with spaces
   or an `=` between them and none repeated.
 - A project is unranked exactly when the ranking leaves it out. Each project that's typed is one
@@ -75,6 +78,8 @@ libraries on trust, including that work on several cores has a plain loop's resu
 - The vector scanner gives the plain reader's rows and mistakes, for any bytes.
 - If no mistake is noted, each line after the heading gives one ballot, as it's typed, unless it's
   empty or a comment. Those ballots are numbered from 1, and there are no others.
+- If no mistake is noted, no line has a carriage return in its middle. Nor has any line of a
+  projects.txt that's accepted.
 - A file with ballots has a mistake under every batch name but one, so an unchanged copy of it under
   another name is held.
 
@@ -110,7 +115,8 @@ pairs.stet, main.stet)
   there's a stray. A run that prints its report exits with 1 then, and otherwise with 0.
 
 ## What's only tested
-- Reading the command line and projects.txt, and making the paths of the folders and files.
+- Reading the command line, the numbers and titles in projects.txt, and making the paths of the
+  folders and files.
 - Which name a heading gives, and each mistake's kind, line number and wording.
 - The order in which batches are listed, and that a chain to show is found, with the fewest wins.
 - Laying the answers out and printing them. That includes the lines that give the places, the ties

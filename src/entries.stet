@@ -19,6 +19,7 @@ pub data Mistake { line_number: Int, reason: Reason }
 pub data Entry { rows: List<Row> = [], mistakes: List<Mistake> = [] }
 
 pub type Reason =
+  | inner_return
   | wrong_heading(batch_name: Text)
   | no_ballot_number
   | out_of_sequence(found: Int, previous: Int)
@@ -26,6 +27,7 @@ pub type Reason =
 
 pub fn Reason.message(self) -> Text {
   match self {
+    :inner_return => line_ends.inner_return_message
     :wrong_heading(name) => heading_advice(name)
     :no_ballot_number => "expected a ballot's number and a colon, as in \"1: 12 7\""
     :out_of_sequence(found, 0) => "the first ballot is number {found}, and not 1"
@@ -48,9 +50,11 @@ pub spec fn lines_of(text: [u8]) -> List<List<u8>> {
 
 pub spec fn content_of(line: [u8]) -> [u8] { line[..line.find_or_end('#')].trim() }
 
-// Whether a line is a ballot's number, a colon and a sound ranking, which give this row.
+// Whether a line is a ballot's number, a colon and a sound ranking, which give this row, and hides
+// no other line.
 pub spec fn means(line: [u8], row: Row, project_count: ProjectCount) -> Bool {
-  content_of(line).cut(':') is (label, some(ranking))
+  line_ends.is_one_line(line)
+    and content_of(line).cut(':') is (label, some(ranking))
     and row.number >= 1
     and label.trim().parse_digits(10) == row.number
     and rankings.is_ranking(ranking.trim(), project_count)
@@ -95,6 +99,7 @@ pub fn plain_parse(text: [u8], batch_name: Str, project_count: ProjectCount) -> 
     invariant _rest.remaining() == lines_of(text)[reader.line_number..]
     invariant if reader.entry.mistakes.is_empty() { has_read(reader, done, project_count) }
     invariant if reader.entry.mistakes.is_empty() { is_headed(done, batch_name) }
+    invariant if reader.entry.mistakes.is_empty() { done.all(each => line_ends.is_one_line(each)) }
 
     reader.read_line(line, batch_name, project_count)
   }
@@ -188,7 +193,8 @@ type Reader {
 
 fn Reader.read_line(edit self, line: [u8], batch_name: Str, project_count: ProjectCount) {
   claim @line_number == old @line_number + 1 and @entry.rows.size <= old @entry.rows.size + 1
-  claim if content_of(line).size == 0 { @entry == old @entry }
+  claim if content_of(line).size == 0 and line_ends.is_one_line(line) { @entry == old @entry }
+  claim if @entry.mistakes.is_empty() { line_ends.is_one_line(line) }
 
   // No line is passed over without a mistake being noted, and a sound one gives its row.
   claim if @entry.mistakes.is_empty() { is_clean_step(old self, self, line, project_count) }
@@ -205,6 +211,8 @@ fn Reader.read_line(edit self, line: [u8], batch_name: Str, project_count: Proje
   }
 
   @line_number += 1
+  if line_ends.has_inner_return(line) { @note(:inner_return) }
+
   content = without_comment(line)
   if content.is_empty() { return }
 

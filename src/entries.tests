@@ -39,6 +39,7 @@ fn any_name() -> Text {
     ":",
     "\t",
     "\n",
+    "\r",
     "\u{1b}",
     system.decode_file_name([0xe9]),
   ]
@@ -90,6 +91,23 @@ test "no line of a damaged entry is dropped without a mistake" (position: u8, ne
   if entry.mistakes.is_empty() and new_byte != '#' {
     expect entry.rows.map(row => row.number) == [1, 2, 3]
   }
+}
+
+test "a carriage return is its line's first mistake, and the line is otherwise read as usual" {
+  text = "batch 7 #\r#\n1:\r2\n2\r: 3\n4: 1\r# a\r# b\n5: 1\r2\nx\ry\n"
+  expect rows_of(text) == ["1: 2", "2: 3", "4: 1"]
+  expect mistakes_in(text) == [
+    "1: a carriage return is in the middle of this line",
+    `1: expected the heading "batch 07"`,
+    "2: a carriage return is in the middle of this line",
+    "3: a carriage return is in the middle of this line",
+    "4: a carriage return is in the middle of this line",
+    "4: ballot 4 follows ballot 2",
+    "5: a carriage return is in the middle of this line",
+    `5: expected project numbers, as in "12 7 3=9", or "blank"`,
+    "6: a carriage return is in the middle of this line",
+    `6: expected a ballot's number and a colon, as in "1: 12 7"`,
+  ]
 }
 
 test "however its lines end, an entry gives every ballot that an editor shows, or has a mistake" (

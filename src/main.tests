@@ -179,6 +179,49 @@ test "a batch is held if a carriage return hides some of its ballots" with scena
   })
 }
 
+test "carriage returns at either end of a line don't hold a batch" with scenarios {
+  with_projects(three_projects, () => {
+    write_both("1", hidden_ballots)
+    write_file("poll/first/2.txt", "batch 2\r\n1: 3 2 # faint\r\n2: 3\r")
+    write_file("poll/second/2.txt", "batch 2\r\r\n\r1: 3 2\r \n2: 3\n")
+    expect run_command("count poll") == printed(1, """
+      Counted: 2 ballots in 1 batch.
+      Held out for rechecking: batch 1.
+      The count is PROVISIONAL until that is resolved.
+
+      Place  No.  Project
+         1     3  Walk
+         2     2  Dam
+         3     1  Roof
+
+      Project 3 beats every other head to head.
+      There are no ties.
+      """)
+  })
+}
+
+test "a carriage return in a comment or a heading is a mistake too" with scenarios {
+  with_projects(three_projects, () => {
+    write_file("poll/first/1.txt", "batch 1\n1: 1\n# second page\r2: 2\r")
+    write_file("poll/second/1.txt", "batch 1\n1: 1\n")
+    write_file("poll/first/2.txt", "batch 2\n1: 1\n")
+    write_file("poll/second/2.txt", "batch 2 # box\rof the hall\n1: 1\n2: 4 # faint\r3: 2\n")
+    expect run_command("check poll") == printed(1, """
+      Batch 1 is held out:
+        first/1.txt line 3: a carriage return is in the middle of this line
+
+      Batch 2 is held out:
+        second/2.txt line 1: a carriage return is in the middle of this line
+        second/2.txt line 3: a carriage return is in the middle of this line
+        second/2.txt line 3: there is no project 4
+
+      Counted: 0 ballots in 0 batches.
+      Held out for rechecking: batches 1, 2.
+      The count is PROVISIONAL until that is resolved.
+      """)
+  })
+}
+
 test "a poll is refused if a carriage return hides one of its projects" with scenarios {
   with_projects("1 Roof\n2 Dam\r3 Walk\r", () => {
     write_both("1", "batch 1\n1: 1 2\n")

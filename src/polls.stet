@@ -68,10 +68,15 @@ pub fn Poll.is_settled(self) -> Bool {
   @strays.is_empty() and not @batches.any(batch => batch.is_held())
 }
 
-pub type ProjectsError = expected_project(line_number: Int, number: Int) | wrong_count(Int)
+pub type ProjectsError =
+  | inner_return(line_number: Int)
+  | expected_project(line_number: Int, number: Int)
+  | wrong_count(Int)
 
 pub fn ProjectsError.message(self) -> Text {
   match self {
+    :inner_return(line_number) =>
+      "projects.txt line {line_number}: {line_ends.inner_return_message}"
     :expected_project(line_number, number) =>
       "projects.txt line {line_number}: expected the number {number}, a space and a title"
     :wrong_count(count) => "projects.txt lists {count.with_noun("project", "projects")}, but a poll has from 2 to {max_projects}"
@@ -87,6 +92,8 @@ fn parse_titles(text: Str) -> Titles {
 
   var titles = List<Text>()
   for index, raw in text.trim_prefix("\u{feff}").lines() {
+    if line_ends.has_inner_return(raw) { fail ProjectsError.inner_return(index + 1) }
+
     line = raw.replace("\t", " ").trim()
     if line.is_empty() or line.starts_with("#") { continue }
 

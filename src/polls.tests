@@ -46,6 +46,11 @@ test "the list of projects" {
   ) fails :expected_project(2, 2)
 }
 
+test "a carriage return in the middle of a line is reported before that line's other faults" {
+  line = each("2 Dam\r3 Walk", "# more\r2 Dam", "3 Walk\r4 Pier", "2\rDam")
+  expect parse_titles("1 Roof\r\n\r\n{line}\n") fails ProjectsError.inner_return(3)
+}
+
 fn listing(count: Size) -> Text { List.filled_by(count, at => "{at + 1} Road").join("\n") }
 
 test "a poll has from two to forty projects" {

@@ -8,6 +8,7 @@ part proofs/marks, proofs/turns, proofs/lines, proofs/runs
 import masks
 import ./ballots { Ballot, ProjectCount, max_projects, spaces, unranked }
 import ./entries { Row }
+import ./line_ends
 import ./rankings {
   Reading, is_digit_at, is_filler, is_space_at, number_at, ranked, reading, starts_number,
 }
@@ -303,7 +304,10 @@ inline fn next_line(text: [u8], at: Size) -> Size? {
   match try text.get(at) {
     '\n' => at + 1
     '\r' if text.get(at + 1) == '\n' => at + 2
-    '#' => at + text[at..].find_or_end('\n') + 1
+    '#' => {
+      end = at + text[at..].find_or_end('\n')
+      if line_ends.has_inner_return(text[at..end]) { none } else { end + 1 }
+    }
     else => none
   }
 }

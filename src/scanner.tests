@@ -44,6 +44,7 @@ test "it stops at the first line that isn't ordinary" {
     "2: =4",
     "2:",
     "2 4",
+    "2: 4 # faint\r3: 5",
     "",
   )
   expect rows_read("1: 1\n{line}\n3: 3\n") == ["1"]
@@ -70,7 +71,7 @@ fn any_entry(line_count: Int, project_count: Int) -> List<u8> {
   for number in 1..=line_count {
     text.add(sim.one_of(["{number}: ", "{number}: ", "{number}:", " 0{number} :  "]))
     text.add(any_ranking(project_count))
-    text.add(sim.one_of(["\n", "\n", "\r\n", " \n", "# 1: 2\n", "\n\n"]))
+    text.add(sim.one_of(["\n", "\n", "\r\n", " \n", "# 1: 2\n", "#\r \n", "#\r1: 2\n", "\n\n"]))
   }
 
   var bytes = text.into_bytes()

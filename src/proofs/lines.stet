@@ -74,7 +74,9 @@ pub spec fn line_end(text: [u8], at: Int) -> Int {
 }
 
 spec fn ends_ranking(text: [u8], at: Int) -> Bool {
-  text.get(at) == '\n' or text.get(at) == '#' or (text.get(at) == '\r' and text.get(at + 1) == '\n')
+  text.get(at) == '\n'
+    or (text.get(at) == '\r' and text.get(at + 1) == '\n')
+    or (text.get(at) == '#' and line_ends.is_one_line(text[at..line_end(text, at)]))
 }
 
 spec fn before_spaces(text: [u8], at: Int) -> Int {

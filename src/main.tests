@@ -268,6 +268,54 @@ test "count reports ties, including one between different places" with scenarios
   })
 }
 
+const forty_roads = List.filled_by(40, at => "{at + 1} Road {at + 1}\n").join("")
+
+test "count lists all of a tie among forty projects, and names no winner" with scenarios {
+  with_projects(forty_roads, () => {
+    write_both("1", "batch 1\n1: 1=40\n")
+    rest = List.filled_by(38, at => "{at + 2}")
+    expect run_command("count poll") == printed(0, """
+      Counted: 1 ballot in 1 batch.
+
+      Place  No.  Project
+         1=    1  Road 1
+         1=   40  Road 40
+      {rest.map(number => "   3=   {number.pad_start(2)}  Road {number}").join("\n")}
+
+      No project beats every other head to head.
+      Tie: projects 1, 40 share place 1.
+      Tie: projects {rest.join(", ")} share place 3.
+      """)
+  })
+}
+
+test "any of forty projects can be the winner, or keep another from it by a draw" with scenarios {
+  with_projects(forty_roads, () => {
+    for number in 1..=40 {
+      write_both("1", "batch 1\n1: {number}\n")
+      expect run_command("count poll").stdout
+        .lines()
+        .has("Project {number} beats every other head to head.")
+
+      // The leader is alone in first place, as it has a chain to the project that it draws with.
+      (leader, third) = (number % 40 + 1, (number + 1) % 40 + 1)
+      write_both(
+        "1",
+        """
+          batch 1
+          1: {leader} {third} {number}
+          2: {leader} {third} {number}
+          3: {number} {leader} {third}
+          4: {third} {number} {leader}
+          """,
+      )
+      expect run_command("count poll").stdout
+        .lines()
+        .has("No project beats every other head to head.")
+    }
+  })
+}
+
 test "there's no order before a batch is agreed" with scenarios {
   with_poll(() => {
     for name in ["east", "west"] { write_file("poll/first/{name}.txt", "") }

@@ -1,5 +1,6 @@
 // Runs the real main on generated polls, and compares what it prints with a plain model that's
 // written from the spec and shares no code with the program.
+import random
 import server/scenarios { run_command, write_file }
 import ./main
 
@@ -56,21 +57,39 @@ fn votes(papers: [Paper], a: Int, b: Int) -> Int {
   papers.count(paper => paper[a] != 0 and (paper[b] == 0 or paper[a] < paper[b]))
 }
 
-fn strength(papers: [Paper], start: Int, end: Int, unvisited: [Int]) -> Int {
-  var best = 0
-  for next in unvisited {
-    win = votes(papers, start, next)
-    if next == start or win <= votes(papers, next, start) { continue }
+// A number for each project against each other one.
+type Table = List<List<Int>>
 
-    rest = unvisited.filter(other => other != start and other != next)
-    best = max(best, if next == end { win } else { min(win, strength(papers, next, end, rest)) })
-  }
-
-  best
+fn votes_table(papers: [Paper]) -> Table {
+  all_projects().map(a => all_projects().map(b => votes(papers, a, b)))
 }
 
-fn is_above(papers: [Paper], a: Int, b: Int) -> Bool {
-  strength(papers, a, b, all_projects()) > strength(papers, b, a, all_projects())
+// How many wins it takes to get from `start` to each project that can be reached, if each win needs
+// at least so many ballots.
+fn fewest_wins(preferring: Table, start: Int, least: Int) -> Map<Int, Int> {
+  var wins = Map.of_pairs([(start, 0)]), waiting = Deque<Int>()
+  waiting.push_back(start)
+  while waiting.pop_front() is some(a) {
+    for b, win in preferring[a] {
+      if win < least or win <= preferring[b][a] or wins.has(b) { continue }
+      wins[b] = wins[a] + 1
+      waiting.push_back(b)
+    }
+  }
+
+  wins
+}
+
+// A chain's strength is the most ballots that can be asked of every win in it.
+fn strengths_from(preferring: Table, start: Int) -> List<Int> {
+  var strengths = List.filled(preferring.size, 0)
+  for least in Set.of(preferring.flatten()) {
+    for end, _ in fewest_wins(preferring, start, least) {
+      strengths[end] = max(strengths[end], least)
+    }
+  }
+
+  strengths
 }
 
 fn expected_totals(papers: [Paper]) -> List<Text> {
@@ -81,11 +100,14 @@ fn expected_totals(papers: [Paper]) -> List<Text> {
 }
 
 // Takes the unbeaten projects from those that are left, until none are.
-fn expected_order(papers: [Paper]) -> List<Text> {
-  var lines: List<Text> = ["Place No. Project"], ties = List<Text>(), left = all_projects()
+fn expected_order(preferring: Table) -> List<Text> {
+  everyone = List.filled_by(preferring.size, project => project)
+  strength = everyone.map(start => strengths_from(preferring, start))
+
+  var lines: List<Text> = ["Place No. Project"], ties = List<Text>(), left = copy everyone
   while not left.is_empty() {
-    place = projects - left.size + 1
-    best = left.filter(b => not left.any(a => is_above(papers, a, b)))
+    place = everyone.size - left.size + 1
+    best = left.filter(b => not left.any(a => strength[a][b] > strength[b][a]))
     left.retain(project => not best.has(project))
     if best.size > 1 {
       ties.push("Tie: projects {listed(best)} share place {place}.")
@@ -93,7 +115,7 @@ fn expected_order(papers: [Paper]) -> List<Text> {
 
     for a in best {
       lines.push("{place}{if best.size > 1 { "=" } else { "" }} {a + 1} P")
-      lower = left.filter(b => not is_above(papers, a, b))
+      lower = left.filter(b => strength[a][b] == strength[b][a])
       if not lower.is_empty() {
         ties.push(
           "Tie: project {a + 1} ties with {listed(lower)}, placed lower only by losses to others."
@@ -102,8 +124,8 @@ fn expected_order(papers: [Paper]) -> List<Text> {
     }
   }
 
-  winner = all_projects()
-    .find_where(a => all_projects().all(b => a == b or votes(papers, a, b) > votes(papers, b, a)))
+  winner =
+    everyone.find_where(a => everyone.all(b => a == b or preferring[a][b] > preferring[b][a]))
   subject = if winner is some(project) { "Project {project + 1}" } else { "No project" }
   lines.append(["", "{subject} beats every other head to head."])
   if ties.is_empty() { ties.push("There are no ties.") }
@@ -125,9 +147,74 @@ test "the totals, the order and the ties match a plain model" (bundles: Bundles)
     expect last_lines("totals poll", projects) == expected_totals(counted)
 
     if not counted.is_empty() {
-      expected = expected_order(counted)
+      expected = expected_order(votes_table(counted))
       expect last_lines("count poll", expected.size) == expected
     }
+  })
+}
+
+// The groups of projects that a voter ranked, best first.
+type Ranking = List<List<Int>>
+
+fn shuffled_projects(count: Size, edit rng: random.Rng) -> List<Int> {
+  var shuffled = List.filled_by(count, project => project)
+  rng.shuffle(edit shuffled)
+  shuffled
+}
+
+// There are few voters, so that ties are common. Half of the polls also have an even circle of
+// wins, whose chains are long.
+fn any_rankings(count: Size, edit rng: random.Rng) -> List<Ranking> {
+  var rankings = List<Ranking>()
+  if rng.below(2) == 0 {
+    var circle: Ranking = shuffled_projects(count, edit rng)[rng.below(count)..].map(one => [one])
+    for _ in 0..circle.size {
+      rankings.push(circle)
+      circle.rotate_left(1)
+    }
+  }
+
+  for _ in 0..Int(rankings.is_empty()) + rng.below(4) {
+    var ranking: Ranking = []
+    for project in shuffled_projects(count, edit rng)[rng.below(count)..] {
+      if ranking.is_empty() or rng.below(3) > 0 { ranking.push([]) }
+      ranking[ranking.size - 1].push(project)
+    }
+
+    rankings.push(ranking)
+  }
+
+  rankings
+}
+
+// Half of these polls have forty projects, as the town's does. Returns the head-to-head totals.
+fn write_poll_of_any_size(edit rng: random.Rng) -> Table {
+  count = if rng.below(2) == 0 { 40 } else { 2 + rng.below(39) }
+  var entry = "batch 1\n", preferring: Table = List.filled(count, List.filled(count, 0))
+  for at, ranking in any_rankings(count, edit rng) {
+    groups = ranking.map(group => group.map(project => "{project + 1}").join("="))
+    entry.add("{at + 1}: {groups.join(" ")}\n")
+
+    var below = List.filled_by(count, project => project)
+    for group in ranking {
+      below.retain(project => not group.has(project))
+      for a in group {
+        for b in below { preferring[a][b] += 1 }
+      }
+    }
+  }
+
+  write_file("poll/projects.txt", List.filled_by(count, at => "{at + 1} P\n").join(""))
+  for folder in ["first", "second"] { write_file("poll/{folder}/1.txt", entry) }
+  preferring
+}
+
+test "count gives the model's order, winner and ties, in a poll of any size" (seed: Int)
+    with scenarios {
+  scenarios.run(main.main, autostart: false, () => {
+    var rng = random.new(seed)
+    expected = expected_order(write_poll_of_any_size(edit rng))
+    expect without_spacing(run_command("count poll").stdout)[2..] == expected
   })
 }
 

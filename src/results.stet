@@ -14,6 +14,20 @@ pub fn order_report(poll: Poll) -> List<Text> {
     polls.are_totals_of(used, poll.batches) and project_count == poll.titles.size
   }
 
+  // It names the project that beats every other, whichever that is, or says that there's none.
+  claim every project: Project {
+    if poll.ballot_count() > 0
+        and order.beats_every_other(poll.totals(), poll.titles.size, project) {
+      result.has("Project {project + 1} beats every other head to head.")
+    }
+  }
+
+  claim poll.ballot_count() == 0
+    or (any project: Project {
+      order.beats_every_other(poll.totals(), poll.titles.size, project)
+    })
+    or result.has("No project beats every other head to head.")
+
   heading = recheck.coverage(poll) + [""]
   if poll.ballot_count() == 0 {
     return heading + ["There is no order yet, as no ballots are counted."]
@@ -24,6 +38,13 @@ pub fn order_report(poll: Poll) -> List<Text> {
   best_first = List
     .filled_by(poll.project_count(), at => Project(at))
     .sorted_by(project => placed.place(project))
+  prove every project: Project {
+    if order.beats_every_other(totals, poll.titles.size, project) { best_first[0] == project }
+  } by {
+    prove best_first.has(project)
+    prove placed.place(project) == 1
+    prove placed.place(best_first[0]) <= placed.place(project)
+  }
 
   heading
     + standings(poll, placed, best_first)
@@ -42,6 +63,14 @@ fn standings(poll: Poll, placed: Order, best_first: [Project]) -> List<Text> {
 }
 
 fn winner_line(poll: Poll, totals: Totals, leader: Project) -> Text {
+  require leader < poll.titles.size
+  claim result
+    == if order.beats_every_other(totals, poll.titles.size, leader) {
+      "Project {leader + 1} beats every other head to head."
+    } else {
+      "No project beats every other head to head."
+    }
+
   for other in 0..poll.project_count() {
     if other != leader and not totals.beats(leader, other) {
       return "No project beats every other head to head."

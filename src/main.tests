@@ -449,6 +449,52 @@ test "pair shows how a chain can outweigh a direct win" with scenarios {
   })
 }
 
+// Each ballot starts one project further round, so only the wins between neighbors are the
+// strongest.
+fn write_circle(count: Size) {
+  var numbers = List.filled_by(count, at => "{at + 1}"), entry = "batch 1\n"
+  for number in 1..=count {
+    entry.add("{number}: {numbers.join(" ")}\n")
+    numbers.rotate_left(1)
+  }
+
+  write_both("1", entry)
+}
+
+test "pair prints a chain to its end" with scenarios {
+  with_projects("{three_projects}4 Pond\n5 Park\n", () => {
+    write_circle(5)
+    expect run_command("pair poll 1 5") == printed(0, """
+      Counted: 5 ballots in 1 batch.
+
+      1 (Roof) against 5 (Park)
+
+      Batch  1 above 5  5 above 1  Neither
+      1              1          4        0
+      Total          1          4        0
+
+      The strongest chain from 1 to 5 has strength 4:
+        1 beats 2 by 4 to 1
+        2 beats 3 by 4 to 1
+        3 beats 4 by 4 to 1
+        4 beats 5 by 4 to 1
+      The strongest chain from 5 to 1 has strength 4:
+        5 beats 1 by 4 to 1
+
+      Neither has the stronger chain, so they are tied.
+      """)
+  })
+}
+
+test "pair prints a chain through all forty projects, whichever is named first" with scenarios {
+  with_projects(forty_roads, () => {
+    write_circle(40)
+    wins = List.filled_by(39, at => "  {at + 1} beats {at + 2} by 39 to 1\n").join("")
+    expect run_command(each("pair poll 1 40", "pair poll 40 1")).stdout
+      .contains("The strongest chain from 1 to 40 has strength 39:\n{wins}")
+  })
+}
+
 test "pair reports a tie, and leaves out held batches" with scenarios {
   with_poll(() => {
     write_file("poll/second/west.txt", "")

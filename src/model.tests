@@ -218,6 +218,56 @@ test "count gives the model's order, winner and ties, in a poll of any size" (se
   })
 }
 
+// Several chains may be equally good, so this follows the one that's printed. Returns the lines
+// after it.
+fn check_chain(lines: [Text], preferring: Table, start: Int, end: Int) -> [Text] {
+  ends = "from {start + 1} to {end + 1}"
+  strength = strengths_from(preferring, start)[end]
+  if strength == 0 {
+    expect lines[0] == "No chain of wins leads {ends}."
+    return lines[1..]
+  }
+
+  expect lines[0] == "The strongest chain {ends} has strength {strength}:"
+  wins = fewest_wins(preferring, start, strength)[end]
+  var at = start
+  for line in lines[1..1 + wins] {
+    next = (line.words().get(2)?.to_int() else panic("not a win: {line}")) - 1
+    (won, lost) = (preferring[at][next], preferring[next][at])
+    expect line == "{at + 1} beats {next + 1} by {won} to {lost}"
+    expect won > lost and won >= strength
+    at = next
+  }
+
+  expect at == end
+  lines[1 + wins..]
+}
+
+fn expected_verdict(preferring: Table, a: Int, b: Int) -> Text {
+  lead = strengths_from(preferring, a)[b] - strengths_from(preferring, b)[a]
+  if lead == 0 { return "Neither has the stronger chain, so they are tied." }
+
+  (above, below) = if lead > 0 { (a, b) } else { (b, a) }
+  "Project {above + 1} has the stronger chain, so it's placed above {below + 1}."
+}
+
+test "pair prints two whole chains and the model's verdict, in a poll of any size" (seed: Int)
+    with scenarios {
+  scenarios.run(main.main, autostart: false, () => {
+    var rng = random.new(seed)
+    preferring = write_poll_of_any_size(edit rng)
+    for two in shuffled_projects(preferring.size, edit rng).chunks(2).list().first_items(4) {
+      [a, b] = two else continue
+      lines = without_spacing(run_command("pair poll {a + 1} {b + 1}").stdout)
+      total = lines.find_where(line => line.starts_with("Total")) else panic("it has a table")
+
+      way_back = check_chain(lines[total + 2..], preferring, a, b)
+      rest = check_chain(way_back, preferring, b, a)
+      expect rest.size == 2 and rest[0] == "" and rest[1] == expected_verdict(preferring, a, b)
+    }
+  })
+}
+
 // Five batches are enough for two cores to read some each.
 type ManyBundles = List<Bundle> where 5 <= it.size <= 10
 

@@ -114,6 +114,18 @@ fn cell_of(name: Str) -> (Text, Int) {
 }
 
 fn chain_lines(totals: Totals, strongest: Chains, start: Project, end: Project) -> List<Text> {
+  require start != end
+
+  // Under its heading, it has a line for each win of a strongest chain, from one end to the other.
+  claim strongest.strength[start][end] == 0 or any stops: List<Project> {
+    chains.is_chain(totals, stops, start, strongest.strength[start][end])
+      and stops.last() == end
+      and result.size == stops.size
+      and every at in 1..stops.size {
+        result[at].starts_with("  {stops[at - 1] + 1} beats {stops[at] + 1} by ")
+      }
+  }
+
   ends = "from {start + 1} to {end + 1}"
   chain = strongest.example(totals, start, end) else return ["No chain of wins leads {ends}."]
 

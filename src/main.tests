@@ -404,6 +404,67 @@ test "a batch's sheet" with scenarios {
   })
 }
 
+test "the sheet of batch 1 isn't followed by that of batch 10" with scenarios {
+  with_projects(three_projects, () => {
+    write_both("1", "batch 1\n1: 1 2\n2: 3\n")
+    write_both("10", "batch 10\n1: 2\n")
+    expect run_command("sheets poll 1 2 --batch 1") == printed(0, """
+      Counted: 3 ballots in 2 batches.
+
+      - - - - - - - - - - - - - - - - - - - - - - - - - - - - - - - - - - - cut
+      Batch 1: 1 (Roof) against 2 (Dam)
+      Sort the ballots into three piles. A ranked project is above an unranked one.
+      If both are unranked, or they share a rank, neither is above.
+
+      Pile       Count  By hand
+      1 above 2      1  _______
+      2 above 1      0  _______
+      Neither        1  _______
+      All            2  _______
+
+      Ballots in the pile "1 above 2":
+        1
+
+      Ballots in the pile "Neither":
+        2
+
+      Checked by ____________________ and ____________________
+      """)
+  })
+}
+
+// Each starts, ends or contains another, or differs from it only by case or by a leading zero.
+const similar_names = ["1", "10", "01", "21", "210", "1.txt", "1a", "1A", "a", "A"]
+
+type Presence = absent | held | agreed
+
+test "--batch prints its own batch's part of all the sheets, however alike the names are" (
+  presences: [Presence; 10],
+) with scenarios {
+  with_poll(() => {
+    for at, name in similar_names {
+      if presences[at] is :absent { continue }
+      write_both(name, "batch {name}\n1: {at % 3 + 1}\n")
+      if presences[at] is :held { write_file("poll/second/{name}.txt", "") }
+    }
+
+    all = run_command("sheets poll 1 2")
+    cut = "\n{"- ".repeat(35)}cut\n"
+    parts = all.stdout.split_text(cut).list()
+    for at, name in similar_names {
+      outcome = run_command("sheets poll 1 2 --batch {name}")
+      if presences[at] is :absent {
+        expect outcome == refused("there is no batch {name}")
+        continue
+      }
+
+      start = if presences[at] is :held { "Batch {name} is held" } else { "Batch {name}: " }
+      own = parts.first_where(part => part.starts_with(start)) else panic("{name} has no sheet")
+      expect outcome == CommandResult { ..all, stdout: "{parts[0]}{cut}{own}" }
+    }
+  })
+}
+
 test "every batch has a sheet, unless it's held out" with scenarios {
   with_poll(() => {
     write_file("poll/first/north.txt", "batch north\n1: 1")

@@ -58,6 +58,15 @@ fn Form.sheets_of(self, batches: [Batch], only: Text?) -> Text {
     }
   }
 
+  // If a name is asked for, no other batch has a sheet or a note. No batch that's wanted lacks one.
+  claim before Form.add_sheet(_, _, name, _) { only is none or only == name }
+  claim before add_held(_, name) { only is none or only == name }
+  claim every batch in batches {
+    if only is none or only == batch.name {
+      Form.add_sheet(batch_name: batch.name) called or add_held(batch_name: batch.name) called
+    }
+  }
+
   var out = ""
   for batch in batches {
     if only is some(wanted) and wanted != batch.name { continue }

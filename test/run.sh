@@ -41,6 +41,12 @@ done
 expect_exit 0 "$PROGRAM" sheets poll 1 2
 [ "$(sed -n 's/^Batch \([0-9]*\):.*/\1/p' out)" = "$(seq 600)" ] || { echo "a sheet is lost"; exit 1; }
 
+# Any of them can be printed alone, though other names start or end with its own.
+for name in 1 60 257 600; do
+  expect_exit 0 "$PROGRAM" sheets poll 1 2 --batch "$name"
+  [ "$(sed -n 's/^Batch \([0-9]*\):.*/\1/p' out)" = "$name" ] || { echo "not just sheet $name"; exit 1; }
+done
+
 if [ -w /dev/full ]; then
   expect_exit 3 sh -c '"$PROGRAM" count poll > /dev/full'
   expect_text err 'output was lost'

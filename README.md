@@ -102,13 +102,18 @@ pairs.stet, main.stet)
 - A project with the stronger chain against another gets the better place, and only a stronger
   chain against it moves a project down. The ties found are exactly the pairs with equal chains.
 - A project that beats every other head to head is alone in first place.
+- Once a ballot is counted, `count`'s report has a line that names such a project if there is one,
+  and otherwise a line that says there's none.
+- The lines made for a chain have each of its wins, from one project all the way to the other.
 - No report works out chains, and so a place or a tie, until a ballot is counted.
 
-**The piles** (piles.stet, outcomes.stet)
+**The piles** (piles.stet, outcomes.stet, sheets.stet)
 - A batch keeps its own counts and piles, for the pair that the report is about.
 - Each ballot's number is listed once in the pile where a hand counter would put it, and in no
   other. A pile's count is that of its list, and the three add up to the batch. Each project's pile
   has the count that the batch adds to the totals.
+- Given a batch's name, the code that writes the sheets writes that batch's and no other's. Handing it
+  the name from `--batch`, and all the batches, is only tested.
 
 **What's left out** (recheck.stet, main.stet)
 - The lines that say what was counted have the PROVISIONAL mark exactly when a batch is held or
@@ -118,18 +123,20 @@ pairs.stet, main.stet)
 - Reading the command line, the numbers and titles in projects.txt, and making the paths of the
   folders and files.
 - Which name a heading gives, and each mistake's kind, line number and wording.
+- That a file with any mix of line feeds and carriage returns gives every ballot or project that an
+  editor would show, or isn't accepted.
 - The order in which batches are listed, and that a chain to show is found, with the fewest wins.
-- Laying the answers out and printing them. That includes the lines that give the places, the ties
-  and the winner, the numbers after "Counted", how `check` writes a ranking, the rows and verdict of
-  `pair`, the text of a sheet, and that each report prints all of its findings and its PROVISIONAL
-  mark.
+- Laying the answers out and printing them. That includes the lines that give the places and the
+  ties, the numbers after "Counted", how `check` writes a ranking, the rows and verdict of `pair`, a
+  chain's heading and scores, the text of a sheet, and that each report prints all of its lines.
 
 The tests compare the printed totals, order, ties, rows, sheets and reasons with a plain model on
-generated polls, and the built program with a count in Python on 50,000 ballots and forty projects.
+generated polls. For the order, the winner, the ties and the chains, those have from two to forty
+projects. The built program is compared with a count in Python on 50,000 ballots and forty projects.
 
 Nothing proves that a run can't panic. Indexes and sums that aren't proved safe are checked as it
 runs, and so is that a report only asks for totals or piles that were counted.
 
-The program can't catch a slip that both volunteers make alike, or a second entry that was copied
-from the first. That's what the hand-count sheets are for. Nor does it know of a batch that nobody
-entered, so compare the numbers after "Counted" with the clerk's own.
+The program can't catch a slip that both volunteers make alike, or a second entry that's a copy of
+the first or a hard link to it. That's what the hand-count sheets are for. Nor does it know of a
+batch that nobody entered, so compare the numbers after "Counted" with the clerk's own.

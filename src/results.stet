@@ -38,11 +38,12 @@ pub fn order_report(poll: Poll) -> List<Text> {
   best_first = List
     .filled_by(poll.project_count(), at => Project(at))
     .sorted_by(project => placed.place(project))
+
+  // A project that beats every other is alone in first place, so only the leader can be one.
   prove every project: Project {
     if order.beats_every_other(totals, poll.titles.size, project) { best_first[0] == project }
   } by {
     prove best_first.has(project)
-    prove placed.place(project) == 1
     prove placed.place(best_first[0]) <= placed.place(project)
   }
 

@@ -386,7 +386,6 @@ inline fn Scanner.read_ranking(self, start: Size, edit ballot: Ballot) -> (Size,
     if size == stride { continue }
     if needs_project {
       if count > 0 or not @text[at..].starts_with("blank") { return none }
-      prove @text[at] == 'b'
       proof no_mentions_is_spaces(@text, @project_count, start, at)
       prove after_spaces(@text, start) == at
       prove is_blank_between(@text, start, @text.skip(at + 5, spaces))

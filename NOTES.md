@@ -1,34 +1,60 @@
 # Notes
 
 ## Open questions about the spec
-- **Should Unicode's other line breaks be mistakes too?** A few editors also start a new line at
-  U+0085, U+2028, U+2029, a form feed or a vertical tab. Here those are part of a comment or a title,
-  so a ballot or a project that follows one is lost without a word, which strains rule 11. They're
-  left alone because a poll with no carriage return in the middle of a line has to keep its answers.
+None.
 
 ## Rules that must always hold
 1. Every head-to-head total is what I'd get by counting the ballots one at a time.
-2. A batch stays out, whole, until its two entries agree. Then it's counted, once.
+2. A batch stays out, whole, until its two entries agree, with each other and with any list of
+   batches. Then it's counted, once.
 3. A project that beats every other head to head comes first, alone.
 4. The projects that I leave unranked share last place on my ballot.
 5. A project that has the stronger chain of wins against another is placed above it.
 6. A true tie is reported, and never broken by a project's number.
 7. A hand-count sheet shows the same numbers that went into the result, and lists each ballot in its
    own pile alone.
-8. If a batch is held, or a file in first/ or second/ is neither read nor hidden, every report says
-   PROVISIONAL, and the exit code isn't 0.
+8. If a batch is held or not yet entered, or a file in first/ or second/ is neither read nor hidden,
+   every report says PROVISIONAL, and the exit code isn't 0.
 9. `check` gives a reason for every held batch, and lists every ballot that differs.
 10. The winner, the ties and the chains that are printed are the ones that the totals give, whole,
     for up to forty projects.
-11. No ballot or project is lost without a word because of how a file's lines end.
+11. No ballot, project or listed batch is lost without a word because of how line feeds and carriage
+    returns end a file's lines.
+12. With a list, the count is final only if exactly the listed batches are counted, each with its
+    listed size.
+13. The counted and the outstanding ballots always add up to the list.
+14. However the outstanding ballots turn out, every project finishes within the range that `outlook`
+    gave.
 
 ## Other rules
 - A poll has from two to forty projects.
 - A voter may give projects the same rank, and the ballot then prefers neither.
 - A win's strength is the number of ballots for its winner, and not the margin.
 - An order is printed while batches are held, marked as provisional.
-- There's no clerk's list of batches yet, though one is wanted. So the count isn't marked as
-  provisional if a batch is in neither folder, or if both volunteers stopped at the same ballot.
+- Without a batches.txt, the count isn't marked as provisional if a batch is in neither folder, or if
+  both volunteers stopped at the same ballot.
+- A line of batches.txt is `batch`, a space, a name, a colon and a size from 1 to 1000000. The name
+  runs to the last colon, is trimmed, can't be empty, and matches a batch's byte for byte. Nothing
+  may follow the size, not even a comment.
+- Any other line but a comment or an empty one, or a name that's listed twice, has the poll refused,
+  and only the first faulty line is named. A fault in projects.txt is reported ahead of it.
+- A batches.txt that can't be read, even a link that leads nowhere, has the poll refused. One that
+  has no batches is still a list, so every batch is then unlisted.
+- With a list, a batch is held if it isn't listed, or if an entry has the wrong number of ballots.
+  `check` gives those reasons last, and only gives the number for an entry that has ballots and no
+  mistakes. Both numbers there have commas, as in 1,200.
+- A listed batch with neither entry is not yet entered, and isn't held. That goes for a name that no
+  file can have too, such as one with a slash. Its note is among the sheets, in the order of names.
+- The outstanding ballots are the listed sizes of the batches that aren't counted, whatever their
+  entries have.
+- With K ballots outstanding, a sure win is a lead of more than K, and is as strong as the winner's
+  total. A possible win is one that K more ballots would give, and is as strong as the total plus K.
+  A project is surely above another if its strongest chain of sure wins is stronger than the other's
+  strongest chain of possible wins back.
+- In `outlook`, a project's best place is 1 plus the number surely above it, and its worst is the
+  number of projects less those that it's surely above. If K is 0, both are its place in `count`.
+- `outlook` has no table if a batch is unlisted or a file isn't read, or else if nothing is counted.
+  Without a list it's refused, before any batch is read.
 - An entry doesn't name its volunteer. A copy or a hard link of the first entry can't be told from
   an honest second one, and is counted as agreed.
 - Entries agree if they give the same rankings. Spacing, comments and `3=1` for `1=3` don't matter,
@@ -45,8 +71,9 @@
   heading, if there's something other than white space both before and after it. White space is
   spaces, tabs, form feeds and carriage returns, so those at either end of a line are accepted.
 - In an entry, a carriage return in the middle of a line is a mistake. `check` gives it once for the
-  line, before that line's other mistakes, and the line is otherwise read as usual. In projects.txt,
-  the poll is refused, and as with any fault there, only the first faulty line is named.
+  line, before that line's other mistakes, and the line is otherwise read as usual. In projects.txt
+  or batches.txt, the poll is refused, and as with any fault there, only the first faulty line is
+  named.
 - If an entry's file can't be read at all, the run stops with its name, and prints no report.
 - There's no mark for a spoiled ballot. The clerk decides what it says, or has it entered as `blank`.
 - In first/ and second/, hidden files such as `.7.txt` are passed over without a word. Any other name

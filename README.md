@@ -47,7 +47,10 @@ The heading repeats the file's NAME. Projects that a line leaves out share last 
 a disagreement, look at the paper ballot, correct the file that's wrong, and run the command again.
 
 Save the files with LF or CR LF line ends. A carriage return in the middle of a line holds its
-batch, and in projects.txt it has the poll refused.
+batch, and in projects.txt it has the poll refused. Unicode's other line breaks (U+0085, U+2028,
+U+2029, a form feed and a vertical tab) don't end a line here, though a few editors show them so.
+Whatever follows one in a comment or a title is more of that comment or title, even if it looks
+like a line of its own.
 
 ## Speed
 The batches are read on all cores, and their ballots aren't kept. On four cores, with the files in

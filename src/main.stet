@@ -3,6 +3,7 @@ import cli
 import io
 import system
 import ./ballots { ProjectCount }
+import ./batch_list
 import ./chains
 import ./outcomes { Need }
 import ./pairs
@@ -60,6 +61,7 @@ fn load(command: Command) -> Poll {
   claim if succeeds { result.need == command.need(result.project_count()) }
 
   titles = polls.load_titles(command.folder())
+  _ = batch_list.load(command.folder())
   need = command.need(titles.size)
   polls.load(command.folder(), titles, need)
 }
@@ -125,6 +127,7 @@ fn main() -> u8 {
     return match e {
       io.Error(error) => stop(exit_bad_input, "{error}")
       polls.ProjectsError(error) => stop(exit_bad_input, error.message())
+      batch_list.ListError(error) => stop(exit_bad_input, error.message())
       polls.SameFolder(_) => stop(exit_bad_input, "first and second are the same folder")
     }
   }

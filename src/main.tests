@@ -629,6 +629,27 @@ test "a poll that can't be read is refused" with scenarios {
   })
 }
 
+test "a poll is refused for the first faulty line of its list" with scenarios {
+  with_projects(three_projects, () => {
+    write_both("1", "batch 1\n1: 1 2\n")
+    write_file("poll/batches.txt", "# from the clerk\nbatch 1: 1\n\nbatch 1: 1\nbatch 2: 0\n")
+    expect run_command(each("check poll", "count poll", "totals poll", "sheets poll 1 2"))
+      == refused("batches.txt line 4: batch 1 is listed twice")
+  })
+}
+
+test "a poll is refused if its list can't be read" with scenarios {
+  with_poll(() => {
+    if each(true, false) {
+      write_file("poll/batches.txt/note", "")
+      expect run_command("count poll") == refused(`"poll/batches.txt": it's a folder`)
+    } else {
+      write_file("poll/batches.txt", concat(["batch caf", [0xe9], ": 5\n"]))
+      expect run_command("count poll") == refused(`"poll/batches.txt": it isn't UTF-8 text`)
+    }
+  })
+}
+
 test "a command is needed" with scenarios {
   with_poll(() => {
     expect run_command("") == refused("a command is needed (see --help)")

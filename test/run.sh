@@ -60,6 +60,11 @@ ln -s first linked/second
 expect_exit 2 "$PROGRAM" count linked
 expect_text err 'first and second are the same folder'
 
+# A list that's a broken link isn't taken for no list.
+ln -s lost.txt poll/batches.txt
+expect_exit 2 "$PROGRAM" count poll
+expect_text err 'batches.txt'
+
 expect_exit 2 "$PROGRAM" check missing
 expect_text err 'no such file or folder'
 

@@ -1,0 +1,73 @@
+// Reads batches.txt, the clerk's list of the batches of paper and their sizes:
+//
+//     batch east 1: 50
+import io
+import ./line_ends
+
+const max_batch_size = 1_000_000  // This limit is the owner's.
+
+pub type BatchSize = Int where 1 <= it <= max_batch_size
+
+// The number of ballots in each batch, by its name.
+pub type BatchList = Map<Text, BatchSize>
+
+pub data ListError { line_number: Int, fault: Fault }
+pub type Fault = inner_return | not_a_batch | bad_size | listed_twice(name: Text)
+
+pub fn ListError.message(self) -> Text {
+  reason: Text = match @fault {
+    :inner_return => line_ends.inner_return_message
+    :not_a_batch => "expected a batch's name, a colon and its size, as in \"batch east 1: 50\""
+    :bad_size => "expected a size from 1 to {max_batch_size} after the last colon"
+    :listed_twice(name) => "batch {name} is listed twice"
+  }
+
+  "batches.txt line {@line_number}: {reason}"
+}
+
+// Returns none if the poll has no list. A link that leads nowhere is a list that can't be read.
+pub fn load(folder: Path) -> BatchList? {
+  // A list that's there is never passed over.
+  claim if succeeds { (result is none) == (io.exists returned false) }
+
+  path: Path = "{folder}/batches.txt"
+  if io.exists(path) { parse(io.read_text(path)) } else { none }
+}
+
+fn parse(text: Str) -> BatchList {
+  spec lines = text.trim_prefix("\u{feff}").lines()
+
+  // No line hides another that an editor would show.
+  claim if succeeds {
+    every line in lines { line_ends.is_one_line(line.bytes) }
+  }
+
+  // Each line that isn't empty or a comment adds a batch of its own.
+  claim if succeeds {
+    result.size == lines.count(line => line.trim().size > 0 and not line.trim().starts_with("#"))
+  }
+
+  var sizes = Map<Text, BatchSize>()
+  for index, raw in text.trim_prefix("\u{feff}").lines() {
+    add_line(edit sizes, raw) catch fault { fail ListError { line_number: index + 1, fault } }
+  }
+
+  sizes
+}
+
+fn add_line(edit sizes: BatchList, raw: Str) {
+  if line_ends.has_inner_return(raw) { fail Fault.inner_return }
+
+  line = raw.trim()
+  if line.is_empty() or line.starts_with("#") { return }
+
+  rest = line.strip_prefix("batch ") else fail Fault.not_a_batch
+  (label, some(digits)) = rest.cut_last(':') else fail Fault.not_a_batch
+  name = label.trim()
+  if name.is_empty() { fail Fault.not_a_batch }
+
+  number = digits.trim().parse_digits(10) else fail Fault.bad_size
+  size = BatchSize.of(number) else fail Fault.bad_size
+  if sizes.has(name) { fail Fault.listed_twice(name) }
+  sizes[name] = size
+}

@@ -11,6 +11,22 @@ pub type BatchSize = Int where 1 <= it <= max_batch_size
 // The number of ballots in each batch, by its name.
 pub type BatchList = Map<Text, BatchSize>
 
+// What's asked of one batch. Any size will do if the poll has no list.
+pub type Expected = any_size | unlisted | exactly(BatchSize)
+
+pub fn expected(list: BatchList?, name: Str) -> Expected {
+  sizes = list else return :any_size
+  if sizes.get(name) is some(size) { :exactly(size) } else { :unlisted }
+}
+
+pub fn Expected.allows(self, ballot_count: Int) -> Bool {
+  match self {
+    :any_size => true
+    :unlisted => false
+    :exactly(size) => ballot_count == size
+  }
+}
+
 pub data ListError { line_number: Int, fault: Fault }
 pub type Fault = inner_return | not_a_batch | bad_size | listed_twice(name: Text)
 

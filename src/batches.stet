@@ -1,22 +1,26 @@
-// Compares the two entries of a batch, and keeps a batch out of the totals until they agree.
+// Compares the two entries of a batch, and keeps a batch out of the totals until they agree,
+// with each other and with any list of batches.
 part proofs/batches
 
 import ./ballots { Ballot, Project, ProjectCount }
+import ./batch_list { Expected }
 import ./entries { Entry, Row }
 import ./tally { Tally }
 
 // An entry is none if its file is missing.
 pub type Verdict = agreed(List<Ballot>) | held(first: Entry?, second: Entry?)
 
-pub fn compare(take first: Entry?, take second: Entry?) -> Verdict {
-  // A batch is agreed exactly when it was entered twice, without a mistake, and identically.
+pub fn compare(take first: Entry?, take second: Entry?, expected: Expected) -> Verdict {
+  // A batch is agreed exactly when it was entered twice, without a mistake, identically, and as any
+  // list has it.
   claim (result is :agreed(_))
     == (old first is some(one)
       and old second is some(other)
       and one.mistakes.is_empty()
       and other.mistakes.is_empty()
       and one.rows.size > 0
-      and one.rows == other.rows)
+      and one.rows == other.rows
+      and expected.allows(one.rows.size))
 
   // Its ballots are then the ones that were entered, each once.
   claim if result is :agreed(agreed) and old first is some(one) {
@@ -26,45 +30,57 @@ pub fn compare(take first: Entry?, take second: Entry?) -> Verdict {
 
   claim if result is :held(one, other) { one == old first and other == old second }
 
-  if first is some(one) and second is some(other) and is_clean(one) and one == other {
+  if first is some(one) and second is some(other) and is_countable(one, expected) and one == other {
     return :agreed(one.rows.map(row => row.ballot))
   }
 
   :held(first, second)
 }
 
-// Whether there is something to recheck: a missing or empty entry, a mistake, or a ballot that
-// differs.
-pub spec fn has_fault(first: Entry?, second: Entry?) -> Bool {
+// Whether there is something to recheck: a missing or empty entry, a mistake, a ballot that
+// differs, or a batch that isn't as the list has it.
+pub spec fn has_fault(first: Entry?, second: Entry?, expected: Expected) -> Bool {
   (some(one), some(other)) = (first, second) else return true
   one.rows.size == 0
     or other.rows.size == 0
     or one.mistakes.size > 0
     or other.mistakes.size > 0
+    or not expected.allows(one.rows.size)
     or any number: Int { readings(one.rows, number) != readings(other.rows, number) }
 }
 
 // Compares the entries in a batch's two files. If their bytes are the same, it only reads one.
-pub fn judge(first: [u8]?, second: [u8]?, name: Str, project_count: ProjectCount) -> Verdict {
+pub fn judge(
+  first: [u8]?,
+  second: [u8]?,
+  name: Str,
+  project_count: ProjectCount,
+  expected: Expected,
+) -> Verdict {
   claim result == compare(
     first.map(text => entries.parse(text, name, project_count)),
     second.map(text => entries.parse(text, name, project_count)),
+    expected,
   )
 
   // No batch is held without a reason.
-  claim if result is :held(one_entry, other_entry) { has_fault(one_entry, other_entry) }
+  claim if result is :held(one_entry, other_entry) { has_fault(one_entry, other_entry, expected) }
 
   one = first.map(text => entries.parse(text, name, project_count))
-  if first == second and one is some(entry) and is_clean(entry) {
+  if first == second and one is some(entry) and is_countable(entry, expected) {
     return :agreed(entry.rows.map(row => row.ballot))
   }
 
   other = second.map(text => entries.parse(text, name, project_count))
-  proof unequal_entries_have_a_fault(one, other)
-  compare(one, other)
+  proof unequal_entries_have_a_fault(one, other, expected)
+  compare(one, other, expected)
 }
 
-fn is_clean(entry: Entry) -> Bool { entry.mistakes.is_empty() and not entry.rows.is_empty() }
+pub fn is_clean(entry: Entry) -> Bool { entry.mistakes.is_empty() and not entry.rows.is_empty() }
+
+fn is_countable(entry: Entry, expected: Expected) -> Bool {
+  is_clean(entry) and expected.allows(entry.rows.size)
+}
 
 // An entry has no reading of a ballot that it lacks, or has on a line that can't be read. It has
 // several if a slip repeats the number.

@@ -11,24 +11,24 @@ fn listed(first: Str, second: Str) -> List<Text> {
 }
 
 test "entries agree if they have the same rankings, however those are typed" {
-  expect compare(entry("1: 3=1 2\n2: blank"), entry("# Bo\n1:1 = 3  02\n2: BLANK\n"))
+  expect compare(entry("1: 3=1 2\n2: blank"), entry("# Bo\n1:1 = 3  02\n2: BLANK\n"), :any_size)
     == :agreed([ballots.parse("1=3 2", 5), Ballot {}])
 }
 
 test "any difference holds the batch" {
   other = each("1: 1 2\n2: 4", "1: 1=2\n2: 3", "1: 1 2", "1: 1 2\n2: 3\n3: 3", "1: 3\n2: 1 2")
-  expect compare(entry("1: 1 2\n2: 3"), entry(other)) is :held(_, _)
-  expect compare(entry(other), entry("1: 1 2\n2: 3")) is :held(_, _)
+  expect compare(entry("1: 1 2\n2: 3"), entry(other), :any_size) is :held(_, _)
+  expect compare(entry(other), entry("1: 1 2\n2: 3"), :any_size) is :held(_, _)
 }
 
 test "a batch is held if both entries have the same mistake, or no ballots" {
   lines = each("1: 1\n2: 9", "1: 1\n3: 1", "1: 1\n1: 1", "")
-  expect compare(entry(lines), entry(lines)) is :held(_, _)
+  expect compare(entry(lines), entry(lines), :any_size) is :held(_, _)
 }
 
 test "a batch that was entered only once is held" {
-  expect compare(entry("1: 1"), none) is :held(_, _)
-  expect compare(none, entry("1: 1")) is :held(_, _)
+  expect compare(entry("1: 1"), none, :any_size) is :held(_, _)
+  expect compare(none, entry("1: 1"), :any_size) is :held(_, _)
 }
 
 test "only the ballots that differ are listed, in order" {
@@ -73,16 +73,25 @@ test "a ballot is listed exactly when the lines with its number aren't the same 
 
 test "a held batch adds nothing to the totals, not even the ballots that match" {
   var counted = Tally.new()
-  add_to_tally(compare(entry("1: 2"), entry("1: 2")), edit counted)
+  add_to_tally(compare(entry("1: 2"), entry("1: 2"), :any_size), edit counted)
   before = counted.totals()
-  add_to_tally(compare(entry("1: 1\n2: 1"), entry("1: 1\n2: 3")), edit counted)
+  add_to_tally(compare(entry("1: 1\n2: 1"), entry("1: 1\n2: 3"), :any_size), edit counted)
   expect counted.totals() == before
   expect before.preferring[1][0] == 1
 }
 
 test "files with the same bytes are only agreed if they're clean" {
   clean = "batch 07\n1: 2\n".bytes
-  expect judge(clean, clean, "07", 5) == :agreed([ballots.parse("2", 5)])
-  expect judge(clean, clean, "08", 5) is :held(some(_), some(_))
-  expect judge(clean, none, "07", 5) is :held(some(_), none)
+  expect judge(clean, clean, "07", 5, :any_size) == :agreed([ballots.parse("2", 5)])
+  expect judge(clean, clean, "08", 5, :any_size) is :held(some(_), some(_))
+  expect judge(clean, none, "07", 5, :any_size) is :held(some(_), none)
+}
+
+test "with a list, entries that agree are only counted at their listed size" {
+  first = "batch 07\n1: 2\n2: 3\n".bytes
+  second = each(first, "batch 07\n1:2\n2:3".bytes)
+  expect judge(first, second, "07", 5, :exactly(2)) is :agreed([_, _])
+
+  expected: Expected = each(:unlisted, :exactly(1), :exactly(3))
+  expect judge(first, second, "07", 5, expected) is :held(some(_), some(_))
 }

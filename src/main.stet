@@ -61,9 +61,9 @@ fn load(command: Command) -> Poll {
   claim if succeeds { result.need == command.need(result.project_count()) }
 
   titles = polls.load_titles(command.folder())
-  _ = batch_list.load(command.folder())
+  list = batch_list.load(command.folder())
   need = command.need(titles.size)
-  polls.load(command.folder(), titles, need)
+  polls.load(command.folder(), titles, list, need)
 }
 
 fn print_report(command: Command, poll: Poll, add: fn([u8]) fails io.Error) {

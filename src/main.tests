@@ -629,6 +629,68 @@ test "a poll that can't be read is refused" with scenarios {
   })
 }
 
+test "a batch that's longer than the list says stays out of the count" with scenarios {
+  with_projects(three_projects, () => {
+    write_file("poll/batches.txt", "batch 1: 2\nbatch 2: 2\n")
+    write_both("1", "batch 1\n1: 2 1 3\n2: 2 1\n")
+    write_both("2", "batch 2\n1: 3\n2: 3\n3: 3\n")
+    expect run_command("count poll") == printed(1, """
+      Counted: 2 ballots in 1 batch.
+      Held out for rechecking: batch 2.
+      The count is PROVISIONAL until that is resolved.
+
+      Place  No.  Project
+         1     2  Dam
+         2     1  Roof
+         3     3  Walk
+
+      Project 2 beats every other head to head.
+      There are no ties.
+      """)
+  })
+}
+
+test "the list's reasons come last, and give no size for an entry that's faulty or empty"
+    with scenarios {
+  with_projects(three_projects, () => {
+    write_file("poll/batches.txt", "batch 1: 2\nbatch 2: 1200\nbatch 3: 2\n")
+    write_file("poll/first/1.txt", "batch 1\n1: 1\n2: 2\n")
+    write_file("poll/second/1.txt", "batch 1\n1: 1\n")
+    write_file("poll/first/2.txt", "batch 2\n1: 1\n")
+    write_file("poll/second/2.txt", "batch two\n1: 1\n")
+    write_both("3", "batch 3\n")
+    write_file("poll/first/4.txt", "batch 4\n1: 1\n")
+    expect run_command("check poll").stdout.cut_text("\n\nCounted").0 == """
+      Batch 1 is held out:
+        ballot 2 differs
+          first:  2
+          second: (missing or unreadable)
+        second/1.txt has 1 ballot, but batches.txt says 2
+
+      Batch 2 is held out:
+        second/2.txt line 1: expected the heading "batch 2"
+        first/2.txt has 1 ballot, but batches.txt says 1,200
+
+      Batch 3 is held out:
+        first/3.txt has no ballots
+        second/3.txt has no ballots
+
+      Batch 4 is held out:
+        second/4.txt is missing
+        batches.txt doesn't list this batch
+      """
+  })
+}
+
+test "a list with no batches holds them all" with scenarios {
+  with_poll(() => {
+    write_file("poll/batches.txt", "")
+    outcome = run_command("count poll")
+    expect outcome.exit_code == 1
+    expect outcome.stdout.lines().has("Held out for rechecking: batches east, west.")
+  })
+}
+
 test "a poll is refused for the first faulty line of its list" with scenarios {
   with_projects(three_projects, () => {
     write_both("1", "batch 1\n1: 1 2\n")

@@ -1,6 +1,7 @@
 // Reads one batch's files, and keeps what a report needs from it, since its ballots aren't kept.
 import io
 import ./ballots { Ballot, Project, ProjectCount }
+import ./batch_list { BatchList, Expected }
 import ./batches { Verdict }
 import ./listing { Entered }
 import ./piles { Counts, Pair, Piles }
@@ -58,10 +59,18 @@ pub fn Batch.ballot_count(self) -> Int {
 }
 
 // The two folders of entries, and what's asked of every batch in them.
-pub data Source { first: Path, second: Path, project_count: ProjectCount, need: Need }
+pub data Source {
+  first: Path,
+  second: Path,
+  project_count: ProjectCount,
+  list: BatchList?,
+  need: Need,
+}
 
 // Reads the entries that are there, and adds the batch to the tally if the totals are needed.
 pub fn Batch.read(source: Source, name: Str, entered: Entered, edit counted: Tally) -> Batch {
+  spec as_listed = batch_list.expected(source.list, name)
+
   claim if succeeds { result.name == name and result.need == source.need }
 
   // Its verdict is that of its own two files, or it's held if one is missing.
@@ -72,7 +81,7 @@ pub fn Batch.read(source: Source, name: Str, entered: Entered, edit counted: Tal
           and other_folder == source.second
           and one_name == name
           and other_name == name
-          and result.verdict == batches.judge(first, second, name, source.project_count)
+          and result.verdict == batches.judge(first, second, name, source.project_count, as_listed)
       }
     }
   }
@@ -81,9 +90,9 @@ pub fn Batch.read(source: Source, name: Str, entered: Entered, edit counted: Tal
 
   // What `check` prints of a held batch is its own findings, which always give a reason.
   claim if succeeds and source.need is :findings and result.verdict is :held(first, second) {
-    batches.has_fault(first, second)
+    batches.has_fault(first, second, as_listed)
       and result.outcome is :held(findings)
-      and findings == printing.text_of(recheck.findings(name, first, second))
+      and findings == printing.text_of(recheck.findings(name, first, second, as_listed))
   }
 
   claim if succeeds and source.need.has_totals() {
@@ -96,9 +105,10 @@ pub fn Batch.read(source: Source, name: Str, entered: Entered, edit counted: Tal
   first: List<u8>? = if entered is :second { none } else { read_entry(source.first, name) }
   second: List<u8>? = if entered is :first { none } else { read_entry(source.second, name) }
 
-  verdict = batches.judge(first, second, name, source.project_count)
+  expected = batch_list.expected(source.list, name)
+  verdict = batches.judge(first, second, name, source.project_count, expected)
   if source.need.has_totals() { batches.add_to_tally(verdict, edit counted) }
-  outcome = outcome_of(name, verdict, source.need)
+  outcome = outcome_of(name, verdict, expected, source.need)
   Batch { name, outcome, verdict: proof_only(verdict), need: proof_only(source.need) }
 }
 
@@ -111,7 +121,7 @@ fn read_entry(folder: Path, name: Str) -> List<u8> {
   io.read("{folder}/{file}")
 }
 
-fn outcome_of(name: Str, verdict: Verdict, need: Need) -> Outcome {
+fn outcome_of(name: Str, verdict: Verdict, expected: Expected, need: Need) -> Outcome {
   claim is_outcome_of(result, verdict, need)
 
   match verdict {
@@ -121,7 +131,7 @@ fn outcome_of(name: Str, verdict: Verdict, need: Need) -> Outcome {
       :findings | :totals | :nothing => :agreed(cast.size)
     }
     :held(first, second) if need is :findings => {
-      var findings = printing.text_of(recheck.findings(name, first, second))
+      var findings = printing.text_of(recheck.findings(name, first, second, expected))
       findings.shrink_to_fit()
       :held(findings)
     }

@@ -3,6 +3,7 @@
 import cores
 import io
 import ./ballots { Project, ProjectCount, max_projects }
+import ./batch_list { BatchList }
 import ./batches { share_of_total }
 import ./line_ends
 import ./listing { Names }
@@ -116,7 +117,7 @@ pub fn load_titles(folder: Path) -> Titles { parse_titles(io.read_text("{folder}
 pub type SameFolder {}
 
 // Reads the batches on all cores. If several files can't be read, it fails with the first.
-pub fn load(folder: Path, take titles: Titles, need: Need) -> Poll {
+pub fn load(folder: Path, take titles: Titles, take list: BatchList?, need: Need) -> Poll {
   claim if succeeds { result.titles == old titles and result.need == need }
 
   // The poll has each batch and each stray file that was listed, once and in order.
@@ -136,6 +137,7 @@ pub fn load(folder: Path, take titles: Titles, need: Need) -> Poll {
     from.first == listing.folder_of(folder, :first)
       and from.second == listing.folder_of(folder, :second)
       and from.project_count == (old titles).size
+      and identical(from.list, old list)
   }
 
   // Whatever their paths lead to, the system has said that they're two different folders.
@@ -146,6 +148,7 @@ pub fn load(folder: Path, take titles: Titles, need: Need) -> Poll {
     first: listing.folder_of(folder, :first),
     second: listing.folder_of(folder, :second),
     project_count: titles.size,
+    list,
     need,
   }
 

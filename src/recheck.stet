@@ -1,13 +1,14 @@
 // The list of disagreements that volunteers take back to the paper ballots.
 import ./ballots { Ballot }
+import ./batch_list { Expected }
 import ./batches
 import ./entries { Entry }
 import ./polls { Poll }
 
-pub fn findings(batch_name: Str, first: Entry?, second: Entry?) -> List<Text> {
+pub fn findings(batch_name: Str, first: Entry?, second: Entry?, expected: Expected) -> List<Text> {
   // Between its heading and its empty last line, a batch with any fault has a reason.
   claim result[0] == "Batch {batch_name} is held out:"
-  claim if batches.has_fault(first, second) { result.size > 2 }
+  claim if batches.has_fault(first, second, expected) { result.size > 2 }
 
   // Every ballot that differs has its lines there.
   claim if first is some(one) and second is some(other) {
@@ -21,6 +22,15 @@ pub fn findings(batch_name: Str, first: Entry?, second: Entry?) -> List<Text> {
   lines.append(mistakes("second/{batch_name}.txt", second))
   if first is some(one) and second is some(other) {
     lines.append(batches.differences(one, other).flat_map(found => difference(found)))
+  }
+
+  match expected {
+    :any_size => {}
+    :unlisted => lines.push("  batches.txt doesn't list this batch")
+    :exactly(size) => {
+      lines.append(wrong_size("first/{batch_name}.txt", first, size))
+      lines.append(wrong_size("second/{batch_name}.txt", second, size))
+    }
   }
 
   lines + [""]
@@ -61,6 +71,15 @@ fn mistakes(file: Str, entered: Entry?) -> List<Text> {
   if entry.rows.is_empty() and entry.mistakes.is_empty() { return ["  {file} has no ballots"] }
 
   entry.mistakes.map(mistake => "  {file} line {mistake.line_number}: {mistake.reason.message()}")
+}
+
+// An entry with a mistake may have lines that weren't read, so its number of ballots isn't known.
+fn wrong_size(file: Str, entered: Entry?, listed_size: Int) -> List<Text> {
+  entry = entered else return []
+  if not batches.is_clean(entry) or entry.rows.size == listed_size { return [] }
+
+  typed = entry.rows.size.with_noun("ballot", "ballots")
+  ["  {file} has {typed}, but batches.txt says {listed_size.with_commas()}"]
 }
 
 fn difference(found: batches.Difference) -> List<Text> {

@@ -33,14 +33,14 @@ proof fn only_one_list(one: [Difference], other: [Difference], first: [Row], sec
   prove every found in other { one.has(found) }
 }
 
-proof fn unequal_entries_have_a_fault(first: Entry?, second: Entry?) {
+proof fn unequal_entries_have_a_fault(first: Entry?, second: Entry?, expected: Expected) {
   require if first is some(one) { entries.is_numbered(one) }
   require if second is some(other) { entries.is_numbered(other) }
-  claim has_fault(first, second)
+  claim has_fault(first, second, expected)
     or (first is some(one) and second is some(other) and one.rows == other.rows)
 
   (some(one), some(other)) = (first, second) else return
-  if has_fault(first, second) { return }
+  if has_fault(first, second, expected) { return }
 
   prove every at, row in one.rows { other.rows.get(at) == row }
 

@@ -7,8 +7,10 @@ import ./batch_list { Expected }
 import ./entries { Entry, Row }
 import ./tally { Tally }
 
-// An entry is none if its file is missing.
-pub type Verdict = agreed(List<Ballot>) | held(first: Entry?, second: Entry?)
+pub type Verdict =
+  | agreed(List<Ballot>)
+  | held(first: Entry?, second: Entry?)  // an entry is none if its file is missing
+  | not_entered                          // it's on the list, and in neither folder
 
 pub fn compare(take first: Entry?, take second: Entry?, expected: Expected) -> Verdict {
   // A batch is agreed exactly when it was entered twice, without a mistake, identically, and as any
@@ -28,7 +30,8 @@ pub fn compare(take first: Entry?, take second: Entry?, expected: Expected) -> V
       and every at in 0..agreed.size { agreed[at] == one.rows[at].ballot }
   }
 
-  claim if result is :held(one, other) { one == old first and other == old second }
+  claim result is :agreed(_)
+    or (result is :held(one, other) and one == old first and other == old second)
 
   if first is some(one) and second is some(other) and is_countable(one, expected) and one == other {
     return :agreed(one.rows.map(row => row.ballot))
@@ -232,12 +235,12 @@ fn as_list(reading: Ballot?) -> List<Ballot> {
 pub spec fn share_of_total(verdict: Verdict, a: Project, b: Project) -> Int {
   match verdict {
     :agreed(agreed) => agreed.count(ballot => ballot.prefers(a, b))
-    :held(_, _) => 0
+    :held(_, _) | :not_entered => 0
   }
 }
 
 pub fn add_to_tally(verdict: Verdict, edit counted: Tally) {
-  // An agreed batch adds a plain count of its ballots, and a held batch adds nothing.
+  // An agreed batch adds a plain count of its ballots, and any other adds nothing.
   claim every a: Project, b: Project {
     counted.count(a, b) == (old counted).count(a, b) + share_of_total(verdict, a, b)
   }

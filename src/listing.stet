@@ -144,6 +144,13 @@ pub fn list(poll: Path) -> Listing {
   in_order(found)
 }
 
+// Sorting by this gives the order of a listing.
+pub fn sort_key(name: Str) -> (Str, Int, Str) { (name[..stem_size(name)], name.size, name) }
+
+fn stem_size(name: Str) -> Int {
+  (name.bytes.find_last_where(byte => not byte.is_digit()) else -1) + 1
+}
+
 pub fn folder_of(poll: Path, side: Side) -> Path {
   match side {
     :first => "{poll}/first"
@@ -210,8 +217,8 @@ fn add_entry(edit by_stem: Map<Text, Numbers>, name: Str, side: Side) {
       == (is_found(old by_stem, file) or (file.name == name and file.side == side))
   }
 
-  stem_size = (name.bytes.find_last_where(byte => not byte.is_digit()) else -1) + 1
-  (stem, digits) = (name[..stem_size], name[stem_size..])
+  stem_end = stem_size(name)
+  (stem, digits) = (name[..stem_end], name[stem_end..])
   by_stem.get_or_insert(stem, Numbers {}).add(proof_only(stem.bytes), digits, side)
 }
 

@@ -42,8 +42,8 @@ test "a file that a folder lists twice is still one entry" {
 }
 
 fn plain_sort_key(name: Str) -> (Text, Int, Text) {
-  stem_size = (name.bytes.find_last_where(byte => not byte.is_digit()) else -1) + 1
-  (name[..stem_size], name.size, name)
+  stem_end = (name.bytes.find_last_where(byte => not byte.is_digit()) else -1) + 1
+  (name[..stem_end], name.size, name)
 }
 
 fn any_names(count: Int) -> Set<Text> {
@@ -72,4 +72,10 @@ test "any names are listed as a plain sort lists them" (first_count: u8, second_
 
   found = listed(first.map(name => "{name}.txt"), second.map(name => "{name}.txt"))
   expect found.batches() == expected
+}
+
+test "sort_key puts any names in the order of a listing" (count: u8) {
+  names = any_names(count % 64).keys()
+  found = listed(names.map(name => "{name}.txt"), [])
+  expect names.sorted_by(name => sort_key(name)) == found.batches().map(batch => batch.0)
 }

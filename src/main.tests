@@ -629,6 +629,73 @@ test "a poll that can't be read is refused" with scenarios {
   })
 }
 
+test "check tells the batches that are held from those that aren't yet entered" with scenarios {
+  with_projects(three_projects, () => {
+    write_file(
+      "poll/batches.txt",
+      "batch 10: 600\nbatch 1: 3\nbatch 2: 2\nbatch 3: 2\nbatch 9: 593\n",
+    )
+    write_both("1", "batch 1\n1: 1 2\n2: 2 1\n")
+    write_both("2", "batch 2\n1: 3\n2: blank\n")
+    write_both("02", "batch 02\n1: 3\n2: blank\n")
+    write_file("poll/second/3.txt", "batch 3\n1: 1\n")
+    expect run_command("check poll") == printed(1, """
+      Batch 1 is held out:
+        first/1.txt has 2 ballots, but batches.txt says 3
+        second/1.txt has 2 ballots, but batches.txt says 3
+
+      Batch 3 is held out:
+        first/3.txt is missing
+        second/3.txt has 1 ballot, but batches.txt says 2
+
+      Batch 02 is held out:
+        batches.txt doesn't list this batch
+
+      Counted: 2 ballots in 1 batch.
+      Held out for rechecking: batches 1, 3, 02.
+      Not yet entered: batches 9, 10.
+      The count is PROVISIONAL until that is resolved.
+      """)
+  })
+}
+
+test "a batch that isn't yet entered has a note for its sheet" with scenarios {
+  with_projects(three_projects, () => {
+    write_file("poll/batches.txt", "batch 1: 1\nbatch 9: 50\n")
+    write_both("1", "batch 1\n1: 1 2\n")
+    expect run_command("sheets poll 1 2 --batch 9") == printed(1, """
+      Counted: 1 ballot in 1 batch.
+      Not yet entered: batch 9.
+      The count is PROVISIONAL until that is resolved.
+
+      - - - - - - - - - - - - - - - - - - - - - - - - - - - - - - - - - - - cut
+      Batch 9 is not yet entered, so it has no sheet.
+      """)
+  })
+}
+
+test "those notes are in order among the sheets, even for names that no file can have"
+    with scenarios {
+  with_poll(() => {
+    write_file(
+      "poll/batches.txt",
+      "batch z\u{1b}: 1\nbatch west: 4\nbatch n/10: 1\nbatch n/9: 1\nbatch .: 1\nbatch east: 6\n",
+    )
+    write_file("poll/first/south.doc", "")
+    lines = run_command("sheets poll 1 2").stdout.lines().map(line => "{line}")
+    expect lines.filter(line => line.starts_with("Not ") or line.starts_with("Batch ")) == [
+      "Not yet entered: batches ., n/9, n/10, z\u{fffd}.",
+      "Not read, as its name doesn't end in .txt: first/south.doc",
+      "Batch . is not yet entered, so it has no sheet.",
+      "Batch east is held out, so it has no sheet.",
+      "Batch n/9 is not yet entered, so it has no sheet.",
+      "Batch n/10 is not yet entered, so it has no sheet.",
+      "Batch west: 1 (Roof) against 2 (Dam)",
+      "Batch z\u{fffd} is not yet entered, so it has no sheet.",
+    ]
+  })
+}
+
 test "a batch that's longer than the list says stays out of the count" with scenarios {
   with_projects(three_projects, () => {
     write_file("poll/batches.txt", "batch 1: 2\nbatch 2: 2\n")

@@ -15,11 +15,12 @@ pub fn Need.has_totals(self) -> Bool { self is :totals | :totals_and_counts(_) }
 
 pub type Outcome =
   | held(findings: Text)  // what `check` prints about it, which is empty unless it's needed
+  | not_entered
   | agreed(ballot_count: Size)
   | counted(Counts)  // agreed, and counted for one pair
   | sorted(Piles)    // agreed, and sorted for one pair
 
-// Only `Batch.read` makes one. `verdict` is what came of its two files.
+// Only `Batch.read` and `Batch.not_entered` make one. `verdict` is what came of its two files.
 pub type Batch {
   pub readonly name: Text,
   pub readonly outcome: Outcome,
@@ -30,6 +31,8 @@ pub type Batch {
   claim is_outcome_of(@outcome, @verdict, @need)
 
 spec fn is_outcome_of(outcome: Outcome, verdict: Verdict, need: Need) -> Bool {
+  if verdict is :not_entered { return outcome is :not_entered }
+
   :agreed(cast) = verdict else return outcome is :held(_)
   match need {
     :totals_and_counts(pair) =>
@@ -46,16 +49,32 @@ pub fn Batch.is_held(self) -> Bool {
   @outcome is :held(_)
 }
 
+pub fn Batch.is_entered(self) -> Bool {
+  claim result == (@verdict is not :not_entered)
+
+  @outcome is not :not_entered
+}
+
+pub fn Batch.is_counted(self) -> Bool {
+  claim result == (@verdict is :agreed(_))
+
+  @is_entered() and not @is_held()
+}
+
 // The ballots that it adds to the count.
 pub fn Batch.ballot_count(self) -> Int {
   claim result == if @verdict is :agreed(cast) { cast.size } else { 0 }
 
   match @outcome {
-    :held(_) => 0
+    :held(_) | :not_entered => 0
     :agreed(count) => count
     :counted(counts) => counts.for_a + counts.for_b + counts.neither
     :sorted(sorted) => sorted.ballot_count
   }
+}
+
+pub fn Batch.not_entered(name: Str, need: Need) -> Batch {
+  Batch { name, outcome: :not_entered, verdict: proof_only(:not_entered), need: proof_only(need) }
 }
 
 // The two folders of entries, and what's asked of every batch in them.
@@ -136,5 +155,6 @@ fn outcome_of(name: Str, verdict: Verdict, expected: Expected, need: Need) -> Ou
       :held(findings)
     }
     :held(_, _) => :held("")
+    :not_entered => :not_entered
   }
 }

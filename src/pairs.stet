@@ -76,10 +76,10 @@ fn add_headings(edit out: Text, pair: Pair, name_width: Int, total: [Int]) -> Li
   widths
 }
 
-// Returns none if the batch is held.
+// Returns none if the batch isn't counted.
 fn counts_of(batch: Batch) -> Counts? {
   match batch.outcome {
-    :held(_) => none
+    :held(_) | :not_entered => none
     :counted(counts) => counts
     :agreed(_) | :sorted(_) => panic("the poll was read without its counts")
   }

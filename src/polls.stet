@@ -1,5 +1,5 @@
 // Reads a poll's folder, which has projects.txt, and each batch as first/NAME.txt and
-// second/NAME.txt.
+// second/NAME.txt. It may also have the clerk's list of batches.
 import cores
 import io
 import ./ballots { Project, ProjectCount, max_projects }
@@ -21,7 +21,7 @@ pub type Poll {
   pub readonly need: Need,
 }
   // Each total is the sum over all the batches: a plain count of each agreed batch's ballots, once,
-  // and nothing from a held one.
+  // and nothing from any other.
   claim if @need.has_totals() { are_totals_of(@sums, @batches) }
   claim every batch in @batches { batch.need == @need }
 
@@ -56,9 +56,20 @@ pub fn Poll.held_names(self) -> List<Str> {
   names
 }
 
+pub fn Poll.names_not_entered(self) -> List<Str> {
+  claim result == names_of(@batches.filter(batch => batch.verdict is :not_entered))
+
+  var names = List<Str>()
+  for batch in @batches {
+    if not batch.is_entered() { names.push(batch.name) }
+  }
+
+  names
+}
+
 pub fn Poll.has_batch(self, name: Str) -> Bool { @batches.any(batch => batch.name == name) }
 
-// Nothing is left out of the count: no batch is held, and no file is a stray.
+// Nothing is left out of the count: no batch is held or not yet entered, and no file is a stray.
 pub spec fn Poll.is_whole(self) -> Bool {
   @strays.size == 0 and every batch in @batches { batch.verdict is :agreed(_) }
 }
@@ -66,7 +77,7 @@ pub spec fn Poll.is_whole(self) -> Bool {
 pub fn Poll.is_settled(self) -> Bool {
   claim result == @is_whole()
 
-  @strays.is_empty() and not @batches.any(batch => batch.is_held())
+  @strays.is_empty() and @batches.all(batch => batch.is_counted())
 }
 
 pub type ProjectsError =
@@ -120,12 +131,16 @@ pub type SameFolder {}
 pub fn load(folder: Path, take titles: Titles, take list: BatchList?, need: Need) -> Poll {
   claim if succeeds { result.titles == old titles and result.need == need }
 
-  // The poll has each batch and each stray file that was listed, once and in order.
+  // The poll has each batch and each stray file that was found. With no list, it has them in order.
   claim if succeeds {
     any listing.list(listed_folder) returned listed {
       listed_folder == folder
         and result.strays == listed.strays
-        and names_of(result.batches) == listing.names_in(listed.sections)
+        and (old list is not none or names_of(result.batches) == listing.names_in(listed.sections))
+        and every name in listing.names_in(listed.sections) { names_of(result.batches).has(name) }
+        and every batch in result.batches {
+          batch.is_entered() == listing.names_in(listed.sections).has(batch.name)
+        }
     }
   }
 
@@ -154,7 +169,19 @@ pub fn load(folder: Path, take titles: Titles, take list: BatchList?, need: Need
 
   if io.is_same_file(source.first, source.second) { fail SameFolder {} }
 
-  read_batches(Poll { titles, strays: listed.strays, need }, source, listed.sections)
+  var poll = read_batches(Poll { titles, strays: listed.strays, need }, source, listed.sections)
+  if source.list is some(sizes) { poll.add_list(sizes) }
+  poll
+}
+
+// Each listed batch that's in neither folder takes its place among the others.
+fn Poll.add_list(edit self, sizes: BatchList) {
+  entered = Set.of(@batches.map(batch => batch.name))
+  for name, _ in sizes {
+    if not entered.has(name) { @batches.push(Batch.not_entered(name, @need)) }
+  }
+
+  @batches.sort_by(batch => listing.sort_key(batch.name))
 }
 
 fn read_batches(take empty: Poll, source: Source, sections: [Names]) -> Poll {

@@ -40,18 +40,18 @@ const provisional_mark = "The count is PROVISIONAL until that is resolved."
 
 // Says what's in the count and what isn't. Every report that has a number from the count has this.
 pub fn coverage(poll: Poll) -> List<Text> {
-  // The count is marked as provisional exactly when a batch is held or a file is a stray.
+  // The count is marked as provisional exactly when a batch isn't counted or a file is a stray.
   claim result.has(provisional_mark) == not poll.is_whole()
 
-  held = poll.held_names()
-  agreed_count = poll.batches.size - held.size
+  (held, not_entered) = (poll.held_names(), poll.names_not_entered())
+  agreed_count = poll.batches.size - held.size - not_entered.size
   counted = poll.ballot_count().with_noun("ballot", "ballots")
   var lines: List<Text> = ["Counted: {counted} in {agreed_count.with_noun("batch", "batches")}."]
   if not held.is_empty() {
-    lines.push(
-      "Held out for rechecking: {if held.size == 1 { "batch" } else { "batches" }} {held.join(", ")}."
-    )
+    lines.push("Held out for rechecking: {batches_named(held)}.")
   }
+
+  if not not_entered.is_empty() { lines.push("Not yet entered: {batches_named(not_entered)}.") }
 
   for stray in poll.strays {
     lines.push("Not read, as its name doesn't end in .txt: {stray}")
@@ -60,6 +60,10 @@ pub fn coverage(poll: Poll) -> List<Text> {
   if not poll.is_settled() { lines.push(provisional_mark) }
 
   lines
+}
+
+fn batches_named(names: [Str]) -> Text {
+  "{if names.size == 1 { "batch" } else { "batches" }} {names.join(", ")}"
 }
 
 fn mistakes(file: Str, entered: Entry?) -> List<Text> {

@@ -60,10 +60,10 @@ fn Form.sheets_of(self, batches: [Batch], only: Text?) -> Text {
 
   // If a name is asked for, no other batch has a sheet or a note. No batch that's wanted lacks one.
   claim before Form.add_sheet(_, _, name, _) { only is none or only == name }
-  claim before add_held(_, name) { only is none or only == name }
+  claim before add_note(_, name, _) { only is none or only == name }
   claim every batch in batches {
     if only is none or only == batch.name {
-      Form.add_sheet(batch_name: batch.name) called or add_held(batch_name: batch.name) called
+      Form.add_sheet(batch_name: batch.name) called or add_note(batch_name: batch.name) called
     }
   }
 
@@ -72,7 +72,8 @@ fn Form.sheets_of(self, batches: [Batch], only: Text?) -> Text {
     if only is some(wanted) and wanted != batch.name { continue }
 
     match batch.outcome {
-      :held(_) => add_held(edit out, batch.name)
+      :held(_) => add_note(edit out, batch.name, "held out")
+      :not_entered => add_note(edit out, batch.name, "not yet entered")
       :sorted(sorted) => @add_sheet(edit out, batch.name, sorted)
       :agreed(_) | :counted(_) => panic("the poll was read without its piles")
     }
@@ -81,9 +82,9 @@ fn Form.sheets_of(self, batches: [Batch], only: Text?) -> Text {
   out
 }
 
-fn add_held(edit out: Text, batch_name: Str) {
+fn add_note(edit out: Text, batch_name: Str, state: Str) {
   name = printf.replace_control_chars(batch_name)
-  out.add("\n{cut_line}\nBatch {name} is held out, so it has no sheet.\n")
+  out.add("\n{cut_line}\nBatch {name} is {state}, so it has no sheet.\n")
 }
 
 // An agreed batch has its ballots in order, and numbered from 1.

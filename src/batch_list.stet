@@ -11,6 +11,8 @@ pub type BatchSize = Int where 1 <= it <= max_batch_size
 // The number of ballots in each batch, by its name.
 pub type BatchList = Map<Text, BatchSize>
 
+pub fn total(sizes: BatchList) -> Int { sizes.values().sum() }
+
 // What's asked of one batch. Any size will do if the poll has no list.
 pub type Expected = any_size | unlisted | exactly(BatchSize)
 

@@ -652,6 +652,7 @@ test "check tells the batches that are held from those that aren't yet entered" 
         batches.txt doesn't list this batch
 
       Counted: 2 ballots in 1 batch.
+      Outstanding: 1,198 of 1,200 listed.
       Held out for rechecking: batches 1, 3, 02.
       Not yet entered: batches 9, 10.
       The count is PROVISIONAL until that is resolved.
@@ -665,6 +666,7 @@ test "a batch that isn't yet entered has a note for its sheet" with scenarios {
     write_both("1", "batch 1\n1: 1 2\n")
     expect run_command("sheets poll 1 2 --batch 9") == printed(1, """
       Counted: 1 ballot in 1 batch.
+      Outstanding: 50 of 51 listed.
       Not yet entered: batch 9.
       The count is PROVISIONAL until that is resolved.
 
@@ -703,6 +705,7 @@ test "a batch that's longer than the list says stays out of the count" with scen
     write_both("2", "batch 2\n1: 3\n2: 3\n3: 3\n")
     expect run_command("count poll") == printed(1, """
       Counted: 2 ballots in 1 batch.
+      Outstanding: 2 of 4 listed.
       Held out for rechecking: batch 2.
       The count is PROVISIONAL until that is resolved.
 
@@ -746,6 +749,18 @@ test "the list's reasons come last, and give no size for an entry that's faulty 
         second/4.txt is missing
         batches.txt doesn't list this batch
       """
+  })
+}
+
+test "a list that's all counted only adds that nothing is outstanding" with scenarios {
+  with_poll(() => {
+    command = each("check poll", "count poll", "totals poll", "pair poll 1 2", "sheets poll 1 2")
+    before = run_command(command).stdout
+    write_file("poll/batches.txt", "batch west: 4\nbatch east: 5\n")
+    expect run_command(command) == CommandResult {
+      exit_code: 0,
+      stdout: before.replace("2 batches.\n", "2 batches.\nOutstanding: 0 of 9 listed.\n"),
+    }
   })
 }
 

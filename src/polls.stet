@@ -15,6 +15,7 @@ pub type Titles = List<Text> where 2 <= it.size <= max_projects
 // Only `load` makes one.
 pub type Poll {
   pub readonly titles: Titles,
+  pub readonly list: BatchList? = none,
   pub readonly strays: List<Text>,
   pub readonly batches: List<Batch> = [],
   sums: Totals = Totals {},  // all zero unless they're needed
@@ -24,6 +25,18 @@ pub type Poll {
   // and nothing from any other.
   claim if @need.has_totals() { are_totals_of(@sums, @batches) }
   claim every batch in @batches { batch.need == @need }
+
+  // Each listed batch is there once. None is counted unless it's listed, with the size that it has.
+  claim if @list is some(sizes) {
+    names_of(@batches).all_distinct(name => name)
+      and (every name, _ in sizes { names_of(@batches).has(name) })
+      and every batch in @batches { has_listed_size(batch, @list) }
+  }
+
+spec fn has_listed_size(batch: Batch, list: BatchList?) -> Bool {
+  (:agreed(cast), some(sizes)) = (batch.verdict, list) else return true
+  sizes.get(batch.name) == cast.size
+}
 
 pub spec fn are_totals_of(totals: Totals, batches: [Batch]) -> Bool {
   every a: Project, b: Project { totals.preferring[a][b] == sum_of_shares(batches, a, b) }
@@ -44,6 +57,19 @@ pub fn Poll.totals(self) -> Totals {
 pub fn Poll.project_count(self) -> ProjectCount { @titles.size }
 
 pub fn Poll.ballot_count(self) -> Int { @batches.sum(batch => batch.ballot_count()) }
+
+// The listed sizes of the batches that aren't counted, or none if there's no list.
+pub fn Poll.outstanding(self) -> Int? {
+  claim (result is none) == (@list is none)
+
+  // The counted and the outstanding ballots add up to the list.
+  claim if result is some(count) and @list is some(sizes) {
+    count >= 0 and @ballot_count() + count == batch_list.total(sizes)
+  }
+
+  sizes = try @list
+  @batches.sum(batch => if batch.is_counted() { 0 } else { sizes.get(batch.name) else 0 })
+}
 
 pub fn Poll.held_names(self) -> List<Str> {
   claim result == names_of(@batches.filter(batch => batch.verdict is :held(_, _)))
@@ -76,6 +102,15 @@ pub spec fn Poll.is_whole(self) -> Bool {
 
 pub fn Poll.is_settled(self) -> Bool {
   claim result == @is_whole()
+
+  // With a list, the count is final only if exactly the listed batches are counted, each with its
+  // listed size.
+  claim if result and @list is some(sizes) {
+    (every batch in @batches { sizes.get(batch.name) == batch.ballot_count() })
+      and every name, size in sizes {
+        any batch in @batches { batch.name == name and batch.ballot_count() == size }
+      }
+  }
 
   @strays.is_empty() and @batches.all(batch => batch.is_counted())
 }
@@ -129,7 +164,9 @@ pub type SameFolder {}
 
 // Reads the batches on all cores. If several files can't be read, it fails with the first.
 pub fn load(folder: Path, take titles: Titles, take list: BatchList?, need: Need) -> Poll {
-  claim if succeeds { result.titles == old titles and result.need == need }
+  claim if succeeds {
+    result.titles == old titles and identical(result.list, old list) and result.need == need
+  }
 
   // The poll has each batch and each stray file that was found. With no list, it has them in order.
   claim if succeeds {
@@ -170,18 +207,19 @@ pub fn load(folder: Path, take titles: Titles, take list: BatchList?, need: Need
   if io.is_same_file(source.first, source.second) { fail SameFolder {} }
 
   var poll = read_batches(Poll { titles, strays: listed.strays, need }, source, listed.sections)
-  if source.list is some(sizes) { poll.add_list(sizes) }
+  if take source.list is some(sizes) { poll.add_list(sizes) }
   poll
 }
 
 // Each listed batch that's in neither folder takes its place among the others.
-fn Poll.add_list(edit self, sizes: BatchList) {
+fn Poll.add_list(edit self, take sizes: BatchList) {
   entered = Set.of(@batches.map(batch => batch.name))
   for name, _ in sizes {
     if not entered.has(name) { @batches.push(Batch.not_entered(name, @need)) }
   }
 
   @batches.sort_by(batch => listing.sort_key(batch.name))
+  @list = sizes
 }
 
 fn read_batches(take empty: Poll, source: Source, sections: [Names]) -> Poll {

@@ -47,6 +47,12 @@ pub fn coverage(poll: Poll) -> List<Text> {
   agreed_count = poll.batches.size - held.size - not_entered.size
   counted = poll.ballot_count().with_noun("ballot", "ballots")
   var lines: List<Text> = ["Counted: {counted} in {agreed_count.with_noun("batch", "batches")}."]
+  if poll.list is some(sizes) and poll.outstanding() is some(outstanding) {
+    lines.push(
+      "Outstanding: {outstanding.with_commas()} of {batch_list.total(sizes).with_commas()} listed."
+    )
+  }
+
   if not held.is_empty() {
     lines.push("Held out for rechecking: {batches_named(held)}.")
   }

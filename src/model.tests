@@ -31,23 +31,31 @@ fn write_entry(folder: Str, name: Int, papers: [Paper]) {
   write_file("poll/{folder}/{name}.txt", text)
 }
 
+fn write_projects() {
+  write_file("poll/projects.txt", "1 P\n2 P\n3 P\n4 P\n")
+  for folder in ["first", "second"] { write_file("poll/{folder}/.keep", "") }
+}
+
+fn write_bundle(name: Int, bundle: Bundle) {
+  write_entry("first", name, bundle.papers)
+  var second: List<Paper> = copy bundle.papers
+  match bundle.second {
+    :correct | :also_correct => {}
+    :missing => return
+    :one_changed => second[0][0] = if second[0][0] == 0 { 1 } else { 0 }
+    :last_skipped => second.truncate(second.size - 1)
+  }
+
+  write_entry("second", name, second)
+}
+
 // Returns the ballots that should be counted.
 fn write_poll(bundles: [Bundle]) -> List<Paper> {
-  write_file("poll/projects.txt", "1 P\n2 P\n3 P\n4 P\n")
-  write_file("poll/second/.keep", "")
-
+  write_projects()
   var counted = List<Paper>()
   for name, bundle in bundles {
-    write_entry("first", name, bundle.papers)
-    var second: List<Paper> = copy bundle.papers
-    match bundle.second {
-      :correct | :also_correct => counted.extend(bundle.papers)
-      :missing => continue
-      :one_changed => second[0][0] = if second[0][0] == 0 { 1 } else { 0 }
-      :last_skipped => second.truncate(second.size - 1)
-    }
-
-    write_entry("second", name, second)
+    write_bundle(name, bundle)
+    if bundle.is_agreed() { counted.extend(bundle.papers) }
   }
 
   counted
@@ -357,5 +365,113 @@ test "check gives each held batch its own reason, and lists no other batch" (bun
     }
 
     expect printed == expected
+  })
+}
+
+// How the clerk's list has a batch. Most are right, so that whole polls are too.
+type Listed = right | also_right | right_too | one_more | one_fewer | left_off | never_typed
+data Listing { bundle: Bundle, listed: Listed }
+type Listings = List<Listing> where 1 <= it.size <= 7
+
+fn Listing.size(self) -> Int? {
+  match @listed {
+    :left_off => none
+    :one_more => @bundle.papers.size + 1
+    :one_fewer => max(@bundle.papers.size - 1, 1)
+    else => @bundle.papers.size
+  }
+}
+
+fn Listing.is_counted(self) -> Bool {
+  @listed is not :never_typed and @bundle.is_agreed() and @size() == @bundle.papers.size
+}
+
+// Returns the ballots that should be counted. The list is in the reverse of the usual order.
+fn write_listed_poll(listings: [Listing]) -> List<Paper> {
+  write_projects()
+  var list = "", counted = List<Paper>()
+  for name, listing in reverse listings {
+    if listing.size() is some(size) { list.add("batch {name}: {size}\n") }
+    if listing.listed is not :never_typed { write_bundle(name, listing.bundle) }
+    if listing.is_counted() { counted.extend(listing.bundle.papers) }
+  }
+
+  write_file("poll/batches.txt", list)
+  counted
+}
+
+fn expected_opening(listings: [Listing]) -> List<Text> {
+  var ballots = 0, batches = 0, outstanding = 0, held = List<Text>(), untyped = List<Text>()
+  for name, listing in listings {
+    if listing.is_counted() {
+      ballots += listing.bundle.papers.size
+      batches += 1
+    } else {
+      outstanding += listing.size() else 0
+      if listing.listed is :never_typed { untyped.push("{name}") } else { held.push("{name}") }
+    }
+  }
+
+  var lines: List<Text> = [
+    "Counted: {ballots.with_noun("ballot")} in {batches.with_noun("batch", "batches")}.",
+    "Outstanding: {outstanding} of {listings.sum(listing => listing.size() else 0)} listed.",
+  ]
+  for (label, names) in [("Held out for rechecking", held), ("Not yet entered", untyped)] {
+    if names.size == 1 { lines.push("{label}: batch {names[0]}.") }
+    if names.size > 1 { lines.push("{label}: batches {names.join(", ")}.") }
+  }
+
+  if batches < listings.size {
+    lines.push("The count is PROVISIONAL until that is resolved.")
+  }
+
+  lines
+}
+
+test "with a list, every report opens as the model's does, and has its totals" (listings: Listings)
+    with scenarios {
+  scenarios.run(main.main, autostart: false, () => {
+    counted = write_listed_poll(listings)
+    opening = expected_opening(listings).join("\n")
+    for command in ["check poll", "count poll", "totals poll", "pair poll 1 2", "sheets poll 1 2"] {
+      outcome = run_command(command)
+      expect outcome.exit_code == if listings.all(listing => listing.is_counted()) { 0 } else { 1 }
+      expect outcome.stdout.trim().split_text("\n\n").has(opening)
+    }
+
+    expect last_lines("totals poll", projects) == expected_totals(counted)
+  })
+}
+
+fn expected_list_reasons(name: Int, listing: Listing) -> List<Text> {
+  if listing.listed is :never_typed { return [] }
+  size = listing.size() else return ["batches.txt doesn't list this batch"]
+
+  in_first = listing.bundle.papers.size
+  in_second = match listing.bundle.second {
+    :missing => 0
+    :last_skipped => in_first - 1
+    else => in_first
+  }
+
+  [("first", in_first), ("second", in_second)]
+    .filter(((_, count)) => count > 0 and count != size)
+    .map(((side, count)) => {
+      "{side}/{name}.txt has {count.with_noun("ballot")}, but batches.txt says {size}"
+    })
+}
+
+test "check gives the model's reasons from the list" (listings: Listings) with scenarios {
+  scenarios.run(main.main, autostart: false, () => {
+    _ = write_listed_poll(listings)
+    var expected = List<Text>()
+    for name, listing in listings {
+      if listing.is_counted() or listing.listed is :never_typed { continue }
+      expected.append(["Batch {name} is held out:"] + expected_list_reasons(name, listing))
+    }
+
+    expect without_spacing(run_command("check poll").stdout)
+        .filter(line => line.starts_with("Batch ") or line.contains("batches.txt"))
+      == expected
   })
 }

@@ -21,12 +21,16 @@ pub spec fn link(totals: Totals, a: Int, b: Int) -> Int {
   if totals.preferring[a][b] > totals.preferring[b][a] { totals.preferring[a][b] } else { 0 }
 }
 
+spec fn step(wins: PairTable, a: Int, b: Int) -> Int {
+  if 0 <= a < max_projects and 0 <= b < max_projects { wins[a][b] } else { 0 }
+}
+
 // A chain is as strong as its weakest win.
-pub spec fn weakest_win(totals: Totals, start: Int, stops: [Int], end: Int) -> Int {
+pub spec fn weakest_win(wins: PairTable, start: Int, stops: [Int], end: Int) -> Int {
   decreases stops.size
 
-  if stops.size == 0 { return link(totals, start, end) }
-  min(link(totals, start, stops[0]), weakest_win(totals, stops[0], stops[1..], end))
+  if stops.size == 0 { return step(wins, start, end) }
+  min(step(wins, start, stops[0]), weakest_win(wins, stops[0], stops[1..], end))
 }
 
 // `strength[a][b]` is that of the strongest chain from a to b, or 0 if there is no chain.
@@ -39,36 +43,43 @@ pub type Chains { pub readonly project_count: ProjectCount, pub readonly strengt
 // Schulze's rule.
 pub fn Chains.outranks(self, a: Project, b: Project) -> Bool { @strength[a][b] > @strength[b][a] }
 
+pub fn strongest(totals: Totals, project_count: ProjectCount) -> Chains {
+  claim result == of_wins(direct_wins(totals), project_count)
+
+  of_wins(direct_wins(totals), project_count)
+}
+
+// `wins[a][b]` is the strength of a's win over b, or 0 if it has none.
 // This is the Floyd-Warshall algorithm: it lets the chains pass through one more project at a time.
-pub simd fn strongest(totals: Totals, project_count: ProjectCount) -> Chains {
+pub simd fn of_wins(wins: PairTable, project_count: ProjectCount) -> Chains {
   claim result.project_count == project_count
 
   // No chain is stronger than the answer, and some chain is that strong.
   claim every a: Project, b: Project, route: Route {
     if stays_within(route, project_count) {
-      weakest_win(totals, a, route.stops, b) <= result.strength[a][b]
+      weakest_win(wins, a, route.stops, b) <= result.strength[a][b]
     }
   }
 
   claim every a: Project, b: Project {
     any route: Route {
       stays_within(route, project_count)
-        and weakest_win(totals, a, route.stops, b) == result.strength[a][b]
+        and weakest_win(wins, a, route.stops, b) == result.strength[a][b]
     }
   }
 
-  var strength = direct_wins(totals)
+  var strength = wins
   for stop in 0..project_count {
-    invariant every a: Project, b: Project { strength[a][b] == best_below(totals, stop, a, b) }
+    invariant every a: Project, b: Project { strength[a][b] == best_below(wins, stop, a, b) }
 
     allow_stop(edit strength, stop)
   }
 
-  proof best_is_strongest(totals, project_count)
+  proof best_is_strongest(wins, project_count)
   Chains { project_count, strength }
 }
 
-fn direct_wins(totals: Totals) -> PairTable {
+pub fn direct_wins(totals: Totals) -> PairTable {
   claim every a: Project, b: Project { result[a][b] == link(totals, a, b) }
 
   var wins: PairTable = [[0; max_projects]; max_projects]

@@ -55,6 +55,16 @@ test "a chain through all forty projects is as strong as its weakest win" {
   expect chains.strength[0][39] == 0
 }
 
+test "in a table of wins, two projects may each have a win over the other" {
+  var wins = Totals {}.preferring
+  for (a, b, strength) in [(0, 1, 5), (1, 0, 3), (1, 2, 4), (2, 1, 6), (2, 0, 2)] {
+    wins[a][b] = strength
+  }
+
+  chains = of_wins(wins, 3)
+  expect chains.strength[0][2] == 4 and chains.strength[2][0] == 3
+}
+
 test "an example chain joins its ends, and is as strong as the strongest" (
   small: samples.SmallTotals,
 ) {

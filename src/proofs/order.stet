@@ -70,7 +70,7 @@ proof fn no_chain_reaches(
   require beats_every_other(totals, count, winner)
   require 0 <= start < count, every stop in stops { 0 <= stop < count }
   decreases stops.size
-  claim chains.weakest_win(totals, start, stops, winner) <= 0
+  claim chains.weakest_win(chains.direct_wins(totals), start, stops, winner) <= 0
 
   if stops.size > 0 {
     no_chain_reaches(totals, count, stops[0], stops[1..], winner)
@@ -83,7 +83,7 @@ proof fn winner_outranks(totals: Totals, count: ProjectCount, winner: Project, o
 
   prove every route: chains.Route {
     if chains.stays_within(route, count) {
-      chains.weakest_win(totals, other, route.stops, winner) <= 0
+      chains.weakest_win(chains.direct_wins(totals), other, route.stops, winner) <= 0
     }
   } by {
     no_chain_reaches(totals, count, other, route.stops, winner)

@@ -15,10 +15,12 @@ import ./results
 import ./sheets
 
 // Counts a town's ranked ballots head to head. POLL is a folder that has projects.txt, and each
-// batch of ballots entered twice, as first/NAME.txt and second/NAME.txt.
+// batch of ballots entered twice, as first/NAME.txt and second/NAME.txt. It may also have
+// batches.txt, the clerk's list of the batches and their sizes.
 type Command =
   | check(poll: cli.File)                 // list the disagreements to recheck
   | count(poll: cli.File)                 // print the order of the projects, and any ties
+  | outlook(poll: cli.File)               // print each project's best and worst final place
   | totals(poll: cli.File)                // print the head-to-head totals of every pair
   | pair(poll: cli.File, a: Int, b: Int)  // explain the result between projects A and B
   // print hand-count sheets for projects A and B
@@ -40,8 +42,8 @@ const exit_output_lost: u8 = 3
 
 fn Command.folder(self) -> Path {
   match self {
-    :check(poll) | :count(poll) | :totals(poll) | :pair(poll, _, _) | :sheets(poll, _, _, _) =>
-      poll.path()
+    :check(poll) | :count(poll) | :outlook(poll) | :totals(poll) => poll.path()
+    :pair(poll, _, _) | :sheets(poll, _, _, _) => poll.path()
   }
 }
 
@@ -49,7 +51,7 @@ fn Command.folder(self) -> Path {
 fn Command.need(self, project_count: ProjectCount) -> Need {
   match self {
     :check(_) => :findings
-    :count(_) | :totals(_) => :totals
+    :count(_) | :outlook(_) | :totals(_) => :totals
     :pair(_, a, b) => :totals_and_counts(chosen_pair(project_count, a, b))
     :sheets(_, a, b, _) => :piles(chosen_pair(project_count, a, b))
   } catch _ {
@@ -59,21 +61,35 @@ fn Command.need(self, project_count: ProjectCount) -> Need {
 
 fn load(command: Command) -> Poll {
   claim if succeeds { result.need == command.need(result.project_count()) }
+  claim if succeeds and command is :outlook(_) { result.list is not none }
+
+  // The poll is counted against its own list, whatever the command.
+  claim if succeeds {
+    any batch_list.load(folder) returned read {
+      folder == command.folder() and identical(result.list, read)
+    }
+  }
 
   titles = polls.load_titles(command.folder())
   list = batch_list.load(command.folder())
+  if command is :outlook(_) and list is none {
+    fail BadRequest { message: "outlook needs batches.txt, the clerk's list of batches" }
+  }
+
   need = command.need(titles.size)
   polls.load(command.folder(), titles, list, need)
 }
 
 fn print_report(command: Command, poll: Poll, add: fn([u8]) fails io.Error) {
   proved require poll.need == command.need(poll.project_count())
+  proved require if command is :outlook(_) { poll.list is not none }
 
   // No report is made without the lines that say what's left out.
   claim if succeeds { recheck.coverage called }
 
   // Every place and tie comes from the chains, so no report gives one before a ballot is counted.
   claim before chains.strongest(_, _) { poll.ballot_count() > 0 }
+  claim before chains.of_wins(_, _) { poll.ballot_count() > 0 }
 
   match command {
     :check(_) => {
@@ -84,6 +100,7 @@ fn print_report(command: Command, poll: Poll, add: fn([u8]) fails io.Error) {
       add(printing.text_of(recheck.coverage(poll)))
     }
     :count(_) => add(printing.text_of(results.order_report(poll)))
+    :outlook(_) => add(printing.text_of(results.outlook_report(poll)))
     :totals(_) => add(printing.text_of(results.totals_report(poll)))
     :pair(_, a, b) => pairs.print(poll, chosen_pair(poll.project_count(), a, b), add)
     :sheets(_, a, b, options) => {
@@ -126,6 +143,7 @@ fn main() -> u8 {
   poll = load(command) catch e {
     return match e {
       io.Error(error) => stop(exit_bad_input, "{error}")
+      BadRequest(request) => stop(exit_bad_input, request.message)
       polls.ProjectsError(error) => stop(exit_bad_input, error.message())
       batch_list.ListError(error) => stop(exit_bad_input, error.message())
       polls.SameFolder(_) => stop(exit_bad_input, "first and second are the same folder")

@@ -773,6 +773,109 @@ test "a list with no batches holds them all" with scenarios {
   })
 }
 
+test "outlook shows a place that's safe while a batch is out" with scenarios {
+  with_projects(three_projects, () => {
+    write_file("poll/batches.txt", "batch 1: 4\nbatch 2: 2\n")
+    write_both("1", "batch 1\n1: 3 2 1\n2: 3 2 1\n3: 3 2 1\n4: 3 1 2\n")
+    expect run_command("outlook poll") == printed(1, """
+      Counted: 4 ballots in 1 batch.
+      Outstanding: 2 of 6 listed.
+      Not yet entered: batch 2.
+      The count is PROVISIONAL until that is resolved.
+
+      Best  Worst  No.  Project
+         1      1    3  Walk
+         2      3    2  Dam
+         2      3    1  Roof
+      """)
+  })
+}
+
+test "outlook follows a circle of wins, and keeps count's order" with scenarios {
+  with_projects("{three_projects}4 Bandstand\n", () => {
+    write_file("poll/batches.txt", "batch 1: 14\nbatch 2: 1\n")
+    typed = List.filled(6, "1 2 3") + List.filled(5, "2 3 1") + List.filled(3, "3 1 2")
+    write_both("1", "batch 1\n" + List.filled_by(14, at => "{at + 1}: {typed[at]}\n").join(""))
+    write_file("poll/first/2.txt", "batch 2\n1: 4 1\n")
+    write_file("poll/second/2.txt", "batch 2\n1: 4 2\n")
+    expect run_command("outlook poll") == printed(1, """
+      Counted: 14 ballots in 1 batch.
+      Outstanding: 1 of 15 listed.
+      Held out for rechecking: batch 2.
+      The count is PROVISIONAL until that is resolved.
+
+      Best  Worst  No.  Project
+         1      3    1  Roof
+         1      2    2  Dam
+         2      3    3  Walk
+         4      4    4  Bandstand
+      """)
+  })
+}
+
+test "with nothing outstanding, outlook gives count's places" with scenarios {
+  with_projects(three_projects, () => {
+    write_file(
+      "poll/batches.txt",
+      "\u{feff}# the clerk's list\r\nbatch east 1: 1\r\n\r\n  batch box #2 :1\r\n",
+    )
+    write_both("east 1", "batch east 1\n1: 3 1 2\n")
+    write_both("box #2", "batch box #2\n1: 3 2 1\n")
+    expect run_command("outlook poll") == printed(0, """
+      Counted: 2 ballots in 2 batches.
+      Outstanding: 0 of 2 listed.
+
+      Best  Worst  No.  Project
+         1      1    3  Walk
+         2      2    1  Roof
+         2      2    2  Dam
+      """)
+  })
+}
+
+test "there's no outlook while a batch is unlisted" with scenarios {
+  with_projects(three_projects, () => {
+    write_file("poll/batches.txt", "batch 1: 2\n")
+    write_both("1", "batch 1\n1: 1 2\n2: 1 3\n")
+    write_both("2", "batch 2\n1: 2\n")
+    expect run_command("outlook poll") == printed(1, """
+      Counted: 2 ballots in 1 batch.
+      Outstanding: 0 of 2 listed.
+      Held out for rechecking: batch 2.
+      The count is PROVISIONAL until that is resolved.
+
+      There is no outlook, as some files aren't on the list.
+      """)
+  })
+}
+
+test "there's no outlook before a ballot is counted, but a stray file is the first reason"
+    with scenarios {
+  with_projects(three_projects, () => {
+    write_file("poll/batches.txt", "batch 1: 2\n")
+    for side in ["first", "second"] { write_file("poll/{side}/.keep", "") }
+    expect run_command("outlook poll") == printed(1, """
+      Counted: 0 ballots in 0 batches.
+      Outstanding: 2 of 2 listed.
+      Not yet entered: batch 1.
+      The count is PROVISIONAL until that is resolved.
+
+      There is no outlook yet, as no ballots are counted.
+      """)
+
+    write_file("poll/first/1.doc", "")
+    expect run_command("outlook poll").stdout
+      .ends_with("\n\nThere is no outlook, as some files aren't on the list.\n")
+  })
+}
+
+test "outlook needs a list" with scenarios {
+  with_poll(() => {
+    expect run_command("outlook poll")
+      == refused("outlook needs batches.txt, the clerk's list of batches")
+  })
+}
+
 test "a poll is refused for the first faulty line of its list" with scenarios {
   with_projects(three_projects, () => {
     write_both("1", "batch 1\n1: 1 2\n")

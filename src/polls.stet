@@ -71,6 +71,12 @@ pub fn Poll.outstanding(self) -> Int? {
   @batches.sum(batch => if batch.is_counted() { 0 } else { sizes.get(batch.name) else 0 })
 }
 
+// Whether the list accounts for every file that may hold ballots.
+pub fn Poll.is_all_listed(self) -> Bool {
+  sizes = @list else return false
+  @strays.is_empty() and @batches.all(batch => sizes.has(batch.name))
+}
+
 pub fn Poll.held_names(self) -> List<Str> {
   claim result == names_of(@batches.filter(batch => batch.verdict is :held(_, _)))
 

@@ -2,6 +2,7 @@
 import unicode
 import ./ballots { Project, ProjectCount }
 import ./order { Order }
+import ./outlook
 import ./polls { Poll }
 import ./recheck
 import ./tally { Totals }
@@ -35,9 +36,7 @@ pub fn order_report(poll: Poll) -> List<Text> {
 
   totals = poll.totals()
   placed = order.of_totals(totals, poll.project_count())
-  best_first = List
-    .filled_by(poll.project_count(), at => Project(at))
-    .sorted_by(project => placed.place(project))
+  best_first = in_order(placed)
 
   // A project that beats every other is alone in first place, so only the leader can be one.
   prove every project: Project {
@@ -51,6 +50,10 @@ pub fn order_report(poll: Poll) -> List<Text> {
     + standings(poll, placed, best_first)
     + ["", winner_line(poll, totals, best_first[0])]
     + tie_lines(placed, best_first)
+}
+
+fn in_order(placed: Order) -> List<Project> {
+  List.filled_by(placed.tiers.size, at => Project(at)).sorted_by(project => placed.place(project))
 }
 
 fn standings(poll: Poll, placed: Order, best_first: [Project]) -> List<Text> {
@@ -107,6 +110,44 @@ fn tie_lines(placed: Order, best_first: [Project]) -> List<Text> {
 }
 
 fn numbers(projects: [Project]) -> Text { projects.map(project => "{project + 1}").join(", ") }
+
+pub fn outlook_report(poll: Poll) -> List<Text> {
+  proved require poll.list is not none
+  claim recheck.coverage(poll).is_prefix_of(result)
+
+  // The ranges are those of the sums over all the batches, and of all the outstanding ballots.
+  claim before outlook.places(used, project_count, outstanding) {
+    polls.are_totals_of(used, poll.batches)
+      and project_count == poll.titles.size
+      and poll.outstanding() == outstanding
+  }
+
+  // None is given if there may be ballots that the list doesn't know of.
+  claim before outlook.places(_, _, _) {
+    poll.strays.size == 0
+      and poll.list is some(sizes)
+      and every batch in poll.batches { sizes.has(batch.name) }
+  }
+
+  heading = recheck.coverage(poll) + [""]
+  if not poll.is_all_listed() {
+    return heading + ["There is no outlook, as some files aren't on the list."]
+  }
+
+  if poll.ballot_count() == 0 {
+    return heading + ["There is no outlook yet, as no ballots are counted."]
+  }
+
+  (totals, count) = (poll.totals(), poll.project_count())
+  places = outlook.places(totals, count, poll.outstanding() else panic("the poll has a list"))
+  var rows: List<List<Text>> = [["Best", "Worst", "No.", "Project"]]
+  for project in in_order(order.of_totals(totals, count)) {
+    range = places[project]
+    rows.push(["{range.best}", "{range.worst}", "{project + 1}", poll.titles[project]])
+  }
+
+  heading + table_lines(rows, [:right, :right, :right, :left])
+}
 
 // Forty columns wouldn't fit on a page, so the table is cut into bands.
 const columns_per_band = 10

@@ -195,11 +195,20 @@ fn any_rankings(count: Size, edit rng: random.Rng) -> List<Ranking> {
   rankings
 }
 
-// Half of these polls have forty projects, as the town's does. Returns the head-to-head totals.
+// Half of these polls have forty projects, as the town's does.
+fn any_project_count(edit rng: random.Rng) -> Size {
+  if rng.below(2) == 0 { 40 } else { 2 + rng.below(39) }
+}
+
 fn write_poll_of_any_size(edit rng: random.Rng) -> Table {
-  count = if rng.below(2) == 0 { 40 } else { 2 + rng.below(39) }
+  count = any_project_count(edit rng)
+  write_only_batch(count, any_rankings(count, edit rng))
+}
+
+// Returns the head-to-head totals.
+fn write_only_batch(count: Size, rankings: [Ranking]) -> Table {
   var entry = "batch 1\n", preferring: Table = List.filled(count, List.filled(count, 0))
-  for at, ranking in any_rankings(count, edit rng) {
+  for at, ranking in rankings {
     groups = ranking.map(group => group.map(project => "{project + 1}").join("="))
     entry.add("{at + 1}: {groups.join(" ")}\n")
 
@@ -473,5 +482,74 @@ test "check gives the model's reasons from the list" (listings: Listings) with s
     expect without_spacing(run_command("check poll").stdout)
         .filter(line => line.starts_with("Batch ") or line.contains("batches.txt"))
       == expected
+  })
+}
+
+// Keeps raising each project by the wins that lead to it, until none can be raised.
+fn chains_from(wins: Table, start: Int) -> List<Int> {
+  var strengths = copy wins[start], waiting = List.filled_by(wins.size, project => project)
+  while waiting.pop() is some(a) {
+    for b, win in wins[a] {
+      if min(strengths[a], win) <= strengths[b] { continue }
+      strengths[b] = min(strengths[a], win)
+      waiting.push_unique(b)
+    }
+  }
+
+  strengths
+}
+
+// Each project's best and worst place, while at least one ballot is outstanding.
+fn expected_ranges(preferring: Table, outstanding: Int) -> List<Text> {
+  everyone = List.filled_by(preferring.size, project => project)
+  var sure: Table = everyone.map(_ => everyone.map(_ => 0)), possible = copy sure
+  for a in everyone {
+    for b in everyone.filter(other => other != a) {
+      lead = preferring[a][b] - preferring[b][a]
+      if lead > outstanding { sure[a][b] = preferring[a][b] }
+      if lead + outstanding > 0 { possible[a][b] = preferring[a][b] + outstanding }
+    }
+  }
+
+  at_least = everyone.map(start => chains_from(sure, start))
+  at_most = everyone.map(start => chains_from(possible, start))
+  everyone.map(a => {
+    above = everyone.count(b => b != a and at_least[b][a] > at_most[a][b])
+    below = everyone.count(b => b != a and at_least[a][b] > at_most[b][a])
+    "{1 + above} {everyone.size - below}"
+  })
+}
+
+// The numbers in each row of the table that a command prints.
+fn printed_rows(arguments: Str) -> List<List<Int>> {
+  run_command(arguments).stdout
+    .lines()
+    .filter(line => line.ends_with(" P"))
+    .map(line => line.words().filter_map(word => word.trim_suffix("=").to_int()))
+}
+
+test "outlook gives the model's ranges, and the final places are in them, in a poll of any size" (
+  seed: Int,
+) with scenarios {
+  scenarios.run(main.main, autostart: false, () => {
+    var rng = random.new(seed)
+    count = any_project_count(edit rng)
+    early = any_rankings(count, edit rng).flat_map(one => List.filled(1 + rng.below(6), one))
+    late = any_rankings(count, edit rng).last_items(1 + rng.below(3)).map(one => copy one)
+
+    write_file("poll/batches.txt", "batch 1: {early.size}\nbatch 2: {late.size}\n")
+    expected = expected_ranges(write_only_batch(count, early), late.size)
+    rows = printed_rows("outlook poll")
+    expect rows.size == count
+    expect rows.map(row => row[2]) == printed_rows("count poll").map(row => row[1])
+    for row in rows { expect "{row[0]} {row[1]}" == expected[row[2] - 1] }
+
+    write_file("poll/batches.txt", "batch 1: {early.size + late.size}\n")
+    _ = write_only_batch(count, early + late)
+    final = printed_rows("count poll")
+    expect printed_rows("outlook poll") == final.map(row => row[..1] + row)
+    for row in rows {
+      expect final.any(end => end[1] == row[2] and row[0] <= end[0] <= row[1])
+    }
   })
 }

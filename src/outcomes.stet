@@ -43,6 +43,16 @@ spec fn is_outcome_of(outcome: Outcome, verdict: Verdict, need: Need) -> Bool {
   }
 }
 
+// With a list, it isn't counted unless it's listed, with the size that it has.
+pub spec fn Batch.has_listed_size(self, list: BatchList?) -> Bool {
+  (:agreed(cast), some(sizes)) = (@verdict, list) else return true
+  sizes.get(@name) == cast.size
+}
+
+pub spec fn Batch.was_read_against(self, list: BatchList?) -> Bool {
+  @verdict is not :not_entered and @has_listed_size(list)
+}
+
 pub fn Batch.is_held(self) -> Bool {
   claim result == (@verdict is :held(_, _))
 
@@ -106,6 +116,7 @@ pub fn Batch.read(source: Source, name: Str, entered: Entered, edit counted: Tal
   }
 
   claim if succeeds and entered is not :both { result.is_held() }
+  claim if succeeds { result.was_read_against(source.list) }
 
   // What `check` prints of a held batch is its own findings, which always give a reason.
   claim if succeeds and source.need is :findings and result.verdict is :held(first, second) {

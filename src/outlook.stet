@@ -1,4 +1,6 @@
 // Finds the places that each project could still end in, while some ballots are outstanding.
+part proofs/outlook
+
 import ./ballots { Ballot, Project, ProjectCount, max_projects }
 import ./chains { Chains }
 import ./order
@@ -39,11 +41,7 @@ pub fn places(totals: Totals, project_count: ProjectCount, outstanding: Size) ->
   }
 
   bounds = Bounds.new(totals, project_count, outstanding)
-  everyone = List.filled_by(project_count, at => Project(at))
-  everyone.map(project => Places {
-    best: 1 + everyone.count(other => bounds.is_surely_above(other, project)),
-    worst: project_count - everyone.count(other => bounds.is_surely_above(project, other)),
-  })
+  List.filled_by(project_count, project => bounds.places(project_count, project))
 }
 
 // In the end, no chain will be weaker than that of sure wins, or stronger than that of possible
@@ -51,9 +49,53 @@ pub fn places(totals: Totals, project_count: ProjectCount, outstanding: Size) ->
 type Bounds { sure: Chains, possible: Chains }
 
 fn Bounds.new(totals: Totals, project_count: ProjectCount, outstanding: Size) -> Bounds {
+  claim every late: List<Ballot>, final: Totals {
+    if late.size <= outstanding and adds_up_to(totals, late, final) {
+      result.hold_for(order.of_totals(final, project_count))
+    }
+  }
+
+  (sure, possible) = (sure_wins(totals, outstanding), possible_wins(totals, outstanding))
+  prove every late: List<Ballot>, final: Totals {
+    if late.size <= outstanding and adds_up_to(totals, late, final) {
+      every a: Project, b: Project {
+        chains.of_wins(sure, project_count).strength[a][b]
+          <= chains.strongest(final, project_count).strength[a][b]
+          <= chains.of_wins(possible, project_count).strength[a][b]
+      }
+    }
+  } by {
+    chains_are_around(sure, final, possible, project_count)
+  }
+
   Bounds {
-    sure: chains.of_wins(sure_wins(totals, outstanding), project_count),
-    possible: chains.of_wins(possible_wins(totals, outstanding), project_count),
+    sure: chains.of_wins(sure, project_count),
+    possible: chains.of_wins(possible, project_count),
+  }
+}
+
+fn Bounds.places(self, project_count: ProjectCount, project: Project) -> Places {
+  require project < project_count
+  claim every placed: order.Order {
+    if @hold_for(placed) and placed.tiers.size == project_count {
+      result.best <= placed.place(project) <= result.worst
+    }
+  }
+
+  everyone = List.filled_by(project_count, at => Project(at))
+  prove every placed: order.Order {
+    if @hold_for(placed) and placed.tiers.size == project_count {
+      everyone.count(other => @is_surely_above(other, project)) < placed.place(project)
+        and placed.place(project) + everyone.count(other => @is_surely_above(project, other))
+          <= project_count
+    }
+  } by {
+    rivals_fit_the_tiers(self, placed, everyone, project, project_count)
+  }
+
+  Places {
+    best: 1 + everyone.count(other => @is_surely_above(other, project)),
+    worst: project_count - everyone.count(other => @is_surely_above(project, other)),
   }
 }
 
@@ -63,6 +105,15 @@ fn Bounds.is_surely_above(self, a: Project, b: Project) -> Bool {
 
 // The wins that would stand even if every outstanding ballot went against them.
 fn sure_wins(totals: Totals, outstanding: Size) -> PairTable {
+  claim every a: Project, b: Project {
+    result[a][b]
+      == if totals.preferring[a][b] > totals.preferring[b][a] + outstanding {
+        totals.preferring[a][b]
+      } else {
+        0
+      }
+  }
+
   table_of((a, b) => {
     (own, against) = (totals.preferring[a][b], totals.preferring[b][a])
     if own - against > outstanding { own } else { 0 }
@@ -71,6 +122,15 @@ fn sure_wins(totals: Totals, outstanding: Size) -> PairTable {
 
 // The wins that there would be if every outstanding ballot went their way.
 fn possible_wins(totals: Totals, outstanding: Size) -> PairTable {
+  claim every a: Project, b: Project {
+    result[a][b]
+      == if totals.preferring[a][b] + outstanding > totals.preferring[b][a] {
+        totals.preferring[a][b] + outstanding
+      } else {
+        0
+      }
+  }
+
   table_of((a, b) => {
     most = totals.preferring[a][b] + outstanding
     if most > totals.preferring[b][a] { most } else { 0 }
@@ -80,7 +140,9 @@ fn possible_wins(totals: Totals, outstanding: Size) -> PairTable {
 inline fn table_of(strength: fn(Project, Project) -> Size) -> PairTable {
   var wins: PairTable = [[0; max_projects]; max_projects]
   for a in 0..max_projects {
-    for b in 0..max_projects { wins[a][b] = strength(a, b) }
+    var row: [Size; max_projects] = [0; max_projects]
+    for b in 0..max_projects { row[b] = strength(a, b) }
+    wins[a] = row
   }
 
   wins

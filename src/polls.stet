@@ -1,9 +1,11 @@
 // Reads a poll's folder, which has projects.txt, and each batch as first/NAME.txt and
 // second/NAME.txt. It may also have the clerk's list of batches.
+part proofs/polls
+
 import cores
 import io
 import ./ballots { Project, ProjectCount, max_projects }
-import ./batch_list { BatchList }
+import ./batch_list { BatchList, BatchSize }
 import ./batches { share_of_total }
 import ./line_ends
 import ./listing { Names }
@@ -30,13 +32,8 @@ pub type Poll {
   claim if @list is some(sizes) {
     names_of(@batches).all_distinct(name => name)
       and (every name, _ in sizes { names_of(@batches).has(name) })
-      and every batch in @batches { has_listed_size(batch, @list) }
+      and every batch in @batches { batch.has_listed_size(@list) }
   }
-
-spec fn has_listed_size(batch: Batch, list: BatchList?) -> Bool {
-  (:agreed(cast), some(sizes)) = (batch.verdict, list) else return true
-  sizes.get(batch.name) == cast.size
-}
 
 pub spec fn are_totals_of(totals: Totals, batches: [Batch]) -> Bool {
   every a: Project, b: Project { totals.preferring[a][b] == sum_of_shares(batches, a, b) }
@@ -68,6 +65,7 @@ pub fn Poll.outstanding(self) -> Int? {
   }
 
   sizes = try @list
+  proof each_size_is_added_once(sizes.entry_list(), @batches)
   @batches.sum(batch => if batch.is_counted() { 0 } else { sizes.get(batch.name) else 0 })
 }
 
@@ -219,24 +217,48 @@ pub fn load(folder: Path, take titles: Titles, take list: BatchList?, need: Need
 
 // Each listed batch that's in neither folder takes its place among the others.
 fn Poll.add_list(edit self, take sizes: BatchList) {
-  entered = Set.of(@batches.map(batch => batch.name))
-  for name, _ in sizes {
-    if not entered.has(name) { @batches.push(Batch.not_entered(name, @need)) }
-  }
+  proved require names_of(@batches).all_distinct(name => name)
+  proved require every batch in @batches { batch.was_read_against(sizes) }
+  claim identical(@list, some(old sizes))
+  claim @titles == old @titles and @strays == old @strays and @need == old @need
+  claim every name in names_of(old @batches) { names_of(@batches).has(name) }
+  claim every batch in @batches { batch.is_entered() == names_of(old @batches).has(batch.name) }
 
+  @batches.append(not_entered(sizes, @batches, @need))
+  spec unsorted = @batches
+  prove names_of(unsorted).all_distinct(name => name)
   @batches.sort_by(batch => listing.sort_key(batch.name))
+  proof order_keeps_names(@batches, unsorted)
   @list = sizes
 }
 
+fn not_entered(sizes: BatchList, entered: [Batch], need: Need) -> List<Batch> {
+  claim names_of(result).all_distinct(name => name)
+  claim every name, _ in sizes { names_of(entered).has(name) or names_of(result).has(name) }
+  claim every batch in result {
+    batch.verdict is :not_entered
+      and batch.need == need
+      and not names_of(entered).has(batch.name)
+      and sizes.has(batch.name)
+  }
+
+  names = Set.of(entered.map(batch => batch.name))
+  sizes.keys().filter(name => not names.has(name)).map(name => Batch.not_entered(name, need))
+}
+
 fn read_batches(take empty: Poll, source: Source, sections: [Names]) -> Poll {
-  require empty.batches.is_empty(), empty.need == source.need
+  require empty.batches.is_empty(), empty.need == source.need, empty.list is none
   claim if succeeds {
     result.titles == old empty.titles
       and result.strays == old empty.strays
       and result.need == source.need
+      and result.list is none
   }
 
   claim if succeeds { names_of(result.batches) == listing.names_in(sections) }
+  claim if succeeds {
+    every batch in result.batches { batch.was_read_against(source.list) }
+  }
 
   claim before Batch.read(from, _, _, _) { identical(from, source) }
 
@@ -262,6 +284,10 @@ fn read_section(source: Source, names: Names) -> Section {
     names_of(result.batches) == names.all() and result.need == source.need
   }
 
+  claim if succeeds {
+    every batch in result.batches { batch.was_read_against(source.list) }
+  }
+
   // Each batch is read with the entries that were listed under its name.
   claim before Batch.read(_, read_name, entered, _) {
     any i in 0..names.entered.size { names.all()[i] == read_name and names.entered[i] == entered }
@@ -271,7 +297,10 @@ fn read_section(source: Source, names: Names) -> Section {
 
   var batches = List<Batch>(), counted = Tally.new()
   for at, name in names.list() {
-    invariant every batch in batches { batch.need == source.need }
+    invariant every batch in batches {
+      batch.need == source.need and batch.was_read_against(source.list)
+    }
+
     invariant if source.need.has_totals() {
       every a: Project, b: Project { counted.count(a, b) == sum_of_shares(batches, a, b) }
     }
@@ -284,7 +313,8 @@ fn read_section(source: Source, names: Names) -> Section {
 }
 
 fn Poll.add(edit self, take section: Section) {
-  require section.need == @need
+  require section.need == @need, @list is none
+  claim identical(@batches, old @batches + old section.batches) and @list is none
   claim names_of(@batches) == names_of(old @batches) + names_of(old section.batches)
   claim @titles == old @titles and @strays == old @strays and @need == old @need
 

@@ -109,3 +109,30 @@ proof fn best_is_strongest(wins: PairTable, limit: Int) {
     route_exists(wins, limit, a, b)
   }
 }
+
+proof fn route_gets_stronger(weaker: PairTable, stronger: PairTable, a: Int, stops: [Int], b: Int) {
+  require every x: Project, y: Project { weaker[x][y] <= stronger[x][y] }
+  decreases stops.size
+  claim weakest_win(weaker, a, stops, b) <= weakest_win(stronger, a, stops, b)
+
+  if stops.size > 0 {
+    route_gets_stronger(weaker, stronger, stops[0], stops[1..], b)
+  }
+}
+
+pub proof fn stronger_wins_make_stronger_chains(
+  weaker: PairTable,
+  stronger: PairTable,
+  count: ProjectCount,
+) {
+  require every a: Project, b: Project { weaker[a][b] <= stronger[a][b] }
+  claim every a: Project, b: Project {
+    of_wins(weaker, count).strength[a][b] <= of_wins(stronger, count).strength[a][b]
+  }
+
+  prove every a: Project, b: Project, route: Route {
+    weakest_win(weaker, a, route.stops, b) <= weakest_win(stronger, a, route.stops, b)
+  } by {
+    route_gets_stronger(weaker, stronger, a, route.stops, b)
+  }
+}

@@ -17,6 +17,10 @@ pub fn total(sizes: BatchList) -> Int { sizes.values().sum() }
 pub type Expected = any_size | unlisted | exactly(BatchSize)
 
 pub fn expected(list: BatchList?, name: Str) -> Expected {
+  claim every count: Int {
+    result.allows(count) == if list is some(listed) { listed.get(name) == count } else { true }
+  }
+
   sizes = list else return :any_size
   if sizes.get(name) is some(size) { :exactly(size) } else { :unlisted }
 }

@@ -43,6 +43,15 @@ pub fn coverage(poll: Poll) -> List<Text> {
   // The count is marked as provisional exactly when a batch isn't counted or a file is a stray.
   claim result.has(provisional_mark) == not poll.is_whole()
 
+  // With a list, the second line has what the counted ballots fall short of it by.
+  claim if poll.list is some(listed) {
+    any left: Int {
+      left + poll.ballot_count() == listed.values().sum()
+        and result.get(1)
+          == "Outstanding: {left.with_commas()} of {batch_list.total(listed).with_commas()} listed."
+    }
+  }
+
   (held, not_entered) = (poll.held_names(), poll.names_not_entered())
   agreed_count = poll.batches.size - held.size - not_entered.size
   counted = poll.ballot_count().with_noun("ballot", "ballots")

@@ -55,7 +55,7 @@ pub fn of_totals(totals: Totals, project_count: ProjectCount) -> Order {
   strongest = chains.strongest(totals, project_count)
   proof winners_outrank_all(totals, project_count)
   tiers = tiers_of(strongest)
-  proof places_follow_tiers(tiers)
+  proof places_follow_tiers(tiers)  // so the stronger chain gets the better place too
   Order { tiers, chains: strongest }
 }
 

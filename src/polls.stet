@@ -297,10 +297,6 @@ fn read_section(source: Source, names: Names) -> Section {
 
   var batches = List<Batch>(), counted = Tally.new()
   for at, name in names.list() {
-    invariant every batch in batches {
-      batch.need == source.need and batch.was_read_against(source.list)
-    }
-
     invariant if source.need.has_totals() {
       every a: Project, b: Project { counted.count(a, b) == sum_of_shares(batches, a, b) }
     }

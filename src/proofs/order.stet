@@ -42,8 +42,9 @@ proof fn has_fewer_rivals(strongest: Chains, a: Project, b: Project, limit: Proj
   claim rivals_below(strongest, a, limit) + Int(a < limit) <= rivals_below(strongest, b, limit)
 
   if limit > 0 {
-    // Whatever outranks a also outranks b.
     has_fewer_rivals(strongest, a, b, limit - 1)
+
+    // Whatever outranks a also outranks b.
     outranking_is_transitive(strongest, limit - 1, a, b)
   }
 }

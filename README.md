@@ -2,12 +2,14 @@
 
 Counts a town's ranked advisory ballots on up to forty projects. It compares the two entries of
 each batch, totals every pair of projects head to head, finds the Schulze order, and prints sheets
-for checking any pair by hand. It only reads the poll's files.
+for checking any pair by hand. Given the clerk's list of batches, it also says what's outstanding,
+and which places can still change. It only reads the poll's files.
 
     stet build -o tmp/towncount
 
     tmp/towncount check example                  # the disagreements to recheck
     tmp/towncount count example                  # the order, and any ties
+    tmp/towncount outlook POLL                   # best and worst places, if POLL has a list
     tmp/towncount totals example                 # every head-to-head total
     tmp/towncount pair example 4 1               # 4 against 1 by batch, and their strongest chains
     tmp/towncount sheets example 4 1             # a hand-count sheet for each batch
@@ -47,10 +49,39 @@ The heading repeats the file's NAME. Projects that a line leaves out share last 
 a disagreement, look at the paper ballot, correct the file that's wrong, and run the command again.
 
 Save the files with LF or CR LF line ends. A carriage return in the middle of a line holds its
-batch, and in projects.txt it has the poll refused. Unicode's other line breaks (U+0085, U+2028,
-U+2029, a form feed and a vertical tab) don't end a line here, though a few editors show them so.
-Whatever follows one in a comment or a title is more of that comment or title, even if it looks
-like a line of its own.
+batch, and in projects.txt or batches.txt it has the poll refused. Unicode's other line breaks
+(U+0085, U+2028, U+2029, a form feed and a vertical tab) don't end a line here, though a few editors
+show them so. Whatever follows one in a comment, a title or a name is more of the same, even if it
+looks like a line of its own.
+
+## The clerk's list
+A poll may have a `batches.txt` beside `projects.txt`, with the name and size of each batch of
+paper, in any order. Empty lines and those that start with `#` are passed over.
+
+    batch 1: 4
+    batch east 1: 2
+
+A batch is then held if it isn't listed, or if an entry has the wrong number of ballots. A listed
+batch that nobody has typed is "not yet entered", and keeps the count provisional. Every report says
+how many ballots are outstanding, which is the listed sizes of the batches that aren't counted.
+
+`outlook` needs the list. It gives each project's best and worst final place, in `count`'s order,
+so a place is safe to announce when the two are the same:
+
+    Counted: 4 ballots in 1 batch.
+    Outstanding: 2 of 6 listed.
+    Not yet entered: batch east 1.
+    The count is PROVISIONAL until that is resolved.
+
+    Best  Worst  No.  Project
+       1      1    3  Walk
+       2      3    2  Dam
+       2      3    1  Roof
+
+The ranges trust the list: if there are more ballots than it says, a project may end outside its
+range. They may also be wider than the ballots could really make them, as they allow for the best
+and the worst in every pair at once. There's no table while a batch is unlisted or a file isn't
+read, or before a ballot is counted.
 
 ## Speed
 The batches are read on all cores, and their ballots aren't kept. On four cores, with the files in
@@ -61,7 +92,8 @@ the system's cache, each command takes about this much:
 | 50,000 | 7 ms | 4 MB |
 | 5,000,000 | 0.35 s | 10 MB, or 12 MB for `sheets` |
 
-`bench/make_poll.py FOLDER BALLOTS` writes such a poll.
+`bench/make_poll.py FOLDER BALLOTS` writes such a poll. A list of the larger one's 40,000 batches
+adds about 0.04 s and 10 MB.
 
 ## What's proved
 These hold for any poll, in every run that gets as far as an answer. The proofs take Stet's own
@@ -82,14 +114,14 @@ libraries on trust, including that work on several cores has a plain loop's resu
 - If no mistake is noted, each line after the heading gives one ballot, as it's typed, unless it's
   empty or a comment. Those ballots are numbered from 1, and there are no others.
 - If no mistake is noted, no line has a carriage return in its middle. Nor has any line of a
-  projects.txt that's accepted.
+  projects.txt or a batches.txt that's accepted.
 - A file with ballots has a mistake under every batch name but one, so an unchanged copy of it under
   another name is held.
 
 **Comparing the entries** (batches.stet, outcomes.stet, recheck.stet)
 - A batch is agreed exactly when both of its own entries are there, with no noted mistake, at least
-  one ballot and the same ballots. Its ballots are then those, once each. Two files with the same
-  bytes get that same verdict, though only one is parsed.
+  one ballot and the same ballots, and any list has it with that many. Its ballots are then those,
+  once each. Two files with the same bytes get that same verdict, though only one is parsed.
 - Every held batch has a reason in the findings that `check` gets for it. They list every ballot
   whose number has different readings in the two entries, counting every line that has that number,
   and the list of those has no others.
@@ -97,7 +129,7 @@ libraries on trust, including that work on several cores has a plain loop's resu
 **The totals and the order** (polls.stet, tally.stet, chains.stet, order.stet, results.stet,
 pairs.stet, main.stet)
 - Each total is the sum over all the batches: a plain count of each agreed batch's ballots, once,
-  and nothing from a held batch. An unranked project is below every ranked one and above none.
+  and nothing from any other batch. An unranked project is below every ranked one and above none.
   The order and `pair`'s chains are worked out from those totals, and each cell of `totals` gets its
   own pair's.
 - Each chain strength is that of a real chain of wins, and no chain is stronger. The chain that's
@@ -118,28 +150,49 @@ pairs.stet, main.stet)
 - Given a batch's name, the code that writes the sheets writes that batch's and no other's. Handing it
   the name from `--batch`, and all the batches, is only tested.
 
+**The clerk's list** (batch_list.stet, polls.stet, recheck.stet, main.stet)
+- A poll is only counted without a list if the system has said that there's no batches.txt. A list
+  that's accepted has as many batches as it has lines that aren't empty or comments. Reading each
+  line's name and size is only tested.
+- The poll has each listed batch once. A batch is not yet entered exactly when it's in neither folder.
+- With a list, the count is final only if exactly the listed batches are counted, each with its
+  listed size.
+- The counted and the outstanding ballots add up to the list, and the "Outstanding" line has those
+  numbers.
+
+**The outlook** (outlook.stet, results.stet)
+- Whatever the outstanding ballots say, each project's place in the order of the final totals is
+  within its range. With none outstanding, the range is just that place. That the ranges are
+  otherwise no wider than the rule in NOTES.md makes them is only tested.
+- The ranges are worked out from the poll's totals and its outstanding ballots, and never while a
+  batch is unlisted or there's a stray.
+
 **What's left out** (recheck.stet, main.stet)
-- The lines that say what was counted have the PROVISIONAL mark exactly when a batch is held or
-  there's a stray. A run that prints its report exits with 1 then, and otherwise with 0.
+- The lines that say what was counted have the PROVISIONAL mark exactly when a batch is held or not
+  yet entered, or there's a stray. A run that prints its report exits with 1 then, and otherwise
+  with 0.
 
 ## What's only tested
 - Reading the command line, the numbers and titles in projects.txt, and making the paths of the
   folders and files.
 - Which name a heading gives, and each mistake's kind, line number and wording.
-- That a file with any mix of line feeds and carriage returns gives every ballot or project that an
-  editor would show, or isn't accepted.
+- That a file with any mix of line feeds and carriage returns gives every ballot, project or listed
+  batch that an editor would show, or isn't accepted.
 - The order in which batches are listed, and that a chain to show is found, with the fewest wins.
 - Laying the answers out and printing them. That includes the lines that give the places and the
   ties, the numbers after "Counted", how `check` writes a ranking, the rows and verdict of `pair`, a
-  chain's heading and scores, the text of a sheet, and that each report prints all of its lines.
+  chain's heading and scores, the text of a sheet, which of the list's reasons `check` gives, the
+  rows of `outlook`, and that each report prints all of its lines.
 
-The tests compare the printed totals, order, ties, rows, sheets and reasons with a plain model on
-generated polls. For the order, the winner, the ties and the chains, those have from two to forty
-projects. The built program is compared with a count in Python on 50,000 ballots and forty projects.
+The tests compare the printed totals, order, ties, rows, sheets, reasons and ranges with a plain
+model on generated polls. For the order, the winner, the ties, the chains and the ranges, those have
+from two to forty projects. The built program is compared with a count in Python on 50,000 ballots
+and forty projects.
 
 Nothing proves that a run can't panic. Indexes and sums that aren't proved safe are checked as it
 runs, and so is that a report only asks for totals or piles that were counted.
 
 The program can't catch a slip that both volunteers make alike, or a second entry that's a copy of
-the first or a hard link to it. That's what the hand-count sheets are for. Nor does it know of a
-batch that nobody entered, so compare the numbers after "Counted" with the clerk's own.
+the first or a hard link to it. That's what the hand-count sheets are for. Without a list, it
+doesn't know of a batch that nobody entered or that both cut short, so compare the numbers after
+"Counted" with the clerk's own.

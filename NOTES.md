@@ -1,7 +1,10 @@
 # Notes
 
 ## Open questions about the spec
-None.
+- Should `count --top N` show more than N projects when the cut falls inside a shared place? The
+  ticket asks for the top N, but only their numbers could choose among projects that share a place,
+  and rule 6 forbids that. So all of them are shown: with places 1, 2, 2, 4, `--top 2` has three
+  rows. If the town can pay for just two, it has to settle that tie itself.
 
 ## Rules that must always hold
 1. Every head-to-head total is what I'd get by counting the ballots one at a time.
@@ -25,6 +28,8 @@ None.
 13. The counted and the outstanding ballots always add up to the list.
 14. However the outstanding ballots turn out, every project finishes within the range that `outlook`
     gave.
+15. Each row of `count --top N`'s table is just as it is in the full one, and the option changes
+    nothing outside the table but the "Not shown" line.
 
 ## Other rules
 - A poll has from two to forty projects.
@@ -83,6 +88,11 @@ None.
   Places skip after a tie, as in 1, 2, 2, 4.
 - A project can tie with two others although one of those has the stronger chain against the other.
   That tie is reported too, though the places differ.
+- `count --top N` shows the projects whose place is N or better, and "Not shown" counts the others.
+  The lines on ties still name projects that aren't shown. A tie between different places doesn't
+  bring the lower project into the table.
+- N is written in the digits 0 to 9 alone, may start with zeros, and has no upper limit. A bad N is
+  refused before the poll is read.
 - With no agreed batch, no order is printed, and `pair` gives no result.
 - Of equally strong chains, `pair` shows one with the fewest wins.
 - Control characters in titles and file names are printed as U+FFFD.

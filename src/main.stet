@@ -19,19 +19,41 @@ import ./sheets
 // batches.txt, the clerk's list of the batches and their sizes.
 type Command =
   | check(poll: cli.File)                 // list the disagreements to recheck
-  | count(poll: cli.File)                 // print the order of the projects, and any ties
+  | count(poll: cli.File, CountOptions)   // print the order of the projects, and any ties
   | outlook(poll: cli.File)               // print each project's best and worst final place
   | totals(poll: cli.File)                // print the head-to-head totals of every pair
   | pair(poll: cli.File, a: Int, b: Int)  // explain the result between projects A and B
   // print hand-count sheets for projects A and B
   | sheets(poll: cli.File, a: Int, b: Int, SheetOptions)
 
+data CountOptions {
+  top: Top?,  // show only the top N projects, and any that share a place with one of them
+}
+
 data SheetOptions {
   batch: Text?,  // print only this batch's sheet
 }
 
 Command is cli.Cli
+CountOptions is cli.Cli { top as "--top N" }
 SheetOptions is cli.Cli { batch as "--batch NAME" }
+
+// The N of `--top N`. It isn't read as an Int, which would refuse a very long number.
+type Top { last_place: Size }
+
+Top is Shown {
+  fn text(self) -> Text { "{@last_place}" }
+}
+
+Top is FromText {
+  misfit = "must be a whole number, 1 or more"
+
+  fn read(text: Str) -> Top? {
+    // A number that's too large for a Size shows every project, as the largest Size does.
+    last_place = try text.bytes.parse_size_clamped()
+    if last_place >= 1 { Top { last_place } } else { none }
+  }
+}
 
 // The command line names something that the poll doesn't have.
 type BadRequest { message: Text }
@@ -42,7 +64,7 @@ const exit_output_lost: u8 = 3
 
 fn Command.folder(self) -> Path {
   match self {
-    :check(poll) | :count(poll) | :outlook(poll) | :totals(poll) => poll.path()
+    :check(poll) | :count(poll, _) | :outlook(poll) | :totals(poll) => poll.path()
     :pair(poll, _, _) | :sheets(poll, _, _, _) => poll.path()
   }
 }
@@ -51,7 +73,7 @@ fn Command.folder(self) -> Path {
 fn Command.need(self, project_count: ProjectCount) -> Need {
   match self {
     :check(_) => :findings
-    :count(_) | :outlook(_) | :totals(_) => :totals
+    :count(_, _) | :outlook(_) | :totals(_) => :totals
     :pair(_, a, b) => :totals_and_counts(chosen_pair(project_count, a, b))
     :sheets(_, a, b, _) => :piles(chosen_pair(project_count, a, b))
   } catch _ {
@@ -99,7 +121,7 @@ fn print_report(command: Command, poll: Poll, add: fn([u8]) fails io.Error) {
 
       add(printing.text_of(recheck.coverage(poll)))
     }
-    :count(_) => add(printing.text_of(results.order_report(poll)))
+    :count(_, options) => add(printing.text_of(results.order_report(poll, options.top?.last_place)))
     :outlook(_) => add(printing.text_of(results.outlook_report(poll)))
     :totals(_) => add(printing.text_of(results.totals_report(poll)))
     :pair(_, a, b) => pairs.print(poll, chosen_pair(poll.project_count(), a, b), add)

@@ -7,7 +7,8 @@ import ./polls { Poll }
 import ./recheck
 import ./tally { Totals }
 
-pub fn order_report(poll: Poll) -> List<Text> {
+// The table stops after `last_place`, if there is one.
+pub fn order_report(poll: Poll, last_place: Size?) -> List<Text> {
   claim recheck.coverage(poll).is_prefix_of(result)
 
   // The order is that of the sums over all the batches.
@@ -46,8 +47,13 @@ pub fn order_report(poll: Poll) -> List<Text> {
     prove placed.place(best_first[0]) <= placed.place(project)
   }
 
+  // Going by places, and not by rows, keeps a project's number from breaking a tie.
+  shown =
+    best_first.filter(project => last_place is not some(last) or placed.place(project) <= last)
+
   heading
-    + standings(poll, placed, best_first)
+    + standings(poll, placed, shown)
+    + not_shown_lines(best_first.size - shown.size)
     + ["", winner_line(poll, totals, best_first[0])]
     + tie_lines(placed, best_first)
 }
@@ -56,14 +62,19 @@ fn in_order(placed: Order) -> List<Project> {
   List.filled_by(placed.tiers.size, at => Project(at)).sorted_by(project => placed.place(project))
 }
 
-fn standings(poll: Poll, placed: Order, best_first: [Project]) -> List<Text> {
+// The headings set the columns' widths, so a row is the same whichever others are shown.
+fn standings(poll: Poll, placed: Order, shown: [Project]) -> List<Text> {
   var rows: List<List<Text>> = [["Place", "No.", "Project"]]
-  for project in best_first {
+  for project in shown {
     mark = if sharing_place(placed, project).is_empty() { " " } else { "=" }
     rows.push(["{placed.place(project)}{mark}", "{project + 1}", poll.titles[project]])
   }
 
   table_lines(rows, [:right, :right, :left])
+}
+
+fn not_shown_lines(count: Int) -> List<Text> {
+  if count == 0 { [] } else { ["Not shown: {count.with_noun("project")}."] }
 }
 
 fn winner_line(poll: Poll, totals: Totals, leader: Project) -> Text {

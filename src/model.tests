@@ -235,6 +235,39 @@ test "count gives the model's order, winner and ties, in a poll of any size" (se
   })
 }
 
+// Keeps the first `top` rows, and then any more that share the last one's place.
+fn cut_by_hand(report: Str, top: Size) -> Text {
+  [opening, standings, ending] = report.split_text("\n\n").list() else panic("it has three parts")
+  lines = standings.lines()
+  var kept = min(1 + top, lines.size)
+  while kept < lines.size and lines[kept].words().first() == lines[kept - 1].words().first() {
+    kept += 1
+  }
+
+  note = match lines.size - kept {
+    0 => ""
+    1 => "\nNot shown: 1 project."
+    left_off => "\nNot shown: {left_off} projects."
+  }
+
+  "{opening}\n\n{lines[..kept].join("\n")}{note}\n\n{ending}"
+}
+
+test "--top prints the full report with its table cut, in a poll of any size" (seed: Int)
+    with scenarios {
+  scenarios.run(main.main, autostart: false, () => {
+    var rng = random.new(seed)
+    count = write_poll_of_any_size(edit rng).size
+    if rng.below(2) == 0 { write_file("poll/first/2.txt", "batch 2\n1: 1\n") }
+
+    full = run_command("count poll")
+    for top in [1, 1 + rng.below(count), count - 1, count] {
+      expect run_command("count poll --top {top}")
+        == scenarios.CommandResult { ..full, stdout: cut_by_hand(full.stdout, top) }
+    }
+  })
+}
+
 // Several chains may be equally good, so this follows the one that's printed. Returns the lines
 // after it.
 fn check_chain(lines: [Text], preferring: Table, start: Int, end: Int) -> [Text] {

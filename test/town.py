@@ -110,6 +110,12 @@ assert printed_totals() == totals
 standings = [words for words in run("count", "poll") if words[2:] == ["Project"]][1:]
 assert {int(number) - 1: int(place.rstrip("=")) for place, number, _ in standings} == plain_places(totals)
 
+full = run("count", "poll")
+leaders = [words for words in standings if int(words[0].rstrip("=")) <= 5]
+start = full.index(standings[0])
+note = f"Not shown: {40 - len(leaders)} projects.".split()
+assert run("count", "poll", "--top", "5") == full[:start] + leaders + [note] + full[start + 40:]
+
 assert run("check", "poll")[0] == "Batch 10 is held out:".split()
 
 expected = [totals[39][0], totals[0][39], len(counted) - totals[39][0] - totals[0][39]]

@@ -16,6 +16,24 @@ pub fn order_report(poll: Poll, last_place: Size?) -> List<Text> {
     polls.are_totals_of(used, poll.batches) and project_count == poll.titles.size
   }
 
+  // The table is given exactly the projects that are placed well enough.
+  claim before standings(_, used, listed) {
+    every project in 0..poll.titles.size {
+      listed.has(project) == (last_place is not some(last) or used.place(project) <= last)
+    }
+  }
+
+  // No project is left off for one that shares its place, or that it has the stronger chain
+  // against.
+  claim before standings(_, used, listed) {
+    every kept in listed {
+      every other in 0..poll.titles.size {
+        listed.has(other)
+          or (used.place(kept) < used.place(other) and not used.chains.outranks(other, kept))
+      }
+    }
+  }
+
   // It names the project that beats every other, whichever that is, or says that there's none.
   claim every project: Project {
     if poll.ballot_count() > 0

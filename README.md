@@ -9,6 +9,7 @@ and which places can still change. It only reads the poll's files.
 
     tmp/towncount check example                  # the disagreements to recheck
     tmp/towncount count example                  # the order, and any ties
+    tmp/towncount count example --top 3          # the same, with just the leaders in its table
     tmp/towncount outlook POLL                   # best and worst places, if POLL has a list
     tmp/towncount totals example                 # every head-to-head total
     tmp/towncount pair example 4 1               # 4 against 1 by batch, and their strongest chains
@@ -32,8 +33,18 @@ The two entries of the example's batch 3 disagree, so `count` prints this until 
     Tie: projects 1, 3 share place 2.
     Tie: projects 2, 5 share place 4.
 
-It exits with 0 if everything was counted, 1 if the count is provisional, 2 if the poll or the
-command line can't be read, and 3 if output was lost. A closed pipe, as with `| head`, gives 141.
+With `--top N`, where N is 1 or more, the table has just the top N projects, and the rest of the
+report is the same. Projects that share a place are shown or left off together, so there may be more
+than N rows. Here `--top 2` and `--top 3` both give:
+
+    Place  No.  Project
+       1     4  Build a sidewalk on School Street
+       2=    1  Repair the town hall roof
+       2=    3  Add a children's room to the library
+    Not shown: 2 projects.
+
+Each command exits with 0 if everything was counted, 1 if the count is provisional, 2 if the poll or
+the command line can't be read, and 3 if output was lost. A closed pipe, as with `| head`, gives 141.
 
 ## Entering a poll
 A poll is a folder, like [example/](example). Its `projects.txt` has a line for each project, such
@@ -139,6 +150,9 @@ pairs.stet, main.stet)
 - A project that beats every other head to head is alone in first place.
 - Once a ballot is counted, `count`'s report has a line that names such a project if there is one,
   and otherwise a line that says there's none.
+- Given an N, the projects picked for `count`'s table are exactly those in place N or better, and
+  without one they're all picked. None is left off for one that shares its place, or that it has the
+  stronger chain against. Handing over the N from `--top`, and printing the rows, is only tested.
 - The lines made for a chain have each of its wins, from one project all the way to the other.
 - No report works out chains, and so a place or a tie, until a ballot is counted.
 
@@ -183,6 +197,7 @@ pairs.stet, main.stet)
   ties, the numbers after "Counted", how `check` writes a ranking, the rows and verdict of `pair`, a
   chain's heading and scores, the text of a sheet, which of the list's reasons `check` gives, the
   rows of `outlook`, and that each report prints all of its lines.
+- The "Not shown" line, and that `--top` leaves each row and the rest of the report as they were.
 
 The tests compare the printed totals, order, ties, rows, sheets, reasons and ranges with a plain
 model on generated polls. For the order, the winner, the ties, the chains and the ranges, those have

@@ -92,7 +92,7 @@
   The lines on ties still name projects that aren't shown. A tie between different places doesn't
   bring the lower project into the table.
 - N is written in the digits 0 to 9 alone, may start with zeros, and has no upper limit. A bad N is
-  refused before the poll is read.
+  refused before the poll is read. If `--top` is given twice, only the last is read.
 - With no agreed batch, no order is printed, and `pair` gives no result.
 - Of equally strong chains, `pair` shows one with the fewest wins.
 - Control characters in titles and file names are printed as U+FFFD.

@@ -1,0 +1,49 @@
+# Reviews
+
+## 2027-01-07, at 673eb36 (after `count --top`)
+**No bug found.**
+
+### What I tried, on the built program
+- About 18,000 generated polls against my own count in Python: totals, places, ties, winner, chain
+  strengths, piles, `--top`, the outlook's ranges and exit codes. They had 2 to 40 projects, many
+  ties, held and unlisted batches, odd spacing, and control characters in names and titles.
+- 40,000 batches with up to two typing slips, or cut short. `check` held just those that my own
+  reader did.
+- `--top` with zero, signs, fractions, other scripts' digits, 26 digits or no value, given twice,
+  and on the other commands.
+- Links to files and folders, a folder or a pipe named as an entry, stray files, UTF-16, names
+  that aren't UTF-8, closed or full output, and an entry that's rewritten during 1,500 counts.
+- 5,000,000 ballots, a list of 300,000 batches, and one batch of 1,000,000 that's agreed, reversed,
+  all wrong or all under one number. No command took more than about a second.
+
+### For the owner to decide
+None of these breaks a rule as it's written, but each could mislead someone. The worst is first.
+All have the projects `1 Roof`, `2 Dam` and `3 Walk`.
+
+1. **`outlook` calls places settled although both entries show that the list is wrong.** Batch 1 has
+   three ballots of `1 2`. Batch 2 has five of `3` in both entries, but is listed with a size of 1.
+   `outlook` says that batch 2 is held and that 1 ballot is outstanding, and gives Roof 1 to 1 and
+   Walk 3 to 3, which README.md calls safe to announce. Once the list is corrected, Walk wins.
+   README.md does say that the ranges trust the list. Should there be no table while an entry has
+   more ballots than are listed, as there's none while a batch is unlisted?
+2. **A list under a slightly wrong name is passed over without a word.** Save `batch 1: 3` and
+   `batch 2: 50` as `batches.txt.txt`, or as `Batches.txt` where case matters, and enter only batch
+   1. `count` gives a final result and exits with 0, with 50 ballots never typed. The only sign is
+   that there's no "Outstanding" line. Should such a file be reported, as a stray in first/ is?
+3. **`--top N` can print more than N rows.** With the one ballot `1`, `--top 2` shows all three
+   projects, as Dam and Walk share place 2. This is the open question in NOTES.md.
+4. **`--top N` can leave off a project that ties with one that's shown.** With the ballots `1 2 3`
+   and `2 3 1`, `--top 2` shows Roof and Dam in first place, and leaves off Walk, though `pair` says
+   that Roof and Walk are tied. The report still says "project 1 ties with 3", but a reader of the
+   notice can't see which project 3 is. Should the lines on ties name the projects that aren't shown
+   by their titles?
+
+These gaps are as README.md or NOTES.md gives them, and the owner has already accepted them: a hard
+link counts as a second entry, a hidden batch isn't reported, and a U+2028 in a comment hides the
+ballot or the listed batch that follows it.
+
+### What's called proved
+I read the claims, and didn't run the prover. One sentence of README.md said more than they do: that
+"only a stronger chain against it moves a project down". That's claimed of the tiers, but below first
+place no claim says that the projects of one tier get the same place number. So rule 6, that a
+project's number never breaks a tie, is only tested there. It held in every poll that I tried.

@@ -107,62 +107,63 @@ the system's cache, each command takes about this much:
 adds about 0.04 s and 10 MB.
 
 ## What's proved
-These hold for any poll, in every run that gets as far as an answer. The proofs take Stet's own
-libraries on trust, including that work on several cores has a plain loop's result.
+These hold for any poll, in every run that gets as far as an answer. They're about what the program
+works out. Taking a request from the command line, opening the right file for it and printing the
+answer are only tested, as the next section says. The proofs take Stet's own libraries on trust,
+including that work on several cores has a plain loop's result.
 
 **Finding the batches** (listing.stet, polls.stet)
-- Both folders are read to their ends. Of the names that they give, each NAME.txt that isn't hidden
-  is an entry of batch NAME, and the poll has each batch once. Every other name that isn't hidden is
-  a stray.
-- No batch is read until the system has said that the two aren't the same folder.
+- Every name in first/ and second/ is looked at. Apart from hidden files, each NAME.txt is an entry
+  of batch NAME, and anything else is noted as a stray file. The poll has each batch once.
+- No batch is read until the system has said that first/ and second/ aren't the same folder.
 
 **Reading an entry** (rankings.stet, ballots.stet, entries.stet, line_ends.stet, polls.stet)
 - A ranking is accepted exactly when it's `blank`, or is numbers of the poll's projects, with spaces
   or an `=` between them and none repeated.
 - A project is unranked exactly when the ranking leaves it out. Each project that's typed is one
   rank below the one before, unless an `=` joins them.
-- The vector scanner gives the plain reader's rows and mistakes, for any bytes.
+- The fast (SIMD) reader finds the same ballots and mistakes as a plain one, in any file.
 - If no mistake is noted, each line after the heading gives one ballot, as it's typed, unless it's
   empty or a comment. Those ballots are numbered from 1, and there are no others.
 - If no mistake is noted, no line has a carriage return in its middle. Nor has any line of a
   projects.txt or a batches.txt that's accepted.
-- A file with ballots has a mistake under every batch name but one, so an unchanged copy of it under
-  another name is held.
+- A file with ballots can only pass for one batch, so an unchanged copy of it under another name is
+  never counted as well.
 
 **Comparing the entries** (batches.stet, outcomes.stet, recheck.stet)
-- A batch is agreed exactly when both of its own entries are there, with no noted mistake, at least
-  one ballot and the same ballots, and any list has it with that many. Its ballots are then those,
-  once each. Two files with the same bytes get that same verdict, though only one is parsed.
-- Every held batch has a reason in the findings that `check` gets for it. They list every ballot
-  whose number has different readings in the two entries, counting every line that has that number,
-  and the list of those has no others.
+- A batch is agreed exactly when both of its entries are there, have no noted mistake, and have the
+  same ballots, at least one. If there's a list, the batch also has to be on it with that size.
+- An agreed batch's ballots are the ones that were typed, once each.
+- `check` has a reason for every held batch. Of the ballots that can be read, it finds exactly those
+  on which the two entries differ, even if an entry repeats a ballot's number.
 
 **The totals and the order** (polls.stet, tally.stet, chains.stet, order.stet, results.stet,
 pairs.stet, main.stet)
-- Each total is the sum over all the batches: a plain count of each agreed batch's ballots, once,
-  and nothing from any other batch. An unranked project is below every ranked one and above none.
-  The order and `pair`'s chains are worked out from those totals, and each cell of `totals` gets its
-  own pair's.
+- Each total is a plain count of the agreed batches' ballots, once each, with nothing from any other
+  batch. An unranked project is below every ranked one and above none.
+- The order and `pair`'s chains are worked out from those totals, and each cell of `totals` is given
+  the total for its own row and column.
 - Each chain strength is that of a real chain of wins, and no chain is stronger. The chain that's
   picked for `pair` has that strength.
-- A project with the stronger chain against another gets the better place, and only a stronger
-  chain against it moves a project down. The ties found are exactly the pairs with equal chains.
+- A project with the stronger chain against another gets the better place. The ties found are
+  exactly the pairs with equal chains.
+- A project's number never breaks a tie. That's proved for first place, which goes to exactly the
+  projects that no stronger chain beats. For the lower places, it's only tested.
 - A project that beats every other head to head is alone in first place.
 - Once a ballot is counted, `count`'s report has a line that names such a project if there is one,
   and otherwise a line that says there's none.
-- Given an N, the projects picked for `count`'s table are exactly those in place N or better, and
-  without one they're all picked. None is left off for one that shares its place, or that it has the
-  stronger chain against. Handing over the N from `--top`, and printing the rows, is only tested.
+- With `--top N`, the projects picked for `count`'s table are exactly those in place N or better, so
+  a shared place is never split. Without it, they're all picked.
 - The lines made for a chain have each of its wins, from one project all the way to the other.
 - No report works out chains, and so a place or a tie, until a ballot is counted.
 
 **The piles** (piles.stet, outcomes.stet, sheets.stet)
-- A batch keeps its own counts and piles, for the pair that the report is about.
+- A batch's counts and piles come from its own ballots, for the pair that the report is about.
 - Each ballot's number is listed once in the pile where a hand counter would put it, and in no
   other. A pile's count is that of its list, and the three add up to the batch. Each project's pile
   has the count that the batch adds to the totals.
-- Given a batch's name, the code that writes the sheets writes that batch's and no other's. Handing it
-  the name from `--batch`, and all the batches, is only tested.
+- When one batch's sheet is asked for, no other batch's is written. That no sheet is missed is only
+  tested.
 
 **The clerk's list** (batch_list.stet, polls.stet, recheck.stet, main.stet)
 - A poll is only counted without a list if the system has said that there's no batches.txt. A list
@@ -175,20 +176,22 @@ pairs.stet, main.stet)
   numbers.
 
 **The outlook** (outlook.stet, results.stet)
-- Whatever the outstanding ballots say, each project's place in the order of the final totals is
-  within its range. With none outstanding, the range is just that place. That the ranges are
-  otherwise no wider than the rule in NOTES.md makes them is only tested.
+- Whatever the outstanding ballots say, each project's final place is within its range, as long as
+  there are no more of them than the list says, and no counted ballot is changed. Ranges are given
+  even if a held batch is larger than its listed size, so look at `check` before announcing a place.
+- With no ballots outstanding, a range is just the project's place. Otherwise it's only tested that
+  the ranges are as narrow as the rule in NOTES.md makes them.
 - The ranges are worked out from the poll's totals and its outstanding ballots, and never while a
-  batch is unlisted or there's a stray.
+  batch is unlisted or there's a stray file.
 
 **What's left out** (recheck.stet, main.stet)
 - The lines that say what was counted have the PROVISIONAL mark exactly when a batch is held or not
-  yet entered, or there's a stray. A run that prints its report exits with 1 then, and otherwise
-  with 0.
+  yet entered, or there's a stray file. A run that prints its report exits with 1 then, and
+  otherwise with 0.
 
 ## What's only tested
-- Reading the command line, the numbers and titles in projects.txt, and making the paths of the
-  folders and files.
+- Reading the command line, and handing on its projects, its `--top` and its `--batch`.
+- Reading the numbers and titles in projects.txt, and making the paths of the folders and files.
 - Which name a heading gives, and each mistake's kind, line number and wording.
 - That a file with any mix of line feeds and carriage returns gives every ballot, project or listed
   batch that an editor would show, or isn't accepted.

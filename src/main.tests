@@ -1065,6 +1065,61 @@ test "a poll is refused if its list can't be read" with scenarios {
   })
 }
 
+const every_command = [
+  "check poll",
+  "count poll",
+  "outlook poll",
+  "totals poll",
+  "pair poll 1 2",
+  "sheets poll 1 2",
+]
+
+fn with_three_for_the_roof(scene: fn()) {
+  with_projects(three_projects, () => {
+    write_both("1", "batch 1\n1: 1 2\n2: 1 2\n3: 1 2\n")
+    scene()
+  })
+}
+
+fn refused_for_list(file: Str) -> CommandResult {
+  refused("{file} looks like the list of batches, which must be called batches.txt")
+}
+
+test "every command refuses a poll whose list is misnamed, once projects.txt is sound"
+    with scenarios {
+  with_three_for_the_roof(() => {
+    command = each(every_command)
+    write_file("poll/batches.txt.txt", "batch 1: 3\nbatch 2: 50\n")
+    expect run_command(command) == refused_for_list("batches.txt.txt")
+
+    write_file("poll/batches.csv", "1,3\n")
+    write_file("poll/Batches.TXT", "batch 1: 3\n")
+    expect run_command(command) == refused_for_list("Batches.TXT")
+
+    write_file("poll/projects.txt", "1 Roof\n")
+    expect run_command(command)
+      == refused("projects.txt lists 1 project, but a poll has from 2 to 40")
+  })
+}
+
+test "a folder or a batch's sheet isn't taken for a misnamed list" with scenarios {
+  with_three_for_the_roof(() => {
+    write_file("poll/batches/scan.txt", "a scan\n")
+    write_file("poll/batch 1 sheet.txt", "a saved sheet\n")
+    expect run_command("count poll") == printed(0, """
+      Counted: 3 ballots in 1 batch.
+
+      Place  No.  Project
+         1     1  Roof
+         2     2  Dam
+         3     3  Walk
+
+      Project 1 beats every other head to head.
+      There are no ties.
+      """)
+  })
+}
+
 test "a command is needed" with scenarios {
   with_poll(() => {
     expect run_command("") == refused("a command is needed (see --help)")

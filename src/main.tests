@@ -1,4 +1,5 @@
 // These tests run the real main on a simulated machine.
+import sim
 import server/scenarios { CommandResult, run_command, start_command, write_file }
 
 // Three projects in a circle of wins: 1 beats 2 by 6 to 2, 2 beats 3 by 5 to 3, and 3 beats 1 by
@@ -1117,6 +1118,43 @@ test "a folder or a batch's sheet isn't taken for a misnamed list" with scenario
       Project 1 beats every other head to head.
       There are no ties.
       """)
+  })
+}
+
+// Some of these are "batches" and more, and some only come close. Not all are UTF-8.
+fn any_file_name() -> List<u8> {
+  start = sim.one_of(["batches", "batches", "batche", "batch es", ".batches", "old batches"])
+  ending = sim.one_of(["", ".txt", ".txt.txt", ".csv", " (1).txt", "é", "_"])
+  mixed = start.bytes.map(byte => if Sim.below(8) == 0 { byte.upper_ascii() } else { byte })
+  if Sim.below(6) == 0 { concat([mixed, [0x80]]) } else { concat([mixed, ending]) }
+}
+
+test "other files in a poll's folder change nothing, unless one may be its only list" (
+  count: u8,
+  has_list: Bool,
+) with scenarios {
+  with_three_for_the_roof(() => {
+    if has_list { write_file("poll/batches.txt", "batch 1: 3\n") }
+    command = sim.one_of(every_command)
+    before = run_command(command)
+
+    var like_the_list = List<List<u8>>()
+    for name in Set.of(List.filled_by(count % 8, _ => any_file_name())) {
+      if name == "batches.txt".bytes { continue }
+
+      is_folder = Sim.below(3) == 0
+      write_file("poll/{system.decode_file_name(name)}{if is_folder { "/scan" } else { "" }}", "")
+      if not is_folder and name.first_items(7).equals_no_case_ascii("batches") {
+        like_the_list.push(name)
+      }
+    }
+
+    if not has_list and like_the_list.sorted().first() is some(first) {
+      expect run_command(command)
+        == refused_for_list(first.utf8_lossy().replace("\u{fffd}", `\x{80}`))
+    } else {
+      expect run_command(command) == before
+    }
   })
 }
 

@@ -30,6 +30,7 @@
     gave.
 15. Each row of `count --top N`'s table is just as it is in the full one, and the option changes
     nothing outside the table but the "Not shown" line.
+16. A poll is never counted without a list while it has a file whose name starts with `batches`.
 
 ## Other rules
 - A poll has from two to forty projects.
@@ -45,6 +46,9 @@
   and only the first faulty line is named. A fault in projects.txt is reported ahead of it.
 - A batches.txt that can't be read, even a link that leads nowhere, has the poll refused. One that
   has no batches is still a list, so every batch is then unlisted.
+- Of several misnamed lists, the first in byte order is named, and a fault in projects.txt is
+  reported ahead of it. A folder isn't one, and nor is a link to a folder in the poll. A link that
+  leads nowhere is.
 - With a list, a batch is held if it isn't listed, or if an entry has the wrong number of ballots.
   `check` gives those reasons last, and only gives the number for an entry that has ballots and no
   mistakes. Both numbers there have commas, as in 1,200.

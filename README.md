@@ -76,6 +76,10 @@ A batch is then held if it isn't listed, or if an entry has the wrong number of 
 batch that nobody has typed is "not yet entered", and keeps the count provisional. Every report says
 how many ballots are outstanding, which is the listed sizes of the batches that aren't counted.
 
+If there's no `batches.txt`, a file whose name starts with `batches`, in any mix of capitals, has
+the poll refused, since it may be the list: `batches.txt.txt` or `Batches.csv`, say. A list under
+any other name, such as `list.txt`, goes unnoticed, so look for the "Outstanding" line.
+
 `outlook` needs the list. It gives each project's best and worst final place, in `count`'s order,
 so a place is safe to announce when the two are the same:
 
@@ -166,9 +170,11 @@ pairs.stet, main.stet)
   tested.
 
 **The clerk's list** (batch_list.stet, polls.stet, recheck.stet, main.stet)
-- A poll is only counted without a list if the system has said that there's no batches.txt. A list
-  that's accepted has as many batches as it has lines that aren't empty or comments. Reading each
-  line's name and size is only tested.
+- A poll is only counted without a list if the system has said that there's no batches.txt, and each
+  name there that starts with `batches` has passed for a folder. Telling a folder from a file, and
+  which file a refusal names, are only tested.
+- A list that's accepted has as many batches as it has lines that aren't empty or comments. Reading
+  each line's name and size is only tested.
 - The poll has each listed batch once. A batch is not yet entered exactly when it's in neither folder.
 - With a list, the count is final only if exactly the listed batches are counted, each with its
   listed size.

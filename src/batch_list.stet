@@ -2,6 +2,7 @@
 //
 //     batch east 1: 50
 import io
+import system
 import ./line_ends
 
 const max_batch_size = 1_000_000  // This limit is the owner's.
@@ -47,14 +48,45 @@ pub fn ListError.message(self) -> Text {
   "batches.txt line {@line_number}: {reason}"
 }
 
+// The poll has no batches.txt, but this file was probably meant to be it.
+pub data Misnamed { file: Text }
+
+pub fn Misnamed.message(self) -> Text {
+  "{@file} looks like the list of batches, which must be called batches.txt"
+}
+
 // Returns none if the poll has no list. A link that leads nowhere is a list that can't be read.
 pub fn load(folder: Path) -> BatchList? {
   // A list that's there is never passed over.
   claim if succeeds { (result is none) == (io.exists returned false) }
 
+  // Nor is one that's misnamed.
+  claim if succeeds and result is none {
+    any io.list_names(listed) returned found {
+      listed == folder and every name in found {
+        not name.lower_ascii().starts_with("batches") or is_folder(folder, name) returned true
+      }
+    }
+  }
+
   path: Path = "{folder}/batches.txt"
-  if io.exists(path) { parse(io.read_text(path)) } else { none }
+  if io.exists(path) { return parse(io.read_text(path)) }
+
+  names = io.list_names(folder).sorted_by(name => system.raw_name_bytes(name))
+  for at, file in names {
+    invariant every name in names[..at] {
+      not name.lower_ascii().starts_with("batches") or is_folder(folder, name) returned true
+    }
+
+    if file.lower_ascii().starts_with("batches") and not is_folder(folder, file) {
+      fail Misnamed { file }
+    }
+  }
+
+  none
 }
+
+fn is_folder(parent: Path, name: Str) -> Bool { io.stat("{parent}/{name}")?.kind is some(:folder) }
 
 fn parse(text: Str) -> BatchList {
   spec lines = text.trim_prefix("\u{feff}").lines()

@@ -168,6 +168,7 @@ fn main() -> u8 {
       BadRequest(request) => stop(exit_bad_input, request.message)
       polls.ProjectsError(error) => stop(exit_bad_input, error.message())
       batch_list.ListError(error) => stop(exit_bad_input, error.message())
+      batch_list.Misnamed(error) => stop(exit_bad_input, error.message())
       polls.SameFolder(_) => stop(exit_bad_input, "first and second are the same folder")
     }
   }

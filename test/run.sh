@@ -65,6 +65,13 @@ ln -s lost.txt poll/batches.txt
 expect_exit 2 "$PROGRAM" count poll
 expect_text err 'batches.txt'
 
+# Under another name, a link counts as a misnamed list unless it leads to a folder.
+mv poll/batches.txt poll/Batches
+expect_exit 2 "$PROGRAM" count poll
+expect_text err 'Batches looks like the list of batches, which must be called batches.txt'
+mkdir poll/lost.txt
+expect_exit 0 "$PROGRAM" count poll
+
 expect_exit 2 "$PROGRAM" check missing
 expect_text err 'no such file or folder'
 

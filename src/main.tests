@@ -163,6 +163,30 @@ test "check asks for a new name if no heading can give the file's" with scenario
   })
 }
 
+const if_a_copy = "remove the file if it's a copy, or else correct its heading"
+
+test "check warns that a file with another batch's heading may be a copy" with scenarios {
+  with_projects(three_projects, () => {
+    for name in ["1", "1 (1)"] { write_both(name, "batch 1\n1: 1\n2: 1\n") }
+    write_both("2", "batch 2\n1: 2\n2: 2\n3: 2\n")
+    write_file("poll/first/3.txt", "# from the hall\nbatch 2 # late\n1: 3\n")
+    write_file("poll/second/3.txt", "batch 4\n1: 3\n")
+    expect run_command("check poll") == printed(1, """
+      Batch 3 is held out:
+        first/3.txt line 2: this is the heading of batch 2; {if_a_copy}
+        second/3.txt line 1: expected the heading "batch 3"
+
+      Batch 1 (1) is held out:
+        first/1 (1).txt line 1: this is the heading of batch 1; {if_a_copy}
+        second/1 (1).txt line 1: this is the heading of batch 1; {if_a_copy}
+
+      Counted: 5 ballots in 2 batches.
+      Held out for rechecking: batches 3, 1 (1).
+      The count is PROVISIONAL until that is resolved.
+      """)
+  })
+}
+
 const hidden_ballots = "batch 1\n1: 1 2 # faint\r2: 2 1\r3: 2 1\r"
 
 test "a batch is held if a carriage return hides some of its ballots" with scenarios {

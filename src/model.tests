@@ -410,6 +410,53 @@ test "check gives each held batch its own reason, and lists no other batch" (bun
   })
 }
 
+// Each is close to another. No heading can give "1 ", and a file that's named for ".1" is hidden.
+const close_names = ["1", "1 (1)", "01", "10", "box", "Box", "box #2", "é", "1 ", ".1"]
+
+fn expected_heading_advice(name: Str, headed: Str, entered: Set<Text>) -> Text? {
+  if headed == name { return none }
+  if entered.has(headed) {
+    return "this is the heading of batch {headed}; remove the file if it's a copy, or else correct its heading"
+  }
+
+  if name.ends_with(" ") { return "no heading can give this name, so rename the file" }
+  "expected the heading \"batch {name}\""
+}
+
+test "check warns of a copy exactly when a file has the heading of another batch with an entry" (
+  seed: Int,
+) with scenarios {
+  scenarios.run(main.main, autostart: false, () => {
+    var rng = random.new(seed), files = List<(Text, Text)>()
+    write_projects()
+    for name in close_names {
+      for side in ["first", "second"] {
+        if rng.below(3) == 0 { files.push((side, name)) }
+      }
+
+      // Neither a stray file nor a line of the list is an entry.
+      if rng.below(8) == 0 { write_file("poll/first/{name}.doc", "") }
+      if rng.below(8) == 0 { write_file("poll/batches.txt", "batch {name}: 1\n") }
+    }
+
+    entered = Set.of(files.map(file => file.1).filter(name => name != ".1"))
+    var expected = List<Text>()
+    for (side, name) in files {
+      headed = close_names[rng.below(close_names.size)]
+      (start, line_number) = [("", 1), ("\u{feff}", 1), ("# Ann\n\n  ", 3)][rng.below(3)]
+      end = ["", "\r", " # late", "#"][rng.below(4)]
+      write_file("poll/{side}/{name}.txt", "{start}batch {headed}{end}\n1: 1\n")
+      if entered.has(name)
+          and expected_heading_advice(name, headed.trim(), entered) is some(advice) {
+        expected.push("  {side}/{name}.txt line {line_number}: {advice}")
+      }
+    }
+
+    printed = run_command("check poll").stdout.lines().map(line => "{line}")
+    expect printed.filter(line => line.contains(".txt line ")).sorted() == expected.sorted()
+  })
+}
+
 // How the clerk's list has a batch. Most are right, so that whole polls are too.
 type Listed = right | also_right | right_too | one_more | one_fewer | left_off | never_typed
 data Listing { bundle: Bundle, listed: Listed }

@@ -31,6 +31,8 @@
 15. Each row of `count --top N`'s table is just as it is in the full one, and the option changes
     nothing outside the table but the "Not shown" line.
 16. A poll is never counted without a list while it has a file whose name starts with `batches`.
+17. `check` never asks for a new heading on an unchanged copy of a rightly headed entry. It warns
+    that the file may be a copy.
 
 ## Other rules
 - A poll has from two to forty projects.
@@ -76,6 +78,9 @@
 - In a heading, a `#` before a digit is part of the name, as in `batch box #2`. Any other starts a
   comment. The name has to be the file's, byte for byte. If a name can't be typed in a heading as
   it's printed, as when it ends in a space, `check` asks for the file to be renamed.
+- If a heading is exactly right for another batch that has an entry in either folder, the warning
+  about a copy takes the place of the request for a heading or a new name. That batch may be held
+  itself. One that's only on the list, or only in a hidden or stray file, doesn't count.
 - A line ends at a line feed. A carriage return is in the middle of a line, even a comment or a
   heading, if there's something other than white space both before and after it. White space is
   spaces, tabs, form feeds and carriage returns, so those at either end of a line are accepted.

@@ -59,6 +59,10 @@ One volunteer types the batch into `first/NAME.txt`, and another into `second/NA
 The heading repeats the file's NAME. Projects that a line leaves out share last place. To resolve
 a disagreement, look at the paper ballot, correct the file that's wrong, and run the command again.
 
+If a file has the heading of another batch that's in first/ or second/, as `1 (1).txt` does after a
+repeated download, `check` warns that it may be a copy. Remove it if it is, because with a new
+heading its ballots could be counted twice.
+
 Save the files with LF or CR LF line ends. A carriage return in the middle of a line holds its
 batch, and in projects.txt or batches.txt it has the poll refused. Unicode's other line breaks
 (U+0085, U+2028, U+2029, a form feed and a vertical tab) don't end a line here, though a few editors
@@ -105,7 +109,7 @@ the system's cache, each command takes about this much:
 | Ballots, each typed twice | Time | Memory |
 |-|-|-|
 | 50,000 | 7 ms | 4 MB |
-| 5,000,000 | 0.35 s | 10 MB, or 12 MB for `sheets` |
+| 5,000,000 | 0.35 s | 10 MB, or 13 MB for `check` and `sheets` |
 
 `bench/make_poll.py FOLDER BALLOTS` writes such a poll. A list of the larger one's 40,000 batches
 adds about 0.04 s and 10 MB.

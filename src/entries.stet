@@ -20,20 +20,27 @@ pub data Entry { rows: List<Row> = [], mistakes: List<Mistake> = [] }
 
 pub type Reason =
   | inner_return
-  | wrong_heading(batch_name: Text)
+  | wrong_heading(batch_name: Text, given: Text?)  // `given` is the name that the line has instead
   | no_ballot_number
   | out_of_sequence(found: Int, previous: Int)
   | bad_ranking(RankingError)
 
-pub fn Reason.message(self) -> Text {
+// `entered_names` are those of the batches that have an entry in either folder.
+pub fn Reason.message(self, entered_names: Set<Text>) -> Text {
   match self {
     :inner_return => line_ends.inner_return_message
-    :wrong_heading(name) => heading_advice(name)
+    :wrong_heading(_, some(given)) if entered_names.has(given) => copy_warning(given)
+    :wrong_heading(name, _) => heading_advice(name)
     :no_ballot_number => "expected a ballot's number and a colon, as in \"1: 12 7\""
     :out_of_sequence(found, 0) => "the first ballot is number {found}, and not 1"
     :out_of_sequence(found, previous) => "ballot {found} follows ballot {previous}"
     :bad_ranking(error) => error.message()
   }
+}
+
+// A new heading alone would get a copy counted beside its original.
+fn copy_warning(original: Str) -> Text {
+  "this is the heading of batch {original}; remove the file if it's a copy, or else correct its heading"
 }
 
 // Only asks for a heading that will be accepted, if it's typed as it's printed.
@@ -221,7 +228,7 @@ fn Reader.read_line(edit self, line: [u8], batch_name: Str, project_count: Proje
     @needs_heading = false
     if is_heading(line, batch_name) { return }
 
-    @note(:wrong_heading(batch_name))
+    @note(:wrong_heading(batch_name, name_in_heading(line)?.utf8()))
     if not content.has(':') { return }
   }
 

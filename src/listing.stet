@@ -79,6 +79,15 @@ pub type Listing {
   claim every file: EntryFile { is_listed(@sections, file) == is_entry(@files, file) }
   claim are_strays_of(@strays, @files)
 
+pub fn Listing.names(self) -> Set<Text> {
+  var found = Set<Text>()
+  for names in @sections {
+    for name in names.list() { found.add(name) }
+  }
+
+  found
+}
+
 // A name that one of the two folders gave.
 pub spec data Seen { file: List<u8>, side: Side }
 

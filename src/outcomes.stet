@@ -93,6 +93,7 @@ pub data Source {
   second: Path,
   project_count: ProjectCount,
   list: BatchList?,
+  entered_names: Set<Text>,  // the batches in either folder, if the findings are needed
   need: Need,
 }
 
@@ -122,7 +123,8 @@ pub fn Batch.read(source: Source, name: Str, entered: Entered, edit counted: Tal
   claim if succeeds and source.need is :findings and result.verdict is :held(first, second) {
     batches.has_fault(first, second, as_listed)
       and result.outcome is :held(findings)
-      and findings == printing.text_of(recheck.findings(name, first, second, as_listed))
+      and findings
+        == printing.text_of(recheck.findings(name, first, second, as_listed, source.entered_names))
   }
 
   claim if succeeds and source.need.has_totals() {
@@ -138,7 +140,7 @@ pub fn Batch.read(source: Source, name: Str, entered: Entered, edit counted: Tal
   expected = batch_list.expected(source.list, name)
   verdict = batches.judge(first, second, name, source.project_count, expected)
   if source.need.has_totals() { batches.add_to_tally(verdict, edit counted) }
-  outcome = outcome_of(name, verdict, expected, source.need)
+  outcome = outcome_of(name, verdict, expected, source)
   Batch { name, outcome, verdict: proof_only(verdict), need: proof_only(source.need) }
 }
 
@@ -151,17 +153,18 @@ fn read_entry(folder: Path, name: Str) -> List<u8> {
   io.read("{folder}/{file}")
 }
 
-fn outcome_of(name: Str, verdict: Verdict, expected: Expected, need: Need) -> Outcome {
-  claim is_outcome_of(result, verdict, need)
+fn outcome_of(name: Str, verdict: Verdict, expected: Expected, source: Source) -> Outcome {
+  claim is_outcome_of(result, verdict, source.need)
 
   match verdict {
-    :agreed(cast) => match need {
+    :agreed(cast) => match source.need {
       :totals_and_counts(pair) => :counted(piles.count(cast, pair))
       :piles(pair) => :sorted(piles.sort(cast, pair))
       :findings | :totals | :nothing => :agreed(cast.size)
     }
-    :held(first, second) if need is :findings => {
-      var findings = printing.text_of(recheck.findings(name, first, second, expected))
+    :held(first, second) if source.need is :findings => {
+      var findings =
+        printing.text_of(recheck.findings(name, first, second, expected, source.entered_names))
       findings.shrink_to_fit()
       :held(findings)
     }

@@ -205,6 +205,7 @@ pub fn load(folder: Path, take titles: Titles, take list: BatchList?, need: Need
     second: listing.folder_of(folder, :second),
     project_count: titles.size,
     list,
+    entered_names: if need is :findings { listed.names() } else { Set() },
     need,
   }
 

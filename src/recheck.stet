@@ -5,7 +5,13 @@ import ./batches
 import ./entries { Entry }
 import ./polls { Poll }
 
-pub fn findings(batch_name: Str, first: Entry?, second: Entry?, expected: Expected) -> List<Text> {
+pub fn findings(
+  batch_name: Str,
+  first: Entry?,
+  second: Entry?,
+  expected: Expected,
+  entered_names: Set<Text>,
+) -> List<Text> {
   // Between its heading and its empty last line, a batch with any fault has a reason.
   claim result[0] == "Batch {batch_name} is held out:"
   claim if batches.has_fault(first, second, expected) { result.size > 2 }
@@ -18,8 +24,8 @@ pub fn findings(batch_name: Str, first: Entry?, second: Entry?, expected: Expect
   }
 
   var lines: List<Text> = ["Batch {batch_name} is held out:"]
-  lines.append(mistakes("first/{batch_name}.txt", first))
-  lines.append(mistakes("second/{batch_name}.txt", second))
+  lines.append(mistakes("first/{batch_name}.txt", first, entered_names))
+  lines.append(mistakes("second/{batch_name}.txt", second, entered_names))
   if first is some(one) and second is some(other) {
     lines.append(batches.differences(one, other).flat_map(found => difference(found)))
   }
@@ -81,7 +87,7 @@ fn batches_named(names: [Str]) -> Text {
   "{if names.size == 1 { "batch" } else { "batches" }} {names.join(", ")}"
 }
 
-fn mistakes(file: Str, entered: Entry?) -> List<Text> {
+fn mistakes(file: Str, entered: Entry?, entered_names: Set<Text>) -> List<Text> {
   // It has a line for each mistake, or says that the entry is missing or empty.
   claim result.size
     == if entered is some(entry) { max(entry.mistakes.size, Int(entry.rows.is_empty())) } else { 1 }
@@ -89,7 +95,9 @@ fn mistakes(file: Str, entered: Entry?) -> List<Text> {
   entry = entered else return ["  {file} is missing"]
   if entry.rows.is_empty() and entry.mistakes.is_empty() { return ["  {file} has no ballots"] }
 
-  entry.mistakes.map(mistake => "  {file} line {mistake.line_number}: {mistake.reason.message()}")
+  entry.mistakes.map(
+    mistake => "  {file} line {mistake.line_number}: {mistake.reason.message(entered_names)}"
+  )
 }
 
 // An entry with a mistake may have lines that weren't read, so its number of ballots isn't known.

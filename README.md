@@ -137,6 +137,9 @@ including that work on several cores has a plain loop's result.
   projects.txt or a batches.txt that's accepted.
 - A file with ballots can only pass for one batch, so an unchanged copy of it under another name is
   never counted as well.
+- If the original has its right heading and is in either folder, a mistake about such a copy's
+  heading is worded as the warning that it may be a copy. That other wrong headings don't get the
+  warning, and that `check` prints it, are only tested.
 
 **Comparing the entries** (batches.stet, outcomes.stet, recheck.stet)
 - A batch is agreed exactly when both of its entries are there, have no noted mistake, and have the

@@ -83,6 +83,15 @@ pub spec fn is_headed(lines: [List<u8>], batch_name: Str) -> Bool {
   is_heading(heading, batch_name)
 }
 
+// Any mistake about the heading has the name that these lines' heading gives.
+spec fn name_the_heading(mistakes: [Mistake], lines: [List<u8>]) -> Bool {
+  every mistake in mistakes {
+    mistake.reason is not :wrong_heading(_, given)
+      or (lines.filter(line => content_of(line).size > 0).first() is some(heading)
+        and given == name_in_heading(heading)?.utf8())
+  }
+}
+
 // Unless it has a mistake, an entry's ballots are numbered 1, 2, 3 and so on, as a sheet takes them
 // to be.
 pub spec fn is_numbered(entry: Entry) -> Bool {
@@ -93,6 +102,7 @@ pub spec fn is_numbered(entry: Entry) -> Bool {
 pub fn plain_parse(text: [u8], batch_name: Str, project_count: ProjectCount) -> Entry {
   claim if result.mistakes.is_empty() { are_rows_of(result.rows, lines_of(text), project_count) }
   claim if result.mistakes.is_empty() { is_headed(lines_of(text), batch_name) }
+  claim name_the_heading(result.mistakes, lines_of(text))
 
   // None of those lines hides another that an editor would show.
   claim if result.mistakes.is_empty() {
@@ -107,6 +117,8 @@ pub fn plain_parse(text: [u8], batch_name: Str, project_count: ProjectCount) -> 
     invariant if reader.entry.mistakes.is_empty() { has_read(reader, done, project_count) }
     invariant if reader.entry.mistakes.is_empty() { is_headed(done, batch_name) }
     invariant if reader.entry.mistakes.is_empty() { done.all(each => line_ends.is_one_line(each)) }
+    invariant reader.needs_heading == (done.filter(each => content_of(each).size > 0).size == 0)
+    invariant name_the_heading(reader.entry.mistakes, done)
 
     reader.read_line(line, batch_name, project_count)
   }
@@ -126,6 +138,22 @@ pub proof fn a_file_passes_for_one_batch(
       and one.rows.size > 0
       and name != other_name {
     one.mistakes.size > 0 or other.mistakes.size > 0
+  }
+}
+
+// Nor is a new heading asked for, while the original is there. That would get the copy counted.
+pub proof fn a_copy_is_warned_of(
+  text: [u8],
+  name: Str,
+  copy_name: Str,
+  project_count: ProjectCount,
+  entered_names: Set<Text>,
+) {
+  claim if is_headed(lines_of(text), name) and entered_names.has(name) {
+    every mistake in plain_parse(text, copy_name, project_count).mistakes {
+      mistake.reason is not :wrong_heading(_, _)
+        or mistake.reason.message(entered_names) == copy_warning(name)
+    }
   }
 }
 

@@ -80,8 +80,12 @@ pub type Listing {
   claim are_strays_of(@strays, @files)
 
 pub fn Listing.names(self) -> Set<Text> {
+  claim every name: Text { result.has(name) == names_in(@sections).has(name) }
+
   var found = Set<Text>()
-  for names in @sections {
+  for at, names in @sections {
+    invariant every name: Text { found.has(name) == names_in(@sections[..at]).has(name) }
+
     for name in names.list() { found.add(name) }
   }
 

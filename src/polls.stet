@@ -196,6 +196,15 @@ pub fn load(folder: Path, take titles: Titles, take list: BatchList?, need: Need
       and identical(from.list, old list)
   }
 
+  // `check` judges each heading against all the batches that were found, and no others.
+  claim before Batch.read(from, _, _, _) {
+    need is not :findings or any listing.list(_) returned listed {
+      every name: Text {
+        from.entered_names.has(name) == listing.names_in(listed.sections).has(name)
+      }
+    }
+  }
+
   // Whatever their paths lead to, the system has said that they're two different folders.
   claim before Batch.read(from, _, _, _) { io.is_same_file(from.first, from.second) returned false }
 

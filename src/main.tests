@@ -1062,6 +1062,71 @@ test "there's no outlook before a ballot is counted, but a stray file is the fir
   })
 }
 
+fn with_three_for_the_roof(scene: fn()) {
+  with_projects(three_projects, () => {
+    write_both("1", "batch 1\n1: 1 2\n2: 1 2\n3: 1 2\n")
+    scene()
+  })
+}
+
+test "there's no outlook while a batch has more ballots than are listed" with scenarios {
+  with_three_for_the_roof(() => {
+    write_file("poll/batches.txt", "batch 1: 3\nbatch 2: 1\n")
+    write_both("2", "batch 2\n1: 3\n2: 3\n3: 3\n4: 3\n5: 3\n")
+    expect run_command("outlook poll") == printed(1, """
+      Counted: 3 ballots in 1 batch.
+      Outstanding: 1 of 4 listed.
+      Held out for rechecking: batch 2.
+      The count is PROVISIONAL until that is resolved.
+
+      There is no outlook, as more ballots are entered than listed in batch 2.
+      """)
+  })
+}
+
+test "faulty and repeated ballots count toward that, and only an unlisted file is an earlier reason"
+    with scenarios {
+  with_projects(three_projects, () => {
+    write_file("poll/batches.txt", "batch 10: 1\nbatch 2: 1\nbatch 3: 2\n")
+    write_file("poll/first/2.txt", "batch 2\n1: 3\n")
+    write_file("poll/second/2.txt", "batch 2\n1: 3\n2: 9\n")
+    write_both("3", "batch 3\n1: 1\n")
+    write_file("poll/first/10.txt", "batch 10\n1: 2\n1: 2\n")
+    expect run_command("outlook poll") == printed(1, """
+      Counted: 0 ballots in 0 batches.
+      Outstanding: 4 of 4 listed.
+      Held out for rechecking: batches 2, 3, 10.
+      The count is PROVISIONAL until that is resolved.
+
+      There is no outlook, as more ballots are entered than listed in batches 2, 10.
+      """)
+
+    write_file(each("poll/first/4.txt", "poll/first/3.doc"), "")
+    expect run_command("outlook poll").stdout
+      .ends_with("\n\nThere is no outlook, as some files aren't on the list.\n")
+  })
+}
+
+test "a line without a ballot's number doesn't take the outlook away" with scenarios {
+  with_three_for_the_roof(() => {
+    write_file("poll/batches.txt", "batch 1: 3\nbatch box #2: 2\n")
+    write_file("poll/batches.txt.bak", "batch 1: 3\n")
+    write_file("poll/first/box #2.txt", "batch box #2\n1: 3\n")
+    write_file("poll/second/box #2.txt", "batch box #2\n1: 3\n2: 9\ntorn\n# 3: 1\n")
+    expect run_command("outlook poll") == printed(1, """
+      Counted: 3 ballots in 1 batch.
+      Outstanding: 2 of 5 listed.
+      Held out for rechecking: batch box #2.
+      The count is PROVISIONAL until that is resolved.
+
+      Best  Worst  No.  Project
+         1      1    1  Roof
+         2      2    2  Dam
+         3      3    3  Walk
+      """)
+  })
+}
+
 test "outlook needs a list" with scenarios {
   with_poll(() => {
     expect run_command("outlook poll")
@@ -1098,13 +1163,6 @@ const every_command = [
   "pair poll 1 2",
   "sheets poll 1 2",
 ]
-
-fn with_three_for_the_roof(scene: fn()) {
-  with_projects(three_projects, () => {
-    write_both("1", "batch 1\n1: 1 2\n2: 1 2\n3: 1 2\n")
-    scene()
-  })
-}
 
 fn refused_for_list(file: Str) -> CommandResult {
   refused("{file} looks like the list of batches, which must be called batches.txt")

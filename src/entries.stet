@@ -18,6 +18,11 @@ pub data Mistake { line_number: Int, reason: Reason }
 // A line whose ballot can't be read has a mistake, and no row.
 pub data Entry { rows: List<Row> = [], mistakes: List<Mistake> = [] }
 
+// How many lines begin with a ballot's number and a colon, whether or not they have a mistake.
+pub fn Entry.ballot_count(self) -> Int {
+  @rows.size + @mistakes.count(mistake => mistake.reason is :bad_ranking(_))
+}
+
 pub type Reason =
   | inner_return
   | wrong_heading(batch_name: Text, given: Text?)  // `given` is the name that the line has instead

@@ -565,6 +565,56 @@ test "check gives the model's reasons from the list" (listings: Listings) with s
   })
 }
 
+// Lines that stand for a paper ballot, sound or not, and lines that don't. N is the next number.
+const ballot_lines = [
+  "N: 1 2", "N: blank", " 0N :3 # x", "N: 9", "N:", "N: 1 1", "N: x", "1: 2", "70: 4",
+]
+
+const other_lines = ["", "# N: 1", "torn", "N 1 2", ": 1", "0: 1", "x: 1", "N # 7: 1", "batch N"]
+
+fn any_entry(name: Int, ballot_count: Int, edit rng: random.Rng) -> Text {
+  is_clean = rng.below(2) == 0
+  var text = if is_clean or rng.below(2) == 0 { "batch {name}\n" } else { "" }
+  for number in 1..=ballot_count {
+    var lines = "{ballot_lines[if is_clean { 0 } else { rng.below(ballot_lines.size) }]}\n"
+    if not is_clean { lines.add("{other_lines[rng.below(other_lines.size)]}\n") }
+    text.add(lines.replace("N", "{number}"))
+  }
+
+  text
+}
+
+test "outlook has a table exactly when no entry has more ballots than are listed" (seed: Int)
+    with scenarios {
+  scenarios.run(main.main, autostart: false, () => {
+    var rng = random.new(seed), list = "batch 0: 1\n", too_long = List<Text>()
+    write_projects()
+    for side in ["first", "second"] { write_file("poll/{side}/0.txt", "batch 0\n1: 1\n") }
+    for name in [2, 9, 10].first_items(1 + rng.below(3)) {
+      size = 1 + rng.below(4)
+      list = "batch {name}: {size}\n{list}"
+      for side in ["first", "second"] {
+        if rng.below(4) == 0 { continue }
+
+        ballot_count = size + [-1, 0, 0, 1][rng.below(4)]
+        write_file("poll/{side}/{name}.txt", any_entry(name, ballot_count, edit rng))
+        if ballot_count > size { too_long.push_unique("{name}") }
+      }
+    }
+
+    write_file("poll/batches.txt", list)
+    (outlook, count) = (run_command("outlook poll"), run_command("count poll"))
+    (opening, rest) = outlook.stdout.cut_text("\n\n")
+    expect outlook.exit_code == count.exit_code and opening == count.stdout.cut_text("\n\n").0
+    if too_long.is_empty() {
+      expect printed_rows("outlook poll").size == projects
+    } else {
+      named = "{if too_long.size == 1 { "batch" } else { "batches" }} {too_long.join(", ")}"
+      expect rest == "There is no outlook, as more ballots are entered than listed in {named}.\n"
+    }
+  })
+}
+
 // Keeps raising each project by the wins that lead to it, until none can be raised.
 fn chains_from(wins: Table, start: Int) -> List<Int> {
   var strengths = copy wins[start], waiting = List.filled_by(wins.size, project => project)

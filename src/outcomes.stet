@@ -49,6 +49,16 @@ pub spec fn Batch.has_listed_size(self, list: BatchList?) -> Bool {
   sizes.get(@name) == cast.size
 }
 
+// Whether what was entered has no more ballots than this, counted or not.
+pub spec fn Batch.fits_in(self, size: Int) -> Bool {
+  match @verdict {
+    :agreed(cast) => cast.size <= size
+    :held(first, second) =>
+      (first?.ballot_count() else 0) <= size and (second?.ballot_count() else 0) <= size
+    :not_entered => true
+  }
+}
+
 pub spec fn Batch.was_read_against(self, list: BatchList?) -> Bool {
   @verdict is not :not_entered and @has_listed_size(list)
 }

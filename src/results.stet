@@ -158,6 +158,13 @@ pub fn outlook_report(poll: Poll) -> List<Text> {
       and every batch in poll.batches { sizes.has(batch.name) }
   }
 
+  // Nor if an entry shows that there are more ballots than the list allows.
+  claim before outlook.places(_, _, _) {
+    poll.list is some(sizes) and every batch in poll.batches {
+      sizes.get(batch.name) is some(size) and batch.fits_in(size)
+    }
+  }
+
   heading = recheck.coverage(poll) + [""]
   if not poll.is_all_listed() {
     return heading + ["There is no outlook, as some files aren't on the list."]

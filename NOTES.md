@@ -33,6 +33,7 @@
 16. A poll is never counted without a list while it has a file whose name starts with `batches`.
 17. `check` never asks for a new heading on an unchanged copy of a rightly headed entry. It warns
     that the file may be a copy.
+18. `outlook` gives no range while an entry has more ballots than the list allows.
 
 ## Other rules
 - A poll has from two to forty projects.
@@ -64,8 +65,12 @@
   strongest chain of possible wins back.
 - In `outlook`, a project's best place is 1 plus the number surely above it, and its worst is the
   number of projects less those that it's surely above. If K is 0, both are its place in `count`.
-- `outlook` has no table if a batch is unlisted or a file isn't read, or else if nothing is counted.
-  Without a list it's refused, before any batch is read.
+- `outlook` has no table if a batch is unlisted or a file isn't read, or else if an entry has more
+  ballots than are listed, or else if nothing is counted. It gives the first of those reasons, and
+  for the second it names each such batch. Without a list it's refused, before any batch is read.
+- For that second reason, every line that begins with a ballot's number and a colon is a ballot,
+  even if it has a mistake or repeats a number. A line where `check` expects a number, such as
+  `0: 1`, isn't.
 - An entry doesn't name its volunteer. A copy or a hard link of the first entry can't be told from
   an honest second one, and is counted as agreed.
 - Entries agree if they give the same rankings. Spacing, comments and `3=1` for `1=3` don't matter,

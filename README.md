@@ -97,10 +97,10 @@ so a place is safe to announce when the two are the same:
        2      3    2  Dam
        2      3    1  Roof
 
-The ranges trust the list: if there are more ballots than it says, a project may end outside its
-range. They may also be wider than the ballots could really make them, as they allow for the best
-and the worst in every pair at once. There's no table while a batch is unlisted or a file isn't
-read, or before a ballot is counted.
+The ranges trust the list: if there are more paper ballots than it says, a project may end outside
+its range. They may also be wider than the ballots could really make them, as they allow for the
+best and the worst in every pair at once. There's no table while a batch is unlisted or a file isn't
+read, while either entry of a batch has more ballots than are listed, or before a ballot is counted.
 
 ## Speed
 The batches are read on all cores, and their ballots aren't kept. On four cores, with the files in
@@ -190,12 +190,12 @@ pairs.stet, main.stet)
 
 **The outlook** (outlook.stet, results.stet)
 - Whatever the outstanding ballots say, each project's final place is within its range, as long as
-  there are no more of them than the list says, and no counted ballot is changed. Ranges are given
-  even if a held batch is larger than its listed size, so look at `check` before announcing a place.
+  there are no more of them than the list says, and no counted ballot is changed.
 - With no ballots outstanding, a range is just the project's place. Otherwise it's only tested that
   the ranges are as narrow as the rule in NOTES.md makes them.
 - The ranges are worked out from the poll's totals and its outstanding ballots, and never while a
-  batch is unlisted or there's a stray file.
+  batch is unlisted, there's a stray file, or an entry has more ballots than its listed size. Which
+  batches the message on that names is only tested.
 
 **What's left out** (recheck.stet, main.stet)
 - The lines that say what was counted have the PROVISIONAL mark exactly when a batch is held or not

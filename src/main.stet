@@ -116,7 +116,7 @@ fn print_report(command: Command, poll: Poll, add: fn([u8]) fails io.Error) {
   match command {
     :check(_) => {
       for batch in poll.batches {
-        if batch.outcome is :held(findings) { add(findings) }
+        if batch.outcome is :held(findings, _) { add(findings) }
       }
 
       add(printing.text_of(recheck.coverage(poll)))

@@ -1,8 +1,9 @@
 // Reads one batch's files, and keeps what a report needs from it, since its ballots aren't kept.
 import io
 import ./ballots { Ballot, Project, ProjectCount }
-import ./batch_list { BatchList, Expected }
+import ./batch_list { BatchList, BatchSize, Expected }
 import ./batches { Verdict }
+import ./entries { Entry }
 import ./listing { Entered }
 import ./piles { Counts, Pair, Piles }
 import ./printing
@@ -14,7 +15,8 @@ pub type Need = findings | totals | totals_and_counts(Pair) | piles(Pair) | noth
 pub fn Need.has_totals(self) -> Bool { self is :totals | :totals_and_counts(_) }
 
 pub type Outcome =
-  | held(findings: Text)  // what `check` prints about it, which is empty unless it's needed
+  // `findings` is what `check` prints about it, which is empty unless it's needed.
+  | held(findings: Text, most_entered: Int)
   | not_entered
   | agreed(ballot_count: Size)
   | counted(Counts)  // agreed, and counted for one pair
@@ -31,9 +33,11 @@ pub type Batch {
   claim is_outcome_of(@outcome, @verdict, @need)
 
 spec fn is_outcome_of(outcome: Outcome, verdict: Verdict, need: Need) -> Bool {
-  if verdict is :not_entered { return outcome is :not_entered }
+  if verdict is :held(first, second) {
+    return outcome is :held(_, most) and most == longer_count(first, second)
+  }
 
-  :agreed(cast) = verdict else return outcome is :held(_)
+  :agreed(cast) = verdict else return outcome is :not_entered
   match need {
     :totals_and_counts(pair) =>
       outcome is :counted(counts) and piles.are_counts_of(counts, cast, pair)
@@ -66,7 +70,7 @@ pub spec fn Batch.was_read_against(self, list: BatchList?) -> Bool {
 pub fn Batch.is_held(self) -> Bool {
   claim result == (@verdict is :held(_, _))
 
-  @outcome is :held(_)
+  @outcome is :held(_, _)
 }
 
 pub fn Batch.is_entered(self) -> Bool {
@@ -86,11 +90,22 @@ pub fn Batch.ballot_count(self) -> Int {
   claim result == if @verdict is :agreed(cast) { cast.size } else { 0 }
 
   match @outcome {
-    :held(_) | :not_entered => 0
+    :held(_, _) | :not_entered => 0
     :agreed(count) => count
     :counted(counts) => counts.for_a + counts.for_b + counts.neither
     :sorted(sorted) => sorted.ballot_count
   }
+}
+
+// The ballots in the longer of its entries.
+pub fn Batch.most_entered(self) -> Int {
+  claim every size: BatchSize { (result <= size) == @fits_in(size) }
+
+  if @outcome is :held(_, most) { most } else { @ballot_count() }
+}
+
+fn longer_count(first: Entry?, second: Entry?) -> Int {
+  max(first?.ballot_count() else 0, second?.ballot_count() else 0)
 }
 
 pub fn Batch.not_entered(name: Str, need: Need) -> Batch {
@@ -132,7 +147,7 @@ pub fn Batch.read(source: Source, name: Str, entered: Entered, edit counted: Tal
   // What `check` prints of a held batch is its own findings, which always give a reason.
   claim if succeeds and source.need is :findings and result.verdict is :held(first, second) {
     batches.has_fault(first, second, as_listed)
-      and result.outcome is :held(findings)
+      and result.outcome is :held(findings, _)
       and findings
         == printing.text_of(recheck.findings(name, first, second, as_listed, source.entered_names))
   }
@@ -176,9 +191,9 @@ fn outcome_of(name: Str, verdict: Verdict, expected: Expected, source: Source) -
       var findings =
         printing.text_of(recheck.findings(name, first, second, expected, source.entered_names))
       findings.shrink_to_fit()
-      :held(findings)
+      :held(findings, longer_count(first, second))
     }
-    :held(_, _) => :held("")
+    :held(first, second) => :held("", longer_count(first, second))
     :not_entered => :not_entered
   }
 }

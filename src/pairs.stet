@@ -79,7 +79,7 @@ fn add_headings(edit out: Text, pair: Pair, name_width: Int, total: [Int]) -> Li
 // Returns none if the batch isn't counted.
 fn counts_of(batch: Batch) -> Counts? {
   match batch.outcome {
-    :held(_) | :not_entered => none
+    :held(_, _) | :not_entered => none
     :counted(counts) => counts
     :agreed(_) | :sorted(_) => panic("the poll was read without its counts")
   }

@@ -75,6 +75,19 @@ pub fn Poll.is_all_listed(self) -> Bool {
   @strays.is_empty() and @batches.all(batch => sizes.has(batch.name))
 }
 
+// The listed batches that have more ballots in an entry than the list says.
+pub fn Poll.names_over_size(self) -> List<Str> {
+  sizes = @list else return []
+  var names = List<Str>()
+  for batch in @batches {
+    if batch.is_held() and sizes.get(batch.name) is some(size) and batch.most_entered() > size {
+      names.push(batch.name)
+    }
+  }
+
+  names
+}
+
 pub fn Poll.held_names(self) -> List<Str> {
   claim result == names_of(@batches.filter(batch => batch.verdict is :held(_, _)))
 

@@ -83,7 +83,7 @@ pub fn coverage(poll: Poll) -> List<Text> {
   lines
 }
 
-fn batches_named(names: [Str]) -> Text {
+pub fn batches_named(names: [Str]) -> Text {
   "{if names.size == 1 { "batch" } else { "batches" }} {names.join(", ")}"
 }
 

@@ -170,6 +170,12 @@ pub fn outlook_report(poll: Poll) -> List<Text> {
     return heading + ["There is no outlook, as some files aren't on the list."]
   }
 
+  over_size = poll.names_over_size()
+  if not over_size.is_empty() {
+    named = recheck.batches_named(over_size)
+    return heading + ["There is no outlook, as more ballots are entered than listed in {named}."]
+  }
+
   if poll.ballot_count() == 0 {
     return heading + ["There is no outlook yet, as no ballots are counted."]
   }

@@ -72,7 +72,7 @@ fn Form.sheets_of(self, batches: [Batch], only: Text?) -> Text {
     if only is some(wanted) and wanted != batch.name { continue }
 
     match batch.outcome {
-      :held(_) => add_note(edit out, batch.name, "held out")
+      :held(_, _) => add_note(edit out, batch.name, "held out")
       :not_entered => add_note(edit out, batch.name, "not yet entered")
       :sorted(sorted) => @add_sheet(edit out, batch.name, sorted)
       :agreed(_) | :counted(_) => panic("the poll was read without its piles")

@@ -135,6 +135,8 @@ including that work on several cores has a plain loop's result.
   empty or a comment. Those ballots are numbered from 1, and there are no others.
 - If no mistake is noted, no line has a carriage return in its middle. Nor has any line of a
   projects.txt or a batches.txt that's accepted.
+- With or without mistakes, the number of ballots that `outlook` compares with the list is that of
+  the lines that begin with a ballot's number and a colon.
 - A file with ballots can only pass for one batch, so an unchanged copy of it under another name is
   never counted as well.
 - If the original has its right heading and is in either folder, a mistake about such a copy's

@@ -1143,6 +1143,16 @@ test "a poll is refused for the first faulty line of its list" with scenarios {
   })
 }
 
+test "a comment in the list isn't read as a batch's size" with scenarios {
+  with_projects(three_projects, () => {
+    write_both("1", "batch 1\n1: 1 2\n2: 1 2\n3: 1 2\n4: 1 2\n5: 1 2\n6: 1 2\n")
+    write_file("poll/batches.txt", "batch 1: 6\nbatch 2: 50 # came in at 7:05\n")
+    expect run_command("outlook poll") == refused(
+      `batches.txt line 2: no comment may share a batch's line, and a # in a name needs a digit after it, as in "box #2"`
+    )
+  })
+}
+
 test "a poll is refused if its list can't be read" with scenarios {
   with_poll(() => {
     if each(true, false) {

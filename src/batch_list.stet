@@ -101,6 +101,13 @@ fn parse(text: Str) -> BatchList {
     result.size == lines.count(line => line.trim().size > 0 and not line.trim().starts_with("#"))
   }
 
+  // No comment passes for a part of a name, and so none gives a size.
+  claim if succeeds {
+    every name, _ in result {
+      every at in 0..name.size { name[at] != '#' or name.get(at + 1) is some('0'..='9') }
+    }
+  }
+
   var sizes = Map<Text, BatchSize>()
   for index, raw in text.trim_prefix("\u{feff}").lines() {
     add_line(edit sizes, raw) catch fault { fail ListError { line_number: index + 1, fault } }

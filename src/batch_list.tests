@@ -1,3 +1,4 @@
+import sim
 import ./samples
 
 fn listed(text: Str) -> List<Text> { parse(text).map((name, size) => "{name}={size}") }
@@ -19,6 +20,20 @@ test "any other line is refused" {
 test "a size is digits, from 1 to 1000000" {
   size = each("", "0", "1000001", "-1", "+5", "1,000", "5 0", "5.0", "5 # box", "9".repeat(30))
   expect parse("batch 1: {size}") fails ListError { line_number: 1, fault: :bad_size }
+}
+
+fn any_words(pieces: [Text]) -> Text {
+  List.filled_by(Sim.below(5), _ => sim.one_of(pieces)).join("")
+}
+
+test "a line with a comment is refused, whatever the comment says" (size: BatchSize) {
+  name = "box" + any_words([" ", "7", "#2", ":", "é"])
+  start = sim.one_of([" # ", "#\t", " #at", "##", "#é", "#٣", " #:", " #1 # "])
+  comment = start + any_words([" ", "7", "#", ":", "late"]) + each("", ":05", ": 1 ")
+  expect parse("batch {name}: {size}{comment}") fails ListError { line_number: 1, .. }
+  expect parse("batch {name}{comment}: {size}") fails ListError { line_number: 1, .. }
+  expect parse("batch {name}#: {size}") fails ListError { line_number: 1, .. }
+  expect listed("batch {name}: {size}") == ["{name.trim()}={size}"]
 }
 
 test "a name can't be listed twice, and only the first faulty line is named" {

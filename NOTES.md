@@ -43,8 +43,8 @@
 - Without a batches.txt, the count isn't marked as provisional if a batch is in neither folder, or if
   both volunteers stopped at the same ballot.
 - A line of batches.txt is `batch`, a space, a name, a colon and a size from 1 to 1000000. The name
-  runs to the last colon, is trimmed, can't be empty, and matches a batch's byte for byte. Nothing
-  may follow the size, not even a comment.
+  runs to the last colon, is trimmed, can't be empty, has no `#` unless a digit follows directly,
+  and matches a batch's byte for byte. Nothing may follow the size, not even a comment.
 - Any other line but a comment or an empty one, or a name that's listed twice, has the poll refused,
   and only the first faulty line is named. A fault in projects.txt is reported ahead of it.
 - A batches.txt that can't be read, even a link that leads nowhere, has the poll refused. One that

@@ -76,6 +76,11 @@ paper, in any order. Empty lines and those that start with `#` are passed over.
     batch 1: 4
     batch east 1: 2
 
+Put notes on lines of their own. A name runs to the last colon, and can't have a `#` unless a digit
+follows directly, as in `box #2`. So `batch 2: 50 # came in at 7:05` has the poll refused, but any
+other note that ends in a colon and digits is read as a name and a size: `batch 2: 50 at 7:05` lists
+5 ballots in a batch called `2: 50 at 7`.
+
 A batch is then held if it isn't listed, or if an entry has the wrong number of ballots. A listed
 batch that nobody has typed is "not yet entered", and keeps the count provisional. Every report says
 how many ballots are outstanding, which is the listed sizes of the batches that aren't counted.
@@ -182,8 +187,8 @@ pairs.stet, main.stet)
 - A poll is only counted without a list if the system has said that there's no batches.txt, and each
   name there that starts with `batches` has passed for a folder. Telling a folder from a file, and
   which file a refusal names, are only tested.
-- A list that's accepted has as many batches as it has lines that aren't empty or comments. Reading
-  each line's name and size is only tested.
+- A list that's accepted has as many batches as it has lines that aren't empty or comments, and no
+  name with a `#` that a digit doesn't follow. Reading each line's name and size is only tested.
 - The poll has each listed batch once. A batch is not yet entered exactly when it's in neither folder.
 - With a list, the count is final only if exactly the listed batches are counted, each with its
   listed size.

@@ -3,6 +3,7 @@
 //     batch east 1: 50
 import io
 import system
+import ./entries
 import ./line_ends
 
 const max_batch_size = 1_000_000  // This limit is the owner's.
@@ -35,13 +36,14 @@ pub fn Expected.allows(self, ballot_count: Int) -> Bool {
 }
 
 pub data ListError { line_number: Int, fault: Fault }
-pub type Fault = inner_return | not_a_batch | bad_size | listed_twice(name: Text)
+pub type Fault = inner_return | not_a_batch | bad_size | comment | listed_twice(name: Text)
 
 pub fn ListError.message(self) -> Text {
   reason: Text = match @fault {
     :inner_return => line_ends.inner_return_message
     :not_a_batch => "expected a batch's name, a colon and its size, as in \"batch east 1: 50\""
     :bad_size => "expected a size from 1 to {max_batch_size} after the last colon"
+    :comment => `no comment may share a batch's line, and a # in a name needs a digit after it, as in "box #2"`
     :listed_twice(name) => "batch {name} is listed twice"
   }
 
@@ -88,6 +90,10 @@ pub fn load(folder: Path) -> BatchList? {
 
 fn is_folder(parent: Path, name: Str) -> Bool { io.stat("{parent}/{name}")?.kind is some(:folder) }
 
+spec fn has_no_comment(name: [u8]) -> Bool {
+  every at in 0..name.size { name[at] != '#' or name.get(at + 1) is some('0'..='9') }
+}
+
 fn parse(text: Str) -> BatchList {
   spec lines = text.trim_prefix("\u{feff}").lines()
 
@@ -103,9 +109,7 @@ fn parse(text: Str) -> BatchList {
 
   // No comment passes for a part of a name, and so none gives a size.
   claim if succeeds {
-    every name, _ in result {
-      every at in 0..name.size { name[at] != '#' or name.get(at + 1) is some('0'..='9') }
-    }
+    every name, _ in result { has_no_comment(name) }
   }
 
   var sizes = Map<Text, BatchSize>()
@@ -117,6 +121,8 @@ fn parse(text: Str) -> BatchList {
 }
 
 fn add_line(edit sizes: BatchList, raw: Str) {
+  claim every name, _ in sizes { (old sizes).has(name) or has_no_comment(name) }
+
   if line_ends.has_inner_return(raw) { fail Fault.inner_return }
 
   line = raw.trim()
@@ -129,6 +135,7 @@ fn add_line(edit sizes: BatchList, raw: Str) {
 
   number = digits.trim().parse_digits(10) else fail Fault.bad_size
   size = BatchSize.of(number) else fail Fault.bad_size
+  if entries.name_end(name) < name.size { fail Fault.comment }
   if sizes.has(name) { fail Fault.listed_twice(name) }
   sizes[name] = size
 }

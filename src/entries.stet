@@ -293,13 +293,17 @@ fn without_comment(line: [u8]) -> [u8] { line[..line.find_or_end('#')].trim() }
 
 fn is_heading(line: [u8], batch_name: Str) -> Bool { name_in_heading(line) == batch_name.bytes }
 
-// The line alone says where the name ends, so that it can't pass for two batches. A # before a
-// digit is part of the name, as in "box #2", and any other starts a comment.
-fn name_in_heading(line: [u8]) -> [u8]? {
-  var end: Size = 0
-  while end < line.size and (line[end] != '#' or line.get(end + 1) is some('0'..='9')) { end += 1 }
+// The line alone says where the name ends, so that it can't pass for two batches.
+fn name_in_heading(line: [u8]) -> [u8]? { line[..name_end(line)].trim().strip_prefix("batch ") }
 
-  line[..end].trim().strip_prefix("batch ")
+// A # before a digit is part of a batch's name, as in "box #2", and any other starts a comment.
+pub fn name_end(text: [u8]) -> Size {
+  claim every at in 0..result { text.get(at) != '#' or text.get(at + 1) is some('0'..='9') }
+
+  var end: Size = 0
+  while end < text.size and (text[end] != '#' or text.get(end + 1) is some('0'..='9')) { end += 1 }
+
+  end
 }
 
 fn split_number(line: [u8]) -> (Int, [u8])? {

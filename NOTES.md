@@ -1,10 +1,14 @@
 # Notes
 
 ## Open questions about the spec
-- Should `count --top N` show more than N projects when the cut falls inside a shared place? The
-  ticket asks for the top N, but only their numbers could choose among projects that share a place,
-  and rule 6 forbids that. So all of them are shown: with places 1, 2, 2, 4, `--top 2` has three
-  rows. If the town can pay for just two, it has to settle that tie itself.
+- Should `check` warn of a copy whose original has a wrong heading too? Say that `1.txt` and its
+  unchanged copy `1 (1).txt` are both headed `batch one`. The owner asks for a warning on every
+  unchanged copy, but also that a heading that isn't another batch's keeps its usual advice. So
+  `check` asks for a new heading in each, and without a list, typing both counts the batch twice.
+  Catching that would take comparing the files of different batches.
+- Should a ballot that follows a carriage return in the middle of a line count toward an entry's
+  size in `outlook`? A line ends at a line feed, so it doesn't. The batch is held, but if no other
+  entry shows that the list is too low, the ranges are given.
 
 ## Rules that must always hold
 1. Every head-to-head total is what I'd get by counting the ballots one at a time.
@@ -103,8 +107,8 @@
 - A project can tie with two others although one of those has the stronger chain against the other.
   That tie is reported too, though the places differ.
 - `count --top N` shows the projects whose place is N or better, and "Not shown" counts the others.
-  The lines on ties still name projects that aren't shown. A tie between different places doesn't
-  bring the lower project into the table.
+  The lines on ties still name projects that aren't shown, by their numbers alone. A tie between
+  different places doesn't bring the lower project into the table.
 - N is written in the digits 0 to 9 alone, may start with zeros, and has no upper limit. A bad N is
   refused before the poll is read. If `--top` is given twice, only the last is read.
 - With no agreed batch, no order is printed, and `pair` gives no result.

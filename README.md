@@ -63,6 +63,13 @@ If a file has the heading of another batch that's in first/ or second/, as `1 (1
 repeated download, `check` warns that it may be a copy. Remove it if it is, because with a new
 heading its ballots could be counted twice.
 
+An accent can be stored in two ways that look alike, and those make two names. If `check` asks for
+a heading that looks just like the one that's there, or misses an entry or a line of the list that
+you can see, rename the batch without the accent: in its files' names, its headings and any list.
+
+A link that leads out of its folder has the poll refused, with "access is denied". So copy the files
+into the poll's folder, rather than making second/ a link to a memory stick.
+
 Save the files with LF or CR LF line ends. A carriage return in the middle of a line holds its
 batch, and in projects.txt or batches.txt it has the poll refused. Unicode's other line breaks
 (U+0085, U+2028, U+2029, a form feed and a vertical tab) don't end a line here, though a few editors

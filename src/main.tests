@@ -163,6 +163,14 @@ test "check asks for a new name if no heading can give the file's" with scenario
   })
 }
 
+test "an accent that's stored in two ways makes two names" with scenarios {
+  with_projects(three_projects, () => {
+    write_both("cafe\u{301}", "batch caf\u{e9}\n1: 1\n")
+    expect run_command("check poll").stdout.lines()[1]
+      == "  first/cafe\u{301}.txt line 1: expected the heading \"batch cafe\u{301}\""
+  })
+}
+
 const if_a_copy = "remove the file if it's a copy, or else correct its heading"
 
 test "check warns that a file with another batch's heading may be a copy" with scenarios {

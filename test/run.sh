@@ -60,6 +60,12 @@ ln -s first linked/second
 expect_exit 2 "$PROGRAM" count linked
 expect_text err 'first and second are the same folder'
 
+# A link can't lead out of its folder.
+rm linked/second
+ln -s ../poll/second linked/second
+expect_exit 2 "$PROGRAM" count linked
+expect_text err 'access is denied'
+
 # A list that's a broken link isn't taken for no list.
 ln -s lost.txt poll/batches.txt
 expect_exit 2 "$PROGRAM" count poll

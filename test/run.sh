@@ -47,6 +47,18 @@ for name in 1 60 257 600; do
   [ "$(sed -n 's/^Batch \([0-9]*\):.*/\1/p' out)" = "$name" ] || { echo "not just sheet $name"; exit 1; }
 done
 
+# Every batch is downloaded again, and the list is one ballot short for the largest.
+cp -R poll again
+for name in $(seq 600); do cp "poll/first/$name.txt" "again/first/$name (1).txt"; done
+expect_exit 1 "$PROGRAM" check again
+warned=$(sed -n 's/^  first.\([0-9]*\) (1).txt line 1: this is the heading of batch \1;.*/\1/p' out)
+[ "$(echo "$warned" | sort -n)" = "$(seq 600)" ] || { echo "a copy has no warning"; exit 1; }
+
+rm again/first/*'(1).txt'
+seq 600 | sed 's/.*/batch &: 1/; s/^batch 2: 1/batch 2: 69999/' > again/batches.txt
+expect_exit 1 "$PROGRAM" outlook again
+expect_text out 'There is no outlook, as more ballots are entered than listed in batch 2.'
+
 if [ -w /dev/full ]; then
   expect_exit 3 sh -c '"$PROGRAM" count poll > /dev/full'
   expect_text err 'output was lost'

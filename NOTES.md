@@ -1,15 +1,5 @@
 # Notes
 
-## Open questions about the spec
-- Should `check` warn of a copy whose original has a wrong heading too? Say that `1.txt` and its
-  unchanged copy `1 (1).txt` are both headed `batch one`. The owner asks for a warning on every
-  unchanged copy, but also that a heading that isn't another batch's keeps its usual advice. So
-  `check` asks for a new heading in each, and without a list, typing both counts the batch twice.
-  Catching that would take comparing the files of different batches.
-- Should a ballot that follows a carriage return in the middle of a line count toward an entry's
-  size in `outlook`? A line ends at a line feed, so it doesn't. The batch is held, but if no other
-  entry shows that the list is too low, the ranges are given.
-
 ## Rules that must always hold
 1. Every head-to-head total is what I'd get by counting the ballots one at a time.
 2. A batch stays out, whole, until its two entries agree, with each other and with any list of

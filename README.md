@@ -61,7 +61,8 @@ a disagreement, look at the paper ballot, correct the file that's wrong, and run
 
 If a file has the heading of another batch that's in first/ or second/, as `1 (1).txt` does after a
 repeated download, `check` warns that it may be a copy. Remove it if it is, because with a new
-heading its ballots could be counted twice.
+heading its ballots could be counted twice. A copy gets no warning if its original's heading is
+wrong too.
 
 An accent can be stored in two ways that look alike, and those make two names. If `check` asks for
 a heading that looks just like the one that's there, or misses an entry or a line of the list that
@@ -113,6 +114,7 @@ The ranges trust the list: if there are more paper ballots than it says, a proje
 its range. They may also be wider than the ballots could really make them, as they allow for the
 best and the worst in every pair at once. There's no table while a batch is unlisted or a file isn't
 read, while either entry of a batch has more ballots than are listed, or before a ballot is counted.
+Ballots after a carriage return in the middle of a line don't count toward an entry's size there.
 
 ## Speed
 The batches are read on all cores, and their ballots aren't kept. On four cores, with the files in

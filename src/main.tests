@@ -1,52 +1,19 @@
 // These tests run the real main on a simulated machine.
 import sim
 import server/scenarios { CommandResult, run_command, start_command, write_file }
-
-// Three projects in a circle of wins: 1 beats 2 by 6 to 2, 2 beats 3 by 5 to 3, and 3 beats 1 by
-// 4 to 3.
-const east = "batch east\n1: 1 2 3\n2: 1 2\n3: 2 3\n4: 3 1\n5: blank\n"
-const west = "batch west\n1: 1 2\n2: 2 3 1\n3: 3 1 2\n4: 3=1\n"
-
-fn with_poll(scene: fn()) {
-  files: [(Str, [u8]); 5] = [
-    ("poll/projects.txt", "1 Roof\n2 Dam\n3 Library\n"),
-    ("poll/first/east.txt", east),
-    ("poll/second/east.txt", east),
-    ("poll/first/west.txt", west),
-    ("poll/second/west.txt", west),
-  ]
-
-  scenarios.run(main, autostart: false, files: files, scene)
-}
-
-const three_projects = "1 Roof\n2 Dam\n3 Walk\n"
-
-// A poll that has no batches yet.
-fn with_projects(projects: Str, scene: fn()) {
-  files: [(Str, [u8]); 1] = [("poll/projects.txt", projects)]
-  scenarios.run(main, autostart: false, files: files, scene)
-}
-
-fn write_both(name: Str, entry: Str) {
-  for side in ["first", "second"] { write_file("poll/{side}/{name}.txt", entry) }
-}
-
-fn printed(exit_code: Int, text: Str) -> CommandResult {
-  CommandResult { exit_code, stdout: "{text}\n" }
-}
-
-fn refused(message: Str) -> CommandResult {
-  CommandResult { exit_code: 2, stderr: "towncount: {message}\n" }
+import ./command_tests/fixtures {
+  entry_of, every_command, every_command_but, five_projects, make_entry_folders, printed, refused,
+  roads, three_projects, with_east_and_west, with_projects, with_three_for_the_roof, write_both,
 }
 
 test "check has nothing to list when the entries agree" with scenarios {
-  with_poll(() => {
+  with_east_and_west(() => {
     expect run_command("check poll") == printed(0, "Counted: 9 ballots in 2 batches.")
   })
 }
 
 test "check lists every disagreement" with scenarios {
-  with_poll(() => {
+  with_east_and_west(() => {
     write_file("poll/second/west.txt", "batch west\n1: 1 2\n2: 2 1 3\n4: 3=4\n")
     write_file("poll/first/north.txt", "batch north\n")
     write_file("poll/first/south.doc", "")
@@ -77,7 +44,7 @@ test "check lists every disagreement" with scenarios {
 }
 
 test "check lists a ballot that differs, even if a later line repeats its number" with scenarios {
-  with_poll(() => {
+  with_east_and_west(() => {
     write_file("poll/first/north.txt", "batch north\n1: 3\n2: 1\n1: 2\n")
     write_file("poll/second/north.txt", "batch north\n1: 2\n2: 1\n3: 2\n")
     expect run_command("check poll").stdout.cut_text("\n\n").0 == """
@@ -95,14 +62,14 @@ test "check lists a ballot that differs, even if a later line repeats its number
 }
 
 test "count breaks a circle of wins at its weakest" with scenarios {
-  with_poll(() => {
+  with_east_and_west(() => {
     expect run_command("count poll") == printed(0, """
       Counted: 9 ballots in 2 batches.
 
       Place  No.  Project
          1     1  Roof
          2     2  Dam
-         3     3  Library
+         3     3  Walk
 
       No project beats every other head to head.
       There are no ties.
@@ -111,7 +78,7 @@ test "count breaks a circle of wins at its weakest" with scenarios {
 }
 
 test "a disputed batch stays out of the order until it's resolved" with scenarios {
-  with_poll(() => {
+  with_east_and_west(() => {
     north = "batch north\n1: 3\n2: 3\n3: 3\n"
     before = run_command("count poll").stdout.cut('\n').1 else panic("it has several lines")
     write_file("poll/first/north.txt", north)
@@ -131,7 +98,7 @@ test "a disputed batch stays out of the order until it's resolved" with scenario
       Counted: 12 ballots in 3 batches.
 
       Place  No.  Project
-         1     3  Library
+         1     3  Walk
          2     1  Roof
          3     2  Dam
 
@@ -142,11 +109,9 @@ test "a disputed batch stays out of the order until it's resolved" with scenario
 }
 
 test "a batch's copy isn't counted, even if its name is the start of the heading" with scenarios {
-  with_poll(() => {
+  with_east_and_west(() => {
     for name in ["box #2", each("box", "box ", "box #2 ")] {
-      for side in ["first", "second"] {
-        write_file("poll/{side}/{name}.txt", "batch box #2  # Ann\n1: 3\n")
-      }
+      write_both(name, "batch box #2  # Ann\n1: 3\n")
     }
 
     outcome = run_command("count poll")
@@ -156,7 +121,7 @@ test "a batch's copy isn't counted, even if its name is the start of the heading
 }
 
 test "check asks for a new name if no heading can give the file's" with scenarios {
-  with_poll(() => {
+  with_east_and_west(() => {
     write_file("poll/first/7 .txt", "batch 7 \n1: 3\n")
     expect run_command("check poll").stdout.lines()[1]
       == "  first/7 .txt line 1: no heading can give this name, so rename the file"
@@ -264,8 +229,8 @@ test "a poll is refused if a carriage return hides one of its projects" with sce
 }
 
 test "one stray file or one held batch makes every report provisional" with scenarios {
-  with_poll(() => {
-    command = each("check poll", "count poll", "totals poll", "pair poll 1 2", "sheets poll 1 2")
+  with_east_and_west(() => {
+    command = each(every_command_but("outlook"))
     settled = run_command(command)
     expect settled.exit_code == 0 and not settled.stdout.contains("PROVISIONAL")
 
@@ -277,22 +242,16 @@ test "one stray file or one held batch makes every report provisional" with scen
 }
 
 test "count reports ties, including one between different places" with scenarios {
-  with_poll(() => {
-    for file in ["first/east", "second/east"] {
-      write_file("poll/{file}.txt", "batch east\n1: 1 2")
-    }
-
-    for file in ["first/west", "second/west"] {
-      write_file("poll/{file}.txt", "batch west\n1: 2 3")
-    }
-
+  with_east_and_west(() => {
+    write_both("east", "batch east\n1: 1 2")
+    write_both("west", "batch west\n1: 2 3")
     expect run_command("count poll") == printed(0, """
       Counted: 2 ballots in 2 batches.
 
       Place  No.  Project
          1=    1  Roof
          1=    2  Dam
-         3     3  Library
+         3     3  Walk
 
       No project beats every other head to head.
       Tie: projects 1, 2 share place 1.
@@ -301,10 +260,8 @@ test "count reports ties, including one between different places" with scenarios
   })
 }
 
-const forty_roads = List.filled_by(40, at => "{at + 1} Road {at + 1}\n").join("")
-
 test "count lists all of a tie among forty projects, and names no winner" with scenarios {
-  with_projects(forty_roads, () => {
+  with_projects(roads(40), () => {
     write_both("1", "batch 1\n1: 1=40\n")
     rest = List.filled_by(38, at => "{at + 2}")
     expect run_command("count poll") == printed(0, """
@@ -323,7 +280,7 @@ test "count lists all of a tie among forty projects, and names no winner" with s
 }
 
 test "any of forty projects can be the winner, or keep another from it by a draw" with scenarios {
-  with_projects(forty_roads, () => {
+  with_projects(roads(40), () => {
     for number in 1..=40 {
       write_both("1", "batch 1\n1: {number}\n")
       expect run_command("count poll").stdout
@@ -350,7 +307,7 @@ test "any of forty projects can be the winner, or keep another from it by a draw
 }
 
 test "there's no order before a batch is agreed" with scenarios {
-  with_poll(() => {
+  with_east_and_west(() => {
     for name in ["east", "west"] { write_file("poll/first/{name}.txt", "") }
     expect run_command("count poll") == printed(1, """
       Counted: 0 ballots in 0 batches.
@@ -364,7 +321,7 @@ test "there's no order before a batch is agreed" with scenarios {
 
 // The order is 4, 1, 5, 2, 3, with no ties.
 fn with_five_projects(scene: fn()) {
-  with_projects("1 Roof\n2 Pond\n3 Library\n4 Sidewalk\n5 Bandstand\n", () => {
+  with_projects(five_projects, () => {
     write_both("1", "batch 1\n1: 4 1 5 2 3\n2: 4 5 1 2\n3: 1 4 5 3\n")
     scene()
   })
@@ -376,9 +333,9 @@ test "--top cuts the table, and says how many projects are left off" with scenar
       Counted: 3 ballots in 1 batch.
 
       Place  No.  Project
-         1     4  Sidewalk
+         1     4  Pond
          2     1  Roof
-         3     5  Bandstand
+         3     5  Park
       Not shown: 2 projects.
 
       Project 4 beats every other head to head.
@@ -388,10 +345,10 @@ test "--top cuts the table, and says how many projects are left off" with scenar
       Counted: 3 ballots in 1 batch.
 
       Place  No.  Project
-         1     4  Sidewalk
+         1     4  Pond
          2     1  Roof
-         3     5  Bandstand
-         4     2  Pond
+         3     5  Park
+         4     2  Dam
       Not shown: 1 project.
 
       Project 4 beats every other head to head.
@@ -407,11 +364,11 @@ test "--top has no such line if none is left off, however large N is" with scena
       Counted: 3 ballots in 1 batch.
 
       Place  No.  Project
-         1     4  Sidewalk
+         1     4  Pond
          2     1  Roof
-         3     5  Bandstand
-         4     2  Pond
-         5     3  Library
+         3     5  Park
+         4     2  Dam
+         5     3  Walk
 
       Project 4 beats every other head to head.
       There are no ties.
@@ -432,7 +389,7 @@ test "--top keeps a count provisional" with scenarios {
       The count is PROVISIONAL until that is resolved.
 
       Place  No.  Project
-         1     4  Sidewalk
+         1     4  Pond
       Not shown: 4 projects.
 
       Project 4 beats every other head to head.
@@ -442,14 +399,14 @@ test "--top keeps a count provisional" with scenarios {
 }
 
 test "--top still judges the leader against the projects that aren't shown" with scenarios {
-  with_projects("1 Roof\n2 Pond\n3 Library\n", () => {
+  with_projects(three_projects, () => {
     rankings = List.filled(4, "3 1 2") + List.filled(3, "2 3 1") + List.filled(2, "1 2 3")
-    write_both("1", "batch 1\n" + List.filled_by(9, at => "{at + 1}: {rankings[at]}\n").join(""))
+    write_both("1", entry_of("1", rankings))
     expect run_command("count poll --top 1") == printed(0, """
       Counted: 9 ballots in 1 batch.
 
       Place  No.  Project
-         1     3  Library
+         1     3  Walk
       Not shown: 2 projects.
 
       No project beats every other head to head.
@@ -465,9 +422,9 @@ test "--top shows all of a shared place or none of it, and reports every tie" wi
       Counted: 1 ballot in 1 batch.
 
       Place  No.  Project
-         1     4  Sidewalk
+         1     4  Pond
          2=    1  Roof
-         2=    3  Library
+         2=    3  Walk
       Not shown: 2 projects.
 
       Project 4 beats every other head to head.
@@ -525,13 +482,13 @@ test "only count takes --top, and its help shows it" with scenarios {
   with_five_projects(() => {
     expect run_command("count --help").stdout.contains("--top N")
 
-    other = each("check poll", "outlook poll", "totals poll", "pair poll 1 2", "sheets poll 1 2")
+    other = each(every_command_but("count"))
     expect run_command("{other} --top 3") == refused("unknown option --top (see --help)")
   })
 }
 
 test "pair reports no tie before a batch is agreed" with scenarios {
-  with_poll(() => {
+  with_east_and_west(() => {
     for name in ["east", "west"] { write_file("poll/first/{name}.txt", "") }
     expect run_command("pair poll 1 2") == printed(1, """
       Counted: 0 ballots in 0 batches.
@@ -549,7 +506,7 @@ test "pair reports no tie before a batch is agreed" with scenarios {
 }
 
 test "totals prints every pair" with scenarios {
-  with_poll(() => {
+  with_east_and_west(() => {
     expect run_command("totals poll") == printed(0, """
       Counted: 9 ballots in 2 batches.
 
@@ -564,8 +521,8 @@ test "totals prints every pair" with scenarios {
 }
 
 test "a wide table of totals is cut into bands" with scenarios {
-  with_poll(() => {
-    write_file("poll/projects.txt", List.filled_by(11, at => "{at + 1} Road\n").join(""))
+  with_east_and_west(() => {
+    write_file("poll/projects.txt", roads(11))
     output = run_command("totals poll").stdout
     expect output.contains(
       "\nNo.  1  2  3  4  5  6  7  8  9  10\n  1  -  6  3  7  7  7  7  7  7   7\n"
@@ -576,12 +533,12 @@ test "a wide table of totals is cut into bands" with scenarios {
 }
 
 test "a batch's sheet" with scenarios {
-  with_poll(() => {
+  with_east_and_west(() => {
     expect run_command("sheets poll 3 1 --batch west") == printed(0, """
       Counted: 9 ballots in 2 batches.
 
       - - - - - - - - - - - - - - - - - - - - - - - - - - - - - - - - - - - cut
-      Batch west: 3 (Library) against 1 (Roof)
+      Batch west: 3 (Walk) against 1 (Roof)
       Sort the ballots into three piles. A ranked project is above an unranked one.
       If both are unranked, or they share a rank, neither is above.
 
@@ -642,7 +599,7 @@ type Presence = absent | held | agreed
 test "--batch prints its own batch's part of all the sheets, however alike the names are" (
   presences: [Presence; 10],
 ) with scenarios {
-  with_poll(() => {
+  with_east_and_west(() => {
     for at, name in similar_names {
       if presences[at] is :absent { continue }
       write_both(name, "batch {name}\n1: {at % 3 + 1}\n")
@@ -667,7 +624,7 @@ test "--batch prints its own batch's part of all the sheets, however alike the n
 }
 
 test "every batch has a sheet, unless it's held out" with scenarios {
-  with_poll(() => {
+  with_east_and_west(() => {
     write_file("poll/first/north.txt", "batch north\n1: 1")
     outcome = run_command("sheets poll 1 2")
     expect outcome.exit_code == 1
@@ -680,7 +637,7 @@ test "every batch has a sheet, unless it's held out" with scenarios {
 }
 
 test "a sheet needs two of the poll's projects, and one of its batches" with scenarios {
-  with_poll(() => {
+  with_east_and_west(() => {
     expect run_command("sheets poll 0 1") == refused("there is no project 0")
     expect run_command("sheets poll 1 4") == refused("there is no project 4")
     expect run_command("sheets poll 2 2") == refused("name two different projects")
@@ -689,11 +646,11 @@ test "a sheet needs two of the poll's projects, and one of its batches" with sce
 }
 
 test "pair shows how a chain can outweigh a direct win" with scenarios {
-  with_poll(() => {
+  with_east_and_west(() => {
     expect run_command("pair poll 3 1") == printed(0, """
       Counted: 9 ballots in 2 batches.
 
-      3 (Library) against 1 (Roof)
+      3 (Walk) against 1 (Roof)
 
       Batch  3 above 1  1 above 3  Neither
       east           2          2        1
@@ -724,7 +681,7 @@ fn write_circle(count: Size) {
 }
 
 test "pair prints a chain to its end" with scenarios {
-  with_projects("{three_projects}4 Pond\n5 Park\n", () => {
+  with_projects(five_projects, () => {
     write_circle(5)
     expect run_command("pair poll 1 5") == printed(0, """
       Counted: 5 ballots in 1 batch.
@@ -749,7 +706,7 @@ test "pair prints a chain to its end" with scenarios {
 }
 
 test "pair prints a chain through all forty projects, whichever is named first" with scenarios {
-  with_projects(forty_roads, () => {
+  with_projects(roads(40), () => {
     write_circle(40)
     wins = List.filled_by(39, at => "  {at + 1} beats {at + 2} by 39 to 1\n").join("")
     expect run_command(each("pair poll 1 40", "pair poll 40 1")).stdout
@@ -758,17 +715,17 @@ test "pair prints a chain through all forty projects, whichever is named first" 
 }
 
 test "pair reports a tie, and leaves out held batches" with scenarios {
-  with_poll(() => {
+  with_east_and_west(() => {
     write_file("poll/second/west.txt", "")
     expect run_command("pair poll 1 2").stdout.ends_with("so it's placed above 2.\n")
 
-    write_file("poll/projects.txt", "1 Roof\n2 Dam\n3 Library\n4 Pier\n5 Park\n")
+    write_file("poll/projects.txt", five_projects)
     expect run_command("pair poll 4 5") == printed(1, """
       Counted: 5 ballots in 1 batch.
       Held out for rechecking: batch west.
       The count is PROVISIONAL until that is resolved.
 
-      4 (Pier) against 5 (Park)
+      4 (Pond) against 5 (Park)
 
       Batch  4 above 5  5 above 4  Neither
       east           0          0        5
@@ -785,7 +742,7 @@ test "pair reports a tie, and leaves out held batches" with scenarios {
 // Enough batches to be shared among the cores. Batch n has n ballots, and every fifth is disputed.
 fn write_many_batches() {
   for name in 1..=18 {
-    text = "batch {name}\n" + List.filled_by(name, at => "{at + 1}: 3 1\n").join("")
+    text = entry_of("{name}", List.filled(name, "3 1"))
     write_file("poll/first/{name}.txt", text)
     write_file("poll/second/{name}.txt", if name % 5 == 0 { text + "99: 1" } else { text })
   }
@@ -793,7 +750,7 @@ fn write_many_batches() {
 
 test "batches that are read at the same time are each counted once, and listed in order"
     with scenarios {
-  with_poll(() => {
+  with_east_and_west(() => {
     write_many_batches()
     expect run_command("totals poll").stdout.ends_with("\n  3  145  144  -\n")
     expect run_command("check poll").stdout.lines().filter(line => line.starts_with("Batch "))
@@ -809,7 +766,7 @@ test "batches that are read at the same time are each counted once, and listed i
 }
 
 test "of several entries that can't be read, the first is reported" with scenarios {
-  with_poll(() => {
+  with_east_and_west(() => {
     write_many_batches()
     for folder in ["second/04.txt", "first/19.txt"] { write_file("poll/{folder}/note", "") }
     expect run_command("sheets poll 1 1") == refused(`"poll/second/04.txt": it's a folder`)
@@ -817,10 +774,10 @@ test "of several entries that can't be read, the first is reported" with scenari
 }
 
 test "a poll that can't be read is refused" with scenarios {
-  with_poll(() => {
+  with_east_and_west(() => {
     expect run_command("check x") == refused(`"x/projects.txt": no such file or folder`)
 
-    write_file("poll/projects.txt", "1 Roof\n3 Library\n")
+    write_file("poll/projects.txt", "1 Roof\n3 Walk\n")
     expect run_command("check poll")
       == refused("projects.txt line 2: expected the number 2, a space and a title")
 
@@ -879,7 +836,7 @@ test "a batch that isn't yet entered has a note for its sheet" with scenarios {
 
 test "those notes are in order among the sheets, even for names that no file can have"
     with scenarios {
-  with_poll(() => {
+  with_east_and_west(() => {
     write_file(
       "poll/batches.txt",
       "batch z\u{1b}: 1\nbatch west: 4\nbatch n/10: 1\nbatch n/9: 1\nbatch .: 1\nbatch east: 6\n",
@@ -954,8 +911,8 @@ test "the list's reasons come last, and give no size for an entry that's faulty 
 }
 
 test "a list that's all counted only adds that nothing is outstanding" with scenarios {
-  with_poll(() => {
-    command = each("check poll", "count poll", "totals poll", "pair poll 1 2", "sheets poll 1 2")
+  with_east_and_west(() => {
+    command = each(every_command_but("outlook"))
     before = run_command(command).stdout
     write_file("poll/batches.txt", "batch west: 4\nbatch east: 5\n")
     expect run_command(command) == CommandResult {
@@ -966,7 +923,7 @@ test "a list that's all counted only adds that nothing is outstanding" with scen
 }
 
 test "a list with no batches holds them all" with scenarios {
-  with_poll(() => {
+  with_east_and_west(() => {
     write_file("poll/batches.txt", "")
     outcome = run_command("count poll")
     expect outcome.exit_code == 1
@@ -993,10 +950,10 @@ test "outlook shows a place that's safe while a batch is out" with scenarios {
 }
 
 test "outlook follows a circle of wins, and keeps count's order" with scenarios {
-  with_projects("{three_projects}4 Bandstand\n", () => {
+  with_projects("{three_projects}4 Pond\n", () => {
     write_file("poll/batches.txt", "batch 1: 14\nbatch 2: 1\n")
     typed = List.filled(6, "1 2 3") + List.filled(5, "2 3 1") + List.filled(3, "3 1 2")
-    write_both("1", "batch 1\n" + List.filled_by(14, at => "{at + 1}: {typed[at]}\n").join(""))
+    write_both("1", entry_of("1", typed))
     write_file("poll/first/2.txt", "batch 2\n1: 4 1\n")
     write_file("poll/second/2.txt", "batch 2\n1: 4 2\n")
     expect run_command("outlook poll") == printed(1, """
@@ -1009,7 +966,7 @@ test "outlook follows a circle of wins, and keeps count's order" with scenarios 
          1      3    1  Roof
          1      2    2  Dam
          2      3    3  Walk
-         4      4    4  Bandstand
+         4      4    4  Pond
       """)
   })
 }
@@ -1054,7 +1011,7 @@ test "there's no outlook before a ballot is counted, but a stray file is the fir
     with scenarios {
   with_projects(three_projects, () => {
     write_file("poll/batches.txt", "batch 1: 2\n")
-    for side in ["first", "second"] { write_file("poll/{side}/.keep", "") }
+    make_entry_folders()
     expect run_command("outlook poll") == printed(1, """
       Counted: 0 ballots in 0 batches.
       Outstanding: 2 of 2 listed.
@@ -1067,13 +1024,6 @@ test "there's no outlook before a ballot is counted, but a stray file is the fir
     write_file("poll/first/1.doc", "")
     expect run_command("outlook poll").stdout
       .ends_with("\n\nThere is no outlook, as some files aren't on the list.\n")
-  })
-}
-
-fn with_three_for_the_roof(scene: fn()) {
-  with_projects(three_projects, () => {
-    write_both("1", "batch 1\n1: 1 2\n2: 1 2\n3: 1 2\n")
-    scene()
   })
 }
 
@@ -1136,7 +1086,7 @@ test "a line without a ballot's number doesn't take the outlook away" with scena
 }
 
 test "outlook needs a list" with scenarios {
-  with_poll(() => {
+  with_east_and_west(() => {
     expect run_command("outlook poll")
       == refused("outlook needs batches.txt, the clerk's list of batches")
   })
@@ -1146,7 +1096,7 @@ test "a poll is refused for the first faulty line of its list" with scenarios {
   with_projects(three_projects, () => {
     write_both("1", "batch 1\n1: 1 2\n")
     write_file("poll/batches.txt", "# from the clerk\nbatch 1: 1\n\nbatch 1: 1\nbatch 2: 0\n")
-    expect run_command(each("check poll", "count poll", "totals poll", "sheets poll 1 2"))
+    expect run_command(each(every_command))
       == refused("batches.txt line 4: batch 1 is listed twice")
   })
 }
@@ -1162,7 +1112,7 @@ test "a comment in the list isn't read as a batch's size" with scenarios {
 }
 
 test "a poll is refused if its list can't be read" with scenarios {
-  with_poll(() => {
+  with_east_and_west(() => {
     if each(true, false) {
       write_file("poll/batches.txt/note", "")
       expect run_command("count poll") == refused(`"poll/batches.txt": it's a folder`)
@@ -1172,15 +1122,6 @@ test "a poll is refused if its list can't be read" with scenarios {
     }
   })
 }
-
-const every_command = [
-  "check poll",
-  "count poll",
-  "outlook poll",
-  "totals poll",
-  "pair poll 1 2",
-  "sheets poll 1 2",
-]
 
 fn refused_for_list(file: Str) -> CommandResult {
   refused("{file} looks like the list of batches, which must be called batches.txt")
@@ -1259,20 +1200,20 @@ test "other files in a poll's folder change nothing, unless one may be its only 
 }
 
 test "a command is needed" with scenarios {
-  with_poll(() => {
+  with_east_and_west(() => {
     expect run_command("") == refused("a command is needed (see --help)")
   })
 }
 
 test "a file's name can't redraw the terminal" with scenarios {
-  with_poll(() => {
+  with_east_and_west(() => {
     write_file("poll/first/a\u{1b}[2J.txt", "")
     expect run_command("check poll").stdout.starts_with("Batch a\u{fffd}[2J is held out:\n")
   })
 }
 
 test "a reader that goes away ends the tool with 141" with scenarios {
-  with_poll(() => {
+  with_east_and_west(() => {
     process = start_command("check poll")
     process.close_output()
     expect process.wait_for_exit(1m) == 141

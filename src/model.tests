@@ -2,6 +2,7 @@
 // written from the spec and shares no code with the program.
 import random
 import server/scenarios { run_command, write_file }
+import ./command_tests/fixtures { every_command_but, make_entry_folders, write_both }
 import ./main
 
 const projects = 4
@@ -33,7 +34,7 @@ fn write_entry(folder: Str, name: Int, papers: [Paper]) {
 
 fn write_projects() {
   write_file("poll/projects.txt", "1 P\n2 P\n3 P\n4 P\n")
-  for folder in ["first", "second"] { write_file("poll/{folder}/.keep", "") }
+  make_entry_folders()
 }
 
 fn write_bundle(name: Int, bundle: Bundle) {
@@ -222,7 +223,7 @@ fn write_only_batch(count: Size, rankings: [Ranking]) -> Table {
   }
 
   write_file("poll/projects.txt", List.filled_by(count, at => "{at + 1} P\n").join(""))
-  for folder in ["first", "second"] { write_file("poll/{folder}/1.txt", entry) }
+  write_both("1", entry)
   preferring
 }
 
@@ -522,7 +523,7 @@ test "with a list, every report opens as the model's does, and has its totals" (
   scenarios.run(main.main, autostart: false, () => {
     counted = write_listed_poll(listings)
     opening = expected_opening(listings).join("\n")
-    for command in ["check poll", "count poll", "totals poll", "pair poll 1 2", "sheets poll 1 2"] {
+    for command in every_command_but("outlook") {
       outcome = run_command(command)
       expect outcome.exit_code == if listings.all(listing => listing.is_counted()) { 0 } else { 1 }
       expect outcome.stdout.trim().split_text("\n\n").has(opening)
@@ -589,7 +590,7 @@ test "outlook has a table exactly when no entry has more ballots than are listed
   scenarios.run(main.main, autostart: false, () => {
     var rng = random.new(seed), list = "batch 0: 1\n", too_long = List<Text>()
     write_projects()
-    for side in ["first", "second"] { write_file("poll/{side}/0.txt", "batch 0\n1: 1\n") }
+    write_both("0", "batch 0\n1: 1\n")
     for name in [2, 9, 10].first_items(1 + rng.below(3)) {
       size = 1 + rng.below(4)
       list = "batch {name}: {size}\n{list}"

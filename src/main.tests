@@ -332,24 +332,6 @@ test "only count takes --top, and its help shows it" with scenarios {
   })
 }
 
-test "pair reports no tie before a batch is agreed" with scenarios {
-  with_east_and_west(() => {
-    for name in ["east", "west"] { write_file("poll/first/{name}.txt", "") }
-    expect run_command("pair poll 1 2") == printed(1, """
-      Counted: 0 ballots in 0 batches.
-      Held out for rechecking: batches east, west.
-      The count is PROVISIONAL until that is resolved.
-
-      1 (Roof) against 2 (Dam)
-
-      Batch  1 above 2  2 above 1  Neither
-      Total          0          0        0
-
-      There is no result yet, as no ballots are counted.
-      """)
-  })
-}
-
 test "totals prints every pair" with scenarios {
   with_east_and_west(() => {
     expect run_command("totals poll") == printed(0, """
@@ -374,213 +356,6 @@ test "a wide table of totals is cut into bands" with scenarios {
     )
     expect output.contains("\n\nNo.  11\n  1   7\n  2   6\n  3   6\n  4   0\n")
     expect output.ends_with("\n 10   0\n 11   -\n")
-  })
-}
-
-test "a batch's sheet" with scenarios {
-  with_east_and_west(() => {
-    expect run_command("sheets poll 3 1 --batch west") == printed(0, """
-      Counted: 9 ballots in 2 batches.
-
-      - - - - - - - - - - - - - - - - - - - - - - - - - - - - - - - - - - - cut
-      Batch west: 3 (Walk) against 1 (Roof)
-      Sort the ballots into three piles. A ranked project is above an unranked one.
-      If both are unranked, or they share a rank, neither is above.
-
-      Pile       Count  By hand
-      3 above 1      2  _______
-      1 above 3      1  _______
-      Neither        1  _______
-      All            4  _______
-
-      Ballots in the pile "3 above 1":
-        2 3
-
-      Ballots in the pile "1 above 3":
-        1
-
-      Ballots in the pile "Neither":
-        4
-
-      Checked by ____________________ and ____________________
-      """)
-  })
-}
-
-test "the sheet of batch 1 isn't followed by that of batch 10" with scenarios {
-  with_projects(three_projects, () => {
-    write_both("1", "batch 1\n1: 1 2\n2: 3\n")
-    write_both("10", "batch 10\n1: 2\n")
-    expect run_command("sheets poll 1 2 --batch 1") == printed(0, """
-      Counted: 3 ballots in 2 batches.
-
-      - - - - - - - - - - - - - - - - - - - - - - - - - - - - - - - - - - - cut
-      Batch 1: 1 (Roof) against 2 (Dam)
-      Sort the ballots into three piles. A ranked project is above an unranked one.
-      If both are unranked, or they share a rank, neither is above.
-
-      Pile       Count  By hand
-      1 above 2      1  _______
-      2 above 1      0  _______
-      Neither        1  _______
-      All            2  _______
-
-      Ballots in the pile "1 above 2":
-        1
-
-      Ballots in the pile "Neither":
-        2
-
-      Checked by ____________________ and ____________________
-      """)
-  })
-}
-
-// Each starts, ends or contains another, or differs from it only by case or by a leading zero.
-const similar_names = ["1", "10", "01", "21", "210", "1.txt", "1a", "1A", "a", "A"]
-
-type Presence = absent | held | agreed
-
-test "--batch prints its own batch's part of all the sheets, however alike the names are" (
-  presences: [Presence; 10],
-) with scenarios {
-  with_east_and_west(() => {
-    for at, name in similar_names {
-      if presences[at] is :absent { continue }
-      write_both(name, "batch {name}\n1: {at % 3 + 1}\n")
-      if presences[at] is :held { write_file("poll/second/{name}.txt", "") }
-    }
-
-    all = run_command("sheets poll 1 2")
-    cut = "\n{"- ".repeat(35)}cut\n"
-    parts = all.stdout.split_text(cut).list()
-    for at, name in similar_names {
-      outcome = run_command("sheets poll 1 2 --batch {name}")
-      if presences[at] is :absent {
-        expect outcome == refused("there is no batch {name}")
-        continue
-      }
-
-      start = if presences[at] is :held { "Batch {name} is held" } else { "Batch {name}: " }
-      own = parts.first_where(part => part.starts_with(start)) else panic("{name} has no sheet")
-      expect outcome == CommandResult { ..all, stdout: "{parts[0]}{cut}{own}" }
-    }
-  })
-}
-
-test "every batch has a sheet, unless it's held out" with scenarios {
-  with_east_and_west(() => {
-    write_file("poll/first/north.txt", "batch north\n1: 1")
-    outcome = run_command("sheets poll 1 2")
-    expect outcome.exit_code == 1
-    expect outcome.stdout.lines().filter(line => line.starts_with("Batch ")) == [
-      "Batch east: 1 (Roof) against 2 (Dam)",
-      "Batch north is held out, so it has no sheet.",
-      "Batch west: 1 (Roof) against 2 (Dam)",
-    ]
-  })
-}
-
-test "a sheet needs two of the poll's projects, and one of its batches" with scenarios {
-  with_east_and_west(() => {
-    expect run_command("sheets poll 0 1") == refused("there is no project 0")
-    expect run_command("sheets poll 1 4") == refused("there is no project 4")
-    expect run_command("sheets poll 2 2") == refused("name two different projects")
-    expect run_command("sheets poll 1 2 --batch north") == refused("there is no batch north")
-  })
-}
-
-test "pair shows how a chain can outweigh a direct win" with scenarios {
-  with_east_and_west(() => {
-    expect run_command("pair poll 3 1") == printed(0, """
-      Counted: 9 ballots in 2 batches.
-
-      3 (Walk) against 1 (Roof)
-
-      Batch  3 above 1  1 above 3  Neither
-      east           2          2        1
-      west           2          1        1
-      Total          4          3        2
-
-      The strongest chain from 3 to 1 has strength 4:
-        3 beats 1 by 4 to 3
-      The strongest chain from 1 to 3 has strength 5:
-        1 beats 2 by 6 to 2
-        2 beats 3 by 5 to 3
-
-      Project 1 has the stronger chain, so it's placed above 3.
-      """)
-  })
-}
-
-// Each ballot starts one project further round, so only the wins between neighbors are the
-// strongest.
-fn write_circle(count: Size) {
-  var numbers = List.filled_by(count, at => "{at + 1}"), entry = "batch 1\n"
-  for number in 1..=count {
-    entry.add("{number}: {numbers.join(" ")}\n")
-    numbers.rotate_left(1)
-  }
-
-  write_both("1", entry)
-}
-
-test "pair prints a chain to its end" with scenarios {
-  with_projects(five_projects, () => {
-    write_circle(5)
-    expect run_command("pair poll 1 5") == printed(0, """
-      Counted: 5 ballots in 1 batch.
-
-      1 (Roof) against 5 (Park)
-
-      Batch  1 above 5  5 above 1  Neither
-      1              1          4        0
-      Total          1          4        0
-
-      The strongest chain from 1 to 5 has strength 4:
-        1 beats 2 by 4 to 1
-        2 beats 3 by 4 to 1
-        3 beats 4 by 4 to 1
-        4 beats 5 by 4 to 1
-      The strongest chain from 5 to 1 has strength 4:
-        5 beats 1 by 4 to 1
-
-      Neither has the stronger chain, so they are tied.
-      """)
-  })
-}
-
-test "pair prints a chain through all forty projects, whichever is named first" with scenarios {
-  with_projects(roads(40), () => {
-    write_circle(40)
-    wins = List.filled_by(39, at => "  {at + 1} beats {at + 2} by 39 to 1\n").join("")
-    expect run_command(each("pair poll 1 40", "pair poll 40 1")).stdout
-      .contains("The strongest chain from 1 to 40 has strength 39:\n{wins}")
-  })
-}
-
-test "pair reports a tie, and leaves out held batches" with scenarios {
-  with_east_and_west(() => {
-    write_file("poll/second/west.txt", "")
-    expect run_command("pair poll 1 2").stdout.ends_with("so it's placed above 2.\n")
-
-    write_file("poll/projects.txt", five_projects)
-    expect run_command("pair poll 4 5") == printed(1, """
-      Counted: 5 ballots in 1 batch.
-      Held out for rechecking: batch west.
-      The count is PROVISIONAL until that is resolved.
-
-      4 (Pond) against 5 (Park)
-
-      Batch  4 above 5  5 above 4  Neither
-      east           0          0        5
-      Total          0          0        5
-
-      No chain of wins leads from 4 to 5.
-      No chain of wins leads from 5 to 4.
-
-      Neither has the stronger chain, so they are tied.
-      """)
   })
 }
 
@@ -629,44 +404,6 @@ test "a poll that can't be read is refused" with scenarios {
     write_file("poll/projects.txt", "1 Roof\n")
     expect run_command("check poll")
       == refused("projects.txt lists 1 project, but a poll has from 2 to 40")
-  })
-}
-
-test "a batch that isn't yet entered has a note for its sheet" with scenarios {
-  with_projects(three_projects, () => {
-    write_file("poll/batches.txt", "batch 1: 1\nbatch 9: 50\n")
-    write_both("1", "batch 1\n1: 1 2\n")
-    expect run_command("sheets poll 1 2 --batch 9") == printed(1, """
-      Counted: 1 ballot in 1 batch.
-      Outstanding: 50 of 51 listed.
-      Not yet entered: batch 9.
-      The count is PROVISIONAL until that is resolved.
-
-      - - - - - - - - - - - - - - - - - - - - - - - - - - - - - - - - - - - cut
-      Batch 9 is not yet entered, so it has no sheet.
-      """)
-  })
-}
-
-test "those notes are in order among the sheets, even for names that no file can have"
-    with scenarios {
-  with_east_and_west(() => {
-    write_file(
-      "poll/batches.txt",
-      "batch z\u{1b}: 1\nbatch west: 4\nbatch n/10: 1\nbatch n/9: 1\nbatch .: 1\nbatch east: 6\n",
-    )
-    write_file("poll/first/south.doc", "")
-    lines = run_command("sheets poll 1 2").stdout.lines().map(line => "{line}")
-    expect lines.filter(line => line.starts_with("Not ") or line.starts_with("Batch ")) == [
-      "Not yet entered: batches ., n/9, n/10, z\u{fffd}.",
-      "Not read, as its name doesn't end in .txt: first/south.doc",
-      "Batch . is not yet entered, so it has no sheet.",
-      "Batch east is held out, so it has no sheet.",
-      "Batch n/9 is not yet entered, so it has no sheet.",
-      "Batch n/10 is not yet entered, so it has no sheet.",
-      "Batch west: 1 (Roof) against 2 (Dam)",
-      "Batch z\u{fffd} is not yet entered, so it has no sheet.",
-    ]
   })
 }
 

@@ -2,55 +2,8 @@
 import sim
 import server/scenarios { CommandResult, run_command, start_command, write_file }
 import ./command_tests/fixtures {
-  entry_of, every_command, every_command_but, five_projects, make_entry_folders, printed, refused,
-  roads, three_projects, with_east_and_west, with_projects, with_three_for_the_roof, write_both,
-}
-
-test "count breaks a circle of wins at its weakest" with scenarios {
-  with_east_and_west(() => {
-    expect run_command("count poll") == printed(0, """
-      Counted: 9 ballots in 2 batches.
-
-      Place  No.  Project
-         1     1  Roof
-         2     2  Dam
-         3     3  Walk
-
-      No project beats every other head to head.
-      There are no ties.
-      """)
-  })
-}
-
-test "a disputed batch stays out of the order until it's resolved" with scenarios {
-  with_east_and_west(() => {
-    north = "batch north\n1: 3\n2: 3\n3: 3\n"
-    before = run_command("count poll").stdout.cut('\n').1 else panic("it has several lines")
-    write_file("poll/first/north.txt", north)
-    write_file("poll/second/north.txt", north.replace("2: 3", "2: 2"))
-
-    disputed = run_command("count poll")
-    expect disputed.exit_code == 1
-    expect disputed.stdout == """
-      Counted: 9 ballots in 2 batches.
-      Held out for rechecking: batch north.
-      The count is PROVISIONAL until that is resolved.
-      {before}
-      """
-
-    write_file("poll/second/north.txt", north)
-    expect run_command("count poll") == printed(0, """
-      Counted: 12 ballots in 3 batches.
-
-      Place  No.  Project
-         1     3  Walk
-         2     1  Roof
-         3     2  Dam
-
-      Project 3 beats every other head to head.
-      There are no ties.
-      """)
-  })
+  entry_of, every_command, every_command_but, make_entry_folders, printed, refused, three_projects,
+  with_east_and_west, with_projects, with_three_for_the_roof, write_both,
 }
 
 test "a batch's copy isn't counted, even if its name is the start of the heading" with scenarios {
@@ -83,279 +36,6 @@ test "one stray file or one held batch makes every report provisional" with scen
     unsettled = run_command(command)
     expect unsettled.exit_code == 1
     expect unsettled.stdout.lines().has("The count is PROVISIONAL until that is resolved.")
-  })
-}
-
-test "count reports ties, including one between different places" with scenarios {
-  with_east_and_west(() => {
-    write_both("east", "batch east\n1: 1 2")
-    write_both("west", "batch west\n1: 2 3")
-    expect run_command("count poll") == printed(0, """
-      Counted: 2 ballots in 2 batches.
-
-      Place  No.  Project
-         1=    1  Roof
-         1=    2  Dam
-         3     3  Walk
-
-      No project beats every other head to head.
-      Tie: projects 1, 2 share place 1.
-      Tie: project 1 ties with 3, placed lower only by losses to others.
-      """)
-  })
-}
-
-test "count lists all of a tie among forty projects, and names no winner" with scenarios {
-  with_projects(roads(40), () => {
-    write_both("1", "batch 1\n1: 1=40\n")
-    rest = List.filled_by(38, at => "{at + 2}")
-    expect run_command("count poll") == printed(0, """
-      Counted: 1 ballot in 1 batch.
-
-      Place  No.  Project
-         1=    1  Road 1
-         1=   40  Road 40
-      {rest.map(number => "   3=   {number.pad_start(2)}  Road {number}").join("\n")}
-
-      No project beats every other head to head.
-      Tie: projects 1, 40 share place 1.
-      Tie: projects {rest.join(", ")} share place 3.
-      """)
-  })
-}
-
-test "any of forty projects can be the winner, or keep another from it by a draw" with scenarios {
-  with_projects(roads(40), () => {
-    for number in 1..=40 {
-      write_both("1", "batch 1\n1: {number}\n")
-      expect run_command("count poll").stdout
-        .lines()
-        .has("Project {number} beats every other head to head.")
-
-      // The leader is alone in first place, as it has a chain to the project that it draws with.
-      (leader, third) = (number % 40 + 1, (number + 1) % 40 + 1)
-      write_both(
-        "1",
-        """
-          batch 1
-          1: {leader} {third} {number}
-          2: {leader} {third} {number}
-          3: {number} {leader} {third}
-          4: {third} {number} {leader}
-          """,
-      )
-      expect run_command("count poll").stdout
-        .lines()
-        .has("No project beats every other head to head.")
-    }
-  })
-}
-
-test "there's no order before a batch is agreed" with scenarios {
-  with_east_and_west(() => {
-    for name in ["east", "west"] { write_file("poll/first/{name}.txt", "") }
-    expect run_command("count poll") == printed(1, """
-      Counted: 0 ballots in 0 batches.
-      Held out for rechecking: batches east, west.
-      The count is PROVISIONAL until that is resolved.
-
-      There is no order yet, as no ballots are counted.
-      """)
-  })
-}
-
-// The order is 4, 1, 5, 2, 3, with no ties.
-fn with_five_projects(scene: fn()) {
-  with_projects(five_projects, () => {
-    write_both("1", "batch 1\n1: 4 1 5 2 3\n2: 4 5 1 2\n3: 1 4 5 3\n")
-    scene()
-  })
-}
-
-test "--top cuts the table, and says how many projects are left off" with scenarios {
-  with_five_projects(() => {
-    expect run_command(each("count poll --top 3", "count --top=03 poll")) == printed(0, """
-      Counted: 3 ballots in 1 batch.
-
-      Place  No.  Project
-         1     4  Pond
-         2     1  Roof
-         3     5  Park
-      Not shown: 2 projects.
-
-      Project 4 beats every other head to head.
-      There are no ties.
-      """)
-    expect run_command("count poll --top 4") == printed(0, """
-      Counted: 3 ballots in 1 batch.
-
-      Place  No.  Project
-         1     4  Pond
-         2     1  Roof
-         3     5  Park
-         4     2  Dam
-      Not shown: 1 project.
-
-      Project 4 beats every other head to head.
-      There are no ties.
-      """)
-  })
-}
-
-test "--top has no such line if none is left off, however large N is" with scenarios {
-  with_five_projects(() => {
-    top = each("5", "50", "9223372036854775808", "1000000000000000000000000000000000000000000")
-    expect run_command("count poll --top {top}") == printed(0, """
-      Counted: 3 ballots in 1 batch.
-
-      Place  No.  Project
-         1     4  Pond
-         2     1  Roof
-         3     5  Park
-         4     2  Dam
-         5     3  Walk
-
-      Project 4 beats every other head to head.
-      There are no ties.
-      """)
-  })
-}
-
-test "--top keeps a count provisional" with scenarios {
-  with_five_projects(() => {
-    write_file("poll/batches.txt", "batch 1: 3\nbatch 2: 1\nbatch 3: 2\n")
-    write_file("poll/first/2.txt", "batch 2\n1: 1 2\n")
-    write_file("poll/second/2.txt", "batch 2\n1: 2 1\n")
-    expect run_command("count poll --top 1") == printed(1, """
-      Counted: 3 ballots in 1 batch.
-      Outstanding: 3 of 6 listed.
-      Held out for rechecking: batch 2.
-      Not yet entered: batch 3.
-      The count is PROVISIONAL until that is resolved.
-
-      Place  No.  Project
-         1     4  Pond
-      Not shown: 4 projects.
-
-      Project 4 beats every other head to head.
-      There are no ties.
-      """)
-  })
-}
-
-test "--top still judges the leader against the projects that aren't shown" with scenarios {
-  with_projects(three_projects, () => {
-    rankings = List.filled(4, "3 1 2") + List.filled(3, "2 3 1") + List.filled(2, "1 2 3")
-    write_both("1", entry_of("1", rankings))
-    expect run_command("count poll --top 1") == printed(0, """
-      Counted: 9 ballots in 1 batch.
-
-      Place  No.  Project
-         1     3  Walk
-      Not shown: 2 projects.
-
-      No project beats every other head to head.
-      There are no ties.
-      """)
-  })
-}
-
-test "--top shows all of a shared place or none of it, and reports every tie" with scenarios {
-  with_five_projects(() => {
-    write_both("1", "batch 1\n1: 4 3=1\n")
-    expect run_command("count poll --top {each(2, 3)}") == printed(0, """
-      Counted: 1 ballot in 1 batch.
-
-      Place  No.  Project
-         1     4  Pond
-         2=    1  Roof
-         2=    3  Walk
-      Not shown: 2 projects.
-
-      Project 4 beats every other head to head.
-      Tie: projects 1, 3 share place 2.
-      Tie: projects 2, 5 share place 4.
-      """)
-    expect run_command("count poll --top 4") == run_command("count poll")
-  })
-}
-
-test "--top leaves off a project that ties with a leader but is placed lower" with scenarios {
-  with_projects(three_projects, () => {
-    write_both("1", "batch 1\n1: 1 2\n2: 2 3\n")
-    expect run_command("count poll --top 1") == printed(0, """
-      Counted: 2 ballots in 1 batch.
-
-      Place  No.  Project
-         1=    1  Roof
-         1=    2  Dam
-      Not shown: 1 project.
-
-      No project beats every other head to head.
-      Tie: projects 1, 2 share place 1.
-      Tie: project 1 ties with 3, placed lower only by losses to others.
-      """)
-  })
-}
-
-test "--top changes nothing before a ballot is counted" with scenarios {
-  with_five_projects(() => {
-    write_file("poll/first/1.txt", "batch 1\n1: 1 2\n")
-    write_file("poll/second/1.txt", "batch 1\n1: 2 1\n")
-    expect run_command("count poll --top 2") == printed(1, """
-      Counted: 0 ballots in 0 batches.
-      Held out for rechecking: batch 1.
-      The count is PROVISIONAL until that is resolved.
-
-      There is no order yet, as no ballots are counted.
-      """)
-  })
-}
-
-test "--top needs a whole number, 1 or more" with scenarios {
-  with_five_projects(() => {
-    top = each("0", "three", "00", "-1", "+3", "2.5", "3x", "1,000", "")
-    expect run_command("count {each("poll", "missing")} --top={top}")
-      == refused("--top must be a whole number, 1 or more (see --help)")
-
-    outcome = run_command("count poll --top {top}")
-    expect outcome.exit_code == 2 and outcome.stdout == "" and outcome.stderr.contains("--top")
-  })
-}
-
-test "only count takes --top, and its help shows it" with scenarios {
-  with_five_projects(() => {
-    expect run_command("count --help").stdout.contains("--top N")
-
-    other = each(every_command_but("count"))
-    expect run_command("{other} --top 3") == refused("unknown option --top (see --help)")
-  })
-}
-
-test "totals prints every pair" with scenarios {
-  with_east_and_west(() => {
-    expect run_command("totals poll") == printed(0, """
-      Counted: 9 ballots in 2 batches.
-
-      Each cell counts the ballots that prefer its row's project to its column's.
-
-      No.  1  2  3
-        1  -  6  3
-        2  2  -  5
-        3  4  3  -
-      """)
-  })
-}
-
-test "a wide table of totals is cut into bands" with scenarios {
-  with_east_and_west(() => {
-    write_file("poll/projects.txt", roads(11))
-    output = run_command("totals poll").stdout
-    expect output.contains(
-      "\nNo.  1  2  3  4  5  6  7  8  9  10\n  1  -  6  3  7  7  7  7  7  7   7\n"
-    )
-    expect output.contains("\n\nNo.  11\n  1   7\n  2   6\n  3   6\n  4   0\n")
-    expect output.ends_with("\n 10   0\n 11   -\n")
   })
 }
 

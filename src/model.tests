@@ -2,61 +2,68 @@
 // written from the spec and shares no code with the program.
 import random
 import server/scenarios { run_command, write_file }
-import ./command_tests/fixtures { every_command_but, make_entry_folders, write_both }
+import ./command_tests/fixtures { entry_of, every_command_but, make_entry_folders, write_both }
 import ./main
 
-const projects = 4
-
 // The rank that a voter wrote beside each project, or 0 for an empty box.
-type Mark = Int where 0 <= it <= 3
-type Paper = [Mark; projects]
-type Papers = List<Paper> where 1 <= it.size <= 6
+type Paper = List<Int>
 
-type SecondEntry = correct | also_correct | missing | one_changed | last_skipped
-data Bundle { papers: Papers, second: SecondEntry }
-type Bundles = List<Bundle> where 1 <= it.size <= 4
+fn all_projects(count: Size) -> List<Int> { List.filled_by(count, project => project) }
 
-fn typed(paper: Paper) -> Text {
-  groups = [1, 2, 3]
-    .map(mark => all_projects().filter(project => paper[project] == mark))
-    .filter(group => not group.is_empty())
-    .map(group => group.map(project => "{project + 1}").join("="))
+// Projects that share a rank are typed in any order.
+fn typed(paper: Paper, edit rng: random.Rng) -> Text {
+  shuffled = shuffled_projects(paper.size, edit rng)
+  ranks = Set.of(paper).keys().filter(rank => rank != 0).sorted()
+  groups = ranks.map(rank => {
+    shuffled.filter(project => paper[project] == rank).map(project => "{project + 1}").join("=")
+  })
+
   if groups.is_empty() { "blank" } else { groups.join(" ") }
 }
 
-fn all_projects() -> List<Int> { List.filled_by(projects, project => project) }
-
-fn write_entry(folder: Str, name: Int, papers: [Paper]) {
-  var text = "batch {name}\n"
-  for at, paper in papers { text.add("{at + 1}: {typed(paper)}\n") }
-  write_file("poll/{folder}/{name}.txt", text)
+fn typed_entry(name: Int, papers: [Paper]) -> Text {
+  var rng = random.new(papers.size)
+  rankings = papers.map(paper => typed(paper, edit rng))
+  entry_of("{name}", rankings.map(ranking => ranking[..]))
 }
 
-fn write_projects() {
-  write_file("poll/projects.txt", "1 P\n2 P\n3 P\n4 P\n")
+// A poll of several batches has few projects and ranks, so that a failure shrinks to a small one.
+const few_projects = 4
+
+type FewRanks = Int where 0 <= it <= 3
+type FewPapers = List<[FewRanks; few_projects]> where 1 <= it.size <= 6
+
+type SecondEntry = correct | also_correct | missing | one_changed | last_skipped
+data Bundle { drawn: FewPapers, second: SecondEntry }
+type Bundles = List<Bundle> where 1 <= it.size <= 4
+
+fn Bundle.papers(self) -> List<Paper> { @drawn.map(ranks => ranks.map(rank => Int(rank))) }
+
+fn write_projects(count: Size) {
+  write_file("poll/projects.txt", List.filled_by(count, at => "{at + 1} P\n").join(""))
   make_entry_folders()
 }
 
 fn write_bundle(name: Int, bundle: Bundle) {
-  write_entry("first", name, bundle.papers)
-  var second: List<Paper> = copy bundle.papers
+  var papers = bundle.papers()
+  write_file("poll/first/{name}.txt", typed_entry(name, papers))
   match bundle.second {
     :correct | :also_correct => {}
     :missing => return
-    :one_changed => second[0][0] = if second[0][0] == 0 { 1 } else { 0 }
-    :last_skipped => second.truncate(second.size - 1)
+    :one_changed => papers[0][0] = if papers[0][0] == 0 { 1 } else { 0 }
+    :last_skipped => papers.truncate(papers.size - 1)
   }
 
-  write_entry("second", name, second)
+  write_file("poll/second/{name}.txt", typed_entry(name, papers))
 }
 
 // Returns the ballots that should be counted.
 fn write_poll(bundles: [Bundle]) -> List<Paper> {
-  write_projects()
+  write_projects(few_projects)
   var counted = List<Paper>()
   for name, bundle in bundles {
     write_bundle(name, bundle)
-    if bundle.is_agreed() { counted.extend(bundle.papers) }
+    if bundle.is_agreed() { counted.extend(bundle.papers()) }
   }
 
   counted
@@ -69,8 +76,9 @@ fn votes(papers: [Paper], a: Int, b: Int) -> Int {
 // A number for each project against each other one.
 type Table = List<List<Int>>
 
-fn votes_table(papers: [Paper]) -> Table {
-  all_projects().map(a => all_projects().map(b => votes(papers, a, b)))
+fn votes_table(papers: [Paper], project_count: Size) -> Table {
+  everyone = all_projects(project_count)
+  everyone.map(a => everyone.map(b => votes(papers, a, b)))
 }
 
 // How many wins it takes to get from `start` to each project that can be reached, if each win needs
@@ -101,16 +109,17 @@ fn strengths_from(preferring: Table, start: Int) -> List<Int> {
   strengths
 }
 
-fn expected_totals(papers: [Paper]) -> List<Text> {
-  all_projects().map(a => {
-    cells = all_projects().map(b => if a == b { "-" } else { "{votes(papers, a, b)}" })
+fn expected_totals(preferring: Table) -> List<Text> {
+  everyone = all_projects(preferring.size)
+  everyone.map(a => {
+    cells = everyone.map(b => if a == b { "-" } else { "{preferring[a][b]}" })
     "{a + 1} {cells.join(" ")}"
   })
 }
 
 // Takes the unbeaten projects from those that are left, until none are.
 fn expected_order(preferring: Table) -> List<Text> {
-  everyone = List.filled_by(preferring.size, project => project)
+  everyone = all_projects(preferring.size)
   strength = everyone.map(start => strengths_from(preferring, start))
 
   var lines: List<Text> = ["Place No. Project"], ties = List<Text>(), left = copy everyone
@@ -153,47 +162,45 @@ test "the totals, the order and the ties match a plain model" (bundles: Bundles)
     counted = write_poll(bundles)
     is_settled = bundles.all(bundle => bundle.is_agreed())
     expect run_command("check poll").exit_code == if is_settled { 0 } else { 1 }
-    expect last_lines("totals poll", projects) == expected_totals(counted)
+    expect last_lines("totals poll", few_projects)
+      == expected_totals(votes_table(counted, few_projects))
 
     if not counted.is_empty() {
-      expected = expected_order(votes_table(counted))
+      expected = expected_order(votes_table(counted, few_projects))
       expect last_lines("count poll", expected.size) == expected
     }
   })
 }
 
-// The groups of projects that a voter ranked, best first.
-type Ranking = List<List<Int>>
-
 fn shuffled_projects(count: Size, edit rng: random.Rng) -> List<Int> {
-  var shuffled = List.filled_by(count, project => project)
+  var shuffled = all_projects(count)
   rng.shuffle(edit shuffled)
   shuffled
 }
 
 // There are few voters, so that ties are common. Half of the polls also have an even circle of
 // wins, whose chains are long.
-fn any_rankings(count: Size, edit rng: random.Rng) -> List<Ranking> {
-  var rankings = List<Ranking>()
+fn any_papers(count: Size, edit rng: random.Rng) -> List<Paper> {
+  var papers = List<Paper>()
   if rng.below(2) == 0 {
-    var circle: Ranking = shuffled_projects(count, edit rng)[rng.below(count)..].map(one => [one])
+    var circle = copy shuffled_projects(count, edit rng)[rng.below(count)..]
     for _ in 0..circle.size {
-      rankings.push(circle)
+      papers.push(all_projects(count).map(project => (circle.find(project) else -1) + 1))
       circle.rotate_left(1)
     }
   }
 
-  for _ in 0..Int(rankings.is_empty()) + rng.below(4) {
-    var ranking: Ranking = []
+  for _ in 0..Int(papers.is_empty()) + rng.below(4) {
+    var paper: Paper = List.filled(count, 0), rank = 0
     for project in shuffled_projects(count, edit rng)[rng.below(count)..] {
-      if ranking.is_empty() or rng.below(3) > 0 { ranking.push([]) }
-      ranking[ranking.size - 1].push(project)
+      if rank == 0 or rng.below(3) > 0 { rank += 1 }
+      paper[project] = rank
     }
 
-    rankings.push(ranking)
+    papers.push(paper)
   }
 
-  rankings
+  papers
 }
 
 // Half of these polls have forty projects, as the town's does.
@@ -201,37 +208,24 @@ fn any_project_count(edit rng: random.Rng) -> Size {
   if rng.below(2) == 0 { 40 } else { 2 + rng.below(39) }
 }
 
-fn write_poll_of_any_size(edit rng: random.Rng) -> Table {
-  count = any_project_count(edit rng)
-  write_only_batch(count, any_rankings(count, edit rng))
+// Returns the ballots, of which there is at least one.
+fn write_poll_of_any_size(edit rng: random.Rng) -> List<Paper> {
+  papers = any_papers(any_project_count(edit rng), edit rng)
+  write_only_batch(papers)
+  papers
 }
 
-// Returns the head-to-head totals.
-fn write_only_batch(count: Size, rankings: [Ranking]) -> Table {
-  var entry = "batch 1\n", preferring: Table = List.filled(count, List.filled(count, 0))
-  for at, ranking in rankings {
-    groups = ranking.map(group => group.map(project => "{project + 1}").join("="))
-    entry.add("{at + 1}: {groups.join(" ")}\n")
-
-    var below = List.filled_by(count, project => project)
-    for group in ranking {
-      below.retain(project => not group.has(project))
-      for a in group {
-        for b in below { preferring[a][b] += 1 }
-      }
-    }
-  }
-
-  write_file("poll/projects.txt", List.filled_by(count, at => "{at + 1} P\n").join(""))
-  write_both("1", entry)
-  preferring
+fn write_only_batch(papers: [Paper]) {
+  write_projects(papers[0].size)
+  write_both("1", typed_entry(1, papers))
 }
 
 test "count gives the model's order, winner and ties, in a poll of any size" (seed: Int)
     with scenarios {
   scenarios.run(main.main, autostart: false, () => {
     var rng = random.new(seed)
-    expected = expected_order(write_poll_of_any_size(edit rng))
+    papers = write_poll_of_any_size(edit rng)
+    expected = expected_order(votes_table(papers, papers[0].size))
     expect without_spacing(run_command("count poll").stdout)[2..] == expected
   })
 }
@@ -258,7 +252,7 @@ test "--top prints the full report with its table cut, in a poll of any size" (s
     with scenarios {
   scenarios.run(main.main, autostart: false, () => {
     var rng = random.new(seed)
-    count = write_poll_of_any_size(edit rng).size
+    count = write_poll_of_any_size(edit rng)[0].size
     if rng.below(2) == 0 { write_file("poll/first/2.txt", "batch 2\n1: 1\n") }
 
     full = run_command("count poll")
@@ -306,7 +300,8 @@ test "pair prints two whole chains and the model's verdict, in a poll of any siz
     with scenarios {
   scenarios.run(main.main, autostart: false, () => {
     var rng = random.new(seed)
-    preferring = write_poll_of_any_size(edit rng)
+    papers = write_poll_of_any_size(edit rng)
+    preferring = votes_table(papers, papers[0].size)
     for two in shuffled_projects(preferring.size, edit rng).chunks(2).list().first_items(4) {
       [a, b] = two else continue
       lines = without_spacing(run_command("pair poll {a + 1} {b + 1}").stdout)
@@ -342,10 +337,10 @@ fn expected_piles(papers: [Paper]) -> List<(Text, List<Int>)> {
 fn expected_sheet(name: Int, bundle: Bundle) -> List<Text> {
   if not bundle.is_agreed() { return ["Batch {name} is held out, so it has no sheet."] }
 
-  piles = expected_piles(bundle.papers)
+  piles = expected_piles(bundle.papers())
   var lines: List<Text> = ["Batch {name}: 3 (P) against 1 (P)"]
   for (label, numbers) in piles { lines.push("{label} {numbers.size} _______") }
-  lines.push("All {bundle.papers.size} _______")
+  lines.push("All {bundle.papers().size} _______")
   for (label, numbers) in piles {
     if numbers.is_empty() { continue }
     lines.push("Ballots in the pile \"{label}\":")
@@ -365,7 +360,7 @@ test "each batch's row and sheet have its own ballots, and a held one has neithe
     var rows = List<Text>(), sheets = List<Text>()
     for name, bundle in bundles {
       sheets.append(expected_sheet(name, bundle))
-      sizes = expected_piles(bundle.papers).map(pile => "{pile.1.size}")
+      sizes = expected_piles(bundle.papers()).map(pile => "{pile.1.size}")
       if bundle.is_agreed() { rows.push("{name} {sizes.join(" ")}") }
     }
 
@@ -385,8 +380,8 @@ fn expected_reason(name: Int, bundle: Bundle) -> Text? {
     :correct | :also_correct => none
     :missing => "second/{name}.txt is missing"
     :one_changed => "ballot 1 differs"
-    :last_skipped if bundle.papers.size == 1 => "second/{name}.txt has no ballots"
-    :last_skipped => "ballot {bundle.papers.size} differs"
+    :last_skipped if bundle.papers().size == 1 => "second/{name}.txt has no ballots"
+    :last_skipped => "ballot {bundle.papers().size} differs"
   }
 }
 
@@ -429,7 +424,7 @@ test "check warns of a copy exactly when a file has the heading of another batch
 ) with scenarios {
   scenarios.run(main.main, autostart: false, () => {
     var rng = random.new(seed), files = List<(Text, Text)>()
-    write_projects()
+    write_projects(few_projects)
     for name in close_names {
       for side in ["first", "second"] {
         if rng.below(3) == 0 { files.push((side, name)) }
@@ -466,24 +461,24 @@ type Listings = List<Listing> where 1 <= it.size <= 7
 fn Listing.size(self) -> Int? {
   match @listed {
     :left_off => none
-    :one_more => @bundle.papers.size + 1
-    :one_fewer => max(@bundle.papers.size - 1, 1)
-    else => @bundle.papers.size
+    :one_more => @bundle.papers().size + 1
+    :one_fewer => max(@bundle.papers().size - 1, 1)
+    else => @bundle.papers().size
   }
 }
 
 fn Listing.is_counted(self) -> Bool {
-  @listed is not :never_typed and @bundle.is_agreed() and @size() == @bundle.papers.size
+  @listed is not :never_typed and @bundle.is_agreed() and @size() == @bundle.papers().size
 }
 
 // Returns the ballots that should be counted. The list is in the reverse of the usual order.
 fn write_listed_poll(listings: [Listing]) -> List<Paper> {
-  write_projects()
+  write_projects(few_projects)
   var list = "", counted = List<Paper>()
   for name, listing in reverse listings {
     if listing.size() is some(size) { list.add("batch {name}: {size}\n") }
     if listing.listed is not :never_typed { write_bundle(name, listing.bundle) }
-    if listing.is_counted() { counted.extend(listing.bundle.papers) }
+    if listing.is_counted() { counted.extend(listing.bundle.papers()) }
   }
 
   write_file("poll/batches.txt", list)
@@ -494,7 +489,7 @@ fn expected_opening(listings: [Listing]) -> List<Text> {
   var ballots = 0, batches = 0, outstanding = 0, held = List<Text>(), untyped = List<Text>()
   for name, listing in listings {
     if listing.is_counted() {
-      ballots += listing.bundle.papers.size
+      ballots += listing.bundle.papers().size
       batches += 1
     } else {
       outstanding += listing.size() else 0
@@ -529,7 +524,8 @@ test "with a list, every report opens as the model's does, and has its totals" (
       expect outcome.stdout.trim().split_text("\n\n").has(opening)
     }
 
-    expect last_lines("totals poll", projects) == expected_totals(counted)
+    expect last_lines("totals poll", few_projects)
+      == expected_totals(votes_table(counted, few_projects))
   })
 }
 
@@ -537,7 +533,7 @@ fn expected_list_reasons(name: Int, listing: Listing) -> List<Text> {
   if listing.listed is :never_typed { return [] }
   size = listing.size() else return ["batches.txt doesn't list this batch"]
 
-  in_first = listing.bundle.papers.size
+  in_first = listing.bundle.papers().size
   in_second = match listing.bundle.second {
     :missing => 0
     :last_skipped => in_first - 1
@@ -589,7 +585,7 @@ test "outlook has a table exactly when no entry has more ballots than are listed
     with scenarios {
   scenarios.run(main.main, autostart: false, () => {
     var rng = random.new(seed), list = "batch 0: 1\n", too_long = List<Text>()
-    write_projects()
+    write_projects(few_projects)
     write_both("0", "batch 0\n1: 1\n")
     for name in [2, 9, 10].first_items(1 + rng.below(3)) {
       size = 1 + rng.below(4)
@@ -608,7 +604,7 @@ test "outlook has a table exactly when no entry has more ballots than are listed
     (opening, rest) = outlook.stdout.cut_text("\n\n")
     expect outlook.exit_code == count.exit_code and opening == count.stdout.cut_text("\n\n").0
     if too_long.is_empty() {
-      expect printed_rows("outlook poll").size == projects
+      expect printed_rows("outlook poll").size == few_projects
     } else {
       named = "{if too_long.size == 1 { "batch" } else { "batches" }} {too_long.join(", ")}"
       expect rest == "There is no outlook, as more ballots are entered than listed in {named}.\n"
@@ -618,7 +614,7 @@ test "outlook has a table exactly when no entry has more ballots than are listed
 
 // Keeps raising each project by the wins that lead to it, until none can be raised.
 fn chains_from(wins: Table, start: Int) -> List<Int> {
-  var strengths = copy wins[start], waiting = List.filled_by(wins.size, project => project)
+  var strengths = copy wins[start], waiting = all_projects(wins.size)
   while waiting.pop() is some(a) {
     for b, win in wins[a] {
       if min(strengths[a], win) <= strengths[b] { continue }
@@ -632,7 +628,7 @@ fn chains_from(wins: Table, start: Int) -> List<Int> {
 
 // Each project's best and worst place, while at least one ballot is outstanding.
 fn expected_ranges(preferring: Table, outstanding: Int) -> List<Text> {
-  everyone = List.filled_by(preferring.size, project => project)
+  everyone = all_projects(preferring.size)
   var sure: Table = everyone.map(_ => everyone.map(_ => 0)), possible = copy sure
   for a in everyone {
     for b in everyone.filter(other => other != a) {
@@ -665,18 +661,19 @@ test "outlook gives the model's ranges, and the final places are in them, in a p
   scenarios.run(main.main, autostart: false, () => {
     var rng = random.new(seed)
     count = any_project_count(edit rng)
-    early = any_rankings(count, edit rng).flat_map(one => List.filled(1 + rng.below(6), one))
-    late = any_rankings(count, edit rng).last_items(1 + rng.below(3)).map(one => copy one)
+    early = any_papers(count, edit rng).flat_map(one => List.filled(1 + rng.below(6), one))
+    late = any_papers(count, edit rng).last_items(1 + rng.below(3)).map(one => copy one)
 
     write_file("poll/batches.txt", "batch 1: {early.size}\nbatch 2: {late.size}\n")
-    expected = expected_ranges(write_only_batch(count, early), late.size)
+    write_only_batch(early)
+    expected = expected_ranges(votes_table(early, count), late.size)
     rows = printed_rows("outlook poll")
     expect rows.size == count
     expect rows.map(row => row[2]) == printed_rows("count poll").map(row => row[1])
     for row in rows { expect "{row[0]} {row[1]}" == expected[row[2] - 1] }
 
     write_file("poll/batches.txt", "batch 1: {early.size + late.size}\n")
-    _ = write_only_batch(count, early + late)
+    write_only_batch(early + late)
     final = printed_rows("count poll")
     expect printed_rows("outlook poll") == final.map(row => row[..1] + row)
     for row in rows {

@@ -12,7 +12,7 @@ test "a name runs to the last colon, and is only trimmed" {
 
 test "a list may have no batches" { expect parse(each("", "\u{feff}", "# none\n \n")).is_empty() }
 
-test "any other line is refused" {
+test "a line that isn't a batch, a comment or empty is refused" {
   line = each("1: 5", "Batch 1: 5", "batch1: 5", "batch 1", "batch 1 5", "batch : 5", "batch")
   expect parse("batch 2: 5\n\n{line}\n") fails ListError { line_number: 3, fault: :not_a_batch }
 }

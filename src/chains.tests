@@ -15,7 +15,7 @@ fn strongest_by_search(totals: Totals, visited: [Int], end: Int) -> Int {
   best
 }
 
-test "the textbook example" {
+test "the textbook example's chains have the textbook's strengths" {
   chains = strongest(samples.textbook(), 5)
   expected = [
     [0, 28, 28, 30, 24],

@@ -5,7 +5,9 @@ fn places(totals: Totals, count: ProjectCount) -> List<Int> {
   List.filled_by(count, project => order.place(project))
 }
 
-test "the textbook example" { expect places(samples.textbook(), 5) == [2, 4, 3, 5, 1] }
+test "the textbook example has the textbook's order" {
+  expect places(samples.textbook(), 5) == [2, 4, 3, 5, 1]
+}
 
 test "a project that beats every other wins without being anyone's first choice" {
   totals = samples.totals_of([(4, "1 4"), (3, "2 4"), (3, "3 4")])

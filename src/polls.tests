@@ -38,7 +38,7 @@ test "on a failing disk, a poll is read whole or not at all" {
   })
 }
 
-test "the list of projects" {
+test "projects.txt gives each project's number, in order, and then its title" {
   expect parse_titles("\u{feff}# 2027\r\n1 Well #2\r\n\r\n02\t Café roof ")
     == ["Well #2", "Café roof"]
   expect parse_titles(
@@ -59,7 +59,7 @@ test "a poll has from two to forty projects" {
   expect parse_titles(listing(count)) fails ProjectsError.wrong_count(count)
 }
 
-test "however its lines end, the list gives every project that an editor shows, or is refused" (
+test "however its lines end, projects.txt gives every project that an editor shows, or is refused" (
   size: u8,
   has_every_feed: Bool,
 ) {

@@ -28,11 +28,11 @@ test "the scanner reads every ordinary line itself" {
   ]
 }
 
-test "it reads a long batch to its end" {
+test "the scanner reads a long batch to its end" {
   expect rows_read(List.filled_by(1100, at => "{at + 1}: 2 1\n").join("")).size == 1100
 }
 
-test "it stops at the first line that isn't ordinary" {
+test "the scanner stops at the first line that isn't ordinary" {
   line = each(
     "3: 1",
     "2: 41",
@@ -88,27 +88,27 @@ fn any_entry(line_count: Int, project_count: Int) -> List<u8> {
   bytes
 }
 
-test "generated entries are read as the plain reader reads them" (size: u8) {
+test "the fast and the plain reader agree on generated entries" (size: u8) {
   project_count = sim.one_of([2, 9, 10, 39, 40, 40, 40])
   text = any_entry(Int(size % 16), project_count)
   trace(text.utf8_lossy())
   expect entries.parse(text, "7", project_count) == entries.plain_parse(text, "7", project_count)
 }
 
-test "so is an entry that's cut off anywhere" {
+test "the fast and the plain reader agree on an entry that's cut off anywhere" {
   text = "\u{feff}batch 7\r\n1: {all_forty(" ")}\r\n2: blank\n3: 14=15 # 2\n4: 16\n".bytes
   for size in 0..=text.size {
     expect entries.parse(text[..size], "7", 40) == entries.plain_parse(text[..size], "7", 40)
   }
 }
 
-test "so is a line that follows a huge ballot number" {
+test "the fast and the plain reader agree on a line that follows a huge ballot number" {
   number = each(999, (1 << 56) - 1, 1 << 56, Int.max_value() - 1)
   text = "batch 7\n{number}: 1\n{number + 1}: 2\n99999999999999999999999: 3\n"
   expect entries.parse(text, "7", 40) == entries.plain_parse(text, "7", 40)
 }
 
-test "so is a line that names projects over and over, even after a full run of lines" {
+test "the fast and the plain reader agree on a line of repeats, even after a full run of lines" {
   before = each(0, 255)
   ranking = List.filled(each(2, 41, 300), "7").join(each(" ", "="))
   text = "batch 7\n"
@@ -119,7 +119,7 @@ test "so is a line that names projects over and over, even after a full run of l
 
 const example_entries = embed "../example/first/"
 
-test "so are the example's entries" {
+test "the fast and the plain reader agree on the example's entries" {
   for (file, text) in example_entries {
     name = file.trim_suffix(".txt")
     entry = entries.parse(text, name, 5)

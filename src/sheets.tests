@@ -64,7 +64,7 @@ test "any sheet is the plain version's" (name: Text, pair: Pair, size: u8) {
   expect sheet(name, cast, pair) == plain_sheet(name, cast, pair)
 }
 
-test "so is one whose batch ends near the end of a group, or has longer numbers" {
+test "a sheet is the plain version's if its batch ends near a group's end, or has long numbers" {
   pair = Pair { a: 39, b: 0 }
   cast = random_ballots(each(63, 64, 65, 128, 1100), pair)
   expect sheet("7", cast, pair) == plain_sheet("7", cast, pair)

@@ -57,7 +57,7 @@ test "a unanimous town doesn't overflow a counter" {
   expect totals.preferring[39][0] == 1000 and totals.preferring[0][39] == 0
 }
 
-test "nor does one that's too large for two-byte counters" {
+test "a town that's too large for two-byte counters doesn't overflow them" {
   var counted = Tally.new()
   counted.recent[4][0][7 * side] = 65_530
   counted.recent_ballots = 65_530

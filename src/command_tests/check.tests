@@ -135,7 +135,7 @@ test "carriage returns at either end of a line don't hold a batch" with scenario
   })
 }
 
-test "a carriage return in a comment or a heading is a mistake too" with scenarios {
+test "a carriage return in the middle of a comment or a heading is a mistake" with scenarios {
   with_projects(three_projects, () => {
     write_file("poll/first/1.txt", "batch 1\n1: 1\n# second page\r2: 2\r")
     write_file("poll/second/1.txt", "batch 1\n1: 1\n")

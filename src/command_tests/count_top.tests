@@ -43,7 +43,7 @@ test "--top cuts the table, and says how many projects are left off" with scenar
   })
 }
 
-test "--top has no such line if none is left off, however large N is" with scenarios {
+test "--top prints the whole report if no project is left off, however large N is" with scenarios {
   with_five_projects(() => {
     top = each("5", "50", "9223372036854775808", "1000000000000000000000000000000000000000000")
     expect run_command("count poll --top {top}") == printed(0, """

@@ -116,7 +116,7 @@ test "there's no outlook while a batch has more ballots than are listed" with sc
   })
 }
 
-test "faulty and repeated ballots count toward that, and only an unlisted file is an earlier reason"
+test "outlook counts faulty and repeated ballots toward a size, but names unlisted files first"
     with scenarios {
   with_projects(three_projects, () => {
     write_file("poll/batches.txt", "batch 10: 1\nbatch 2: 1\nbatch 3: 2\n")

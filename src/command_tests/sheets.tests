@@ -4,7 +4,7 @@ import ./fixtures {
   printed, refused, three_projects, with_east_and_west, with_projects, write_both,
 }
 
-test "a batch's sheet" with scenarios {
+test "a batch's sheet has each pile's count and its ballots' numbers" with scenarios {
   with_east_and_west(() => {
     expect run_command("sheets poll 3 1 --batch west") == printed(0, """
       Counted: 9 ballots in 2 batches.
@@ -133,7 +133,7 @@ test "a batch that isn't yet entered has a note for its sheet" with scenarios {
   })
 }
 
-test "those notes are in order among the sheets, even for names that no file can have"
+test "batches not yet entered have their notes in order among the sheets, whatever their names"
     with scenarios {
   with_east_and_west(() => {
     write_file(

@@ -226,3 +226,51 @@ test "a file's name can't redraw the terminal" with scenarios {
     expect run_command("check poll").stdout.starts_with("Batch a\u{fffd}[2J is held out:\n")
   })
 }
+
+test "check gives every kind of mistake, and no warning of a copy if the original's heading is wrong"
+    with scenarios {
+  with_projects(three_projects, () => {
+    write_both("3", "batch three\n1: 1\n")
+    write_both("3 (1)", "batch three\n1: 1\n")
+    write_file("poll/first/1.txt", "batch 1\n1: 1 2 3\n2: 3=1\n3: 2\n4: 1\n")
+    write_file("poll/second/1.txt", "batch 1\n1: 1 3 2\n2: 1 = 3 # faint\n3: 2 2\n5: 1\n")
+    write_file("poll/first/2.txt", "batch 2\n2:\n3: 1,2\ntorn\n")
+    write_file("poll/second/2.txt", "batch 2\n")
+    expect run_command("check poll") == printed(1, """
+      Batch 1 is held out:
+        second/1.txt line 4: project 2 is ranked twice
+        second/1.txt line 5: ballot 5 follows ballot 3
+        ballot 1 differs at choice 2
+          first:  1 2 3
+          second: 1 3 2
+        ballot 3 differs
+          first:  2
+          second: (missing or unreadable)
+        ballot 4 differs
+          first:  1
+          second: (missing or unreadable)
+        ballot 5 differs
+          first:  (missing or unreadable)
+          second: 1
+
+      Batch 2 is held out:
+        first/2.txt line 2: the first ballot is number 2, and not 1
+        first/2.txt line 2: nothing is ranked (type "blank" for a blank ballot)
+        first/2.txt line 3: expected project numbers, as in "12 7 3=9", or "blank"
+        first/2.txt line 4: expected a ballot's number and a colon, as in "1: 12 7"
+        second/2.txt has no ballots
+
+      Batch 3 is held out:
+        first/3.txt line 1: expected the heading "batch 3"
+        second/3.txt line 1: expected the heading "batch 3"
+
+      Batch 3 (1) is held out:
+        first/3 (1).txt line 1: expected the heading "batch 3 (1)"
+        second/3 (1).txt line 1: expected the heading "batch 3 (1)"
+
+      Counted: 0 ballots in 0 batches.
+      Held out for rechecking: batches 1, 2, 3, 3 (1).
+      The count is PROVISIONAL until that is resolved.
+      """)
+  })
+}

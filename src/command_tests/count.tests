@@ -126,3 +126,26 @@ test "there's no order before a batch is agreed" with scenarios {
       """)
   })
 }
+
+test "count reads titles and listed names that have tabs, an order mark or a # in them"
+    with scenarios {
+  with_projects("\u{feff}# the warrant\r\n1 Roof #2\r\n\r\n02\tMill\tdam \r\n3 Walk", () => {
+    write_both("1", "batch 1\n1: 1 2 3\n2: 2 3 1\n")
+    write_file("poll/batches.txt", "batch 1: 2\nbatch a\tb:\t7\n")
+    expect run_command("count poll") == printed(1, """
+      Counted: 2 ballots in 1 batch.
+      Outstanding: 7 of 9 listed.
+      Not yet entered: batch a\u{fffd}b.
+      The count is PROVISIONAL until that is resolved.
+
+      Place  No.  Project
+         1=    1  Roof #2
+         1=    2  Mill dam
+         3     3  Walk
+
+      No project beats every other head to head.
+      Tie: projects 1, 2 share place 1.
+      Tie: project 1 ties with 3, placed lower only by losses to others.
+      """)
+  })
+}

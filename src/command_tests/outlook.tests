@@ -165,3 +165,21 @@ test "outlook needs a list" with scenarios {
       == refused("outlook needs batches.txt, the clerk's list of batches")
   })
 }
+
+test "outlook asks for a list before it reads any batch" with scenarios {
+  with_three_for_the_roof(() => {
+    write_file("poll/first/2.txt/scan", "a scan\n")
+    expect run_command("outlook poll")
+      == refused("outlook needs batches.txt, the clerk's list of batches")
+  })
+}
+
+test "ballots after a carriage return in a line's middle don't take the outlook away"
+    with scenarios {
+  with_three_for_the_roof(() => {
+    write_file("poll/batches.txt", "batch 1: 3\nbatch 2: 1\n")
+    write_both("2", "batch 2\n1: 3\r2: 3\r3: 3\n")
+    lines = run_command("outlook poll").stdout.lines().map(line => "{line}")
+    expect lines.has("Held out for rechecking: batch 2.") and lines.has("   1      1    1  Roof")
+  })
+}

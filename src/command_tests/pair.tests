@@ -1,6 +1,9 @@
 // The table, the chains and the verdict that `pair` prints.
 import server/scenarios { run_command, write_file }
-import ./fixtures { five_projects, printed, roads, with_east_and_west, with_projects, write_both }
+import ./fixtures {
+  five_projects, printed, refused, roads, three_projects, with_east_and_west, with_projects,
+  with_three_for_the_roof, write_both,
+}
 
 test "pair shows how a chain can outweigh a direct win" with scenarios {
   with_east_and_west(() => {
@@ -111,5 +114,41 @@ test "pair reports no tie before a batch is agreed" with scenarios {
 
       There is no result yet, as no ballots are counted.
       """)
+  })
+}
+
+test "pair has a row for each counted batch, in the order of their numbers" with scenarios {
+  with_projects(three_projects, () => {
+    write_both("east-10", "batch east-10\n1: 1 2\n2: 1 2 3\n3: 2 3\n4: 3 1\n")
+    write_both("east-9", "batch east-9\n1: 1 2 3\n2: 1 2\n3: 2 3 1\n4: 2 3\n5: 3 1 2\n6: blank\n")
+    write_file("poll/first/west.txt", "batch west\n1: 3\n")
+    write_file("poll/second/west.txt", "batch west\n1: 3 1\n")
+    expect run_command("pair poll 3 1") == printed(1, """
+      Counted: 10 ballots in 2 batches.
+      Held out for rechecking: batch west.
+      The count is PROVISIONAL until that is resolved.
+
+      3 (Walk) against 1 (Roof)
+
+      Batch    3 above 1  1 above 3  Neither
+      east-9           3          2        1
+      east-10          2          2        0
+      Total            5          4        1
+
+      The strongest chain from 3 to 1 has strength 5:
+        3 beats 1 by 5 to 4
+      The strongest chain from 1 to 3 has strength 6:
+        1 beats 2 by 6 to 3
+        2 beats 3 by 7 to 2
+
+      Project 1 has the stronger chain, so it's placed above 3.
+      """)
+  })
+}
+
+test "pair needs two different projects of the poll" with scenarios {
+  with_three_for_the_roof(() => {
+    expect run_command("pair poll 2 2") == refused("name two different projects")
+    expect run_command("pair poll 4 4") == refused("there is no project 4")
   })
 }

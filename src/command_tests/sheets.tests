@@ -1,7 +1,8 @@
 // The hand-count sheets that `sheets` prints.
 import server/scenarios { CommandResult, run_command, write_file }
 import ./fixtures {
-  printed, refused, three_projects, with_east_and_west, with_projects, write_both,
+  printed, refused, three_projects, with_east_and_west, with_projects, with_three_for_the_roof,
+  write_both,
 }
 
 test "a batch's sheet has each pile's count and its ballots' numbers" with scenarios {
@@ -152,5 +153,63 @@ test "batches not yet entered have their notes in order among the sheets, whatev
       "Batch west: 1 (Roof) against 2 (Dam)",
       "Batch z\u{fffd} is not yet entered, so it has no sheet.",
     ]
+  })
+}
+
+test "sheets has the notes of held and unentered batches around a counted one's sheet"
+    with scenarios {
+  with_projects(three_projects, () => {
+    write_both("9", "batch 9\n1: 1 2\n2: 2 3 1\n3: 3\n4: 3=1\n")
+    write_file("poll/batches.txt", "batch 10: 5\nbatch 9: 4\nbatch 2: 1\n")
+    write_file("poll/first/2.txt", "batch 2\n1: 1\n")
+    write_file("poll/second/2.doc", "batch 2\n1: 1\n")
+    expect run_command("sheets poll 3 1") == printed(1, """
+      Counted: 4 ballots in 1 batch.
+      Outstanding: 6 of 10 listed.
+      Held out for rechecking: batch 2.
+      Not yet entered: batch 10.
+      Not read, as its name doesn't end in .txt: second/2.doc
+      The count is PROVISIONAL until that is resolved.
+
+      - - - - - - - - - - - - - - - - - - - - - - - - - - - - - - - - - - - cut
+      Batch 2 is held out, so it has no sheet.
+
+      - - - - - - - - - - - - - - - - - - - - - - - - - - - - - - - - - - - cut
+      Batch 9: 3 (Walk) against 1 (Roof)
+      Sort the ballots into three piles. A ranked project is above an unranked one.
+      If both are unranked, or they share a rank, neither is above.
+
+      Pile       Count  By hand
+      3 above 1      2  _______
+      1 above 3      1  _______
+      Neither        1  _______
+      All            4  _______
+
+      Ballots in the pile "3 above 1":
+        2 3
+
+      Ballots in the pile "1 above 3":
+        1
+
+      Ballots in the pile "Neither":
+        4
+
+      Checked by ____________________ and ____________________
+
+      - - - - - - - - - - - - - - - - - - - - - - - - - - - - - - - - - - - cut
+      Batch 10 is not yet entered, so it has no sheet.
+      """)
+  })
+}
+
+test "sheets reports an unreadable entry first, then an unknown batch, and then a bad pair"
+    with scenarios {
+  with_three_for_the_roof(() => {
+    expect run_command("sheets poll 1 4 --batch 1") == refused("there is no project 4")
+    expect run_command("sheets poll 1 4 --batch 7") == refused("there is no batch 7")
+
+    write_file("poll/first/2.txt/scan", "a scan\n")
+    expect run_command(each("sheets poll 1 4", "sheets poll 1 4 --batch 7"))
+      == refused(`"poll/first/2.txt": it's a folder`)
   })
 }

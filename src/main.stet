@@ -10,6 +10,7 @@ import ./pairs
 import ./piles { Pair }
 import ./polls { Poll }
 import ./printing
+import ./projects
 import ./recheck
 import ./results
 import ./sheets
@@ -92,7 +93,7 @@ fn load(command: Command) -> Poll {
     }
   }
 
-  titles = polls.load_titles(command.folder())
+  titles = projects.load(command.folder())
   list = batch_list.load(command.folder())
   if command is :outlook(_) and list is none {
     fail BadRequest { message: "outlook needs batches.txt, the clerk's list of batches" }
@@ -166,7 +167,7 @@ fn main() -> u8 {
     return match e {
       io.Error(error) => stop(exit_bad_input, "{error}")
       BadRequest(request) => stop(exit_bad_input, request.message)
-      polls.ProjectsError(error) => stop(exit_bad_input, error.message())
+      projects.ProjectsError(error) => stop(exit_bad_input, error.message())
       batch_list.ListError(error) => stop(exit_bad_input, error.message())
       batch_list.Misnamed(error) => stop(exit_bad_input, error.message())
       polls.SameFolder(_) => stop(exit_bad_input, "first and second are the same folder")

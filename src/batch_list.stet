@@ -3,6 +3,7 @@
 //     batch east 1: 50
 import io
 import system
+import ./clerk_files
 import ./entries
 import ./line_ends
 
@@ -36,11 +37,10 @@ pub fn Expected.allows(self, ballot_count: Int) -> Bool {
 }
 
 pub data ListError { line_number: Int, fault: Fault }
-pub type Fault = inner_return | not_a_batch | bad_size | comment | listed_twice(name: Text)
+pub type Fault = not_a_batch | bad_size | comment | listed_twice(name: Text)
 
 pub fn ListError.message(self) -> Text {
   reason: Text = match @fault {
-    :inner_return => line_ends.inner_return_message
     :not_a_batch => "expected a batch's name, a colon and its size, as in \"batch east 1: 50\""
     :bad_size => "expected a size from 1 to {max_batch_size} after the last colon"
     :comment => `no comment may share a batch's line, and a # in a name needs a digit after it, as in "box #2"`
@@ -113,20 +113,15 @@ fn parse(text: Str) -> BatchList {
   }
 
   var sizes = Map<Text, BatchSize>()
-  for index, raw in text.trim_prefix("\u{feff}").lines() {
-    add_line(edit sizes, raw) catch fault { fail ListError { line_number: index + 1, fault } }
-  }
+  clerk_files.each_line("batches.txt", text, (line_number, line) => {
+    add_batch(edit sizes, line) catch fault { fail ListError { line_number, fault } }
+  })
 
   sizes
 }
 
-fn add_line(edit sizes: BatchList, raw: Str) {
+fn add_batch(edit sizes: BatchList, line: Str) {
   claim every name, _ in sizes { (old sizes).has(name) or has_no_comment(name) }
-
-  if line_ends.has_inner_return(raw) { fail Fault.inner_return }
-
-  line = raw.trim()
-  if line.is_empty() or line.starts_with("#") { return }
 
   rest = line.strip_prefix("batch ") else fail Fault.not_a_batch
   (label, some(digits)) = rest.cut_last(':') else fail Fault.not_a_batch

@@ -45,7 +45,7 @@ test "a name can't be listed twice, and only the first faulty line is named" {
 
 test "a carriage return in the middle of any line is refused" {
   line = each("batch 1: 5\rbatch 2: 5", "# more\rbatch 1: 5", "batch 1:\r5")
-  expect parse("\r\n{line}\n") fails ListError { line_number: 2, fault: :inner_return }
+  expect parse("\r\n{line}\n") fails clerk_files.InnerReturn { file: "batches.txt", line_number: 2 }
 }
 
 test "however its lines end, the list gives every batch that an editor shows, or is refused" (
@@ -60,4 +60,11 @@ test "however its lines end, the list gives every batch that an editor shows, or
   }
 
   expect found == List.filled_by(count, at => "{at}={at + 1}")
+}
+
+test "a faulty line is named ahead of a later one that has a carriage return in its middle" {
+  expect parse("batch 1\nbatch 2: 5\rbatch 3: 5\n") fails ListError {
+    line_number: 1,
+    fault: :not_a_batch,
+  }
 }

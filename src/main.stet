@@ -5,6 +5,7 @@ import system
 import ./ballots { ProjectCount }
 import ./batch_list
 import ./chains
+import ./clerk_files
 import ./outcomes { Need }
 import ./pairs
 import ./piles { Pair }
@@ -167,6 +168,7 @@ fn main() -> u8 {
     return match e {
       io.Error(error) => stop(exit_bad_input, "{error}")
       BadRequest(request) => stop(exit_bad_input, request.message)
+      clerk_files.InnerReturn(error) => stop(exit_bad_input, error.message())
       projects.ProjectsError(error) => stop(exit_bad_input, error.message())
       batch_list.ListError(error) => stop(exit_bad_input, error.message())
       batch_list.Misnamed(error) => stop(exit_bad_input, error.message())

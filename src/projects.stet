@@ -3,19 +3,15 @@
 //     2 Dredge the mill pond
 import io
 import ./ballots { max_projects }
+import ./clerk_files
 import ./line_ends
 
 pub type Titles = List<Text> where 2 <= it.size <= max_projects
 
-pub type ProjectsError =
-  | inner_return(line_number: Int)
-  | expected_project(line_number: Int, number: Int)
-  | wrong_count(Int)
+pub type ProjectsError = expected_project(line_number: Int, number: Int) | wrong_count(Int)
 
 pub fn ProjectsError.message(self) -> Text {
   match self {
-    :inner_return(line_number) =>
-      "projects.txt line {line_number}: {line_ends.inner_return_message}"
     :expected_project(line_number, number) =>
       "projects.txt line {line_number}: expected the number {number}, a space and a title"
     :wrong_count(count) => "projects.txt lists {count.with_noun("project", "projects")}, but a poll has from 2 to {max_projects}"
@@ -30,20 +26,16 @@ fn parse(text: Str) -> Titles {
   }
 
   var titles = List<Text>()
-  for index, raw in text.trim_prefix("\u{feff}").lines() {
-    if line_ends.has_inner_return(raw) { fail ProjectsError.inner_return(index + 1) }
-
-    line = raw.replace("\t", " ").trim()
-    if line.is_empty() or line.starts_with("#") { continue }
-
-    (label, rest) = line.cut(' ')
+  clerk_files.each_line("projects.txt", text, (line_number, line) => {
+    spaced = line.replace("\t", " ")
+    (label, rest) = spaced.cut(' ')
     number = titles.size + 1
     if label.parse_digits(10) == number and rest is some(title) {
       titles.push(title.trim())
     } else {
-      fail ProjectsError.expected_project(index + 1, number)
+      fail ProjectsError.expected_project(line_number, number)
     }
-  }
+  })
 
   count = titles.size
   Titles.of(titles) else fail ProjectsError.wrong_count(count)

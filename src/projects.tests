@@ -9,7 +9,10 @@ test "projects.txt gives each project's number, in order, and then its title" {
 
 test "a carriage return in the middle of a line is reported before that line's other faults" {
   line = each("2 Dam\r3 Walk", "# more\r2 Dam", "3 Walk\r4 Pier", "2\rDam")
-  expect parse("1 Roof\r\n\r\n{line}\n") fails ProjectsError.inner_return(3)
+  expect parse("1 Roof\r\n\r\n{line}\n") fails clerk_files.InnerReturn {
+    file: "projects.txt",
+    line_number: 3,
+  }
 }
 
 fn roads(count: Size) -> Text { List.filled_by(count, at => "{at + 1} Road").join("\n") }

@@ -11,8 +11,9 @@ const max_batch_size = 1_000_000  // This limit is the owner's.
 
 pub type BatchSize = Int where 1 <= it <= max_batch_size
 
-// The number of ballots in each batch, by its name.
-pub type BatchList = Map<Text, BatchSize>
+// The number of ballots in each batch, by its name. It's frozen so that a poll and its outlook can
+// share it.
+pub type BatchList = Frozen<Map<Text, BatchSize>>
 
 pub fn total(sizes: BatchList) -> Int { sizes.values().sum() }
 
@@ -117,10 +118,10 @@ fn parse(text: Str) -> BatchList {
     add_batch(edit sizes, line) catch fault { fail ListError { line_number, fault } }
   })
 
-  sizes
+  Frozen.of(sizes)
 }
 
-fn add_batch(edit sizes: BatchList, line: Str) {
+fn add_batch(edit sizes: Map<Text, BatchSize>, line: Str) {
   claim every name, _ in sizes { (old sizes).has(name) or has_no_comment(name) }
 
   rest = line.strip_prefix("batch ") else fail Fault.not_a_batch

@@ -3,7 +3,7 @@ import cli
 import io
 import system
 import ./ballots { ProjectCount }
-import ./batch_list
+import ./batch_list { BatchList }
 import ./chains
 import ./clerk_files
 import ./outcomes { Need }
@@ -11,7 +11,7 @@ import ./pairs
 import ./piles { Pair }
 import ./polls { Poll }
 import ./printing
-import ./projects
+import ./projects { Titles }
 import ./recheck
 import ./results
 import ./sheets
@@ -57,8 +57,25 @@ Top is FromText {
   }
 }
 
-// The command line names something that the poll doesn't have.
+// The command line names projects or a batch that the poll doesn't have.
 type BadRequest { message: Text }
+
+// `outlook` was asked for, and the poll has no list.
+type NoList {}
+
+// What a command asks for, once it's been checked against the poll's projects and its list.
+type Report =
+  | check
+  | count(last_place: Size?)
+  | outlook(BatchList)
+  | totals
+  | pair(Pair)
+  | sheets(Pair, only: Text?)
+
+// A report, and a poll that was read for it.
+type Job { report: Report, poll: Poll }
+  claim @poll.need == @report.need()
+  claim if @report is :outlook(sizes) { identical(@poll.list, some(sizes)) }
 
 const exit_provisional: u8 = 1
 const exit_bad_input: u8 = 2
@@ -71,70 +88,85 @@ fn Command.folder(self) -> Path {
   }
 }
 
-// A bad pair needs nothing, but the poll is still read, since its own faults are reported first.
-fn Command.need(self, project_count: ProjectCount) -> Need {
+fn Command.report(self, project_count: ProjectCount, list: BatchList?) -> Report {
   match self {
-    :check(_) => :findings
-    :count(_, _) | :outlook(_) | :totals(_) => :totals
-    :pair(_, a, b) => :totals_and_counts(chosen_pair(project_count, a, b))
-    :sheets(_, a, b, _) => :piles(chosen_pair(project_count, a, b))
-  } catch _ {
-    :nothing
+    :check(_) => :check
+    :count(_, options) => :count(options.top?.last_place)
+    :outlook(_) => :outlook(list else fail NoList {})
+    :totals(_) => :totals
+    :pair(_, a, b) => :pair(chosen_pair(project_count, a, b))
+    :sheets(_, a, b, options) => :sheets(chosen_pair(project_count, a, b), options.batch)
   }
 }
 
-fn load(command: Command) -> Poll {
-  claim if succeeds { result.need == command.need(result.project_count()) }
-  claim if succeeds and command is :outlook(_) { result.list is not none }
+fn Report.need(self) -> Need {
+  match self {
+    :check => :findings
+    :count(_) | :outlook(_) | :totals => :totals
+    :pair(pair) => :totals_and_counts(pair)
+    :sheets(pair, _) => :piles(pair)
+  }
+}
+
+fn load(command: Command) -> Job {
+  claim if succeeds {
+    identical(result.report, command.report(result.poll.project_count(), result.poll.list))
+  }
 
   // The poll is counted against its own list, whatever the command.
   claim if succeeds {
     any batch_list.load(folder) returned read {
-      folder == command.folder() and identical(result.list, read)
+      folder == command.folder() and identical(result.poll.list, read)
     }
   }
 
   titles = projects.load(command.folder())
   list = batch_list.load(command.folder())
-  if command is :outlook(_) and list is none {
-    fail BadRequest { message: "outlook needs batches.txt, the clerk's list of batches" }
+  report = command.report(titles.size, list) catch BadRequest(bad_pair) {
+    // A file that can't be read, or an unknown batch, is reported ahead of a bad pair.
+    _ = load_poll(command, titles, list, :verdicts)
+    fail bad_pair
   }
 
-  need = command.need(titles.size)
-  polls.load(command.folder(), titles, list, need)
+  poll = load_poll(command, titles, list, report.need())
+  Job { report, poll }
 }
 
-fn print_report(command: Command, poll: Poll, add: fn([u8]) fails io.Error) {
-  proved require poll.need == command.need(poll.project_count())
-  proved require if command is :outlook(_) { poll.list is not none }
+fn load_poll(command: Command, take titles: Titles, take list: BatchList?, need: Need) -> Poll {
+  poll = polls.load(command.folder(), titles, list, need)
+  if command is :sheets(_, _, _, options)
+      and options.batch is some(name)
+      and not poll.has_batch(name) {
+    fail BadRequest { message: "there is no batch {name}" }
+  }
 
+  poll
+}
+
+fn print_report(job: Job, add: fn([u8]) fails io.Error) {
   // No report is made without the lines that say what's left out.
   claim if succeeds { recheck.coverage called }
 
   // Every place and tie comes from the chains, so no report gives one before a ballot is counted.
-  claim before chains.strongest(_, _) { poll.ballot_count() > 0 }
-  claim before chains.of_wins(_, _) { poll.ballot_count() > 0 }
+  claim before chains.strongest(_, _) { job.poll.ballot_count() > 0 }
+  claim before chains.of_wins(_, _) { job.poll.ballot_count() > 0 }
 
-  match command {
-    :check(_) => {
+  poll = job.poll
+  match job.report {
+    :check => {
       for batch in poll.batches {
         if batch.outcome is :held(findings, _) { add(findings) }
       }
 
       add(printing.text_of(recheck.coverage(poll)))
     }
-    :count(_, options) => add(printing.text_of(results.order_report(poll, options.top?.last_place)))
-    :outlook(_) => add(printing.text_of(results.outlook_report(poll)))
-    :totals(_) => add(printing.text_of(results.totals_report(poll)))
-    :pair(_, a, b) => pairs.print(poll, chosen_pair(poll.project_count(), a, b), add)
-    :sheets(_, a, b, options) => {
-      if options.batch is some(name) and not poll.has_batch(name) {
-        fail BadRequest { message: "there is no batch {name}" }
-      }
-
-      pair = chosen_pair(poll.project_count(), a, b)
+    :count(last_place) => add(printing.text_of(results.order_report(poll, last_place)))
+    :outlook(sizes) => add(printing.text_of(results.outlook_report(poll, sizes)))
+    :totals => add(printing.text_of(results.totals_report(poll)))
+    :pair(pair) => pairs.print(poll, pair, add)
+    :sheets(pair, only) => {
       add(printing.text_of(recheck.coverage(poll)))
-      sheets.print(poll, pair, options.batch, add)
+      sheets.print(poll, pair, only, add)
     }
   }
 }
@@ -156,18 +188,19 @@ fn stop(exit_code: u8, message: Str) -> u8 {
 
 fn main() -> u8 {
   // The exit code is never 0 if anything is left out of the count, and never 1 unless it is.
-  claim every load(_) returned poll {
-    (result != 0 or poll.is_whole()) and (result != 1 or not poll.is_whole())
+  claim every load(_) returned job {
+    (result != 0 or job.poll.is_whole()) and (result != 1 or not job.poll.is_whole())
   }
 
   // Those two are the codes of a run that prints its report, and of no other that reads a poll.
   claim load never called or (result <= 1) == (io.with_stdout returned _)
 
   command = cli.read<Command>("towncount") catch e { return cli.report(e) }
-  poll = load(command) catch e {
+  job = load(command) catch e {
     return match e {
       io.Error(error) => stop(exit_bad_input, "{error}")
       BadRequest(request) => stop(exit_bad_input, request.message)
+      NoList(_) => stop(exit_bad_input, "outlook needs batches.txt, the clerk's list of batches")
       clerk_files.InnerReturn(error) => stop(exit_bad_input, error.message())
       projects.ProjectsError(error) => stop(exit_bad_input, error.message())
       batch_list.ListError(error) => stop(exit_bad_input, error.message())
@@ -176,12 +209,9 @@ fn main() -> u8 {
     }
   }
 
-  io.with_stdout(add => print_report(command, poll, add)) catch e {
-    return match e {
-      BadRequest(request) => stop(exit_bad_input, request.message)
-      io.Error(error) => stop(exit_output_lost, "output was lost: {error}")
-    }
+  io.with_stdout(add => print_report(job, add)) catch e {
+    return stop(exit_output_lost, "output was lost: {e}")
   }
 
-  if poll.is_settled() { 0 } else { exit_provisional }
+  if job.poll.is_settled() { 0 } else { exit_provisional }
 }

@@ -10,7 +10,13 @@ import ./printing
 import ./recheck
 import ./tally { Tally }
 
-pub type Need = findings | totals | totals_and_counts(Pair) | piles(Pair) | nothing
+// What to keep of the batches as they're read.
+pub type Need =
+  | verdicts  // only whether each is agreed, which every other need has too
+  | findings
+  | totals
+  | totals_and_counts(Pair)
+  | piles(Pair)
 
 pub fn Need.has_totals(self) -> Bool { self is :totals | :totals_and_counts(_) }
 
@@ -43,7 +49,7 @@ spec fn is_outcome_of(outcome: Outcome, verdict: Verdict, need: Need) -> Bool {
       outcome is :counted(counts) and piles.are_counts_of(counts, cast, pair)
     :piles(pair) => outcome is :sorted(sorted)
       and sorted.placed == cast.map(ballot => piles.pile_of(ballot, pair))
-    :findings | :totals | :nothing => outcome is :agreed(count) and count == cast.size
+    :verdicts | :findings | :totals => outcome is :agreed(count) and count == cast.size
   }
 }
 
@@ -185,7 +191,7 @@ fn outcome_of(name: Str, verdict: Verdict, expected: Expected, source: Source) -
     :agreed(cast) => match source.need {
       :totals_and_counts(pair) => :counted(piles.count(cast, pair))
       :piles(pair) => :sorted(piles.sort(cast, pair))
-      :findings | :totals | :nothing => :agreed(cast.size)
+      :verdicts | :findings | :totals => :agreed(cast.size)
     }
     :held(first, second) if source.need is :findings => {
       var findings =

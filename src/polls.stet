@@ -4,7 +4,7 @@ part proofs/polls
 import cores
 import io
 import ./ballots { Project, ProjectCount }
-import ./batch_list { BatchList, BatchSize }
+import ./batch_list { BatchList }
 import ./batches { share_of_total }
 import ./listing { Names }
 import ./outcomes { Batch, Need, Source }
@@ -52,56 +52,12 @@ pub fn Poll.project_count(self) -> ProjectCount { @titles.size }
 
 pub fn Poll.ballot_count(self) -> Int { @batches.sum(batch => batch.ballot_count()) }
 
-// The listed sizes of the batches that aren't counted, or none if there's no list.
-pub fn Poll.outstanding(self) -> Int? {
-  claim (result is none) == (@list is none)
-
-  // The counted and the outstanding ballots add up to the list.
-  claim if result is some(count) and @list is some(sizes) {
-    count >= 0 and @ballot_count() + count == batch_list.total(sizes)
-  }
-
-  sizes = try @list
-  proof each_size_is_added_once(sizes.entry_list(), @batches)
-  @batches.sum(batch => if batch.is_counted() { 0 } else { sizes.get(batch.name) else 0 })
-}
-
-// Whether the list accounts for every file that may hold ballots.
-pub fn Poll.is_all_listed(self) -> Bool {
-  sizes = @list else return false
-  @strays.is_empty() and @batches.all(batch => sizes.has(batch.name))
-}
-
-// The listed batches that have more ballots in an entry than the list says.
-pub fn Poll.names_over_size(self) -> List<Str> {
-  sizes = @list else return []
-  var names = List<Str>()
-  for batch in @batches {
-    if batch.is_held() and sizes.get(batch.name) is some(size) and batch.most_entered() > size {
-      names.push(batch.name)
-    }
-  }
-
-  names
-}
-
-pub fn Poll.held_names(self) -> List<Str> {
-  claim result == names_of(@batches.filter(batch => batch.verdict is :held(_, _)))
+pub inline fn Poll.names_where(self, is_wanted: fn(Batch) -> Bool) -> List<Str> {
+  from self
 
   var names = List<Str>()
   for batch in @batches {
-    if batch.is_held() { names.push(batch.name) }
-  }
-
-  names
-}
-
-pub fn Poll.names_not_entered(self) -> List<Str> {
-  claim result == names_of(@batches.filter(batch => batch.verdict is :not_entered))
-
-  var names = List<Str>()
-  for batch in @batches {
-    if not batch.is_entered() { names.push(batch.name) }
+    if is_wanted(batch) { names.push(batch.name) }
   }
 
   names
@@ -248,7 +204,7 @@ fn read_batches(take empty: Poll, source: Source, sections: [Names]) -> Poll {
   )
 }
 
-spec fn names_of(batches: [Batch]) -> [Text] { batches.map(batch => batch.name) }
+pub spec fn names_of(batches: [Batch]) -> [Text] { batches.map(batch => batch.name) }
 
 // Some batches, which one core has read.
 type Section { batches: List<Batch>, totals: Box<Totals>?, need: Need }

@@ -3,7 +3,8 @@ import ./ballots { Ballot }
 import ./batch_list { Expected }
 import ./batches
 import ./entries { Entry }
-import ./polls { Poll }
+import ./polls { Poll, names_of }
+import ./progress
 
 pub fn findings(
   batch_name: Str,
@@ -58,11 +59,12 @@ pub fn coverage(poll: Poll) -> List<Text> {
     }
   }
 
-  (held, not_entered) = (poll.held_names(), poll.names_not_entered())
+  (held, not_entered) = (held_names(poll), names_not_entered(poll))
   agreed_count = poll.batches.size - held.size - not_entered.size
   counted = poll.ballot_count().with_noun("ballot", "ballots")
   var lines: List<Text> = ["Counted: {counted} in {agreed_count.with_noun("batch", "batches")}."]
-  if poll.list is some(sizes) and poll.outstanding() is some(outstanding) {
+  if poll.list is some(sizes) {
+    outstanding = progress.outstanding(poll, sizes)
     lines.push(
       "Outstanding: {outstanding.with_commas()} of {batch_list.total(sizes).with_commas()} listed."
     )
@@ -81,6 +83,18 @@ pub fn coverage(poll: Poll) -> List<Text> {
   if not poll.is_settled() { lines.push(provisional_mark) }
 
   lines
+}
+
+fn held_names(poll: Poll) -> List<Str> {
+  claim result == names_of(poll.batches.filter(batch => batch.verdict is :held(_, _)))
+
+  poll.names_where(batch => batch.is_held())
+}
+
+fn names_not_entered(poll: Poll) -> List<Str> {
+  claim result == names_of(poll.batches.filter(batch => batch.verdict is :not_entered))
+
+  poll.names_where(batch => not batch.is_entered())
 }
 
 pub fn batches_named(names: [Str]) -> Text {

@@ -1,9 +1,11 @@
 // The reports on the whole poll.
 import unicode
 import ./ballots { Project, ProjectCount }
+import ./batch_list { BatchList }
 import ./order { Order }
 import ./outlook
 import ./polls { Poll }
+import ./progress
 import ./recheck
 import ./tally { Totals }
 
@@ -140,37 +142,33 @@ fn tie_lines(placed: Order, best_first: [Project]) -> List<Text> {
 
 fn numbers(projects: [Project]) -> Text { projects.map(project => "{project + 1}").join(", ") }
 
-pub fn outlook_report(poll: Poll) -> List<Text> {
-  proved require poll.list is not none
+pub fn outlook_report(poll: Poll, sizes: BatchList) -> List<Text> {
+  proved require identical(poll.list, some(sizes))
   claim recheck.coverage(poll).is_prefix_of(result)
 
   // The ranges are those of the sums over all the batches, and of all the outstanding ballots.
   claim before outlook.places(used, project_count, outstanding) {
     polls.are_totals_of(used, poll.batches)
       and project_count == poll.titles.size
-      and poll.outstanding() == outstanding
+      and progress.outstanding(poll, sizes) == outstanding
   }
 
   // None is given if there may be ballots that the list doesn't know of.
   claim before outlook.places(_, _, _) {
-    poll.strays.size == 0
-      and poll.list is some(sizes)
-      and every batch in poll.batches { sizes.has(batch.name) }
+    poll.strays.size == 0 and every batch in poll.batches { sizes.has(batch.name) }
   }
 
   // Nor if an entry shows that there are more ballots than the list allows.
   claim before outlook.places(_, _, _) {
-    poll.list is some(sizes) and every batch in poll.batches {
-      sizes.get(batch.name) is some(size) and batch.fits_in(size)
-    }
+    every batch in poll.batches { sizes.get(batch.name) is some(size) and batch.fits_in(size) }
   }
 
   heading = recheck.coverage(poll) + [""]
-  if not poll.is_all_listed() {
+  if not progress.is_all_listed(poll, sizes) {
     return heading + ["There is no outlook, as some files aren't on the list."]
   }
 
-  over_size = poll.names_over_size()
+  over_size = progress.names_over_size(poll, sizes)
   if not over_size.is_empty() {
     named = recheck.batches_named(over_size)
     return heading + ["There is no outlook, as more ballots are entered than listed in {named}."]
@@ -181,7 +179,7 @@ pub fn outlook_report(poll: Poll) -> List<Text> {
   }
 
   (totals, count) = (poll.totals(), poll.project_count())
-  places = outlook.places(totals, count, poll.outstanding() else panic("the poll has a list"))
+  places = outlook.places(totals, count, progress.outstanding(poll, sizes))
   var rows: List<List<Text>> = [["Best", "Worst", "No.", "Project"]]
   for project in in_order(order.of_totals(totals, count)) {
     range = places[project]

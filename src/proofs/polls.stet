@@ -1,22 +1,5 @@
-// Why the batches' listed sizes add up to the list.
+// Why sorting a poll's batches loses none of them, and repeats none.
 part of polls
-
-proof fn each_size_is_added_once(listed: [MapEntry<Text, BatchSize>], batches: [Batch]) {
-  require names_of(batches).all_distinct(name => name), listed.all_distinct(entry => entry.key)
-  require every entry in listed { names_of(batches).has(entry.key) }
-  decreases batches.size
-  claim batches.sum(batch => map_get(listed, batch.name) else 0) == listed.sum(entry => entry.value)
-
-  last = batches.last() else return
-  (earlier, others) = (batches[..batches.size - 1], map_without_key(listed, last.name))
-  each_size_is_added_once(others, earlier)
-  map_sum_without(listed, last.name, entry => entry.value)
-  sum_same(
-    earlier,
-    batch => map_get(listed, batch.name) else 0,
-    batch => map_get(others, batch.name) else 0,
-  )
-}
 
 proof fn order_keeps_names(sorted: [Batch], unsorted: [Batch]) {
   require is_permutation(sorted, unsorted), names_of(unsorted).all_distinct(name => name)

@@ -38,13 +38,16 @@ pub fn Expected.allows(self, ballot_count: Int) -> Bool {
 }
 
 pub data ListError { line_number: Int, fault: Fault }
-pub type Fault = not_a_batch | bad_size | comment | listed_twice(name: Text)
+
+// A comment after a size is usually a `bad_size`. It's a `hash_in_name` if it ends in a colon and
+// digits, since those are then read as the size, and all that's before them as the name.
+pub type Fault = not_a_batch | bad_size | hash_in_name | listed_twice(name: Text)
 
 pub fn ListError.message(self) -> Text {
   reason: Text = match @fault {
     :not_a_batch => "expected a batch's name, a colon and its size, as in \"batch east 1: 50\""
     :bad_size => "expected a size from 1 to {max_batch_size} after the last colon"
-    :comment => `no comment may share a batch's line, and a # in a name needs a digit after it, as in "box #2"`
+    :hash_in_name => `no comment may share a batch's line, and a # in a name needs a digit after it, as in "box #2"`
     :listed_twice(name) => "batch {name} is listed twice"
   }
 
@@ -65,8 +68,8 @@ pub fn load(folder: Path) -> BatchList? {
 
   // Nor is one that's misnamed.
   claim if succeeds and result is none {
-    any io.list_names(listed) returned found {
-      listed == folder and every name in found {
+    any io.list_names(searched) returned found {
+      searched == folder and every name in found {
         not name.lower_ascii().starts_with("batches") or is_folder(folder, name) returned true
       }
     }
@@ -131,7 +134,7 @@ fn add_batch(edit sizes: Map<Text, BatchSize>, line: Str) {
 
   number = digits.trim().parse_digits(10) else fail Fault.bad_size
   size = BatchSize.of(number) else fail Fault.bad_size
-  if entries.name_end(name) < name.size { fail Fault.comment }
+  if entries.name_end(name) < name.size { fail Fault.hash_in_name }
   if sizes.has(name) { fail Fault.listed_twice(name) }
   sizes[name] = size
 }

@@ -36,6 +36,11 @@ test "a line with a comment is refused, whatever the comment says" (size: BatchS
   expect listed("batch {name}: {size}") == ["{name.trim()}={size}"]
 }
 
+test "a comment spoils the size, unless it ends in something that passes for one" {
+  expect parse("batch 2: 50 # late") fails ListError { line_number: 1, fault: :bad_size }
+  expect parse("batch 2: 50 # at 7:05") fails ListError { line_number: 1, fault: :hash_in_name }
+}
+
 test "a name can't be listed twice, and only the first faulty line is named" {
   expect parse("batch 1: 1\nbatch  1 : {each(1, 2)}\nbatch 2: 0") fails ListError {
     line_number: 2,

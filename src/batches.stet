@@ -94,16 +94,16 @@ pub spec fn readings(rows: [Row], number: Int) -> [Ballot] {
   rows.filter(row => row.number == number).map(row => row.ballot)
 }
 
-// Every ballot that differs is listed, with all of its readings, once and in order. No other is.
-pub spec fn are_differences(listed: [Difference], first: [Row], second: [Row]) -> Bool {
-  are_real_differences(listed, first, second) and every number: Int {
+// Every ballot that differs is reported, with all of its readings, once and in order. No other is.
+pub spec fn are_differences(reported: [Difference], first: [Row], second: [Row]) -> Bool {
+  are_real_differences(reported, first, second) and every number: Int {
     readings(first, number) == readings(second, number)
-      or any found in listed { found.number == number }
+      or any found in reported { found.number == number }
   }
 }
 
-spec fn are_real_differences(listed: [Difference], first: [Row], second: [Row]) -> Bool {
-  listed.strictly_sorted((one, next) => one.number < next.number) and every found in listed {
+spec fn are_real_differences(reported: [Difference], first: [Row], second: [Row]) -> Bool {
+  reported.strictly_sorted((one, next) => one.number < next.number) and every found in reported {
     found.first == readings(first, found.number)
       and found.second == readings(second, found.number)
       and found.first != found.second
@@ -120,10 +120,10 @@ fn plain_differences(first: Entry, second: Entry) -> List<Difference> {
   var found = List<Difference>()
   for at, number in numbers {
     invariant are_real_differences(found, first.rows, second.rows)
-    invariant every listed in found { at > 0 and listed.number <= numbers[at - 1] }
+    invariant every known in found { at > 0 and known.number <= numbers[at - 1] }
     invariant every done in 0..at {
       readings(first.rows, numbers[done]) == readings(second.rows, numbers[done])
-        or any listed in found { listed.number == numbers[done] }
+        or any known in found { known.number == numbers[done] }
     }
 
     (one, other) = (in_first.get(number) else [], in_second.get(number) else [])
@@ -162,7 +162,7 @@ pub fn differences(first: Entry, second: Entry) -> List<Difference> {
   claim are_differences(result, first.rows, second.rows)
   claim same as plain_differences
 
-  // Whatever one volunteer typed and the other didn't, its ballot is listed.
+  // Whatever one volunteer typed and the other didn't, its ballot is reported.
   claim every row: Row {
     first.rows.has(row) == second.rows.has(row)
       or any found in result { found.number == row.number }
@@ -183,11 +183,11 @@ pub fn differences(first: Entry, second: Entry) -> List<Difference> {
     invariant is_split_at(first.rows, in_first, passed)
       and is_split_at(second.rows, in_second, passed)
     invariant are_real_differences(found, first.rows, second.rows)
-    invariant every listed in found { listed.number <= passed }
+    invariant every known in found { known.number <= passed }
     invariant every earlier: Int {
       earlier > passed
         or readings(first.rows, earlier) == readings(second.rows, earlier)
-        or any listed in found { listed.number == earlier }
+        or any known in found { known.number == earlier }
     }
 
     proof nothing_before_next(first.rows, in_first, passed)

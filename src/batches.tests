@@ -4,7 +4,7 @@ fn typed(read: [Ballot]) -> Text {
   if read.is_empty() { "-" } else { read.map(ballot => ballot.typed()).join(", ") }
 }
 
-fn listed(first: Str, second: Str) -> List<Text> {
+fn differences_of(first: Str, second: Str) -> List<Text> {
   differences(entry(first), entry(second)).map(found => {
     "{found.number}: {typed(found.first)} / {typed(found.second)}"
   })
@@ -31,8 +31,8 @@ test "a batch that was entered only once is held" {
   expect compare(none, entry("1: 1"), :any_size) is :held(_, _)
 }
 
-test "only the ballots that differ are listed, in order" {
-  expect listed("1: 1\n3: 3\n4: 4 5\n5: 5", "1: 1\n2: 2\n3: 3\n4: 5 4\n5: 9")
+test "only the ballots that differ are found, in order" {
+  expect differences_of("1: 1\n3: 3\n4: 4 5\n5: 5", "1: 1\n2: 2\n3: 3\n4: 5 4\n5: 9")
     == ["2: - / 2", "4: 4 5 / 5 4", "5: 5 / -"]
 }
 
@@ -59,7 +59,7 @@ test "the differences are the plain version's, in order or not" (
   expect differences(other, one) == plain_differences(other, one)
 }
 
-test "a ballot is listed exactly when the lines with its number aren't the same in both" (
+test "a ballot is reported exactly when the lines with its number aren't the same in both" (
   first: List<(Digit, Digit)>,
   second: List<(Digit, Digit)>,
 ) {

@@ -19,7 +19,7 @@ pub data Mistake { line_number: Int, reason: Reason }
 pub data Entry { rows: List<Row> = [], mistakes: List<Mistake> = [] }
 
 // How many lines begin with a ballot's number and a colon, whether or not they have a mistake.
-pub fn Entry.ballot_count(self) -> Int {
+pub fn Entry.numbered_line_count(self) -> Int {
   @rows.size + @mistakes.count(mistake => mistake.reason is :bad_ranking(_))
 }
 
@@ -115,7 +115,7 @@ pub fn plain_parse(text: [u8], batch_name: Str, project_count: ProjectCount) -> 
   claim if result.mistakes.is_empty() { are_rows_of(result.rows, lines_of(text), project_count) }
   claim if result.mistakes.is_empty() { is_headed(lines_of(text), batch_name) }
   claim name_the_heading(result.mistakes, lines_of(text))
-  claim result.ballot_count() == lines_of(text).count(line => has_ballot_number(line))
+  claim result.numbered_line_count() == lines_of(text).count(line => has_ballot_number(line))
 
   // None of those lines hides another that an editor would show.
   claim if result.mistakes.is_empty() {
@@ -132,7 +132,7 @@ pub fn plain_parse(text: [u8], batch_name: Str, project_count: ProjectCount) -> 
     invariant if reader.entry.mistakes.is_empty() { done.all(each => line_ends.is_one_line(each)) }
     invariant reader.needs_heading == (done.filter(each => content_of(each).size > 0).size == 0)
     invariant name_the_heading(reader.entry.mistakes, done)
-    invariant reader.entry.ballot_count() == done.count(each => has_ballot_number(each))
+    invariant reader.entry.numbered_line_count() == done.count(each => has_ballot_number(each))
 
     reader.read_line(line, batch_name, project_count)
   }
@@ -244,7 +244,8 @@ fn Reader.read_line(edit self, line: [u8], batch_name: Str, project_count: Proje
   claim @line_number == old @line_number + 1 and @entry.rows.size <= old @entry.rows.size + 1
   claim if content_of(line).size == 0 and line_ends.is_one_line(line) { @entry == old @entry }
   claim if @entry.mistakes.is_empty() { line_ends.is_one_line(line) }
-  claim @entry.ballot_count() == (old @entry).ballot_count() + Int(has_ballot_number(line))
+  claim @entry.numbered_line_count()
+    == (old @entry).numbered_line_count() + Int(has_ballot_number(line))
 
   // No line is passed over without a mistake being noted, and a sound one gives its row.
   claim if @entry.mistakes.is_empty() { is_clean_step(old self, self, line, project_count) }

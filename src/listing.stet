@@ -63,7 +63,7 @@ pub spec fn Names.has(self, file: EntryFile) -> Bool {
   any at in 0..@entered.size { @all().get(at) == file.name and @entered[at].has(file.side) }
 }
 
-pub spec fn is_listed(sections: [Names], file: EntryFile) -> Bool {
+pub spec fn is_in_sections(sections: [Names], file: EntryFile) -> Bool {
   any names in sections { names.has(file) }
 }
 
@@ -74,9 +74,9 @@ pub type Listing {
   pub readonly strays: List<Text>,
   pub readonly files: ProofOnly<List<Seen>>,
 }
-  // No batch is listed twice. Each entry in the folders is listed, and nothing else is.
+  // No batch is there twice. Each entry in the folders is there, and nothing else is.
   claim names_in(@sections).all_distinct(name => name)
-  claim every file: EntryFile { is_listed(@sections, file) == is_entry(@files, file) }
+  claim every file: EntryFile { is_in_sections(@sections, file) == is_entry(@files, file) }
   claim are_strays_of(@strays, @files)
 
 pub fn Listing.names(self) -> Set<Text> {
@@ -132,7 +132,7 @@ type Found {
   claim every file: EntryFile { is_found(@by_stem, file) == is_entry(@files, file) }
   claim are_strays_of(@strays, @files)
 
-pub fn list(poll: Path) -> Listing {
+pub fn find_batches(poll: Path) -> Listing {
   // It's the listing of both of the poll's folders.
   claim if succeeds {
     any list_side(one_path, one_side) returned one {
@@ -327,7 +327,7 @@ fn in_order(take found: Found) -> Listing {
     }
 
     invariant every file: EntryFile {
-      is_listed(sections.all, file) == any done in 0..at {
+      is_in_sections(sections.all, file) == any done in 0..at {
         unsorted.get(stems[done]) is some(numbers) and numbers.has(stems[done], file)
       }
     }
@@ -336,7 +336,10 @@ fn in_order(take found: Found) -> Listing {
     sections.add_stem(stem, edit numbers)
   }
 
-  prove every file: EntryFile { is_listed(sections.all, file) == is_found(unsorted, file) }
+  prove every file: EntryFile {
+    is_in_sections(sections.all, file) == is_found(unsorted, file)
+  }
+
   Listing { sections: sections.all, strays, files }
 }
 
@@ -348,7 +351,7 @@ fn Sections.add_stem(edit self, stem: Str, edit numbers: Numbers) {
   proved require every name in names_in(@all) { stem_of(name) != stem }
   claim every name in names_in(@all) { names_in(old @all).has(name) or stem_of(name) == stem }
   claim every file: EntryFile {
-    is_listed(@all, file) == (is_listed(old @all, file) or (old numbers).has(stem, file))
+    is_in_sections(@all, file) == (is_in_sections(old @all, file) or (old numbers).has(stem, file))
   }
 
   sort_ints(edit numbers.short)
@@ -373,7 +376,7 @@ fn Sections.add_short(edit self, stem: Str, short: [Int]) {
   }
 
   claim every file: EntryFile {
-    is_listed(@all, file) == (is_listed(old @all, file) or is_in_short(file, stem, short))
+    is_in_sections(@all, file) == (is_in_sections(old @all, file) or is_in_short(file, stem, short))
   }
 
   var written = ""
@@ -388,7 +391,8 @@ fn Sections.add_short(edit self, stem: Str, short: [Int]) {
 
     invariant at == 0 or names_in(@all).last() == stem.bytes + decimal(short[at - 1] / 2)[1..]
     invariant every file: EntryFile {
-      is_listed(@all, file) == (is_listed(old @all, file) or is_in_short(file, stem, short[..at]))
+      is_in_sections(@all, file)
+        == (is_in_sections(old @all, file) or is_in_short(file, stem, short[..at]))
     }
 
     written.clear()
@@ -420,7 +424,7 @@ fn Sections.add_long(edit self, stem: Str, long: [(Text, Side)]) {
 
   claim every name in names_in(@all) { names_in(old @all).has(name) or stem_of(name) == stem }
   claim every file: EntryFile {
-    is_listed(@all, file) == (is_listed(old @all, file) or is_in_long(file, stem, long))
+    is_in_sections(@all, file) == (is_in_sections(old @all, file) or is_in_long(file, stem, long))
   }
 
   for at, (digits, side) in long {
@@ -431,7 +435,8 @@ fn Sections.add_long(edit self, stem: Str, long: [(Text, Side)]) {
 
     invariant at == 0 or names_in(@all).last() == stem.bytes + long[at - 1].0.bytes
     invariant every file: EntryFile {
-      is_listed(@all, file) == (is_listed(old @all, file) or is_in_long(file, stem, long[..at]))
+      is_in_sections(@all, file)
+        == (is_in_sections(old @all, file) or is_in_long(file, stem, long[..at]))
     }
 
     proof splits_one_way(stem, digits)
@@ -448,7 +453,7 @@ type Sections { size: Int, all: List<Names> = [], latest_name: Text = "" }
   claim names_in(@all).all_distinct(name => name)
   claim if @all.last() is some(names) { names.all().last() == @latest_name.bytes }
 
-// The files have to come in order. A folder may list one twice, if it's saved meanwhile.
+// The files have to come in order. A folder may give one twice, if it's saved meanwhile.
 fn Sections.add(edit self, stem: Str, digits: Str, side: Side) {
   spec name = stem.bytes + digits.bytes
   spec is_latest = names_in(old @all).last() == name
@@ -456,8 +461,8 @@ fn Sections.add(edit self, stem: Str, digits: Str, side: Side) {
   proved require names_in(@all).last() == name or not names_in(@all).has(name)
   claim names_in(@all) == if is_latest { names_in(old @all) } else { names_in(old @all) + [name] }
   claim every file: EntryFile {
-    is_listed(@all, file)
-      == (is_listed(old @all, file) or (file.name == name and file.side == side))
+    is_in_sections(@all, file)
+      == (is_in_sections(old @all, file) or (file.name == name and file.side == side))
   }
 
   entered: Entered = if side is :first { :first } else { :second }

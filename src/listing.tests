@@ -3,10 +3,10 @@ import system { FakeDisk }
 
 with Fs, Disk, FileInfo, FileControl = FakeDisk.new()
 
-fn listed(first: [Text], second: [Text]) -> Listing {
+fn listing_of(first: [Text], second: [Text]) -> Listing {
   for file in first + [".keep"] { Fs.files["poll/first/{file}"] = [] }
   for file in second + [".keep"] { Fs.files["poll/second/{file}"] = [] }
-  list("poll")
+  find_batches("poll")
 }
 
 fn Listing.batches(self) -> List<(Text, Entered)> {
@@ -19,7 +19,7 @@ fn Listing.batches(self) -> List<(Text, Entered)> {
 }
 
 test "batches are ordered by stem and then by number, and strays by name" {
-  found = listed(
+  found = listing_of(
     ["east-10.txt", "10.txt", "9.txt", "z", "east-9.txt", "9.txt~"],
     ["east-9.txt", "09.txt", "east.txt", "9.txt", "8.TXT"],
   )
@@ -34,7 +34,7 @@ test "batches are ordered by stem and then by number, and strays by name" {
   expect found.strays == ["first/9.txt~", "first/z", "second/8.TXT"]
 }
 
-test "a file that a folder lists twice is still one entry" {
+test "a file that a folder gives twice is still one entry" {
   var found = Found {}
   for file in ["1.txt", "1.txt", "2.txt", "2.txt"] { found.add(file, :second) }
   for file in ["2.txt", "2.txt"] { found.add(file, :first) }
@@ -58,7 +58,7 @@ fn any_names(count: Int) -> Set<Text> {
   names
 }
 
-test "any names are listed as a plain sort lists them" (first_count: u8, second_count: u8) {
+test "any names are found in the order of a plain sort" (first_count: u8, second_count: u8) {
   (first, second) = (any_names(first_count % 64), any_names(second_count % 64))
   expected = first.union(second).keys().sorted_by(name => plain_sort_key(name)).map(name => {
     entered: Entered = match (first.has(name), second.has(name)) {
@@ -70,12 +70,12 @@ test "any names are listed as a plain sort lists them" (first_count: u8, second_
     (name, entered)
   })
 
-  found = listed(first.map(name => "{name}.txt"), second.map(name => "{name}.txt"))
+  found = listing_of(first.map(name => "{name}.txt"), second.map(name => "{name}.txt"))
   expect found.batches() == expected
 }
 
 test "sort_key puts any names in the order of a listing" (count: u8) {
   names = any_names(count % 64).keys()
-  found = listed(names.map(name => "{name}.txt"), [])
+  found = listing_of(names.map(name => "{name}.txt"), [])
   expect names.sorted_by(name => sort_key(name)) == found.batches().map(batch => batch.0)
 }

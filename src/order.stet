@@ -17,7 +17,8 @@ pub type Order { pub readonly chains: Chains, pub readonly tiers: List<Size> }
     }
   }
 
-  // Only being outranked moves a project down, so a tie is never broken by a project's number.
+  // Only being outranked moves a project down a tier. It's proved that a project's number never
+  // breaks a tie for first place. That a lower tier's projects share a place is only tested.
   claim every b in 0..@tiers.size {
     @tiers[b] == 1
       or any a in 0..@tiers.size { @chains.outranks(a, b) and @tiers[a] == @tiers[b] - 1 }

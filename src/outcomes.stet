@@ -22,11 +22,12 @@ pub fn Need.has_totals(self) -> Bool { self is :totals | :totals_and_counts(_) }
 
 pub type Outcome =
   // `findings` is what `check` prints about it, which is empty unless it's needed.
-  | held(findings: Text, most_entered: Int)
+  | held(findings: Text, most_numbered_lines: Int)
   | not_entered
-  | agreed(ballot_count: Size)
-  | counted(Counts)  // agreed, and counted for one pair
-  | sorted(Piles)    // agreed, and sorted for one pair
+  | agreed(Kept)
+
+// What's kept of an agreed batch's ballots. The counts and the piles are for one pair.
+pub type Kept = ballot_count(Size) | counts(Counts) | piles(Piles)
 
 // Only `Batch.read` and `Batch.not_entered` make one. `verdict` is what came of its two files.
 pub type Batch {
@@ -40,16 +41,17 @@ pub type Batch {
 
 spec fn is_outcome_of(outcome: Outcome, verdict: Verdict, need: Need) -> Bool {
   if verdict is :held(first, second) {
-    return outcome is :held(_, most) and most == longer_count(first, second)
+    return outcome is :held(_, most) and most == numbered_lines_of_longer(first, second)
   }
 
   :agreed(cast) = verdict else return outcome is :not_entered
   match need {
     :totals_and_counts(pair) =>
-      outcome is :counted(counts) and piles.are_counts_of(counts, cast, pair)
-    :piles(pair) => outcome is :sorted(sorted)
+      outcome is :agreed(:counts(counts)) and piles.are_counts_of(counts, cast, pair)
+    :piles(pair) => outcome is :agreed(:piles(sorted))
       and sorted.placed == cast.map(ballot => piles.pile_of(ballot, pair))
-    :verdicts | :findings | :totals => outcome is :agreed(count) and count == cast.size
+    :verdicts | :findings | :totals =>
+      outcome is :agreed(:ballot_count(count)) and count == cast.size
   }
 }
 
@@ -63,8 +65,8 @@ pub spec fn Batch.has_listed_size(self, list: BatchList?) -> Bool {
 pub spec fn Batch.fits_in(self, size: Int) -> Bool {
   match @verdict {
     :agreed(cast) => cast.size <= size
-    :held(first, second) =>
-      (first?.ballot_count() else 0) <= size and (second?.ballot_count() else 0) <= size
+    :held(first, second) => (first?.numbered_line_count() else 0) <= size
+      and (second?.numbered_line_count() else 0) <= size
     :not_entered => true
   }
 }
@@ -85,10 +87,10 @@ pub fn Batch.is_entered(self) -> Bool {
   @outcome is not :not_entered
 }
 
-pub fn Batch.is_counted(self) -> Bool {
+pub fn Batch.is_agreed(self) -> Bool {
   claim result == (@verdict is :agreed(_))
 
-  @is_entered() and not @is_held()
+  @outcome is :agreed(_)
 }
 
 // The ballots that it adds to the count.
@@ -97,21 +99,21 @@ pub fn Batch.ballot_count(self) -> Int {
 
   match @outcome {
     :held(_, _) | :not_entered => 0
-    :agreed(count) => count
-    :counted(counts) => counts.for_a + counts.for_b + counts.neither
-    :sorted(sorted) => sorted.ballot_count
+    :agreed(:ballot_count(count)) => count
+    :agreed(:counts(counts)) => counts.for_a + counts.for_b + counts.neither
+    :agreed(:piles(sorted)) => sorted.ballot_count
   }
 }
 
-// The ballots in the longer of its entries.
-pub fn Batch.most_entered(self) -> Int {
+// The lines with a ballot's number in the longer of its entries, whether or not they're sound.
+pub fn Batch.most_numbered_lines(self) -> Int {
   claim every size: BatchSize { (result <= size) == @fits_in(size) }
 
   if @outcome is :held(_, most) { most } else { @ballot_count() }
 }
 
-fn longer_count(first: Entry?, second: Entry?) -> Int {
-  max(first?.ballot_count() else 0, second?.ballot_count() else 0)
+fn numbered_lines_of_longer(first: Entry?, second: Entry?) -> Int {
+  max(first?.numbered_line_count() else 0, second?.numbered_line_count() else 0)
 }
 
 pub fn Batch.not_entered(name: Str, need: Need) -> Batch {
@@ -189,17 +191,17 @@ fn outcome_of(name: Str, verdict: Verdict, expected: Expected, source: Source) -
 
   match verdict {
     :agreed(cast) => match source.need {
-      :totals_and_counts(pair) => :counted(piles.count(cast, pair))
-      :piles(pair) => :sorted(piles.sort(cast, pair))
-      :verdicts | :findings | :totals => :agreed(cast.size)
+      :totals_and_counts(pair) => :agreed(:counts(piles.count(cast, pair)))
+      :piles(pair) => :agreed(:piles(piles.sort(cast, pair)))
+      :verdicts | :findings | :totals => :agreed(:ballot_count(cast.size))
     }
     :held(first, second) if source.need is :findings => {
       var findings =
         printing.text_of(recheck.findings(name, first, second, expected, source.entered_names))
       findings.shrink_to_fit()
-      :held(findings, longer_count(first, second))
+      :held(findings, numbered_lines_of_longer(first, second))
     }
-    :held(first, second) => :held("", longer_count(first, second))
+    :held(first, second) => :held("", numbered_lines_of_longer(first, second))
     :not_entered => :not_entered
   }
 }

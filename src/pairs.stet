@@ -80,8 +80,8 @@ fn add_headings(edit out: Text, pair: Pair, name_width: Int, total: [Int]) -> Li
 fn counts_of(batch: Batch) -> Counts? {
   match batch.outcome {
     :held(_, _) | :not_entered => none
-    :counted(counts) => counts
-    :agreed(_) | :sorted(_) => panic("the poll was read without its counts")
+    :agreed(:counts(counts)) => counts
+    :agreed(_) => panic("the poll was read without its counts")
   }
 }
 

@@ -82,7 +82,7 @@ pub fn Poll.is_settled(self) -> Bool {
       }
   }
 
-  @strays.is_empty() and @batches.all(batch => batch.is_counted())
+  @strays.is_empty() and @batches.all(batch => batch.is_agreed())
 }
 
 // A link makes first/ and second/ one folder, so each entry would be compared with itself.
@@ -96,13 +96,13 @@ pub fn load(folder: Path, take titles: Titles, take list: BatchList?, need: Need
 
   // The poll has each batch and each stray file that was found. With no list, it has them in order.
   claim if succeeds {
-    any listing.list(listed_folder) returned listed {
-      listed_folder == folder
-        and result.strays == listed.strays
-        and (old list is not none or names_of(result.batches) == listing.names_in(listed.sections))
-        and every name in listing.names_in(listed.sections) { names_of(result.batches).has(name) }
+    any listing.find_batches(searched) returned found {
+      searched == folder
+        and result.strays == found.strays
+        and (old list is not none or names_of(result.batches) == listing.names_in(found.sections))
+        and every name in listing.names_in(found.sections) { names_of(result.batches).has(name) }
         and every batch in result.batches {
-          batch.is_entered() == listing.names_in(listed.sections).has(batch.name)
+          batch.is_entered() == listing.names_in(found.sections).has(batch.name)
         }
     }
   }
@@ -120,9 +120,9 @@ pub fn load(folder: Path, take titles: Titles, take list: BatchList?, need: Need
 
   // `check` judges each heading against all the batches that were found, and no others.
   claim before Batch.read(from, _, _, _) {
-    need is not :findings or any listing.list(_) returned listed {
+    need is not :findings or any listing.find_batches(_) returned found {
       every name: Text {
-        from.entered_names.has(name) == listing.names_in(listed.sections).has(name)
+        from.entered_names.has(name) == listing.names_in(found.sections).has(name)
       }
     }
   }
@@ -130,19 +130,19 @@ pub fn load(folder: Path, take titles: Titles, take list: BatchList?, need: Need
   // Whatever their paths lead to, the system has said that they're two different folders.
   claim before Batch.read(from, _, _, _) { io.is_same_file(from.first, from.second) returned false }
 
-  listed = listing.list(folder)
+  found = listing.find_batches(folder)
   source = Source {
     first: listing.folder_of(folder, :first),
     second: listing.folder_of(folder, :second),
     project_count: titles.size,
     list,
-    entered_names: if need is :findings { listed.names() } else { Set() },
+    entered_names: if need is :findings { found.names() } else { Set() },
     need,
   }
 
   if io.is_same_file(source.first, source.second) { fail SameFolder {} }
 
-  var poll = read_batches(Poll { titles, strays: listed.strays, need }, source, listed.sections)
+  var poll = read_batches(Poll { titles, strays: found.strays, need }, source, found.sections)
   if take source.list is some(sizes) { poll.add_list(sizes) }
   poll
 }
@@ -220,7 +220,7 @@ fn read_section(source: Source, names: Names) -> Section {
     every batch in result.batches { batch.was_read_against(source.list) }
   }
 
-  // Each batch is read with the entries that were listed under its name.
+  // Each batch is read with the entries that were found under its name.
   claim before Batch.read(_, read_name, entered, _) {
     any i in 0..names.entered.size { names.all()[i] == read_name and names.entered[i] == entered }
   }

@@ -14,7 +14,7 @@ pub fn outstanding(poll: Poll, sizes: BatchList) -> Int {
   claim result >= 0 and poll.ballot_count() + result == batch_list.total(sizes)
 
   proof each_size_is_added_once(sizes.entry_list(), poll.batches)
-  poll.batches.sum(batch => if batch.is_counted() { 0 } else { sizes.get(batch.name) else 0 })
+  poll.batches.sum(batch => if batch.is_agreed() { 0 } else { sizes.get(batch.name) else 0 })
 }
 
 // Whether the list accounts for every file that may hold ballots.
@@ -32,6 +32,6 @@ pub fn names_over_size(poll: Poll, sizes: BatchList) -> List<Str> {
   }
 
   poll.names_where(batch => {
-    batch.is_held() and sizes.get(batch.name) is some(size) and batch.most_entered() > size
+    batch.is_held() and sizes.get(batch.name) is some(size) and batch.most_numbered_lines() > size
   })
 }

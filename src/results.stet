@@ -19,18 +19,18 @@ pub fn order_report(poll: Poll, last_place: Size?) -> List<Text> {
   }
 
   // The table is given exactly the projects that are placed well enough.
-  claim before standings(_, used, listed) {
+  claim before standings(_, used, rows) {
     every project in 0..poll.titles.size {
-      listed.has(project) == (last_place is not some(last) or used.place(project) <= last)
+      rows.has(project) == (last_place is not some(last) or used.place(project) <= last)
     }
   }
 
   // No project is left off for one that shares its place, or that it has the stronger chain
   // against.
-  claim before standings(_, used, listed) {
-    every kept in listed {
+  claim before standings(_, used, rows) {
+    every kept in rows {
       every other in 0..poll.titles.size {
-        listed.has(other)
+        rows.has(other)
           or (used.place(kept) < used.place(other) and not used.chains.outranks(other, kept))
       }
     }

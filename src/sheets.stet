@@ -54,7 +54,7 @@ fn Form.sheets_of(self, batches: [Batch], only: Text?) -> Text {
   // A sheet has the piles of the batch that it names.
   claim before Form.add_sheet(_, _, name, shown) {
     any batch in batches {
-      batch.name == name and batch.outcome is :sorted(own) and identical(own, shown)
+      batch.name == name and batch.outcome is :agreed(:piles(own)) and identical(own, shown)
     }
   }
 
@@ -74,8 +74,8 @@ fn Form.sheets_of(self, batches: [Batch], only: Text?) -> Text {
     match batch.outcome {
       :held(_, _) => add_note(edit out, batch.name, "held out")
       :not_entered => add_note(edit out, batch.name, "not yet entered")
-      :sorted(sorted) => @add_sheet(edit out, batch.name, sorted)
-      :agreed(_) | :counted(_) => panic("the poll was read without its piles")
+      :agreed(:piles(sorted)) => @add_sheet(edit out, batch.name, sorted)
+      :agreed(_) => panic("the poll was read without its piles")
     }
   }
 

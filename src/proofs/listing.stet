@@ -97,7 +97,7 @@ proof fn last_section(sections: [Names]) {
   spec earlier = sections[..max(sections.size - 1, 0)]
   claim if sections.last() is some(last) {
     names_in(sections) == names_in(earlier) + last.all() and every file: EntryFile {
-      is_listed(sections, file) == (is_listed(earlier, file) or last.has(file))
+      is_in_sections(sections, file) == (is_in_sections(earlier, file) or last.has(file))
     }
   }
 }

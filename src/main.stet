@@ -12,7 +12,7 @@ import ./piles { Pair }
 import ./polls { Poll }
 import ./printing
 import ./projects { Titles }
-import ./recheck
+import ./reports/coverage
 import ./results
 import ./sheets
 
@@ -145,7 +145,7 @@ fn load_poll(command: Command, take titles: Titles, take list: BatchList?, need:
 
 fn print_report(job: Job, add: fn([u8]) fails io.Error) {
   // No report is made without the lines that say what's left out.
-  claim if succeeds { recheck.coverage called }
+  claim if succeeds { coverage.lines_of called }
 
   // Every place and tie comes from the chains, so no report gives one before a ballot is counted.
   claim before chains.strongest(_, _) { job.poll.ballot_count() > 0 }
@@ -158,14 +158,14 @@ fn print_report(job: Job, add: fn([u8]) fails io.Error) {
         if batch.outcome is :held(findings, _) { add(findings) }
       }
 
-      add(printing.text_of(recheck.coverage(poll)))
+      add(printing.text_of(coverage.lines_of(poll)))
     }
     :count(last_place) => add(printing.text_of(results.order_report(poll, last_place)))
     :outlook(sizes) => add(printing.text_of(results.outlook_report(poll, sizes)))
     :totals => add(printing.text_of(results.totals_report(poll)))
     :pair(pair) => pairs.print(poll, pair, add)
     :sheets(pair, only) => {
-      add(printing.text_of(recheck.coverage(poll)))
+      add(printing.text_of(coverage.lines_of(poll)))
       sheets.print(poll, pair, only, add)
     }
   }

@@ -7,7 +7,7 @@ import ./outcomes { Batch }
 import ./piles { Counts, Pair }
 import ./polls { Poll }
 import ./printing { digit_count }
-import ./recheck
+import ./reports/coverage
 import ./sheets
 import ./tally { Totals }
 
@@ -23,7 +23,7 @@ pub fn print<E>(poll: Poll, pair: Pair, add: fn([u8]) fails E) {
     found == chains.strongest(poll.totals(), poll.titles.size) and about == pair
   }
 
-  add(printing.text_of(recheck.coverage(poll) + ["", sheets.pair_heading(poll.titles, pair), ""]))
+  add(printing.text_of(coverage.lines_of(poll) + ["", sheets.pair_heading(poll.titles, pair), ""]))
   print_table(poll, pair, add)
   if poll.ballot_count() == 0 {
     return add("\nThere is no result yet, as no ballots are counted.\n")

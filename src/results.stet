@@ -6,12 +6,12 @@ import ./order { Order }
 import ./outlook
 import ./polls { Poll }
 import ./progress
-import ./recheck
+import ./reports/coverage
 import ./tally { Totals }
 
 // The table stops after `last_place`, if there is one.
 pub fn order_report(poll: Poll, last_place: Size?) -> List<Text> {
-  claim recheck.coverage(poll).is_prefix_of(result)
+  claim coverage.lines_of(poll).is_prefix_of(result)
 
   // The order is that of the sums over all the batches.
   claim before order.of_totals(used, project_count) {
@@ -50,7 +50,7 @@ pub fn order_report(poll: Poll, last_place: Size?) -> List<Text> {
     })
     or result.has("No project beats every other head to head.")
 
-  heading = recheck.coverage(poll) + [""]
+  heading = coverage.lines_of(poll) + [""]
   if poll.ballot_count() == 0 {
     return heading + ["There is no order yet, as no ballots are counted."]
   }
@@ -144,7 +144,7 @@ fn numbers(projects: [Project]) -> Text { projects.map(project => "{project + 1}
 
 pub fn outlook_report(poll: Poll, sizes: BatchList) -> List<Text> {
   proved require identical(poll.list, some(sizes))
-  claim recheck.coverage(poll).is_prefix_of(result)
+  claim coverage.lines_of(poll).is_prefix_of(result)
 
   // The ranges are those of the sums over all the batches, and of all the outstanding ballots.
   claim before outlook.places(used, project_count, outstanding) {
@@ -163,14 +163,14 @@ pub fn outlook_report(poll: Poll, sizes: BatchList) -> List<Text> {
     every batch in poll.batches { sizes.get(batch.name) is some(size) and batch.fits_in(size) }
   }
 
-  heading = recheck.coverage(poll) + [""]
+  heading = coverage.lines_of(poll) + [""]
   if not progress.is_all_listed(poll, sizes) {
     return heading + ["There is no outlook, as some files aren't on the list."]
   }
 
   over_size = progress.names_over_size(poll, sizes)
   if not over_size.is_empty() {
-    named = recheck.batches_named(over_size)
+    named = coverage.batches_named(over_size)
     return heading + ["There is no outlook, as more ballots are entered than listed in {named}."]
   }
 
@@ -193,7 +193,7 @@ pub fn outlook_report(poll: Poll, sizes: BatchList) -> List<Text> {
 const columns_per_band = 10
 
 pub fn totals_report(poll: Poll) -> List<Text> {
-  claim recheck.coverage(poll).is_prefix_of(result)
+  claim coverage.lines_of(poll).is_prefix_of(result)
 
   // The table is made from the sums over all the batches.
   claim before band_rows(used, project_count, _) {
@@ -203,7 +203,7 @@ pub fn totals_report(poll: Poll) -> List<Text> {
   totals = poll.totals()
   count = poll.project_count()
 
-  var lines = recheck.coverage(poll)
+  var lines = coverage.lines_of(poll)
   lines.push("")
   lines.push("Each cell counts the ballots that prefer its row's project to its column's.")
   for start in 0..count by columns_per_band {

@@ -30,22 +30,15 @@ pub type Reason =
   | out_of_sequence(found: Int, previous: Int)
   | bad_ranking(RankingError)
 
-// `entered_names` are those of the batches that have an entry in either folder.
-pub fn Reason.message(self, entered_names: Set<Text>) -> Text {
+pub fn Reason.message(self) -> Text {
   match self {
     :inner_return => line_ends.inner_return_message
-    :wrong_heading(_, some(given)) if entered_names.has(given) => copy_warning(given)
     :wrong_heading(name, _) => heading_advice(name)
     :no_ballot_number => "expected a ballot's number and a colon, as in \"1: 12 7\""
     :out_of_sequence(found, 0) => "the first ballot is number {found}, and not 1"
     :out_of_sequence(found, previous) => "ballot {found} follows ballot {previous}"
     :bad_ranking(error) => error.message()
   }
-}
-
-// A new heading alone would get a copy counted beside its original.
-fn copy_warning(original: Str) -> Text {
-  "this is the heading of batch {original}; remove the file if it's a copy, or else correct its heading"
 }
 
 // Only asks for a heading that will be accepted, if it's typed as it's printed.
@@ -152,22 +145,6 @@ pub proof fn a_file_passes_for_one_batch(
       and one.rows.size > 0
       and name != other_name {
     one.mistakes.size > 0 or other.mistakes.size > 0
-  }
-}
-
-// Nor is a new heading asked for, while the original is there. That would get the copy counted.
-pub proof fn a_copy_is_warned_of(
-  text: [u8],
-  name: Str,
-  copy_name: Str,
-  project_count: ProjectCount,
-  entered_names: Set<Text>,
-) {
-  claim if is_headed(lines_of(text), name) and entered_names.has(name) {
-    every mistake in plain_parse(text, copy_name, project_count).mistakes {
-      mistake.reason is not :wrong_heading(_, _)
-        or mistake.reason.message(entered_names) == copy_warning(name)
-    }
   }
 }
 

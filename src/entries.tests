@@ -8,8 +8,7 @@ fn rows_of(text: Str) -> List<Text> {
 }
 
 fn mistakes_in(text: [u8]) -> List<Text> {
-  parse(text, "07", 5).mistakes
-    .map(mistake => "{mistake.line_number}: {mistake.reason.message(Set())}")
+  parse(text, "07", 5).mistakes.map(mistake => "{mistake.line_number}: {mistake.reason.message()}")
 }
 
 test "comments, blank lines and a Windows editor's marks are passed over" {
@@ -51,7 +50,7 @@ test "any heading that a mistake asks for is accepted, if it's typed as it's pri
   start: Text,
 ) {
   name = each("", start) + any_name()
-  printed = printing.text_of([parse("1: 2", name, 5).mistakes[0].reason.message(Set())])
+  printed = printing.text_of([parse("1: 2", name, 5).mistakes[0].reason.message()])
   if printed.strip_prefix("expected the heading \"")?.trim_suffix("\"\n") is some(heading) {
     expect parse("{heading}\n1: 2", name, 5).mistakes == []
   } else {

@@ -6,12 +6,14 @@ import ./ballots { ProjectCount }
 import ./batch_list { BatchList }
 import ./chains
 import ./clerk_files
+import ./listing { Listing }
 import ./outcomes { Need }
 import ./pairs
 import ./piles { Pair }
 import ./polls { Poll }
 import ./printing
 import ./projects { Titles }
+import ./recheck { Checker }
 import ./reports/coverage
 import ./results
 import ./sheets
@@ -74,8 +76,13 @@ type Report =
 
 // A report, and a poll that was read for it.
 type Job { report: Report, poll: Poll }
-  claim @poll.need == @report.need()
-  claim if @report is :outlook(sizes) { identical(@poll.list, some(sizes)) }
+  claim match @report {
+    :check => @poll.need is :findings(_)
+    :count(_) | :totals => @poll.need is :totals
+    :outlook(sizes) => @poll.need is :totals and identical(@poll.list, some(sizes))
+    :pair(pair) => @poll.need == :totals_and_counts(pair)
+    :sheets(pair, _) => @poll.need == :piles(pair)
+  }
 
 const exit_provisional: u8 = 1
 const exit_bad_input: u8 = 2
@@ -99,9 +106,9 @@ fn Command.report(self, project_count: ProjectCount, list: BatchList?) -> Report
   }
 }
 
-fn Report.need(self) -> Need {
+fn Report.need(self, found: Listing) -> Need {
   match self {
-    :check => :findings
+    :check => :findings(Checker.new(found))
     :count(_) | :outlook(_) | :totals => :totals
     :pair(pair) => :totals_and_counts(pair)
     :sheets(pair, _) => :piles(pair)
@@ -111,6 +118,13 @@ fn Report.need(self) -> Need {
 fn load(command: Command) -> Job {
   claim if succeeds {
     identical(result.report, command.report(result.poll.project_count(), result.poll.list))
+  }
+
+  // It's read for that report. So `check` judges each heading against the batches that were found.
+  claim if succeeds {
+    any listing.find_batches(_) returned found {
+      identical(result.poll.need, result.report.need(found))
+    }
   }
 
   // The poll is counted against its own list, whatever the command.
@@ -124,16 +138,21 @@ fn load(command: Command) -> Job {
   list = batch_list.load(command.folder())
   report = command.report(titles.size, list) catch BadRequest(bad_pair) {
     // A file that can't be read, or an unknown batch, is reported ahead of a bad pair.
-    _ = load_poll(command, titles, list, :verdicts)
+    _ = load_poll(command, titles, list, _ => :verdicts)
     fail bad_pair
   }
 
-  poll = load_poll(command, titles, list, report.need())
+  poll = load_poll(command, titles, list, found => report.need(found))
   Job { report, poll }
 }
 
-fn load_poll(command: Command, take titles: Titles, take list: BatchList?, need: Need) -> Poll {
-  poll = polls.load(command.folder(), titles, list, need)
+fn load_poll(
+  command: Command,
+  take titles: Titles,
+  take list: BatchList?,
+  need_for: fn(Listing) -> Need,
+) -> Poll {
+  poll = polls.load(command.folder(), titles, list, need_for)
   if command is :sheets(_, _, _, options)
       and options.batch is some(name)
       and not poll.has_batch(name) {
@@ -155,7 +174,7 @@ fn print_report(job: Job, add: fn([u8]) fails io.Error) {
   match job.report {
     :check => {
       for batch in poll.batches {
-        if batch.outcome is :held(findings, _) { add(findings) }
+        if batch.outcome is :held(_, some(findings)) { add(findings) }
       }
 
       add(printing.text_of(coverage.lines_of(poll)))

@@ -7,13 +7,13 @@ import ./entries { Entry }
 import ./listing { Entered }
 import ./piles { Counts, Pair, Piles }
 import ./printing
-import ./recheck
+import ./recheck { Checker }
 import ./tally { Tally }
 
 // What to keep of the batches as they're read.
 pub type Need =
   | verdicts  // only whether each is agreed, which every other need has too
-  | findings
+  | findings(Checker)
   | totals
   | totals_and_counts(Pair)
   | piles(Pair)
@@ -21,8 +21,7 @@ pub type Need =
 pub fn Need.has_totals(self) -> Bool { self is :totals | :totals_and_counts(_) }
 
 pub type Outcome =
-  // `findings` is what `check` prints about it, which is empty unless it's needed.
-  | held(findings: Text, most_numbered_lines: Int)
+  | held(most_numbered_lines: Int, findings: Text?)  // what `check` prints, if that's needed
   | not_entered
   | agreed(Kept)
 
@@ -41,7 +40,9 @@ pub type Batch {
 
 spec fn is_outcome_of(outcome: Outcome, verdict: Verdict, need: Need) -> Bool {
   if verdict is :held(first, second) {
-    return outcome is :held(_, most) and most == numbered_lines_of_longer(first, second)
+    return outcome is :held(most, findings)
+      and most == numbered_lines_of_longer(first, second)
+      and (findings is not none) == (need is :findings(_))
   }
 
   :agreed(cast) = verdict else return outcome is :not_entered
@@ -50,7 +51,7 @@ spec fn is_outcome_of(outcome: Outcome, verdict: Verdict, need: Need) -> Bool {
       outcome is :agreed(:counts(counts)) and piles.are_counts_of(counts, cast, pair)
     :piles(pair) => outcome is :agreed(:piles(sorted))
       and sorted.placed == cast.map(ballot => piles.pile_of(ballot, pair))
-    :verdicts | :findings | :totals =>
+    :verdicts | :findings(_) | :totals =>
       outcome is :agreed(:ballot_count(count)) and count == cast.size
   }
 }
@@ -109,15 +110,15 @@ pub fn Batch.ballot_count(self) -> Int {
 pub fn Batch.most_numbered_lines(self) -> Int {
   claim every size: BatchSize { (result <= size) == @fits_in(size) }
 
-  if @outcome is :held(_, most) { most } else { @ballot_count() }
+  if @outcome is :held(most, _) { most } else { @ballot_count() }
 }
 
 fn numbered_lines_of_longer(first: Entry?, second: Entry?) -> Int {
   max(first?.numbered_line_count() else 0, second?.numbered_line_count() else 0)
 }
 
-pub fn Batch.not_entered(name: Str, need: Need) -> Batch {
-  Batch { name, outcome: :not_entered, verdict: proof_only(:not_entered), need: proof_only(need) }
+pub fn Batch.not_entered(name: Str, need: ProofOnly<Need>) -> Batch {
+  Batch { name, outcome: :not_entered, verdict: proof_only(:not_entered), need }
 }
 
 // The two folders of entries, and what's asked of every batch in them.
@@ -126,7 +127,6 @@ pub data Source {
   second: Path,
   project_count: ProjectCount,
   list: BatchList?,
-  entered_names: Set<Text>,  // the batches in either folder, if the findings are needed
   need: Need,
 }
 
@@ -134,7 +134,7 @@ pub data Source {
 pub fn Batch.read(source: Source, name: Str, entered: Entered, edit counted: Tally) -> Batch {
   spec as_listed = batch_list.expected(source.list, name)
 
-  claim if succeeds { result.name == name and result.need == source.need }
+  claim if succeeds { result.name == name and identical(result.need, source.need) }
 
   // Its verdict is that of its own two files, or it's held if one is missing.
   claim if succeeds and entered is :both {
@@ -153,11 +153,12 @@ pub fn Batch.read(source: Source, name: Str, entered: Entered, edit counted: Tal
   claim if succeeds { result.was_read_against(source.list) }
 
   // What `check` prints of a held batch is its own findings, which always give a reason.
-  claim if succeeds and source.need is :findings and result.verdict is :held(first, second) {
+  claim if succeeds
+      and source.need is :findings(checker)
+      and result.verdict is :held(first, second) {
     batches.has_fault(first, second, as_listed)
-      and result.outcome is :held(findings, _)
-      and findings
-        == printing.text_of(recheck.findings(name, first, second, as_listed, source.entered_names))
+      and result.outcome is :held(_, some(findings))
+      and findings == printing.text_of(checker.findings(name, first, second, as_listed))
   }
 
   claim if succeeds and source.need.has_totals() {
@@ -173,7 +174,7 @@ pub fn Batch.read(source: Source, name: Str, entered: Entered, edit counted: Tal
   expected = batch_list.expected(source.list, name)
   verdict = batches.judge(first, second, name, source.project_count, expected)
   if source.need.has_totals() { batches.add_to_tally(verdict, edit counted) }
-  outcome = outcome_of(name, verdict, expected, source)
+  outcome = outcome_of(name, verdict, expected, source.need)
   Batch { name, outcome, verdict: proof_only(verdict), need: proof_only(source.need) }
 }
 
@@ -186,22 +187,21 @@ fn read_entry(folder: Path, name: Str) -> List<u8> {
   io.read("{folder}/{file}")
 }
 
-fn outcome_of(name: Str, verdict: Verdict, expected: Expected, source: Source) -> Outcome {
-  claim is_outcome_of(result, verdict, source.need)
+fn outcome_of(name: Str, verdict: Verdict, expected: Expected, need: Need) -> Outcome {
+  claim is_outcome_of(result, verdict, need)
 
   match verdict {
-    :agreed(cast) => match source.need {
+    :agreed(cast) => match need {
       :totals_and_counts(pair) => :agreed(:counts(piles.count(cast, pair)))
       :piles(pair) => :agreed(:piles(piles.sort(cast, pair)))
-      :verdicts | :findings | :totals => :agreed(:ballot_count(cast.size))
+      :verdicts | :findings(_) | :totals => :agreed(:ballot_count(cast.size))
     }
-    :held(first, second) if source.need is :findings => {
-      var findings =
-        printing.text_of(recheck.findings(name, first, second, expected, source.entered_names))
+    :held(first, second) if need is :findings(checker) => {
+      var findings = printing.text_of(checker.findings(name, first, second, expected))
       findings.shrink_to_fit()
-      :held(findings, numbered_lines_of_longer(first, second))
+      :held(numbered_lines_of_longer(first, second), findings)
     }
-    :held(first, second) => :held("", numbered_lines_of_longer(first, second))
+    :held(first, second) => :held(numbered_lines_of_longer(first, second), none)
     :not_entered => :not_entered
   }
 }

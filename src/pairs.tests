@@ -15,7 +15,7 @@ fn poll_of(names: [Text]) -> Poll {
     }
   }
 
-  polls.load("poll", ["Roof", "Dam"], none, :totals_and_counts(pair))
+  polls.load("poll", ["Roof", "Dam"], none, _ => :totals_and_counts(pair))
 }
 
 fn table_of(poll: Poll) -> Text {

@@ -6,7 +6,7 @@ import io
 import ./ballots { Project, ProjectCount }
 import ./batch_list { BatchList }
 import ./batches { share_of_total }
-import ./listing { Names }
+import ./listing { Listing, Names }
 import ./outcomes { Batch, Need, Source }
 import ./projects { Titles }
 import ./tally { Tally, Totals }
@@ -16,14 +16,15 @@ pub type Poll {
   pub readonly titles: Titles,
   pub readonly list: BatchList? = none,
   pub readonly strays: List<Text>,
-  pub readonly batches: List<Batch> = [],
-  sums: Totals = Totals {},  // all zero unless they're needed
-  pub readonly need: Need,
+  pub readonly batches: List<Batch>,
+  sums: Box<Totals>?,
+  pub readonly need: ProofOnly<Need>,
 }
   // Each total is the sum over all the batches: a plain count of each agreed batch's ballots, once,
   // and nothing from any other.
-  claim if @need.has_totals() { are_totals_of(@sums, @batches) }
-  claim every batch in @batches { batch.need == @need }
+  claim if @sums is some(sums) { are_totals_of(sums, @batches) }
+  claim (@sums is not none) == @need.has_totals()
+  claim every batch in @batches { identical(batch.need, @need) }
 
   // Each listed batch is there once. None is counted unless it's listed, with the size that it has.
   claim if @list is some(sizes) {
@@ -42,10 +43,10 @@ spec fn sum_of_shares(batches: [Batch], a: Project, b: Project) -> Int {
 
 // Every report gets its totals from here.
 pub fn Poll.totals(self) -> Totals {
-  require @need.has_totals()
   claim are_totals_of(result, @batches)
 
-  @sums
+  some(sums) = @sums else panic("the poll was read without its totals")
+  sums.value
 }
 
 pub fn Poll.project_count(self) -> ProjectCount { @titles.size }
@@ -89,9 +90,15 @@ pub fn Poll.is_settled(self) -> Bool {
 pub type SameFolder {}
 
 // Reads the batches on all cores. If several files can't be read, it fails with the first.
-pub fn load(folder: Path, take titles: Titles, take list: BatchList?, need: Need) -> Poll {
+// `need_for` says what to keep of them, once it's known which there are.
+pub fn load(
+  folder: Path,
+  take titles: Titles,
+  take list: BatchList?,
+  need_for: fn(Listing) -> Need,
+) -> Poll {
   claim if succeeds {
-    result.titles == old titles and identical(result.list, old list) and result.need == need
+    result.titles == old titles and identical(result.list, old list)
   }
 
   // The poll has each batch and each stray file that was found. With no list, it has them in order.
@@ -118,13 +125,9 @@ pub fn load(folder: Path, take titles: Titles, take list: BatchList?, need: Need
       and identical(from.list, old list)
   }
 
-  // `check` judges each heading against all the batches that were found, and no others.
-  claim before Batch.read(from, _, _, _) {
-    need is not :findings or any listing.find_batches(_) returned found {
-      every name: Text {
-        from.entered_names.has(name) == listing.names_in(found.sections).has(name)
-      }
-    }
+  // The need is the one for the batches that were found, and each batch is read for it.
+  claim if succeeds {
+    any listing.find_batches(_) returned found { identical(result.need, need_for(found)) }
   }
 
   // Whatever their paths lead to, the system has said that they're two different folders.
@@ -136,13 +139,20 @@ pub fn load(folder: Path, take titles: Titles, take list: BatchList?, need: Need
     second: listing.folder_of(folder, :second),
     project_count: titles.size,
     list,
-    entered_names: if need is :findings { found.names() } else { Set() },
-    need,
+    need: need_for(found),
   }
 
   if io.is_same_file(source.first, source.second) { fail SameFolder {} }
 
-  var poll = read_batches(Poll { titles, strays: found.strays, need }, source, found.sections)
+  Section { batches, totals } = read_batches(source, found.sections)
+  var poll = Poll {
+    titles,
+    strays: found.strays,
+    batches,
+    sums: totals,
+    need: proof_only(source.need),
+  }
+
   if take source.list is some(sizes) { poll.add_list(sizes) }
   poll
 }
@@ -152,7 +162,7 @@ fn Poll.add_list(edit self, take sizes: BatchList) {
   proved require names_of(@batches).all_distinct(name => name)
   proved require every batch in @batches { batch.was_read_against(sizes) }
   claim identical(@list, some(old sizes))
-  claim @titles == old @titles and @strays == old @strays and @need == old @need
+  claim @titles == old @titles and @strays == old @strays and identical(@need, old @need)
   claim every name in names_of(old @batches) { names_of(@batches).has(name) }
   claim every batch in @batches { batch.is_entered() == names_of(old @batches).has(batch.name) }
 
@@ -164,12 +174,12 @@ fn Poll.add_list(edit self, take sizes: BatchList) {
   @list = sizes
 }
 
-fn not_entered(sizes: BatchList, entered: [Batch], need: Need) -> List<Batch> {
+fn not_entered(sizes: BatchList, entered: [Batch], need: ProofOnly<Need>) -> List<Batch> {
   claim names_of(result).all_distinct(name => name)
   claim every name, _ in sizes { names_of(entered).has(name) or names_of(result).has(name) }
   claim every batch in result {
     batch.verdict is :not_entered
-      and batch.need == need
+      and identical(batch.need, need)
       and not names_of(entered).has(batch.name)
       and sizes.has(batch.name)
   }
@@ -178,46 +188,43 @@ fn not_entered(sizes: BatchList, entered: [Batch], need: Need) -> List<Batch> {
   sizes.keys().filter(name => not names.has(name)).map(name => Batch.not_entered(name, need))
 }
 
-fn read_batches(take empty: Poll, source: Source, sections: [Names]) -> Poll {
-  require empty.batches.is_empty(), empty.need == source.need, empty.list is none
-  claim if succeeds {
-    result.titles == old empty.titles
-      and result.strays == old empty.strays
-      and result.need == source.need
-      and result.list is none
-  }
-
+// Each core reads a section at a time, and those are joined into one.
+fn read_batches(source: Source, sections: [Names]) -> Section {
   claim if succeeds { names_of(result.batches) == listing.names_in(sections) }
+  claim if succeeds { (result.totals is not none) == source.need.has_totals() }
   claim if succeeds {
-    every batch in result.batches { batch.was_read_against(source.list) }
+    every batch in result.batches { was_read_from(batch, source) }
   }
 
   claim before Batch.read(from, _, _, _) { identical(from, source) }
 
-  empty.batches.reserve_exact(sections.sum(names => names.entered.size))
+  totals: Box<Totals>? = if source.need.has_totals() { Box.of(Totals {}) } else { none }
+  var batches = List<Batch>()
+  batches.reserve_exact(sections.sum(names => names.entered.size))
   cores.fold(
     sections,
     :in_order,
-    empty,
+    Section { batches, totals },
     names => read_section(source, names),
-    (edit poll, take section) => poll.add(section),
+    (edit all, take section) => all.add(section),
   )
+}
+
+spec fn was_read_from(batch: Batch, source: Source) -> Bool {
+  identical(batch.need, source.need) and batch.was_read_against(source.list)
 }
 
 pub spec fn names_of(batches: [Batch]) -> [Text] { batches.map(batch => batch.name) }
 
-// Some batches, which one core has read.
-type Section { batches: List<Batch>, totals: Box<Totals>?, need: Need }
-  claim if @need.has_totals() { @totals is some(totals) and are_totals_of(totals, @batches) }
-  claim every batch in @batches { batch.need == @need }
+// Some batches, and their totals if those are needed.
+type Section { batches: List<Batch>, totals: Box<Totals>? }
+  claim if @totals is some(totals) { are_totals_of(totals, @batches) }
 
 fn read_section(source: Source, names: Names) -> Section {
+  claim if succeeds { names_of(result.batches) == names.all() }
+  claim if succeeds { (result.totals is not none) == source.need.has_totals() }
   claim if succeeds {
-    names_of(result.batches) == names.all() and result.need == source.need
-  }
-
-  claim if succeeds {
-    every batch in result.batches { batch.was_read_against(source.list) }
+    every batch in result.batches { was_read_from(batch, source) }
   }
 
   // Each batch is read with the entries that were found under its name.
@@ -237,16 +244,16 @@ fn read_section(source: Source, names: Names) -> Section {
   }
 
   totals: Box<Totals>? = if source.need.has_totals() { Box.of(counted.totals()) } else { none }
-  Section { batches, totals, need: source.need }
+  Section { batches, totals }
 }
 
-fn Poll.add(edit self, take section: Section) {
-  require section.need == @need, @list is none
-  claim identical(@batches, old @batches + old section.batches) and @list is none
-  claim names_of(@batches) == names_of(old @batches) + names_of(old section.batches)
-  claim @titles == old @titles and @strays == old @strays and @need == old @need
+fn Section.add(edit self, take other: Section) {
+  require (other.totals is none) == (@totals is none)
+  claim identical(@batches, old @batches + old other.batches)
+  claim names_of(@batches) == names_of(old @batches) + names_of(old other.batches)
+  claim (@totals is none) == (old @totals is none)
 
-  Section { batches, totals, .. } = take section
+  Section { batches, totals } = take other
   @batches.append(batches)
-  if totals is some(more) { @sums.add(more) }
+  if edit @totals is some(sums) and totals is some(more) { sums.add(more) }
 }

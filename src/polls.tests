@@ -16,7 +16,7 @@ with Fs, Disk, FileInfo, FileControl = disk_with([
 ])
 
 test "a batch is counted once, whatever copies of it lie about" {
-  poll = load("poll", projects.load("poll"), none, :totals)
+  poll = load("poll", projects.load("poll"), none, _ => :totals)
   expect poll.batches.map(batch => batch.name) == ["9", "10", "9 copy"]
   expect poll.batches.map(batch => batch.ballot_count()) == [1, 0, 0]
   expect poll.batches.map(batch => batch.is_held()) == [false, true, true]
@@ -27,12 +27,12 @@ test "a batch is counted once, whatever copies of it lie about" {
 
 test "a read that fails stops the count, and never just leaves a batch out" {
   Fs.denied = [each("poll/first", "poll/second", "poll/first/9.txt", "poll/second/10.txt")]
-  expect load("poll", ["Roof", "Dam"], none, :totals) fails io.Error { reason: :denied, .. }
+  expect load("poll", ["Roof", "Dam"], none, _ => :totals) fails io.Error { reason: :denied, .. }
 }
 
 test "on a failing disk, a poll is read whole or not at all" {
   simulate(() => {
-    poll = load("poll", ["Roof", "Dam"], none, :totals) catch io.Error(_) { return }
+    poll = load("poll", ["Roof", "Dam"], none, _ => :totals) catch io.Error(_) { return }
     expect poll.batches.map(batch => batch.ballot_count()) == [1, 0, 0]
     expect poll.totals().preferring[1][0] == 1 and poll.strays.size == 2
   })

@@ -1,15 +1,29 @@
-// The list of disagreements that volunteers take back to the paper ballots.
-import ./ballots { Ballot }
+// Words the disagreements that volunteers take back to the paper ballots. That's done as each batch
+// is read, since the words take less time and memory than keeping its mistakes and ballots would.
+import ./ballots { Ballot, ProjectCount }
 import ./batch_list { Expected }
 import ./batches
-import ./entries { Entry }
+import ./entries { Entry, Reason }
+import ./listing { Listing }
 
-pub fn findings(
+// It knows the batches that have an entry in either folder, since a file may be a copy of one.
+pub type Checker { pub readonly entered_names: Set<Text> }
+
+pub fn Checker.new(found: Listing) -> Checker {
+  // Each heading is judged against all the batches that were found, and no others.
+  claim every name: Text {
+    result.entered_names.has(name) == listing.names_in(found.sections).has(name)
+  }
+
+  Checker { entered_names: found.names() }
+}
+
+pub fn Checker.findings(
+  self,
   batch_name: Str,
   first: Entry?,
   second: Entry?,
   expected: Expected,
-  entered_names: Set<Text>,
 ) -> List<Text> {
   // Between its heading and its empty last line, a batch with any fault has a reason.
   claim result[0] == "Batch {batch_name} is held out:"
@@ -23,8 +37,8 @@ pub fn findings(
   }
 
   var lines: List<Text> = ["Batch {batch_name} is held out:"]
-  lines.append(mistakes("first/{batch_name}.txt", first, entered_names))
-  lines.append(mistakes("second/{batch_name}.txt", second, entered_names))
+  lines.append(@mistakes("first/{batch_name}.txt", first))
+  lines.append(@mistakes("second/{batch_name}.txt", second))
   if first is some(one) and second is some(other) {
     lines.append(batches.differences(one, other).flat_map(found => difference(found)))
   }
@@ -41,7 +55,7 @@ pub fn findings(
   lines + [""]
 }
 
-fn mistakes(file: Str, entered: Entry?, entered_names: Set<Text>) -> List<Text> {
+fn Checker.mistakes(self, file: Str, entered: Entry?) -> List<Text> {
   // It has a line for each mistake, or says that the entry is missing or empty.
   claim result.size
     == if entered is some(entry) { max(entry.mistakes.size, Int(entry.rows.is_empty())) } else { 1 }
@@ -49,9 +63,36 @@ fn mistakes(file: Str, entered: Entry?, entered_names: Set<Text>) -> List<Text> 
   entry = entered else return ["  {file} is missing"]
   if entry.rows.is_empty() and entry.mistakes.is_empty() { return ["  {file} has no ballots"] }
 
-  entry.mistakes.map(
-    mistake => "  {file} line {mistake.line_number}: {mistake.reason.message(entered_names)}"
-  )
+  entry.mistakes.map(mistake => "  {file} line {mistake.line_number}: {@advice(mistake.reason)}")
+}
+
+fn Checker.advice(self, reason: Reason) -> Text {
+  if reason is :wrong_heading(_, some(given)) and @entered_names.has(given) {
+    return copy_warning(given)
+  }
+
+  reason.message()
+}
+
+// A new heading alone would get a copy counted beside its original.
+fn copy_warning(original: Str) -> Text {
+  "this is the heading of batch {original}; remove the file if it's a copy, or else correct its heading"
+}
+
+// No new heading is asked for on an unchanged copy, while its rightly headed original is there.
+pub proof fn a_copy_is_warned_of(
+  text: [u8],
+  name: Str,
+  copy_name: Str,
+  project_count: ProjectCount,
+  checker: Checker,
+) {
+  claim if entries.is_headed(entries.lines_of(text), name) and checker.entered_names.has(name) {
+    every mistake in entries.plain_parse(text, copy_name, project_count).mistakes {
+      mistake.reason is not :wrong_heading(_, _)
+        or checker.advice(mistake.reason) == copy_warning(name)
+    }
+  }
 }
 
 // An entry with a mistake may have lines that weren't read, so its number of ballots isn't known.

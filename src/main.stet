@@ -8,15 +8,16 @@ import ./chains
 import ./clerk_files
 import ./listing { Listing }
 import ./outcomes { Need }
-import ./pairs
 import ./piles { Pair }
 import ./polls { Poll }
 import ./printing
 import ./projects { Titles }
 import ./recheck { Checker }
+import ./reports/check
 import ./reports/coverage
+import ./reports/pair
+import ./reports/sheets
 import ./results
-import ./sheets
 
 // Counts a town's ranked ballots head to head. POLL is a folder that has projects.txt, and each
 // batch of ballots entered twice, as first/NAME.txt and second/NAME.txt. It may also have
@@ -80,8 +81,8 @@ type Job { report: Report, poll: Poll }
     :check => @poll.need is :findings(_)
     :count(_) | :totals => @poll.need is :totals
     :outlook(sizes) => @poll.need is :totals and identical(@poll.list, some(sizes))
-    :pair(pair) => @poll.need == :totals_and_counts(pair)
-    :sheets(pair, _) => @poll.need == :piles(pair)
+    :pair(chosen) => @poll.need == :totals_and_counts(chosen)
+    :sheets(chosen, _) => @poll.need == :piles(chosen)
   }
 
 const exit_provisional: u8 = 1
@@ -110,8 +111,8 @@ fn Report.need(self, found: Listing) -> Need {
   match self {
     :check => :findings(Checker.new(found))
     :count(_) | :outlook(_) | :totals => :totals
-    :pair(pair) => :totals_and_counts(pair)
-    :sheets(pair, _) => :piles(pair)
+    :pair(chosen) => :totals_and_counts(chosen)
+    :sheets(chosen, _) => :piles(chosen)
   }
 }
 
@@ -172,21 +173,12 @@ fn print_report(job: Job, add: fn([u8]) fails io.Error) {
 
   poll = job.poll
   match job.report {
-    :check => {
-      for batch in poll.batches {
-        if batch.outcome is :held(_, some(findings)) { add(findings) }
-      }
-
-      add(printing.text_of(coverage.lines_of(poll)))
-    }
+    :check => check.print(poll, add)
     :count(last_place) => add(printing.text_of(results.order_report(poll, last_place)))
     :outlook(sizes) => add(printing.text_of(results.outlook_report(poll, sizes)))
     :totals => add(printing.text_of(results.totals_report(poll)))
-    :pair(pair) => pairs.print(poll, pair, add)
-    :sheets(pair, only) => {
-      add(printing.text_of(coverage.lines_of(poll)))
-      sheets.print(poll, pair, only, add)
-    }
+    :pair(chosen) => pair.print(poll, chosen, add)
+    :sheets(chosen, only) => sheets.print(poll, chosen, only, add)
   }
 }
 

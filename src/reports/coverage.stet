@@ -1,7 +1,7 @@
 // The lines that say what's in the count and what isn't, which every report has.
-import /src/batch_list
-import /src/polls { Poll, names_of }
-import /src/progress
+import ../batch_list
+import ../polls { Poll, names_of }
+import ../progress
 
 const provisional_mark = "The count is PROVISIONAL until that is resolved."
 

@@ -1,17 +1,16 @@
-// Small sheets for checking one pair of projects by hand, a batch at a time.
+// The report of `sheets`: small sheets for checking one pair of projects by hand, a batch at a
+// time.
 import parallel
 import printf
-import ./outcomes { Batch }
-import ./piles { Pair, Pile, Piles }
-import ./polls { Poll }
-import ./printing { add_spaces, digit_count }
+import ../outcomes { Batch }
+import ../piles { Pair, Pile, Piles }
+import ../polls { Poll }
+import ../printing { add_spaces, digit_count }
+import ./coverage
+import ./labels
 
 const cut_line = "- ".repeat(35) + "cut"
 const numbers_per_line = 15
-
-pub fn pair_heading(titles: [Text], pair: Pair) -> Text {
-  "{pair.a + 1} ({titles[pair.a]}) against {pair.b + 1} ({titles[pair.b]})"
-}
 
 // Each core writes a run of sheets. So many runs are written at once, and then printed.
 const sheets_per_run = 32
@@ -21,6 +20,7 @@ const runs_at_once = 8
 pub fn print<E>(poll: Poll, pair: Pair, only: Text?, add: fn([u8]) fails E) {
   proved require poll.need == :piles(pair)
 
+  add(printing.text_of(coverage.lines_of(poll)))
   form = Form.new(poll.titles, pair)
   for batches in poll.batches.chunks(sheets_per_run * runs_at_once) {
     runs = batches.chunks(sheets_per_run).list()
@@ -29,26 +29,18 @@ pub fn print<E>(poll: Poll, pair: Pair, only: Text?, add: fn([u8]) fails E) {
 }
 
 // The words that all of one pair's sheets have.
-type Form { instructions: Text, for_a: Text, for_b: Text }
+type Form { instructions: Text, pile_labels: List<Text> }
 
 fn Form.new(titles: [Text], pair: Pair) -> Form {
-  (a, b) = (pair.a + 1, pair.b + 1)
-  for_a = "{a} above {b}"
   instructions = """
-    {printf.replace_control_chars(pair_heading(titles, pair))}
+    {printf.replace_control_chars(labels.of_pair(titles, pair))}
     Sort the ballots into three piles. A ranked project is above an unranked one.
     If both are unranked, or they share a rank, neither is above.
     """
-  Form { instructions, for_a, for_b: "{b} above {a}" }
+  Form { instructions, pile_labels: labels.of_piles(pair) }
 }
 
-fn Form.label(self, pile: Pile) -> Str {
-  match pile {
-    :for_a => @for_a
-    :for_b => @for_b
-    :neither => "Neither"
-  }
-}
+fn Form.label(self, pile: Pile) -> Str { @pile_labels[Int(pile)] }
 
 fn Form.sheets_of(self, batches: [Batch], only: Text?) -> Text {
   // A sheet has the piles of the batch that it names.
@@ -91,7 +83,7 @@ fn add_note(edit out: Text, batch_name: Str, state: Str) {
 fn Form.add_sheet(self, edit out: Text, batch_name: Str, sorted: Piles) {
   out.add("\n{cut_line}\nBatch {printf.replace_control_chars(batch_name)}: {@instructions}\n\n")
 
-  width = @for_a.size + 2 + max("Count".size, digit_count(sorted.ballot_count))
+  width = @label(:for_a).size + 2 + max("Count".size, digit_count(sorted.ballot_count))
   out.add("Pile")
   add_spaces(edit out, width - "Pile".size - "Count".size)
   out.add("Count  By hand\n")

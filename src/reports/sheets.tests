@@ -1,6 +1,6 @@
 import random
 import unicode
-import ./ballots { Ballot }
+import ../ballots { Ballot }
 
 const titles: List<Text> = List.filled_by(40, at => "Road\u{1b}{at + 1}")
 

@@ -1,15 +1,16 @@
-// Explains the result between two projects: how the batches' sheets add up, and the chains of wins.
+// The report of `pair`, which explains the result between two projects: how the batches' sheets add
+// up, and the chains of wins.
 import printf
 import unicode
-import ./ballots { Project }
-import ./chains { Chains }
-import ./outcomes { Batch }
-import ./piles { Counts, Pair }
-import ./polls { Poll }
-import ./printing { digit_count }
-import ./reports/coverage
-import ./sheets
-import ./tally { Totals }
+import ../ballots { Project }
+import ../chains { Chains }
+import ../outcomes { Batch }
+import ../piles { Counts, Pair }
+import ../polls { Poll }
+import ../printing { digit_count }
+import ../tally { Totals }
+import ./coverage
+import ./labels
 
 pub fn print<E>(poll: Poll, pair: Pair, add: fn([u8]) fails E) {
   proved require poll.need == :totals_and_counts(pair)
@@ -23,7 +24,7 @@ pub fn print<E>(poll: Poll, pair: Pair, add: fn([u8]) fails E) {
     found == chains.strongest(poll.totals(), poll.titles.size) and about == pair
   }
 
-  add(printing.text_of(coverage.lines_of(poll) + ["", sheets.pair_heading(poll.titles, pair), ""]))
+  add(printing.text_of(coverage.lines_of(poll) + ["", labels.of_pair(poll.titles, pair), ""]))
   print_table(poll, pair, add)
   if poll.ballot_count() == 0 {
     return add("\nThere is no result yet, as no ballots are counted.\n")
@@ -66,9 +67,8 @@ fn print_table<E>(poll: Poll, pair: Pair, add: fn([u8]) fails E) {
 
 // Returns the width of each column of numbers, which has room for its total.
 fn add_headings(edit out: Text, pair: Pair, name_width: Int, total: [Int]) -> List<Int> {
-  (a, b) = (pair.a + 1, pair.b + 1)
-  headings = ["{a} above {b}", "{b} above {a}", "Neither"]
-  widths = List.filled_by(3, at => 2 + max(headings[at].size, digit_count(total[at])))
+  headings = labels.of_piles(pair)
+  widths = List.filled_by(headings.size, at => 2 + max(headings[at].size, digit_count(total[at])))
 
   out.add("Batch".pad_end(name_width))
   for at, heading in headings { out.add(heading.pad_start(widths[at])) }

@@ -10,14 +10,15 @@ import ./listing { Listing }
 import ./outcomes { Need }
 import ./piles { Pair }
 import ./polls { Poll }
-import ./printing
 import ./projects { Titles }
 import ./recheck { Checker }
 import ./reports/check
+import ./reports/count
 import ./reports/coverage
+import ./reports/outlook
 import ./reports/pair
 import ./reports/sheets
-import ./results
+import ./reports/totals
 
 // Counts a town's ranked ballots head to head. POLL is a folder that has projects.txt, and each
 // batch of ballots entered twice, as first/NAME.txt and second/NAME.txt. It may also have
@@ -174,9 +175,9 @@ fn print_report(job: Job, add: fn([u8]) fails io.Error) {
   poll = job.poll
   match job.report {
     :check => check.print(poll, add)
-    :count(last_place) => add(printing.text_of(results.order_report(poll, last_place)))
-    :outlook(sizes) => add(printing.text_of(results.outlook_report(poll, sizes)))
-    :totals => add(printing.text_of(results.totals_report(poll)))
+    :count(last_place) => count.print(poll, last_place, add)
+    :outlook(sizes) => outlook.print(poll, sizes, add)
+    :totals => totals.print(poll, add)
     :pair(chosen) => pair.print(poll, chosen, add)
     :sheets(chosen, only) => sheets.print(poll, chosen, only, add)
   }

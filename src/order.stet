@@ -111,6 +111,11 @@ pub fn Order.place(self, project: Project) -> Int {
   1 + @tiers.count(tier => tier < @tiers[project])
 }
 
+// Projects that share a place are in the order of their numbers.
+pub fn Order.best_first(self) -> List<Project> {
+  List.filled_by(@tiers.size, at => Project(at)).sorted_by(project => @place(project))
+}
+
 // Returns the other projects whose chains to and from this one are equally strong. They needn't
 // share its place: a project can tie with two others although one of those outranks the other.
 pub fn Order.tied_with(self, project: Project) -> List<Project> {

@@ -114,14 +114,47 @@ pub spec fn are_strays_of(strays: [Text], files: [Seen]) -> Bool {
   }
 }
 
-// The numbers that follow one stem.
+// The numbers that follow one stem, each with the side that its file is on.
+//
+// Keeping every name and sorting by `sort_key` would give the same order. But no batch is read
+// until the order is known, so every other core waits for it. Packing each file into an Int takes
+// no allocation, and lets a vector sort do the work. With 40,000 batches, keeping the digits as
+// text instead made `count` take about 15% longer, and 14 MB in place of 10 MB.
 data Numbers {
-  // A 1 and then the digits, which keeps their leading zeros, times two, plus the side.
-  short: List<Int> = [],
-  long: List<(Text, Side)> = [],
+  short: List<Int> = [],          // from `pack`
+  long: List<(Text, Side)> = [],  // those with too many digits for that, which are rare
 }
 
+// With `pack`'s leading 1 and its side, any more could overflow an Int.
 const most_short_digits = 18
+
+// Writes a 1 before the digits, which keeps their leading zeros, and adds the side as the lowest
+// bit. So the Ints sort as `sort_key` does, by length and then by value, with a batch's two files
+// together.
+fn pack(digits: Str, side: Side) -> Int {
+  proved require are_digits(digits), digits.size <= most_short_digits
+  claim result == packed(digits, side)
+
+  var code = 1
+  for at, digit in digits.bytes {
+    invariant code == short_code(digits.bytes[..at])
+
+    code = code * 10 + Int(digit - '0')
+  }
+
+  code * 2 + Int(side)
+}
+
+// Undoes `pack`. It puts the digits in `digits`, so that many calls can share one allocation.
+inline fn unpack(number: Int, edit digits: Text) -> Side {
+  proved require is_packed(number)
+  claim digits == digits_in(number) and result == side_in(number)
+
+  digits.clear()
+  digits.add_int(number / 2)
+  digits.replace_range(0, 1, "")  // the leading 1
+  Side.all[number % 2]
+}
 
 type Found {
   by_stem: Map<Text, Numbers> = Map(),
@@ -245,22 +278,15 @@ fn Numbers.add(edit self, stem: ProofOnly<List<u8>>, digits: Str, side: Side) {
 
   if digits.size > most_short_digits { return @long.push((digits, side)) }
 
-  var number = 1
-  for at, digit in digits.bytes {
-    invariant number == short_code(digits.bytes[..at])
-
-    number = number * 10 + Int(digit - '0')
-  }
-
+  number = pack(digits, side)
   proof code_has_its_digits(digits)
   prove every file: EntryFile {
-    is_in_short(file, stem, [number * 2 + Int(side)])
-      == (file.name == stem + digits.bytes and file.side == side)
+    is_in_short(file, stem, [number]) == (file.name == stem + digits.bytes and file.side == side)
   } by {
-    file_of_number(stem, number * 2 + Int(side), file)
+    file_of_number(stem, number, file)
   }
 
-  @short.push(number * 2 + Int(side))
+  @short.push(number)
 }
 
 fn Found.join(edit self, take other: Found) {
@@ -379,36 +405,34 @@ fn Sections.add_short(edit self, stem: Str, short: [Int]) {
     is_in_sections(@all, file) == (is_in_sections(old @all, file) or is_in_short(file, stem, short))
   }
 
-  var written = ""
+  var digits = ""
   for at, number in short {
     invariant every name in names_in(@all) {
       names_in(old @all).has(name)
         or (at > 0
           and stem_of(name) == stem
           and digits_of(name).size <= most_short_digits
-          and short_code(digits_of(name)) <= short[at - 1] / 2)
+          and short_code(digits_of(name)) <= code_in(short[at - 1]))
     }
 
-    invariant at == 0 or names_in(@all).last() == stem.bytes + decimal(short[at - 1] / 2)[1..]
+    invariant at == 0 or names_in(@all).last() == stem.bytes + digits_in(short[at - 1])
     invariant every file: EntryFile {
       is_in_sections(@all, file)
         == (is_in_sections(old @all, file) or is_in_short(file, stem, short[..at]))
     }
 
-    written.clear()
-    written.add_int(number / 2)
-    proof digits_have_their_code(number / 2)
-    proof splits_one_way(stem, decimal(number / 2)[1..])
+    proof digits_have_their_code(code_in(number))
+    proof splits_one_way(stem, digits_in(number))
     prove every file: EntryFile {
       is_in_short(file, stem, short[..at + 1])
         == (is_in_short(file, stem, short[..at])
-          or (file.name == stem.bytes + decimal(number / 2)[1..]
-            and file.side == Side.all[number % 2]))
+          or (file.name == stem.bytes + digits_in(number) and file.side == side_in(number)))
     } by {
       file_of_number(stem, number, file)
     }
 
-    @add(stem, written[1..], Side.all[number % 2])
+    side = unpack(number, edit digits)
+    @add(stem, digits, side)
   }
 }
 

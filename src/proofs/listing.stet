@@ -1,3 +1,5 @@
+// Why a name splits into a stem and digits in just one way, and why packing those digits with a
+// side loses no file and mixes up none.
 part of listing
 
 spec fn stem_size_of(name: [u8]) -> Int {
@@ -36,6 +38,19 @@ spec fn is_short_code(code: Int) -> Bool {
   code >= 1 and decimal(code)[0] == '1' and decimal(code).size <= most_short_digits + 1
 }
 
+// What `pack` makes of a file, and the parts of such a number.
+spec fn packed(digits: [u8], side: Side) -> Int { short_code(digits) * 2 + Int(side) }
+
+spec fn is_packed(number: Int) -> Bool { number >= 0 and is_short_code(code_in(number)) }
+
+spec fn code_in(number: Int) -> Int { number / 2 }
+
+spec fn digits_in(number: Int) -> [u8] { decimal(code_in(number))[1..] }
+
+spec fn side_in(number: Int) -> Side {
+  if number % 2 == 0 { :first } else { :second }
+}
+
 proof fn code_has_its_digits(digits: [u8]) {
   require are_digits(digits)
   claim short_code(digits) >= 1 and decimal(short_code(digits)) == ['1'] + digits
@@ -50,7 +65,7 @@ proof fn digits_have_their_code(code: Int) {
 spec fn is_in_short(file: EntryFile, stem: [u8], short: [Int]) -> Bool {
   stem_of(file.name) == stem
     and digits_of(file.name).size <= most_short_digits
-    and short.has(short_code(digits_of(file.name)) * 2 + Int(file.side))
+    and short.has(packed(digits_of(file.name), file.side))
 }
 
 spec fn is_in_long(file: EntryFile, stem: [u8], long: [(Text, Side)]) -> Bool {
@@ -64,7 +79,7 @@ spec fn Numbers.has(self, stem: [u8], file: EntryFile) -> Bool {
 }
 
 spec fn are_short(short: [Int]) -> Bool {
-  every number in short { number >= 0 and is_short_code(number / 2) }
+  every number in short { is_packed(number) }
 }
 
 spec fn are_long(long: [(Text, Side)]) -> Bool {
@@ -86,9 +101,9 @@ spec fn is_found(by_stem: Map<Text, Numbers>, file: EntryFile) -> Bool {
 
 // A short number stands for just one file.
 proof fn file_of_number(stem: [u8], number: Int, file: EntryFile) {
-  require is_stem(stem), number >= 0, is_short_code(number / 2)
+  require is_stem(stem), is_packed(number)
   claim is_in_short(file, stem, [number])
-    == (file.name == stem + decimal(number / 2)[1..] and Int(file.side) == number % 2)
+    == (file.name == stem + digits_in(number) and file.side == side_in(number))
 
   code_has_its_digits(digits_of(file.name))
 }

@@ -134,7 +134,12 @@ fn add_batch(edit sizes: Map<Text, BatchSize>, line: Str) {
 
   number = digits.trim().parse_digits(10) else fail Fault.bad_size
   size = BatchSize.of(number) else fail Fault.bad_size
+
+  // A batch is only counted if a heading gives its name, so the list goes by the headings' rule on
+  // where a comment starts. Otherwise "batch 2: 50 # at 7:05" would list 5 ballots, under a name
+  // that no entry could have.
   if entries.name_end(name) < name.size { fail Fault.hash_in_name }
+
   if sizes.has(name) { fail Fault.listed_twice(name) }
   sizes[name] = size
 }

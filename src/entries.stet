@@ -275,6 +275,7 @@ fn is_heading(line: [u8], batch_name: Str) -> Bool { name_in_heading(line) == ba
 fn name_in_heading(line: [u8]) -> [u8]? { line[..name_end(line)].trim().strip_prefix("batch ") }
 
 // A # before a digit is part of a batch's name, as in "box #2", and any other starts a comment.
+// The names in batches.txt go by this too.
 pub fn name_end(text: [u8]) -> Size {
   claim every at in 0..result { text.get(at) != '#' or text.get(at + 1) is some('0'..='9') }
 

@@ -1,3 +1,5 @@
+// Why walking down two entries at once finds the same differences as the plain version, and why
+// entries that aren't the same always have something to recheck.
 part of batches
 
 spec fn rises(rows: [Row]) -> Bool {

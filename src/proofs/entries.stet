@@ -1,3 +1,5 @@
+// Why the plain reader gives one row for each sound line, and why the rows that the scanner reads
+// leave the fast reader just where the plain one would be.
 part of entries
 
 spec fn lines_from(text: [u8], at: Int) -> List<List<u8>> {

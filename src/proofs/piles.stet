@@ -1,3 +1,4 @@
+// Why a pile's bits give its count, and why its list has each of its ballots once and no other.
 part of piles
 
 proof fn ones_are_members(members: u64, placed: [Pile], pile: Pile) {

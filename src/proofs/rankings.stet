@@ -1,3 +1,5 @@
+// Why spaces don't change a ranking's meaning and nothing later mends a fault in it, and why each
+// project keeps the rank that its place in the line gives it.
 part of rankings
 
 pub proof fn passes_filler(text: [u8], from: Int, at: Int, to: Int, project_count: ProjectCount) {

@@ -265,7 +265,7 @@ main.stet)
 - When one batch's sheet is asked for, no other batch's is written. That no sheet is missed is only
   tested.
 
-**The clerk's list** (batch_list.stet, polls.stet, progress.stet, reports/coverage.stet, main.stet)
+**The clerk's list** (batch_list.stet, polls.stet, progress.stet, reports/, main.stet)
 - A poll is only counted without a list if the system has said that there's no batches.txt, and each
   name there that starts with `batches` has passed for a folder. Telling a folder from a file, and
   which file a refusal names, are only tested.

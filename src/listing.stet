@@ -136,11 +136,7 @@ fn pack(digits: Str, side: Side) -> Int {
   claim result == packed(digits, side)
 
   var code = 1
-  for at, digit in digits.bytes {
-    invariant code == short_code(digits.bytes[..at])
-
-    code = code * 10 + Int(digit - '0')
-  }
+  for digit in digits.bytes { code = code * 10 + Int(digit - '0') }
 
   code * 2 + Int(side)
 }
@@ -416,6 +412,8 @@ fn Sections.add_short(edit self, stem: Str, short: [Int]) {
     }
 
     invariant at == 0 or names_in(@all).last() == stem.bytes + digits_in(short[at - 1])
+
+    // The files added so far are just those that the numbers so far stand for.
     invariant every file: EntryFile {
       is_in_sections(@all, file)
         == (is_in_sections(old @all, file) or is_in_short(file, stem, short[..at]))

@@ -168,7 +168,6 @@ fn Poll.add_list(edit self, take sizes: BatchList) {
 
   @batches.append(not_entered(sizes, @batches, @need))
   spec unsorted = @batches
-  prove names_of(unsorted).all_distinct(name => name)
   @batches.sort_by(batch => listing.sort_key(batch.name))
   proof order_keeps_names(@batches, unsorted)
   @list = sizes

@@ -10,7 +10,6 @@ proof fn each_size_is_added_once(listed: [MapEntry<Text, BatchSize>], batches: [
   last = batches.last() else return
   (earlier, others) = (batches[..batches.size - 1], map_without_key(listed, last.name))
   each_size_is_added_once(others, earlier)
-  map_sum_without(listed, last.name, entry => entry.value)
   sum_same(
     earlier,
     batch => map_get(listed, batch.name) else 0,

@@ -271,7 +271,8 @@ main.stet)
   which file a refusal names, are only tested.
 - A list that's accepted has as many batches as it has lines that aren't empty or comments, and no
   name with a `#` that a digit doesn't follow. Reading each line's name and size is only tested.
-- The poll has each listed batch once. A batch is not yet entered exactly when it's in neither folder.
+- The poll has each listed batch once. A batch is not yet entered exactly when it's in neither
+  folder.
 - With a list, the count is final only if exactly the listed batches are counted, each with its
   listed size.
 - The counted and the outstanding ballots add up to the list, and the "Outstanding" line has those
